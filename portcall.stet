@@ -3,16 +3,34 @@
 pub module
 
 import ./core/money
+import ./core/name
+import ./core/problem
 import ./core/tariff
+import ./core/terms
 
-pub type Millionths = tariff.Millionths
-
-pub type Rate = tariff.Rate
-
-pub type Thousandths = tariff.Thousandths
-
+// Numbers and names.
 pub type Money = money.Money
 pub type Amount = money.Amount
+pub type Name = name.Name
 pub type Quantity = tariff.Quantity
+pub type Thousandths = tariff.Thousandths
+pub type Rate = tariff.Rate
+pub type Millionths = tariff.Millionths
+pub type Percent = terms.Percent
+pub type Hundredths = terms.Hundredths
+
+// What's agreed before the ship arrives.
+pub type Terms = terms.Terms
 pub type Tariff = tariff.Tariff
 pub type Step = tariff.Step
+pub type Item = terms.Item
+pub type PlannedQuantity = terms.PlannedQuantity
+pub type Agreement = terms.Agreement
+pub type Party = terms.Party
+pub type Tolerance = terms.Tolerance
+pub type Shares = terms.Shares
+pub type Weight = terms.Weight
+
+// Why something was refused.
+pub type Problem = problem.Problem
+pub type Subject = problem.Subject

@@ -1,0 +1,42 @@
+// What's agreed before the ship arrives, as the agent enters it.
+
+import ./money { Amount }
+import ./name { Name }
+import ./tariff { Quantity, Tariff }
+
+pub data Terms {
+  tariffs: Map<Name, Tariff> = Map(),  // by service
+  estimate: List<Item>,
+  agreement: Agreement,
+}
+
+// One line of the estimate.
+pub data Item {
+  service: Name,
+  occasion: Name? = none,  // tells two items of one service apart, such as arrival and departure
+  quantity: PlannedQuantity = 1,
+  price: Amount? = none,  // for the whole quantity, in place of the tariff
+  heading: Name? = none,  // the agreement's heading for it, if that isn't the service's name
+}
+
+pub type PlannedQuantity = Quantity where it > 0, "has to be more than 0"
+
+pub data Agreement {
+  owner: Party,
+  hirers: List<Party> = [],
+  headings: Map<Name, Shares>,        // who bears each kind of estimated item
+  causes: Map<Name, Shares> = Map(),  // who bears the extra cost that each cause brings
+}
+
+// Weights by party, such as 1 and 1 for halves, or 30 and 70.
+pub type Shares = Map<Name, Weight>
+pub type Weight = Int where it >= 0
+
+pub data Party { name: Name, tolerance: Tolerance }
+
+// How far a party's cost may exceed its estimate without its consent. The greater of the two
+// counts.
+pub data Tolerance { percent: Percent = 0, at_least: Amount = 0 }
+
+pub type Percent = Hundredths where it >= 0
+pub type Hundredths = Decimal(2)
