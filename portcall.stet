@@ -2,6 +2,7 @@
 
 pub module
 
+import ./core/costs
 import ./core/money
 import ./core/name
 import ./core/problem
@@ -30,6 +31,12 @@ pub type Party = terms.Party
 pub type Tolerance = terms.Tolerance
 pub type Shares = terms.Shares
 pub type Weight = terms.Weight
+
+// What happens during and after the call.
+pub type Actual = costs.Actual
+pub type Bill = costs.Bill
+pub type Charges = costs.Charges
+pub type Charge = costs.Charge
 
 // Why something was refused.
 pub type Problem = problem.Problem

@@ -6,6 +6,8 @@ pub table Subject | noun: Str {
   heading         | "heading"
   cause           | "cause"
   item            | "estimated item"
+  service         | "service"
+  bill            | "bill"
 }
 
 pub type Problem =
@@ -13,6 +15,10 @@ pub type Problem =
   | repeated(Subject, name: Text)
   | nobody_bears(Subject, name: Text)
   | no_price(service: Text)
+  | no_cause(service: Text)
+  | already_billed(id: Text)
+  | not_billed(id: Text)
+  | credit_too_large(id: Text)
   | too_large
 
 pub Problem is Shown {
@@ -22,6 +28,10 @@ pub Problem is Shown {
       :repeated(subject, name) => "the {subject.noun} '{name}' has been entered already"
       :nobody_bears(subject, name) => "no party has a share of the {subject.noun} '{name}'"
       :no_price(service) => "'{service}' has no tariff, so it needs a price"
+      :no_cause(service) => "'{service}' isn't in the estimate, so it needs a cause"
+      :already_billed(id) => "'{id}' has been billed already, so only an adjustment can change it"
+      :not_billed(id) => "'{id}' has no bill to adjust"
+      :credit_too_large(id) => "'{id}' would be credited with more than was billed for it"
       :too_large => "an amount or a total is too large to count in cents"
     }
   }

@@ -1,0 +1,174 @@
+// The services that the ship really had, and the vendors' bills for them.
+
+import ./money { Amount, Money }
+import ./name { Key, Name, key }
+import ./plan { Plan, title }
+import ./problem { Problem }
+import ./tariff { Quantity }
+
+// A service that the ship had. It's paired with the estimated item that has the same service and
+// occasion. If there's none, it was added, and needs a cause.
+pub data Actual {
+  id: Name,  // what bills call it, such as a job number
+  service: Name,
+  occasion: Name? = none,
+  quantity: Quantity = 1,
+  price: Amount? = none,  // for the whole quantity, in place of the tariff
+  cause: Name? = none,    // bears whatever the estimate doesn't cover
+}
+
+pub data Bill {
+  vendor: Name,
+  number: Name,
+  charges: Charges,
+  is_adjustment: Bool = false,  // a credit or debit note, for services that are billed already
+}
+
+pub type Charges = List<Charge> where not it.is_empty(), "can't be empty"
+pub data Charge { id: Name, amount: Money }
+
+// What one bill charged for one service.
+pub data Voucher { vendor: Name, number: Name, amount: Money }
+
+// An actual service, with its positions in the plan and what it has cost.
+pub data Record {
+  actual: Actual,
+  item: Size?,
+  cause: Size?,
+  price: Amount,
+  billed: Amount? = none,
+  vouchers: List<Voucher> = [],
+} where item is not none or cause is not none
+
+// The price stands in until the first bill, which replaces it.
+pub fn Record.cost(self) -> Amount { @billed else @price }
+
+pub type Costs {
+  pub readonly records: List<Record> = [],
+  pub readonly bills: Map<(Key, Key), Bill> = Map(),  // by vendor and number
+  record_at: Map<Key, Size> = Map(),
+
+  // Every price and charge so far, without its sign. While this fits in Money, so does any total.
+  turnover: Amount = 0,
+}
+  // Each cent on a bill has gone to exactly one service.
+  claim billed_in(@records) == charged_by(@bills.values())
+
+spec fn billed_in(records: [Record]) -> Money { records.sum(record => record.billed else 0) }
+
+spec fn charged_by(bills: [Bill]) -> Money {
+  bills.sum(bill => bill.charges.sum(charge => charge.amount))
+}
+
+pub fn Costs.new() -> Costs { Costs {} }
+
+// What all the vendors have billed, and the price of what they haven't billed yet.
+pub spec fn Costs.total(self) -> Money {
+  charged_by(@bills.values())
+    + @records.sum(record => if record.billed is none { record.price } else { 0 })
+}
+
+pub fn Costs.add_actual(edit self, plan: Plan, actual: Actual) fails Problem {
+  claim if fails { identical(self, old self) }
+
+  if @record_at.has(key(actual.id)) { fail Problem.repeated(:service, actual.id) }
+  record = paired(plan, actual)
+  @turnover = grown(@turnover, record.price)
+  @record_at[key(actual.id)] = @records.size
+  @records.push(record)
+}
+
+// Replaces the service that has this id, and keeps its bills.
+pub fn Costs.correct_actual(edit self, plan: Plan, actual: Actual) fails Problem {
+  claim if fails { identical(self, old self) }
+
+  at = @find(actual.id)
+  corrected = paired(plan, actual)
+  @turnover = grown(@turnover, corrected.price)
+  edit record = @records[at]
+  record = Record {
+    ..corrected,
+    billed: record.billed,
+    vouchers: replace(edit record.vouchers, []),
+  }
+}
+
+pub fn Costs.add_bill(edit self, bill: Bill) fails Problem {
+  claim if fails { identical(self, old self) }
+  claim if succeeds { @bills.values() == (old @bills).values() + [bill] }
+  claim if (old @bills).has(bill.identity()) { fails }
+
+  // Only an adjustment changes what has been billed for a service.
+  claim if not bill.is_adjustment {
+    every at, record in old @records {
+      if record.billed is not none { @records[at].billed == record.billed }
+    }
+  }
+
+  if @bills.has(bill.identity()) {
+    fail Problem.repeated(:bill, title(bill.vendor, bill.number))
+  }
+
+  var turnover = @turnover, amounts = Map<Size, Money>()
+  for done, charge in bill.charges {
+    invariant amounts.values().sum() == bill.charges[..done].sum(each => each.amount)
+
+    turnover = grown(turnover, charge.amount)
+    amounts.get_or_insert(@find(charge.id), 0) += charge.amount
+  }
+
+  by_service = amounts.entry_list()
+  for entry in by_service {
+    @records[entry.key].check_charge(entry.value, bill.is_adjustment)
+  }
+
+  add_vouchers(edit @records, bill, by_service)
+  @turnover = turnover
+  @bills[bill.identity()] = bill
+}
+
+fn Bill.identity(self) -> (Key, Key) { (key(@vendor), key(@number)) }
+
+fn add_vouchers(edit records: List<Record>, bill: Bill, amounts: [MapEntry<Size, Money>]) {
+  claim billed_in(records) == billed_in(old records) + amounts.sum(entry => entry.value)
+  claim records.size == (old records).size
+  claim every at, record in old records {
+    records[at] == record or amounts.any(entry => entry.key == at)
+  }
+
+  for done, entry in amounts {
+    invariant billed_in(records) == billed_in(old records) + amounts[..done].sum(each => each.value)
+
+    edit record = records[entry.key]
+    record.billed = (record.billed else 0) + entry.value
+    record.vouchers.push(Voucher { vendor: bill.vendor, number: bill.number, amount: entry.value })
+  }
+}
+
+// A second bill for a service is most often the first one again under a new number, so it has to
+// say that it's an adjustment.
+fn Record.check_charge(self, amount: Money, is_adjustment: Bool) fails Problem {
+  if @billed is not none and not is_adjustment { fail Problem.already_billed(@actual.id) }
+  if @billed is none and is_adjustment { fail Problem.not_billed(@actual.id) }
+  if (@billed else 0) + amount < 0 { fail Problem.credit_too_large(@actual.id) }
+}
+
+fn Costs.find(self, id: Str) -> Size fails Problem {
+  @record_at.get(key(id)) else fail Problem.unknown(:service, id)
+}
+
+fn paired(plan: Plan, actual: Actual) -> Record fails Problem {
+  item = plan.find_item(actual.service, actual.occasion)
+  cause: Size? = if actual.cause is some(name) { plan.find_cause(name) } else { none }
+  if item is none and cause is none {
+    fail Problem.no_cause(title(actual.service, actual.occasion))
+  }
+
+  price = actual.price else plan.price(actual.service, actual.quantity)
+  Record { actual, item, cause, price }
+}
+
+fn grown(turnover: Amount, amount: Money) -> Amount fails Problem {
+  sum = if amount < 0 { turnover.checked_sub(amount) } else { turnover.checked_add(amount) }
+  sum else fail Problem.too_large
+}

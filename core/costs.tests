@@ -1,0 +1,84 @@
+import ./samples { bill, sample_terms }
+
+fn sample_plan() -> Plan { Plan.new(sample_terms()) }
+
+// Two tugs at 1,200.00, and 50 hours at the berth at 5,100.00.
+fn sample_costs() -> Costs {
+  var costs = Costs.new()
+  costs.add_actual(sample_plan(), Actual {
+    id: "T1",
+    service: "towage",
+    occasion: "arrival",
+    quantity: 2,
+  })
+
+  costs.add_actual(sample_plan(), Actual { id: "B1", service: "berth", quantity: 50 })
+  costs
+}
+
+fn Costs.each_cost(self) -> List<Amount> { @records.map(record => record.cost()) }
+
+test "a bill replaces the tariff's price, and an adjustment adds to the bill" {
+  var costs = sample_costs()
+  expect costs.each_cost() == [1200, 5100]
+  costs.add_bill(bill("1", [("T1", 1000), ("t1", 250)]))
+  expect costs.each_cost() == [1250, 5100]
+  costs.add_bill(Bill { ..bill("2", [("T1", -50)]), is_adjustment: true })
+  expect costs.each_cost() == [1200, 5100]
+  expect costs.records[0].vouchers.map(voucher => voucher.amount) == [1250, -50]
+}
+
+test "a bill that comes again is refused, under its own number or a new one" {
+  var costs = sample_costs()
+  costs.add_bill(bill("A1", [("T1", 1200)]))
+  expect costs.add_bill(bill(" a1", [("B1", 5)])) fails :repeated(:bill, _)
+  expect costs.add_bill(bill("A2", [("B1", 5), ("T1", 1200)])) fails :already_billed("T1")
+  expect costs.each_cost() == [1200, 5100]
+}
+
+test "two vendors may use one number" {
+  var costs = sample_costs()
+  costs.add_bill(bill("1", [("T1", 1)]))
+  costs.add_bill(Bill { ..bill("1", [("B1", 2)]), vendor: "Port" })
+  expect costs.each_cost() == [1, 2]
+}
+
+test "a credit can't come before its bill, or be more than it" {
+  var costs = sample_costs()
+  credit = Bill { ..bill("C1", [("T1", -100.01)]), is_adjustment: true }
+  expect costs.add_bill(credit) fails :not_billed("T1")
+  expect costs.add_bill(bill("1", [("T1", -1)])) fails :credit_too_large("T1")
+  costs.add_bill(bill("1", [("T1", 100)]))
+  expect costs.add_bill(credit) fails :credit_too_large("T1")
+}
+
+test "a bill has to be for a known service, and has to fit" {
+  var costs = sample_costs()
+  extreme = Money.units(each(Int.min_value(), Int.max_value()))
+  expect costs.add_bill(bill("1", [("T9", 1)])) fails :unknown(:service, "T9")
+  expect costs.add_bill(bill("1", [("T1", extreme)])) fails :too_large
+}
+
+test "a service needs an id of its own, and an added one needs an agreed cause" {
+  var costs = sample_costs()
+  plan = sample_plan()
+  shift = Actual { id: "T2", service: "towage", occasion: "shifting" }
+  expect costs.add_actual(plan, Actual { ..shift, id: "t1" }) fails :repeated(:service, "t1")
+  expect costs.add_actual(plan, shift) fails :no_cause("towage (shifting)")
+  expect costs.add_actual(plan, Actual { ..shift, cause: "fog" }) fails :unknown(:cause, "fog")
+  expect costs.add_actual(plan, Actual { ..shift, cause: "Engine" }) succeeds
+}
+
+test "a correction prices a service again, and keeps its bills" {
+  var costs = sample_costs()
+  plan = sample_plan()
+  costs.add_bill(bill("1", [("T1", 1250)]))
+  costs.correct_actual(plan, Actual { id: "T1", service: "towage", cause: "engine" })
+  costs.correct_actual(plan, Actual { id: "B1", service: "berth", quantity: 0 })
+  expect costs.each_cost() == [1250, 0]
+  expect costs.records[0].item is none and costs.records[0].vouchers.size == 1
+  expect costs.correct_actual(plan, Actual { id: "B2", service: "berth" }) fails :unknown(
+    :service,
+    "B2",
+  )
+}
