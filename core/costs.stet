@@ -43,6 +43,9 @@ pub data Record {
 // The price stands in until the first bill, which replaces it.
 pub fn Record.cost(self) -> Amount { @billed else @price }
 
+// A service that was called off costs nothing, and no bill is expected for it.
+pub fn Record.awaits_bill(self) -> Bool { @billed is none and @price > 0 }
+
 pub type Costs {
   pub readonly records: List<Record> = [],
   pub readonly bills: Map<(Key, Key), Bill> = Map(),  // by vendor and number
