@@ -2,16 +2,25 @@
 
 pub module
 
+import ./core/account
+import ./core/allocation
+import ./core/call
 import ./core/costs
+import ./core/ledger
 import ./core/money
 import ./core/name
+import ./core/plan
 import ./core/problem
 import ./core/tariff
 import ./core/terms
 
+// Start here. Its methods take each entry, and draw up the accounts.
+pub type PortCall = call.PortCall
+
 // Numbers and names.
 pub type Money = money.Money
 pub type Amount = money.Amount
+pub type Positive = ledger.Positive
 pub type Name = name.Name
 pub type Quantity = tariff.Quantity
 pub type Thousandths = tariff.Thousandths
@@ -37,6 +46,17 @@ pub type Actual = costs.Actual
 pub type Bill = costs.Bill
 pub type Charges = costs.Charges
 pub type Charge = costs.Charge
+pub type Payment = ledger.Payment
+pub type Consent = ledger.Consent
+
+// What each party is sent.
+pub type Account = account.Account
+pub type Role = plan.Role
+pub type Line = account.Line
+pub type Cost = allocation.Cost
+pub type Departure = allocation.Departure
+pub type Voucher = costs.Voucher
+pub type Receipt = ledger.Receipt
 
 // Why something was refused.
 pub type Problem = problem.Problem

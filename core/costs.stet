@@ -59,6 +59,10 @@ pub type Costs {
 
 spec fn billed_in(records: [Record]) -> Money { records.sum(record => record.billed else 0) }
 
+spec fn unbilled_in(records: [Record]) -> Money {
+  records.sum(record => if record.billed is none { record.price } else { 0 })
+}
+
 spec fn charged_by(bills: [Bill]) -> Money {
   bills.sum(bill => bill.charges.sum(charge => charge.amount))
 }
@@ -66,9 +70,18 @@ spec fn charged_by(bills: [Bill]) -> Money {
 pub fn Costs.new() -> Costs { Costs {} }
 
 // What all the vendors have billed, and the price of what they haven't billed yet.
-pub spec fn Costs.total(self) -> Money {
-  charged_by(@bills.values())
-    + @records.sum(record => if record.billed is none { record.price } else { 0 })
+pub spec fn Costs.total(self) -> Money { charged_by(@bills.values()) + unbilled_in(@records) }
+
+pub proof fn Costs.records_add_up(self) {
+  claim @records.sum(record => record.cost()) == @total()
+
+  billed_or_priced(@records)
+}
+
+proof fn billed_or_priced(records: [Record]) {
+  claim records.sum(record => record.cost()) == billed_in(records) + unbilled_in(records)
+
+  if records.size > 0 { billed_or_priced(records[..records.size - 1]) }
 }
 
 pub fn Costs.add_actual(edit self, plan: Plan, actual: Actual) fails Problem {

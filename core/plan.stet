@@ -164,6 +164,10 @@ pub fn title(service: Str, occasion: Name?) -> Text {
   if occasion is some(name) { "{service} ({name})" } else { service }
 }
 
+pub spec fn Plan.is_called(self, party: Int, name: Str) -> Bool {
+  @member_at.get(key(name)) is some(at) and at == party
+}
+
 pub fn Plan.find_party(self, name: Str) -> Size fails Problem {
   @member_at.get(key(name)) else fail Problem.unknown(:party, name)
 }

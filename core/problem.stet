@@ -8,6 +8,8 @@ pub table Subject | noun: Str {
   item            | "estimated item"
   service         | "service"
   bill            | "bill"
+  payment         | "payment"
+  consent         | "consent"
 }
 
 pub type Problem =

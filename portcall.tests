@@ -1,0 +1,91 @@
+import ./core/samples { bill, sample_terms }
+
+fn payment(party: Name, reference: Name, amount: Positive) -> Payment {
+  Payment { party, reference, amount }
+}
+
+// Both parties have paid their estimates, and the call has gone as planned.
+fn planned_call() -> PortCall {
+  var port_call = PortCall.new(sample_terms())
+  port_call.receive(payment("Owner", "TT1", 2000))
+  port_call.receive(payment("Hirer", "TT2", 6000))
+  port_call.add_actual(Actual { id: "T1", service: "towage", occasion: "arrival", quantity: 2 })
+  port_call.add_actual(Actual { id: "T2", service: "towage", occasion: "departure", quantity: 2 })
+  port_call.add_actual(Actual { id: "B1", service: "berth", quantity: 48 })
+  port_call.add_actual(Actual { id: "P1", service: "provisions", price: 800 })
+  port_call
+}
+
+fn repair(price: Amount) -> Actual {
+  Actual { id: "R1", service: "repair", price, cause: "engine" }
+}
+
+// Each party's charge, what's held from it, and its balance.
+fn figures(accounts: [Account]) -> List<(Money, Money, Money)> {
+  accounts.map(each => (each.charged, each.unapproved, each.balance))
+}
+
+test "a call that goes as planned leaves nothing due" {
+  expect figures(planned_call().draft()) == [(2000, 0, 0), (6000, 0, 0)]
+}
+
+test "a party sees only the costs that it shares" {
+  expect planned_call().draft().map(each => each.lines.map(line => line.cost.title).join(", ")) == [
+    "towage (arrival), towage (departure), provisions",
+    "towage (arrival), towage (departure), berth",
+  ]
+}
+
+test "the hirer's spare advance doesn't cover the owner's debt" {
+  var port_call = planned_call()
+  port_call.add_actual(repair(100))
+  port_call.add_bill(bill("1", [("B1", 4000)]))
+  expect figures(port_call.draft()) == [(2100, 0, 100), (5200, 0, -800)]
+}
+
+test "the first cent beyond the tolerance is held, even if the advance would cover it" {
+  var port_call = planned_call()
+  port_call.receive(payment("Owner", "TT3", 1000))
+  port_call.add_actual(repair(150))
+  expect figures(port_call.draft())[0] == (2150, 0, -850)
+  port_call.correct_actual(repair(150.01))
+  expect figures(port_call.draft())[0] == (2150, 0.01, -850)
+}
+
+test "only a party's own consent releases its overrun, and only by the amount given" {
+  var port_call = planned_call()
+  port_call.add_actual(repair(1000))
+  port_call.add_consent(Consent { party: "Hirer", reference: "mail 1", amount: 850 })
+  expect figures(port_call.draft()) == [(2150, 850, 150), (6000, 0, 0)]
+  port_call.add_consent(Consent { party: "Owner", reference: "mail 1", amount: 800 })
+  expect figures(port_call.draft()) == [(2950, 50, 950), (6000, 0, 0)]
+  port_call.add_consent(Consent { party: "Owner", reference: "mail 2", amount: 800 })
+  expect figures(port_call.draft()) == [(3000, 0, 1000), (6000, 0, 0)]
+}
+
+test "a payment or a consent counts once, and needs a known party" {
+  var port_call = planned_call()
+  consent = Consent { party: "Owner", reference: "mail", amount: 1 }
+  port_call.add_consent(consent)
+  expect port_call.add_consent(consent) fails :repeated(:consent, "mail")
+  expect port_call.receive(payment(each("Owner", "Hirer"), "tt1", 1)) fails :repeated(
+    :payment,
+    "tt1",
+  )
+  expect port_call.receive(payment("Port", "TT3", 1)) fails :unknown(:party, "Port")
+}
+
+test "the largest amounts are refused or counted exactly" {
+  most = Money.units(Int.max_value())
+  var port_call = planned_call()
+  expect port_call.receive(payment("Owner", "TT3", most)) fails :too_large
+  port_call.add_consent(Consent { party: "Owner", reference: "1", amount: most })
+  expect port_call.add_consent(Consent {
+    party: "Owner",
+    reference: "2",
+    amount: 1,
+  }) fails :too_large
+
+  port_call.add_actual(repair(most - 8000))
+  expect figures(port_call.draft())[0] == (most - 6000, 0, most - 8000)
+}
