@@ -89,3 +89,60 @@ test "the largest amounts are refused or counted exactly" {
   port_call.add_actual(repair(most - 8000))
   expect figures(port_call.draft())[0] == (most - 6000, 0, most - 8000)
 }
+
+// Each line of an account, with the change in the party's share.
+fn changes(account: Account) -> Text {
+  account.lines.map(line => "{line.cost.title} {line.share - line.share_before}").join(", ")
+}
+
+test "a late bill is charged only for how it differs from the tariff" {
+  var port_call = planned_call()
+  expect port_call.issue().map(each => (each.supplement, each.newly_charged))
+    == [(0, 2000), (0, 6000)]
+  port_call.add_bill(bill("1", [("B1", 5000)]))
+  accounts = port_call.issue()
+  expect accounts.map(each => (each.supplement, each.newly_charged)) == [(1, 0), (1, 200)]
+  expect accounts.map(changes) == ["", "berth 200.00"]
+  expect port_call.issue().all(each => each.newly_charged == 0 and each.lines.is_empty())
+}
+
+test "a late bill at the tariff's price is shown, and charges nothing" {
+  var port_call = planned_call()
+  _ = port_call.issue()
+  port_call.add_bill(bill("1", [("P1", 800)]))
+  owner = port_call.draft()[0]
+  expect changes(owner) == "provisions 0.00" and not owner.lines[0].cost.awaits_bill
+}
+
+test "a late bill gets no second tolerance, and a late consent releases it" {
+  var port_call = planned_call()
+  port_call.add_actual(repair(100))
+  _ = port_call.issue()
+  port_call.add_bill(bill("1", [("R1", 200)]))
+  expect figures(port_call.issue())[0] == (2150, 50, 150)
+  port_call.add_consent(Consent { party: "Owner", reference: "mail", amount: 50 })
+  owner = port_call.issue()[0]
+  expect owner.newly_charged == 50 and owner.unapproved == 0 and owner.lines.is_empty()
+}
+
+test "a corrected cause credits one party and charges the other" {
+  var port_call = planned_call()
+  port_call.add_actual(repair(100))
+  _ = port_call.issue()
+  port_call.correct_actual(Actual { ..repair(100), cause: "cargo" })
+  expect port_call.issue().map(changes) == ["repair -100.00", "repair 100.00"]
+}
+
+test "a refund comes only from the party's own credit on its last account" {
+  var port_call = planned_call()
+  port_call.add_bill(bill("1", [("B1", 4000)]))
+  _ = port_call.issue()
+  expect port_call.refund(payment("Owner", "R1", 0.01)) fails :refund_too_large("Owner", 0)
+  expect port_call.refund(payment("Hirer", "R1", 800.01)) fails :refund_too_large("Hirer", 800)
+
+  port_call.add_bill(bill("2", [("T1", 1300)]))
+  port_call.refund(payment("Hirer", "R1", 400))
+  expect port_call.refund(payment("Hirer", "R1", 400)) fails :repeated(:payment, "R1")
+  port_call.refund(payment("Hirer", "R2", 400))
+  expect figures(port_call.issue()) == [(2050, 0, 50), (5250, 0, 50)]
+}

@@ -9,33 +9,56 @@ import ./plan { Member, Role }
 pub data Account {
   party: Name,
   role: Role,
-  lines: List<Line>,
+  supplement: Size,   // 0 for the final account, and then 1, 2 and so on
+  lines: List<Line>,  // in a supplementary account, only those that have changed
   estimated: Amount,
   cost: Amount,  // all that's allocated to the party, which is `charged` plus `unapproved`
   tolerance: Amount,
   consented: Amount,
-  unapproved: Amount,  // held apart until the party consents
-  charged: Amount,
+  unapproved: Amount,    // held apart until the party consents
+  charged: Amount,       // for the whole call so far
+  newly_charged: Money,  // since the last account
   receipts: List<Receipt>,
   paid: Amount,
   balance: Money,  // due from the party, or due to it if it's negative
 }
 
-// The party's part in one cost.
-pub data Line { cost: Cost, estimated: Amount, share: Amount }
+// The party's part in one cost, and what that was on its last account.
+pub data Line { cost: Cost, estimated: Amount, share: Amount, share_before: Amount }
+
+// How many times accounts have been issued, and the allocation that the last ones showed.
+pub data Issued { count: Size = 0, portions: List<Portion> = [] }
 
 // Draws up the account of the party at this position. It's given no other party's ledger.
-pub fn account_of(party: Size, member: Member, ledger: Ledger, portions: [Portion]) -> Account {
-  claim result.cost == portions.sum(portion => portion.shares[party])
-  claim result.lines.sum(line => line.share) == result.cost
+pub fn account_of(
+  party: Size,
+  member: Member,
+  ledger: Ledger,
+  portions: [Portion],
+  issued: Issued,
+) -> Account {
+  require issued.portions.size <= portions.size
+  claim result.cost == borne_by(party, portions)
+  claim result.lines.sum(line => line.share - line.share_before)
+    == result.cost - borne_by(party, issued.portions)
   claim is_right_for(result, member, ledger)
 
   var lines = List<Line>(), cost: Amount = 0
-  for portion in portions {
+  for at, portion in portions {
+    invariant cost == borne_by(party, portions[..at])
+    invariant lines.sum(line => line.share - line.share_before)
+      == cost - borne_by(party, issued.portions[..min(at, issued.portions.size)])
+
     share = portion.shares[party]
-    estimated = portion.estimates[party]
     cost += share
-    if share > 0 or estimated > 0 { lines.push(Line { cost: portion.cost, estimated, share }) }
+    before = issued.portions.get(at)
+    if before == portion { continue }
+
+    estimated = portion.estimates[party]
+    share_before = if before is some(shown) { shown.shares[party] } else { 0 }
+    if estimated > 0 or share > 0 or share_before > 0 {
+      lines.push(Line { cost: portion.cost, estimated, share, share_before })
+    }
   }
 
   // The limits are taken off one at a time, since their sum might not fit in Money.
@@ -44,6 +67,7 @@ pub fn account_of(party: Size, member: Member, ledger: Ledger, portions: [Portio
   Account {
     party: member.name,
     role: member.role,
+    supplement: issued.count,
     lines,
     estimated: member.estimated,
     cost,
@@ -51,10 +75,15 @@ pub fn account_of(party: Size, member: Member, ledger: Ledger, portions: [Portio
     consented: ledger.consented,
     unapproved,
     charged,
+    newly_charged: charged - ledger.charged,
     receipts: ledger.receipts,
     paid: ledger.paid,
     balance: charged - ledger.paid,
   }
+}
+
+pub spec fn borne_by(party: Int, portions: [Portion]) -> Money {
+  portions.sum(portion => portion.shares.get(party) else 0)
 }
 
 // The party is charged its cost up to what it has accepted, the rest is held, and only its own
@@ -63,5 +92,6 @@ pub spec fn is_right_for(account: Account, member: Member, ledger: Ledger) -> Bo
   account.party == member.name
     and account.charged == min(account.cost, member.estimated + member.tolerance + ledger.consented)
     and account.charged + account.unapproved == account.cost
+    and account.newly_charged == account.charged - ledger.charged
     and account.balance == account.charged - ledger.receipts.sum(receipt => receipt.amount)
 }

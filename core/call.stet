@@ -1,6 +1,6 @@
 // A port call, from its estimate to its last account.
 
-import ./account { Account, account_of, is_right_for }
+import ./account { Account, Issued, account_of, borne_by, is_right_for }
 import ./allocation { Portion, allocate }
 import ./costs { Actual, Bill, Costs }
 import ./ledger { Consent, Ledger, Payment }
@@ -16,6 +16,7 @@ pub type PortCall {
   costs: Costs,
   ledgers: List<Ledger>,                 // in the order of the parties
   payment_references: Set<Key> = Set(),  // of all parties, so that two can't claim one transfer
+  issued: Issued = Issued {},
 }
   claim @ledgers.size == @plan.members.size
   claim every pub method {
@@ -44,10 +45,32 @@ pub fn PortCall.receive(edit self, payment: Payment) fails Problem {
   claim if succeeds { @has_moved(old self, payment.party, payment.amount, 0) }
 
   party = @plan.find_party(payment.party)
-  reference = key(payment.reference)
-  if @payment_references.has(reference) { fail Problem.repeated(:payment, payment.reference) }
+  reference = @unused_reference(payment)
   @ledgers[party].receive(payment)
   @payment_references.add(reference)
+}
+
+// Records money that was returned to a party.
+pub fn PortCall.refund(edit self, payment: Payment) fails Problem {
+  claim if succeeds { @has_moved(old self, payment.party, -payment.amount, 0) }
+
+  // What's left of the party's own money still covers its last account.
+  claim if succeeds {
+    every party, ledger in @ledgers {
+      if @plan.is_called(party, payment.party) { ledger.paid >= ledger.charged }
+    }
+  }
+
+  party = @plan.find_party(payment.party)
+  reference = @unused_reference(payment)
+  @ledgers[party].refund(payment)
+  @payment_references.add(reference)
+}
+
+fn PortCall.unused_reference(self, payment: Payment) -> Key fails Problem {
+  reference = key(payment.reference)
+  if @payment_references.has(reference) { fail Problem.repeated(:payment, payment.reference) }
+  reference
 }
 
 pub fn PortCall.add_consent(edit self, consent: Consent) fails Problem {
@@ -67,18 +90,42 @@ spec fn PortCall.has_moved(
 ) -> Bool {
   identical(@plan, before.plan)
     and identical(@costs, before.costs)
+    and identical(@issued, before.issued)
     and @ledgers.size == before.ledgers.size
     and every party, ledger in @ledgers {
       if before.plan.is_called(party, name) {
         ledger.paid == before.ledgers[party].paid + paid
           and ledger.consented == before.ledgers[party].consented + consented
+          and ledger.charged == before.ledgers[party].charged
       } else {
         identical(ledger, before.ledgers[party])
       }
     }
 }
 
-// Each party's account as things stand, with the owner's first.
+// Returns each party's account, with the owner's first. They're the final accounts the first time,
+// and supplementary ones after that.
+pub fn PortCall.issue(edit self) -> List<Account> {
+  claim (old self).is_accounted_for_by(result)
+  claim identical(@plan, old @plan) and identical(@costs, old @costs)
+
+  // The next account starts from this one.
+  claim every party, account in result {
+    @ledgers[party].charged == account.charged
+      and borne_by(party, @issued.portions) == account.cost
+      and @ledgers[party].paid == (old @ledgers)[party].paid
+      and @ledgers[party].consented == (old @ledgers)[party].consented
+  }
+
+  proof @costs.records_add_up()
+  portions = allocate(@plan, @costs.records)
+  accounts = @accounts_from(portions)
+  for party, account in accounts { @ledgers[party].set_charged(account.charged) }
+  @issued = Issued { count: @issued.count + 1, portions }
+  accounts
+}
+
+// The accounts that `issue` would return now.
 pub fn PortCall.draft(self) -> List<Account> {
   claim @is_accounted_for_by(result)
 
@@ -93,6 +140,8 @@ spec fn PortCall.is_accounted_for_by(self, accounts: [Account]) -> Bool {
     and accounts.sum(account => account.cost) == @costs.total()
     and every party, account in accounts {
       is_right_for(account, @plan.members[party], @ledgers[party])
+        and account.lines.sum(line => line.share - line.share_before)
+          == account.cost - borne_by(party, @issued.portions)
     }
 }
 
@@ -100,12 +149,13 @@ fn PortCall.accounts_from(self, portions: [Portion]) -> List<Account> {
   proved require every portion in portions { portion.shares.size == @ledgers.size }
   proved require portions.sum(portion => portion.cost.actual) == @costs.total()
   claim @is_accounted_for_by(result)
+  claim every party, account in result { account.cost == borne_by(party, portions) }
 
   var accounts = List<Account>()
   for party, ledger in @ledgers {
     invariant accounts.sum(account => account.cost) == shared_among(portions, party)
 
-    accounts.push(account_of(party, @plan.members[party], ledger, portions))
+    accounts.push(account_of(party, @plan.members[party], ledger, portions, @issued))
     proof one_more_party(portions, party)
   }
 
@@ -125,7 +175,7 @@ spec fn shared_among(portions: [Portion], parties: Int) -> Money {
 proof fn one_more_party(portions: [Portion], party: Int) {
   require every portion in portions { 0 <= party < portion.shares.size }
   claim shared_among(portions, party + 1)
-    == shared_among(portions, party) + portions.sum(portion => portion.shares[party])
+    == shared_among(portions, party) + borne_by(party, portions)
 
   if portions.size > 0 { one_more_party(portions[..portions.size - 1], party) }
 }

@@ -1,7 +1,7 @@
-// What one party has paid and consented to. Each party has a ledger of its own, and nothing moves
-// between them.
+// What one party has paid, consented to and been charged. Each party has a ledger of its own, and
+// nothing moves between them.
 
-import ./money { Amount, Money }
+import ./money { Amount, Money, excess }
 import ./name { Key, Name, key }
 import ./problem { Problem }
 
@@ -12,13 +12,14 @@ pub data Payment { party: Name, reference: Name, amount: Positive }
 // A party's acceptance of this much more overrun, beyond its tolerance and its earlier consents.
 pub data Consent { party: Name, reference: Name, amount: Positive }
 
-// A payment as an account lists it.
+// A payment as an account lists it. A refund is negative.
 pub data Receipt { reference: Name, amount: Money }
 
 pub type Ledger {
   pub readonly receipts: List<Receipt> = [],
   pub readonly paid: Amount = 0,
   pub readonly consented: Amount = 0,
+  pub readonly charged: Amount = 0,  // on its last account
   consent_references: Set<Key> = Set(),
 }
   claim @paid == @receipts.sum(receipt => receipt.amount)
@@ -29,6 +30,17 @@ pub fn Ledger.receive(edit self, payment: Payment) fails Problem {
   @paid = @paid.checked_add(payment.amount) else fail Problem.too_large
   @receipts.push(Receipt { reference: payment.reference, amount: payment.amount })
 }
+
+// The limit comes from the last account and not from today's costs, since a refund may be on its
+// way when a late bill arrives. Paying out more would spend the other parties' money.
+pub fn Ledger.refund(edit self, payment: Payment) fails Problem {
+  credit = excess(@paid, @charged)
+  if payment.amount > credit { fail Problem.refund_too_large(payment.party, credit) }
+  @paid -= payment.amount
+  @receipts.push(Receipt { reference: payment.reference, amount: -payment.amount })
+}
+
+pub fn Ledger.set_charged(edit self, charged: Amount) { @charged = charged }
 
 pub fn Ledger.add_consent(edit self, consent: Consent) fails Problem {
   reference = key(consent.reference)

@@ -1,5 +1,7 @@
 // The reasons why terms or an entry can be refused.
 
+import ./money { Amount }
+
 pub table Subject | noun: Str {
   party           | "party"
   tariff          | "tariff"
@@ -21,6 +23,7 @@ pub type Problem =
   | already_billed(id: Text)
   | not_billed(id: Text)
   | credit_too_large(id: Text)
+  | refund_too_large(party: Text, credit: Amount)
   | too_large
 
 pub Problem is Shown {
@@ -34,6 +37,7 @@ pub Problem is Shown {
       :already_billed(id) => "'{id}' has been billed already, so only an adjustment can change it"
       :not_billed(id) => "'{id}' has no bill to adjust"
       :credit_too_large(id) => "'{id}' would be credited with more than was billed for it"
+      :refund_too_large(party, credit) => "'{party}' has only {credit} to be refunded"
       :too_large => "an amount or a total is too large to count in cents"
     }
   }
