@@ -1,0 +1,87 @@
+// These tests run the real main on a simulated machine.
+import server/scenarios { CommandResult, run_command }
+
+const demo_bytes: [u8] = embed "../../demo/colombo.json"
+
+fn demo() -> Text { demo_bytes.utf8_lossy() }
+
+fn with_tool(scene: fn()) {
+  scenarios.run(main, autostart: false, files: [("call.json", demo())], scene)
+}
+
+// The demo, with one more entry at its end.
+fn demo_and(entry: Str) -> Text { demo().replace("\n  ]\n}", ",{entry}]}") }
+
+// Each account's party, what's held from it, and its balance.
+fn balances(arguments: Str, input: Str = "") -> List<Text> {
+  output = run_command(arguments, input: input).stdout
+  json.decode<List<Round>>(output).flat_map(round => round.accounts.map(account => {
+    "{account.party} {account.unapproved} {account.balance}{if round.is_draft { " draft" } else { "" }}"
+  }))
+}
+
+test "the latest accounts are printed, or all of one party's" with scenarios {
+  with_tool(() => {
+    expect balances("call.json")
+      == ["Serendib Shipping 275.94 250.00", "Baltic Charter 0.00 33.33", "Kandy Tea 33.33 1700.00"]
+    expect balances("call.json --all --party 'kandy tea'")
+      == ["Kandy Tea 1340.00 360.00", "Kandy Tea 33.33 1700.00"]
+  })
+}
+
+test "entries after the last issue make a draft" with scenarios {
+  correction = `{"type":"correction","id":"tug-2","service":"towage","cause":"weather"}`
+  with_tool(() => {
+    expect balances("", demo_and(correction)) == [
+      "Serendib Shipping 0.00 25.94 draft",
+      "Baltic Charter 0.00 283.33 draft",
+      "Kandy Tea 283.33 1700.00 draft",
+    ]
+  })
+}
+
+fn refusal(input: Str) -> Text {
+  outcome = run_command("", input: input)
+  expect outcome.exit_code == 1 and outcome.stdout == ""
+  outcome.stderr.trim_prefix("portcall: ").trim_end()
+}
+
+fn tug_bill(number: Str, amount: Str, more: Str = "") -> Text {
+  demo_and(
+    `{"type":"bill","vendor":"Harbour Tugs","number":"`
+      + number
+      + `","charges":[{"id":"tug-1","amount":`
+      + amount
+      + "}]{more}}"
+  )
+}
+
+test "a mistake in the journal is reported with its place, and no account is printed"
+    with scenarios {
+  with_tool(() => {
+    expect refusal(tug_bill("t-19", "1"))
+      == "entries[17]: the bill 'Harbour Tugs (t-19)' has been entered already"
+    expect refusal(tug_bill("T-20", "1"))
+      == "entries[17]: 'tug-1' has been billed already, so only an adjustment can change it"
+    expect refusal(tug_bill("T-20", "-1200.01", `,"is_adjustment":true`))
+      == "entries[17]: 'tug-1' would be credited with more than was billed for it"
+    expect refusal(demo().replace("498.99", "499"))
+      == "entries[13]: 'Baltic Charter' has only 498.99 to be refunded"
+    expect refusal(demo().replace(`"crew"}`, `"crow"}`))
+      == "terms: there's no heading called 'crow'"
+    expect refusal(tug_bill("T-20", "1.005"))
+      == `"entries[17].charges[0].amount": must have at most 2 digits after the point`
+    expect refusal(demo().replace(`"cause"`, `"cuase"`))
+      == `"entries[6]": line 47: cuase isn't allowed here. Did you mean cause?`
+    expect refusal(demo().replace("2200", "-2200")) == `"entries[0].amount": must be at least 0`
+  })
+}
+
+test "a missing file or an unknown party exits with 2" with scenarios {
+  with_tool(() => {
+    expect run_command("x")
+      == CommandResult { exit_code: 2, stderr: "portcall: \"x\": no such file or folder\n" }
+    expect run_command("call.json --party Port")
+      == CommandResult { exit_code: 2, stderr: "portcall: there's no party called 'Port'\n" }
+  })
+}
