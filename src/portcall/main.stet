@@ -7,15 +7,17 @@ import json
 import system
 import unicode
 import ./journal { Refused, Round }
+import ./statement { statement }
 
 // Prints the latest accounts of a port call.
 data Options {
   file: cli.File?,  // the call's journal, in JSON (default: standard input)
   party: Text?,     // print only this party's accounts
   all: Bool,        // print the earlier accounts too
+  as_json: Bool,    // print JSON in place of text
 }
 
-Options is cli.Cli { file as "FILE", party as "--party NAME" }
+Options is cli.Cli { file as "FILE", party as "--party NAME", as_json as "--json" }
 
 data UnknownParty { name: Text }
 
@@ -28,6 +30,10 @@ fn chosen(take rounds: List<Round>, options: Options) -> List<Round> {
   }
 
   rounds
+}
+
+fn text_of(rounds: [Round]) -> Text {
+  rounds.flat_map(round => round.accounts.map(account => statement(round, account))).join("\n\n")
 }
 
 fn report(exit_code: u8, message: Str) -> u8 {
@@ -48,7 +54,7 @@ fn main() -> u8 {
     }
   }
 
-  output = json.pretty(json.encode(rounds)) + "\n"
+  output = if options.as_json { json.pretty(json.encode(rounds)) + "\n" } else { text_of(rounds) }
   io.with_stdout(add => add(output)) catch e { return report(3, "the output is incomplete: {e}") }
   0
 }

@@ -14,7 +14,7 @@ fn demo_and(entry: Str) -> Text { demo().replace("\n  ]\n}", ",{entry}]}") }
 
 // Each account's party, what's held from it, and its balance.
 fn balances(arguments: Str, input: Str = "") -> List<Text> {
-  output = run_command(arguments, input: input).stdout
+  output = run_command("--json {arguments}", input: input).stdout
   json.decode<List<Round>>(output).flat_map(round => round.accounts.map(account => {
     "{account.party} {account.unapproved} {account.balance}{if round.is_draft { " draft" } else { "" }}"
   }))
@@ -83,5 +83,26 @@ test "a missing file or an unknown party exits with 2" with scenarios {
       == CommandResult { exit_code: 2, stderr: "portcall: \"x\": no such file or folder\n" }
     expect run_command("call.json --party Port")
       == CommandResult { exit_code: 2, stderr: "portcall: there's no party called 'Port'\n" }
+  })
+}
+
+const demo_statements: [u8] = embed "golden/colombo.txt"
+
+test "the demo's statements, with the final and the supplementary accounts" with scenarios {
+  with_tool(() => {
+    expect run_command("call.json --all") == CommandResult { stdout: demo_statements.utf8_lossy() }
+  })
+}
+
+test "a draft says so, and a name can't forge a line of a statement" with scenarios {
+  journal =
+    demo_and(`{"type":"payment","party":"Kandy Tea","reference":"x\nDue to you 9","amount":1}`)
+  with_tool(() => {
+    text = run_command(
+      "--party 'Kandy Tea'",
+      input: journal.replace("voyage 12", `\nDue to you 9`),
+    ).stdout
+    expect text.starts_with("DRAFT: Supplementary account 2 for Kandy Tea (hirer)\n")
+    expect text.contains("\nNo costs have changed.\n") and not text.contains("\nDue to you")
   })
 }
