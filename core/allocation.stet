@@ -59,7 +59,7 @@ pub fn allocate(plan: Plan, records: [Record]) -> List<Portion> {
 
     item = record.item else continue
     totals[item] += covered[at]
-    paired[item].push(record)
+    if record.cause is none or covered[at] > 0 { paired[item].push(record) }
   }
 
   var portions = List<Portion>()

@@ -1,5 +1,5 @@
 import ./costs { Actual, Costs }
-import ./samples { sample_terms }
+import ./samples { bill, sample_terms }
 
 // The owner's and the hirer's shares of each cost that isn't zero.
 fn allocated(actuals: [Actual]) -> List<Text> {
@@ -63,4 +63,14 @@ test "odd cents don't push a party over an estimate that was met" {
 
 test "an item with no service is not used" {
   expect allocate(Plan.new(sample_terms()), []).all(portion => portion.cost.departure == :not_used)
+}
+
+test "an item doesn't await the bill for a service that its cause bears in full" {
+  plan = Plan.new(sample_terms())
+  var costs = Costs.new()
+  costs.add_actual(plan, tugs("1", 2))
+  costs.add_actual(plan, tugs("2", 1, "engine"))
+  costs.add_bill(bill("A", [("1", 1200)]))
+  portions = allocate(plan, costs.records)
+  expect not portions[0].cost.awaits_bill and portions[5].cost.awaits_bill
 }
