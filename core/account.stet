@@ -90,6 +90,10 @@ pub spec fn borne_by(party: Int, portions: [Portion]) -> Money {
 // payments count toward the balance.
 pub spec fn is_right_for(account: Account, member: Member, ledger: Ledger) -> Bool {
   account.party == member.name
+    and account.estimated == member.estimated
+    and account.tolerance == member.tolerance
+    and account.consented == ledger.consented
+    and account.paid == ledger.paid
     and account.charged == min(account.cost, member.estimated + member.tolerance + ledger.consented)
     and account.charged + account.unapproved == account.cost
     and account.newly_charged == account.charged - ledger.charged

@@ -22,6 +22,11 @@ pub type PortCall {
   claim every pub method {
     if fails { identical(self, old self) }
   }
+  claim every pub method { identical(@plan, old @plan) }
+  claim every pub method except [add_bill] { identical(@costs.bills, old @costs.bills) }
+  claim every pub method except [receive, refund, add_consent, issue] {
+    identical(@ledgers, old @ledgers) and identical(@issued, old @issued)
+  }
 
 pub fn PortCall.new(terms: Terms) -> PortCall fails Problem {
   plan = Plan.new(terms)
@@ -38,7 +43,14 @@ pub fn PortCall.correct_actual(edit self, actual: Actual) fails Problem {
   @costs.correct_actual(@plan, actual)
 }
 
-pub fn PortCall.add_bill(edit self, bill: Bill) fails Problem { @costs.add_bill(bill) }
+// Records a vendor's bill or adjustment, whether it comes before the final accounts or after them.
+pub fn PortCall.add_bill(edit self, bill: Bill) fails Problem {
+  claim if succeeds {
+    @costs.bills.values() == (old @costs.bills).values() + [bill]
+  }
+
+  @costs.add_bill(bill)
+}
 
 // Records money from a party, whether it's an advance or settles an account.
 pub fn PortCall.receive(edit self, payment: Payment) fails Problem {
@@ -79,6 +91,10 @@ pub fn PortCall.add_consent(edit self, consent: Consent) fails Problem {
   @ledgers[@plan.find_party(consent.party)].add_consent(consent)
 }
 
+pub spec fn PortCall.is_party(self, position: Int, name: Str) -> Bool {
+  @plan.is_called(position, name)
+}
+
 // The named party has paid and consented to this much more than before. No cost has changed, and
 // nor has any other party's ledger.
 spec fn PortCall.has_moved(
@@ -107,6 +123,10 @@ spec fn PortCall.has_moved(
 // and supplementary ones after that.
 pub fn PortCall.issue(edit self) -> List<Account> {
   claim (old self).is_accounted_for_by(result)
+  claim every party, account in result {
+    account.cost == borne_by(party, allocate(@plan, @costs.records))
+  }
+
   claim identical(@plan, old @plan) and identical(@costs, old @costs)
 
   // The next account starts from this one.
@@ -128,6 +148,9 @@ pub fn PortCall.issue(edit self) -> List<Account> {
 // The accounts that `issue` would return now.
 pub fn PortCall.draft(self) -> List<Account> {
   claim @is_accounted_for_by(result)
+  claim every party, account in result {
+    account.cost == borne_by(party, allocate(@plan, @costs.records))
+  }
 
   proof @costs.records_add_up()
   @accounts_from(allocate(@plan, @costs.records))

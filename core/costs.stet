@@ -57,6 +57,9 @@ pub type Costs {
   // Each cent on a bill has gone to exactly one service.
   claim billed_in(@records) == charged_by(@bills.values())
 
+  // Each bill is kept under its own vendor and number, so none is there twice.
+  claim every identity, bill in @bills { identity == bill.identity() }
+
 spec fn billed_in(records: [Record]) -> Money { records.sum(record => record.billed else 0) }
 
 spec fn unbilled_in(records: [Record]) -> Money {
