@@ -1,0 +1,42 @@
+#!/bin/sh
+# Runs the built command on a call far larger than a real one, and checks that the accounts add up.
+set -e
+python3 - "$PROGRAM" <<'END'
+import json, subprocess, sys
+from decimal import Decimal
+
+count = 20_000
+names = ["Owner"] + [f"Hirer {n}" for n in range(6)]
+parties = [{"name": name, "tolerance": {"percent": 10}} for name in names]
+terms = {
+    "estimate": [{"service": f"s{n}", "price": 100, "heading": "port"} for n in range(count)],
+    "agreement": {
+        "owner": parties[0],
+        "hirers": parties[1:],
+        "headings": {"port": {name: at + 1 for at, name in enumerate(names)}},
+        "causes": {"weather": {name: 1 for name in names}},
+    },
+}
+
+entries, billed = [], 0
+for n in range(count):
+    entries.append({"type": "payment", "party": names[n % 7], "reference": f"p{n}", "amount": 90})
+    entries.append({"type": "actual", "id": f"{n}", "service": f"s{n}", "price": 101, "cause": "weather"})
+for n in range(count):
+    if n % (count // 4) == 0:
+        entries.append({"type": "issue"})
+    billed += 90 + n % 61
+    charges = [{"id": f"{n}", "amount": 90 + n % 61}]
+    entries.append({"type": "bill", "vendor": "Port", "number": f"{n}", "charges": charges})
+entries.append({"type": "issue"})
+journal = json.dumps({"call": "Large", "currency": "USD", "terms": terms, "entries": entries})
+
+def run(*options):
+    return subprocess.run([sys.argv[1], *options], input=journal, text=True, stdout=subprocess.PIPE, check=True).stdout
+
+accounts = json.loads(run("--json"), parse_float=Decimal)[0]["accounts"]
+assert sum(account["charged"] + account["unapproved"] for account in accounts) == billed
+assert sum(account["paid"] for account in accounts) == 90 * count
+assert all(account["charged"] <= account["estimated"] * Decimal("1.1") for account in accounts)
+assert run("--all").count("Total charged") == 5 * len(names)
+END
