@@ -13,3 +13,15 @@
 4. I'm never charged more than my estimate, my tolerance and what I've consented to. The rest is held apart, and isn't passed to anyone else.
 5. I pay nothing toward a cost that the agreement gives me no share of.
 6. A supplementary account charges me only what has changed since my last account.
+
+## Other rules
+- Names, ids and references match whatever their case, or spaces at either end.
+- Shares are whole-number weights. Odd cents go to the largest remainders, and on a tie to the owner and then the hirers in order. An estimated item's services are added up before they're divided.
+- A tariff's price is rounded once, with half a cent going up. Its steps and its minimum apply to each actual service by itself, and a quantity of 0 costs nothing, which is how a service is called off.
+- A tolerance is the greater of `percent` of the party's estimate, rounded down, and `at_least`. It's for the whole call, and isn't given again for a supplementary account.
+- Services with no cause use up an item's planned quantity first. Those with a cause get what's left, in the order they were entered.
+- A cause bears a higher price as well as a higher quantity. If only part of a service is due to the cause, enter it as two.
+- A service has one bill, which may have several charges for it. Anything later is an adjustment, and can't take it below zero.
+- A payment's or a refund's reference is used once in a call, and a consent's once for each party.
+- A refund is at most what the party has paid less the charge on its last account. Before the final account, that's all that it has paid. Nothing is kept back for an unapproved amount.
+- Every party gets an account at each issue. It lists only the costs that the party shares or used to share, and a supplementary one only those whose amount or bills have changed.
