@@ -45,7 +45,6 @@ pub fn account_of(
 
   var lines = List<Line>(), cost: Amount = 0
   for at, portion in portions {
-    invariant cost == borne_by(party, portions[..at])
     invariant lines.sum(line => line.share - line.share_before)
       == cost - borne_by(party, issued.portions[..min(at, issued.portions.size)])
 

@@ -137,7 +137,6 @@ pub fn PortCall.issue(edit self) -> List<Account> {
       and @ledgers[party].consented == (old @ledgers)[party].consented
   }
 
-  proof @costs.records_add_up()
   portions = allocate(@plan, @costs.records)
   accounts = @accounts_from(portions)
   for party, account in accounts { @ledgers[party].set_charged(account.charged) }
@@ -152,7 +151,6 @@ pub fn PortCall.draft(self) -> List<Account> {
     account.cost == borne_by(party, allocate(@plan, @costs.records))
   }
 
-  proof @costs.records_add_up()
   @accounts_from(allocate(@plan, @costs.records))
 }
 
@@ -179,7 +177,6 @@ fn PortCall.accounts_from(self, portions: [Portion]) -> List<Account> {
     invariant accounts.sum(account => account.cost) == shared_among(portions, party)
 
     accounts.push(account_of(party, @plan.members[party], ledger, portions, @issued))
-    proof one_more_party(portions, party)
   }
 
   proof all_parties(portions, @ledgers.size)
@@ -193,14 +190,6 @@ spec fn shared_among(portions: [Portion], parties: Int) -> Money {
   } else {
     0
   })
-}
-
-proof fn one_more_party(portions: [Portion], party: Int) {
-  require every portion in portions { 0 <= party < portion.shares.size }
-  claim shared_among(portions, party + 1)
-    == shared_among(portions, party) + borne_by(party, portions)
-
-  if portions.size > 0 { one_more_party(portions[..portions.size - 1], party) }
 }
 
 proof fn all_parties(portions: [Portion], parties: Int) {

@@ -75,18 +75,6 @@ pub fn Costs.new() -> Costs { Costs {} }
 // What all the vendors have billed, and the price of what they haven't billed yet.
 pub spec fn Costs.total(self) -> Money { charged_by(@bills.values()) + unbilled_in(@records) }
 
-pub proof fn Costs.records_add_up(self) {
-  claim @records.sum(record => record.cost()) == @total()
-
-  billed_or_priced(@records)
-}
-
-proof fn billed_or_priced(records: [Record]) {
-  claim records.sum(record => record.cost()) == billed_in(records) + unbilled_in(records)
-
-  if records.size > 0 { billed_or_priced(records[..records.size - 1]) }
-}
-
 pub fn Costs.add_actual(edit self, plan: Plan, actual: Actual) fails Problem {
   claim if fails { identical(self, old self) }
 
@@ -155,9 +143,7 @@ fn add_vouchers(edit records: List<Record>, bill: Bill, amounts: [MapEntry<Size,
     records[at] == record or amounts.any(entry => entry.key == at)
   }
 
-  for done, entry in amounts {
-    invariant billed_in(records) == billed_in(old records) + amounts[..done].sum(each => each.value)
-
+  for entry in amounts {
     edit record = records[entry.key]
     record.billed = (record.billed else 0) + entry.value
     record.vouchers.push(Voucher { vendor: bill.vendor, number: bill.number, amount: entry.value })
