@@ -77,6 +77,7 @@ pub spec fn Costs.total(self) -> Money { charged_by(@bills.values()) + unbilled_
 
 pub fn Costs.add_actual(edit self, plan: Plan, actual: Actual) fails Problem {
   claim if fails { identical(self, old self) }
+  claim every at, record in old @records { @records[at].billed == record.billed }
 
   if @record_at.has(key(actual.id)) { fail Problem.repeated(:service, actual.id) }
   record = paired(plan, actual)
@@ -88,6 +89,7 @@ pub fn Costs.add_actual(edit self, plan: Plan, actual: Actual) fails Problem {
 // Replaces the service that has this id, and keeps its bills.
 pub fn Costs.correct_actual(edit self, plan: Plan, actual: Actual) fails Problem {
   claim if fails { identical(self, old self) }
+  claim every at, record in old @records { @records[at].billed == record.billed }
 
   at = @find(actual.id)
   corrected = paired(plan, actual)

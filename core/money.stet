@@ -34,3 +34,9 @@ test divide {
   0.01, [0, 1, 1]  => [0, 0.01, 0]
   100.01, [30, 70] => [30.00, 70.01]
 }
+
+test "the largest amount can be divided by the largest weights" {
+  most = Int.max_value()
+  expect divide(Money.units(most), [most, most]).map(share => share.units)
+    == [most / 2 + 1, most / 2]
+}
