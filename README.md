@@ -2,7 +2,7 @@
 A library that turns a ship's prepaid port estimate into a final account for its owner and each hirer. It pairs actual services with the estimate, gives each added cost to its cause, holds overruns until they have consent, and issues supplementary accounts when bills come late.
 
 ## The library
-Add it with `stet add DIR scope/portcall`. demo/main.stet is a whole program, which does this:
+Add it with `stet add DIR scope/portcall`, and write `import scope/portcall`. demo/main.stet is a whole program, which does this:
 
     var call = PortCall.new(terms())  // the tariffs, the estimate and the agreement
     call.receive(Payment { party: "Hirer", reference: "TT-1", amount: 1200 })
