@@ -75,6 +75,20 @@ test "a payment or a consent counts once, and needs a known party" {
   expect port_call.receive(payment("Port", "TT3", 1)) fails :unknown(:party, "Port")
 }
 
+test "a consent that comes again releases nothing more, however it's typed" {
+  var port_call = planned_call()
+  port_call.add_actual(repair(1000))
+  port_call.add_consent(Consent { party: "Owner", reference: "e-mail", amount: 400 })
+  again = Consent {
+    party: each("Owner", "OWNER"),
+    reference: each("E-MAIL", " e-mail "),
+    amount: 400,
+  }
+
+  expect port_call.add_consent(again) fails :repeated(:consent, _)
+  expect figures(port_call.draft())[0] == (2550, 450, 550)
+}
+
 test "the largest amounts are refused or counted exactly" {
   most = Money.units(Int.max_value())
   var port_call = planned_call()

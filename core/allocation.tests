@@ -31,6 +31,15 @@ test "a cause bears the hours beyond the estimate, at their higher rate" {
     == ["berth, as estimated: [0.00, 4800.00]", "berth, extra: [1800.00, 0.00]"]
 }
 
+test "a fraction of the planned hours is covered by its part of the estimate" {
+  stay = Actual { id: "1", service: "berth", quantity: 47.5 }
+  delay = Actual { id: "2", service: "berth", quantity: 2, cause: "engine" }
+  expect allocated([stay, delay])
+    == ["berth, as estimated: [0.00, 4800.00]", "berth, extra: [150.00, 0.00]"]
+  expect allocated([Actual { ..stay, cause: "engine", price: 5000 }])
+    == ["berth, under estimate: [0.00, 4750.00]", "berth, extra: [250.00, 0.00]"]
+}
+
 test "a cause bears a higher price, and gets nothing from a lower one" {
   expect allocated([tugs("1", 1, "cargo", 900)]) == [
     "towage (arrival), under estimate: [300.00, 300.00]",
@@ -73,4 +82,16 @@ test "an item doesn't await the bill for a service that its cause bears in full"
   costs.add_bill(bill("A", [("1", 1200)]))
   portions = allocate(plan, costs.records)
   expect not portions[0].cost.awaits_bill and portions[5].cost.awaits_bill
+}
+
+test "an item awaits a bill until the last of its services is billed" {
+  plan = Plan.new(sample_terms())
+  var costs = Costs.new()
+  costs.add_actual(plan, tugs("1", 1))
+  costs.add_actual(plan, tugs("2", 1))
+  (first, last) = each(("1", "2"), ("2", "1"))
+  costs.add_bill(bill("A", [(first, 600)]))
+  expect allocate(plan, costs.records)[0].cost.awaits_bill
+  costs.add_bill(bill("B", [(last, 600)]))
+  expect not allocate(plan, costs.records)[0].cost.awaits_bill
 }

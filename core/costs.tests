@@ -36,6 +36,21 @@ test "a bill that comes again is refused, under its own number or a new one" {
   expect costs.each_cost() == [1200, 5100]
 }
 
+test "a debit note that comes again is refused, however its vendor and number are typed" {
+  var costs = sample_costs()
+  costs.add_bill(bill("1", [("T1", 1200)]))
+  note = Bill { ..bill("D1", [("T1", 50)]), vendor: "Harbour Tugs", is_adjustment: true }
+  costs.add_bill(note)
+  again = Bill {
+    ..note,
+    vendor: each("Harbour Tugs", "HARBOUR TUGS", " harbour tugs "),
+    number: each("D1", "d1 "),
+  }
+
+  expect costs.add_bill(again) fails :repeated(:bill, _)
+  expect costs.each_cost() == [1250, 5100]
+}
+
 test "two vendors may use one number" {
   var costs = sample_costs()
   costs.add_bill(bill("1", [("T1", 1)]))

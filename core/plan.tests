@@ -34,6 +34,12 @@ test "an item needs a name of its own, a heading and a price" {
   expect Plan.new(with_item(Item { service: "water", heading: "crew" })) fails :no_price("water")
 }
 
+test "an item's own heading counts, even if another has its service's name" {
+  plan = Plan.new(with_item(Item { service: "berth", occasion: "repairs", heading: "crew" }))
+  expect plan.items[4].weights == [1, 0]
+  expect plan.members.map(member => member.estimated) == [2100, 6000]
+}
+
 test "an estimate that's too large to add up is refused" {
   huge = Item { service: "berth", occasion: "again", price: Money.units(Int.max_value()) }
   expect Plan.new(with_item(huge)) fails :too_large
