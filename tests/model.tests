@@ -10,6 +10,18 @@ type Who = owner | time_hirer | voyage_hirer
 type Why = engine | weather
 type Work = tugs | berth | repair  // The estimate has the first two.
 type Id = a | b | c | d
+type Vendor = port | chandler
+
+// The model never sees how a name was typed, so that can't change its answers.
+type Spelling = plain | capitals | padded
+
+fn Spelling.typed(self, name: Str) -> Text {
+  match self {
+    :plain => name
+    :capitals => name.upper_ascii()
+    :padded => " {name}  "
+  }
+}
 
 type Cents = Int where 0 <= it <= 5000
 type Few = Int where 0 <= it <= 4
@@ -19,17 +31,36 @@ type Split = [Few; 3] where it.any(weight => weight > 0)
 data World { splits: [Split; 4], estimates: [Cents; 2], percents: [Few; 3], floor: Cents }
 data Job { id: Id, work: Work, quantity: Few, price: Cents?, why: Why? }
 
+// A bill, or a credit or debit note. It may charge for one service more than once. Its number is
+// new, unless it's given one of a few that others may have too.
+data Invoice { vendor: Vendor, number: Few?, entries: Entries, is_note: Bool }
+data Entry { id: Id, cents: Cents, is_credit: Bool }
+type Entries = List<Entry> where 1 <= it.size <= 3
+
+// Money or a consent. Its reference is chosen as an invoice's number is.
+data Slip { who: Who, cents: Cents, reference: Few? }
+
 type Action =
   | enter(Job)
   | correct(Job)
-  | bill(number: Few, Id, Cents)
-  | credit(number: Few, Id, Cents)
-  | pay(Who, Cents)
-  | refund(Who, Cents)
-  | consent(Who, Cents)
+  | bill(Invoice)
+  | pay(Slip)
+  | refund(Slip)
+  | consent(Slip)
   | issue
 
-type Actions = List<Action> where it.size <= 40
+// Besides any action, a step can bill every service that has no bill, adjust one that has, or send
+// an earlier action again. Few generated actions would do those by chance.
+type Move =
+  | act(Action)
+  | bill_the_rest(Vendor, Cents)
+  | adjust(Vendor, Cents, is_credit: Bool)
+  | again(back: Few)
+
+type Moves = List<(Move, Spelling)> where it.size <= 40
+
+// An action, with the number or reference that it was first sent under.
+data Sent { action: Action, reference: Int }
 
 const planned_quantity = 3
 const cents_each = 333  // Every tariff has this rate.
@@ -37,8 +68,9 @@ const cents_each = 333  // Every tariff has this rate.
 type Model {
   world: World,
   jobs: List<Job> = [],
-  billed: Map<Id, Int> = Map(),
-  numbers: List<Int> = [],
+  invoices: List<(Invoice, Int)> = [],
+  transfers: List<Int> = [],
+  consents: List<(Who, Int)> = [],
   paid: [Int; 3] = [0; 3],
   consented: [Int; 3] = [0; 3],
   last_charged: [Int; 3] = [0; 3],
@@ -63,8 +95,25 @@ fn share_of(cents: Int, split: Split, party: Int) -> Int {
   shares[party]
 }
 
+// This is a cent more than the slip says, so that none is for nothing.
+fn Slip.amount(self) -> Int { @cents + 1 }
+
+fn Entry.amount(self) -> Int {
+  if @is_credit { -@cents } else { @cents }
+}
+
+fn Invoice.total_for(self, id: Id) -> Int? {
+  entries = @entries.filter(entry => entry.id == id)
+  if entries.is_empty() { none } else { entries.sum(entry => entry.amount()) }
+}
+
+fn Model.billed(self, id: Id) -> Int? {
+  totals = @invoices.filter_map(((invoice, _)) => invoice.total_for(id))
+  if totals.is_empty() { none } else { totals.sum() }
+}
+
 fn Model.cost_of(self, job: Job) -> Int {
-  @billed.get(job.id) else job.price else job.quantity * cents_each
+  @billed(job.id) else job.price else job.quantity * cents_each
 }
 
 fn Model.cost(self, party: Int) -> Int {
@@ -102,34 +151,43 @@ fn Model.charged(self, party: Int) -> Int {
 }
 
 // Returns whether the action is accepted.
-fn Model.apply(edit self, action: Action) -> Bool {
-  match action {
+fn Model.apply(edit self, sent: Sent) -> Bool {
+  match sent.action {
     :enter(job) | :correct(job) => {
       at = @jobs.find_where(each => each.id == job.id)
       if job.work == :repair and job.why is none { return false }
-      if (at is none) != (action is :enter(_)) { return false }
+      if (at is none) != (sent.action is :enter(_)) { return false }
       if at is some(found) { @jobs[found] = job } else { @jobs.push(job) }
     }
-    :bill(number, id, cents) => {
-      if @numbers.has(number) or @billed.has(id) or not @jobs.any(job => job.id == id) {
+    :bill(invoice) => {
+      if @invoices.any(
+        ((other, number)) => other.vendor == invoice.vendor and number == sent.reference
+      ) {
         return false
       }
 
-      @numbers.push(number)
-      @billed[id] = cents
+      for id in Id.all {
+        total = invoice.total_for(id) else continue
+        if not @jobs.any(job => job.id == id) { return false }
+        if invoice.is_note == (@billed(id) is none) { return false }
+        if (@billed(id) else 0) + total < 0 { return false }
+      }
+
+      @invoices.push((invoice, sent.reference))
     }
-    :credit(number, id, cents) => {
-      billed = @billed.get(id) else return false
-      if @numbers.has(number) or cents > billed { return false }
-      @numbers.push(number)
-      @billed[id] = billed - cents
+    :pay(slip) | :refund(slip) => {
+      paid = @paid[Int(slip.who)]
+        + if sent.action is :pay(_) { slip.amount() } else { -slip.amount() }
+      if @transfers.has(sent.reference) { return false }
+      if sent.action is :refund(_) and paid < @last_charged[Int(slip.who)] { return false }
+      @transfers.push(sent.reference)
+      @paid[Int(slip.who)] = paid
     }
-    :pay(who, cents) => @paid[Int(who)] += cents + 1
-    :refund(who, cents) => {
-      if @paid[Int(who)] - (cents + 1) < @last_charged[Int(who)] { return false }
-      @paid[Int(who)] -= cents + 1
+    :consent(slip) => {
+      if @consents.has((slip.who, sent.reference)) { return false }
+      @consents.push((slip.who, sent.reference))
+      @consented[Int(slip.who)] += slip.amount()
     }
-    :consent(who, cents) => @consented[Int(who)] += cents + 1
     :issue => for party in 0..3 {
       @last_charged[party] = @charged(party)
       @last_cost[party] = @cost(party)
@@ -165,48 +223,86 @@ fn World.terms(self) -> Terms {
   }
 }
 
-fn Job.actual(self) -> Actual {
+fn Job.actual(self, spelling: Spelling) -> Actual {
   Actual {
-    id: @id.name,
-    service: @work.name,
+    id: spelling.typed(@id.name),
+    service: spelling.typed(@work.name),
     quantity: Thousandths(@quantity),
     price: @price.map(cents => Money.units(cents)),
-    cause: @why.map(why => Text(why.name)),
+    cause: @why.map(why => spelling.typed(why.name)),
   }
 }
 
-fn bill_of(number: Int, id: Id, cents: Int, is_adjustment: Bool) -> Bill {
-  charge = Charge { id: id.name, amount: Money.units(cents) }
-  Bill { vendor: "Port", number: "{number}", charges: [charge], is_adjustment }
+fn Invoice.bill(self, number: Str, spelling: Spelling) -> Bill {
+  Bill {
+    vendor: spelling.typed(@vendor.name),
+    number,
+    charges: @entries.map(entry => Charge {
+      id: spelling.typed(entry.id.name),
+      amount: Money.units(entry.amount()),
+    }),
+    is_adjustment: @is_note,
+  }
 }
 
-// Payments and consents are for a cent more than the action says, so that none is for nothing.
-fn perform(edit call: PortCall, action: Action, reference: Str) {
-  match action {
-    :enter(job) => call.add_actual(job.actual())
-    :correct(job) => call.correct_actual(job.actual())
-    :bill(number, id, cents) => call.add_bill(bill_of(number, id, cents, false))
-    :credit(number, id, cents) => call.add_bill(bill_of(number, id, -cents, true))
-    :pay(who, cents) =>
-      call.receive(Payment { party: who.name, reference, amount: Money.units(cents + 1) })
-    :refund(who, cents) =>
-      call.refund(Payment { party: who.name, reference, amount: Money.units(cents + 1) })
-    :consent(who, cents) =>
-      call.add_consent(Consent { party: who.name, reference, amount: Money.units(cents + 1) })
+fn Slip.payment(self, reference: Str, spelling: Spelling) -> Payment {
+  Payment { party: spelling.typed(@who.name), reference, amount: Money.units(@amount()) }
+}
+
+fn perform(edit call: PortCall, sent: Sent, spelling: Spelling) {
+  reference = spelling.typed("no. {sent.reference}")
+  match sent.action {
+    :enter(job) => call.add_actual(job.actual(spelling))
+    :correct(job) => call.correct_actual(job.actual(spelling))
+    :bill(invoice) => call.add_bill(invoice.bill(reference, spelling))
+    :pay(slip) => call.receive(slip.payment(reference, spelling))
+    :refund(slip) => call.refund(slip.payment(reference, spelling))
+    :consent(slip) => {
+      Payment { party, amount, .. } = slip.payment(reference, spelling)
+      call.add_consent(Consent { party, reference, amount })
+    }
     :issue => expect call.draft() == call.issue()
   }
+}
+
+// What a move sends, or none if there's nothing for it to do.
+fn Model.next(self, move: Move, history: [Sent]) -> Sent? {
+  action: Action = match move {
+    :act(action) => action
+    :again(back) => return try history.get(history.size - 1 - back)
+    :bill_the_rest(vendor, cents) => {
+      unbilled = @jobs.filter(job => @billed(job.id) is none).first_items(3)
+      entries = try Entries.of(unbilled.map(job => Entry { id: job.id, cents, is_credit: false }))
+      :bill(Invoice { vendor, number: none, entries, is_note: false })
+    }
+    :adjust(vendor, cents, is_credit) => {
+      job = try @jobs.last_where(job => @billed(job.id) is not none)
+      entries: Entries = [Entry { id: job.id, cents, is_credit }]
+      :bill(Invoice { vendor, number: none, entries, is_note: true })
+    }
+  }
+
+  chosen: Few? = match action {
+    :bill(invoice) => invoice.number
+    :pay(slip) | :refund(slip) | :consent(slip) => slip.reference
+    :enter(_) | :correct(_) | :issue => none
+  }
+
+  Sent { action, reference: if chosen is some(few) { few } else { 100 + history.size } }
 }
 
 test "every account agrees with the model after every action" (
   world: World,
   first: [Job; 3],
-  later: Actions,
+  later: Moves,
 ) {
-  var call = PortCall.new(world.terms()), model = Model { world }
-  for at, action in first.map(job => Action.enter(job)) + later {
+  var call = PortCall.new(world.terms()), model = Model { world }, history = List<Sent>()
+  for (move, spelling) in first.map(job => (Move.act(:enter(job)), Spelling.plain)) + later {
+    sent = model.next(move, history) else continue
+    history.push(sent)
     var is_accepted = true
-    perform(edit call, action, "{at}") catch _ { is_accepted = false }
-    expect is_accepted == model.apply(action)
+    perform(edit call, sent, spelling) catch _ { is_accepted = false }
+    expect is_accepted == model.apply(sent)
 
     for party, account in call.draft() {
       expect account.estimated.units == model.estimated(party)
