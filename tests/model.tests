@@ -2,15 +2,27 @@
 // shares no code with it.
 
 import portcall {
-  Actual, Agreement, Bill, Charge, Consent, Item, Money, Party, Payment, PortCall, Shares, Tariff,
-  Terms, Thousandths, Tolerance,
+  Actual, Agreement, Bill, Charge, Consent, Hundredths, Item, Millionths, Money, Party, Payment,
+  PortCall, Shares, Step, Tariff, Terms, Thousandths, Tolerance,
 }
 
 type Who = owner | time_hirer | voyage_hirer
 type Why = engine | weather
-type Work = tugs | berth | repair  // The estimate has the first two.
+type Service = tugs | berth | repair
+type Heading = tugs | berth | port
 type Id = a | b | c | d
 type Vendor = port | chandler
+
+// The estimate has the first three.
+table Work | service: Service | occasion: Str? {
+  tugs_in  | :tugs            | "arrival"
+  tugs_out | :tugs            | "departure"
+  berth    | :berth           | none
+  shifting | :tugs            | "shifting"
+  repair   | :repair          | none
+}
+
+const planned_work = [Work.tugs_in, :tugs_out, :berth]
 
 // The model never sees how a name was typed, so that can't change its answers.
 type Spelling = plain | capitals | padded
@@ -27,9 +39,39 @@ type Cents = Int where 0 <= it <= 5000
 type Few = Int where 0 <= it <= 4
 type Split = [Few; 3] where it.any(weight => weight > 0)
 
-// `splits` says who bears tugs, berth, engine and weather.
-data World { splits: [Split; 4], estimates: [Cents; 2], percents: [Few; 3], floor: Cents }
-data Job { id: Id, work: Work, quantity: Few, price: Cents?, why: Why? }
+// A quantity, which is often whole so that it can meet the estimate or a tariff's step exactly.
+data Measure { whole: Few, fraction: Fraction }
+
+table Fraction | thousandths: Int {
+  nothing      | 0
+  least        | 1
+  third        | 333
+  half         | 500
+}
+
+fn Measure.thousandths(self) -> Int { @whole * 1000 + @fraction.thousandths }
+
+// A tariff. Each of its rates is in millionths, and the later ones start after 1.5 and 3 units.
+data Scale { rates: [Micros; 3], steps: StepCount, minimum: Cents }
+type Micros = Int where 0 <= it <= 20_000_000
+type StepCount = Int where 0 <= it <= 2
+const step_length = 1500
+
+data Planned { quantity: SomeMeasure, price: Cents?, heading: Heading? }
+type SomeMeasure = Measure where it.thousandths() > 0
+
+data Leeway { hundredths_of_a_percent: Cents, floor: Cents }
+
+data World {
+  headings: [Split; 3],
+  causes: [Split; 2],
+  scales: [Scale; 3],
+  estimate: [Planned; 3],
+  leeways: [Leeway; 3],
+  spellings: [Spelling; 3],  // of the names in the estimate, of clauses and tariffs, and in shares
+}
+
+data Job { id: Id, work: Work, quantity: Measure, price: Cents?, why: Why? }
 
 // A bill, or a credit or debit note. It may charge for one service more than once. Its number is
 // new, unless it's given one of a few that others may have too.
@@ -61,9 +103,6 @@ type Moves = List<(Move, Spelling)> where it.size <= 40
 
 // An action, with the number or reference that it was first sent under.
 data Sent { action: Action, reference: Int }
-
-const planned_quantity = 3
-const cents_each = 333  // Every tariff has this rate.
 
 type Model {
   world: World,
@@ -112,42 +151,75 @@ fn Model.billed(self, id: Id) -> Int? {
   if totals.is_empty() { none } else { totals.sum() }
 }
 
+// Prices the thousandths that fall in each band, and rounds the total half up.
+fn World.tariff_price(self, work: Work, quantity: Measure) -> Int {
+  scale = @scales[Int(work.service)]
+  var exact = 0, left = quantity.thousandths()
+  if left == 0 { return 0 }
+  for band in 0..=scale.steps {
+    used = if band == scale.steps { left } else { min(left, step_length) }
+    exact += used * scale.rates[band]
+    left -= used
+  }
+
+  max(exact / 10_000_000 + if exact % 10_000_000 >= 5_000_000 { 1 } else { 0 }, scale.minimum)
+}
+
+fn World.estimate_of(self, work: Work) -> Int {
+  planned = @estimate[Int(work)]
+  planned.price else @tariff_price(work, planned.quantity)
+}
+
+fn World.split_of(self, work: Work) -> Split {
+  heading: Heading = @estimate[Int(work)].heading else if work == :berth { :berth } else { :tugs }
+  @headings[Int(heading)]
+}
+
 fn Model.cost_of(self, job: Job) -> Int {
-  @billed(job.id) else job.price else job.quantity * cents_each
+  @billed(job.id) else job.price else @world.tariff_price(job.work, job.quantity)
+}
+
+// The part of a job's cost that its cause doesn't bear.
+fn Model.covered(self, job: Job) -> Int {
+  if job.why is none { return @cost_of(job) }
+  if not planned_work.has(job.work) { return 0 }
+
+  alike = @jobs.filter(each => each.work == job.work)
+  queue = alike.filter(each => each.why is none) + alike.filter(each => each.why is not none)
+  ahead = queue[..queue.find(job) else never].sum(each => each.quantity.thousandths())
+  planned = @world.estimate[Int(job.work)].quantity.thousandths()
+  before = max(planned - ahead, 0)
+  after = max(before - job.quantity.thousandths(), 0)
+  estimate = @world.estimate_of(job.work)
+  min(@cost_of(job), estimate * before / planned - estimate * after / planned)
 }
 
 fn Model.cost(self, party: Int) -> Int {
   var total = 0
-  for work in Work.all {
-    jobs = @jobs.filter(job => job.work == work)
-    estimate = if work == :repair { 0 } else { @world.estimates[Int(work)] }
-    var planned = 0, left = planned_quantity
-    for job in jobs.filter(job => job.why is none) + jobs.filter(job => job.why is not none) {
-      var allowed = 0
-      for _ in 0..min(job.quantity, left) {
-        allowed += estimate * left / planned_quantity - estimate * (left - 1) / planned_quantity
-        left -= 1
-      }
+  for work in planned_work {
+    covered = @jobs.filter(job => job.work == work).sum(job => @covered(job))
+    total += share_of(covered, @world.split_of(work), party)
+  }
 
-      extra = if job.why is none { 0 } else { max(@cost_of(job) - allowed, 0) }
-      planned += @cost_of(job) - extra
-      if job.why is some(why) { total += share_of(extra, @world.splits[2 + Int(why)], party) }
-    }
-
-    if work != :repair { total += share_of(planned, @world.splits[Int(work)], party) }
+  for job in @jobs {
+    why = job.why else continue
+    total += share_of(@cost_of(job) - @covered(job), @world.causes[Int(why)], party)
   }
 
   total
 }
 
-fn Model.estimated(self, party: Int) -> Int {
-  share_of(@world.estimates[0], @world.splits[0], party)
-    + share_of(@world.estimates[1], @world.splits[1], party)
+fn World.estimated(self, party: Int) -> Int {
+  planned_work.sum(work => share_of(@estimate_of(work), @split_of(work), party))
+}
+
+fn World.tolerance(self, party: Int) -> Int {
+  leeway = @leeways[party]
+  max(@estimated(party) * leeway.hundredths_of_a_percent / 10_000, leeway.floor)
 }
 
 fn Model.charged(self, party: Int) -> Int {
-  tolerance = max(@estimated(party) * @world.percents[party] / 100, @world.floor)
-  min(@cost(party), @estimated(party) + tolerance + @consented[party])
+  min(@cost(party), @world.estimated(party) + @world.tolerance(party) + @consented[party])
 }
 
 // Returns whether the action is accepted.
@@ -155,7 +227,7 @@ fn Model.apply(edit self, sent: Sent) -> Bool {
   match sent.action {
     :enter(job) | :correct(job) => {
       at = @jobs.find_where(each => each.id == job.id)
-      if job.work == :repair and job.why is none { return false }
+      if not planned_work.has(job.work) and job.why is none { return false }
       if (at is none) != (sent.action is :enter(_)) { return false }
       if at is some(found) { @jobs[found] = job } else { @jobs.push(job) }
     }
@@ -197,28 +269,53 @@ fn Model.apply(edit self, sent: Sent) -> Bool {
   true
 }
 
-fn World.shares(self, at: Int) -> Shares {
-  Map.of(Who.all, who => (Text(who.name), @splits[at][Int(who)]))
+// A party with no share is named with a weight of 0 if it's the owner, and is otherwise left out.
+// The hirers come first, since the order here mustn't matter.
+fn World.shares(self, split: Split) -> Shares {
+  named = Who.all.reversed().filter(who => who == :owner or split[Int(who)] > 0)
+  Map.of(named, who => (@spellings[2].typed(who.name), split[Int(who)]))
 }
 
 fn World.party(self, who: Who) -> Party {
-  percent = portcall.Hundredths(@percents[Int(who)])
-  Party { name: who.name, tolerance: Tolerance { percent, at_least: Money.units(@floor) } }
+  leeway = @leeways[Int(who)]
+  percent = Hundredths.units(leeway.hundredths_of_a_percent)
+  Party { name: who.name, tolerance: Tolerance { percent, at_least: Money.units(leeway.floor) } }
+}
+
+fn Scale.tariff(self) -> Tariff {
+  Tariff {
+    rate: Millionths.units(@rates[0]),
+    minimum: Money.units(@minimum),
+    steps: List.filled_by(@steps, at => Step {
+      after: Thousandths.units((at + 1) * step_length),
+      rate: Millionths.units(@rates[at + 1]),
+    }),
+  }
+}
+
+fn Planned.item(self, work: Work, spelling: Spelling) -> Item {
+  Item {
+    service: spelling.typed(work.service.name),
+    occasion: work.occasion.map(occasion => spelling.typed(occasion)),
+    quantity: Thousandths.units(@quantity.thousandths()),
+    price: @price.map(cents => Money.units(cents)),
+    heading: @heading.map(heading => spelling.typed(heading.name)),
+  }
 }
 
 fn World.terms(self) -> Terms {
+  spelling = @spellings[1]
   Terms {
-    tariffs: Map.of(Work.all, work => (Text(work.name), Tariff { rate: 3.33 })),
-    estimate: [Work.tugs, :berth].map(work => Item {
-      service: work.name,
-      quantity: 3,
-      price: Money.units(@estimates[Int(work)]),
-    }),
+    tariffs: Map.of(Service.all, each => (spelling.typed(each.name), @scales[Int(each)].tariff())),
+    estimate: planned_work.map(work => @estimate[Int(work)].item(work, @spellings[0])),
     agreement: Agreement {
       owner: @party(:owner),
       hirers: [@party(:time_hirer), @party(:voyage_hirer)],
-      headings: Map.of_pairs([("tugs", @shares(0)), ("berth", @shares(1))]),
-      causes: Map.of_pairs([("engine", @shares(2)), ("weather", @shares(3))]),
+      headings: Map.of(
+        Heading.all,
+        each => (spelling.typed(each.name), @shares(@headings[Int(each)])),
+      ),
+      causes: Map.of(Why.all, why => (spelling.typed(why.name), @shares(@causes[Int(why)]))),
     },
   }
 }
@@ -226,8 +323,9 @@ fn World.terms(self) -> Terms {
 fn Job.actual(self, spelling: Spelling) -> Actual {
   Actual {
     id: spelling.typed(@id.name),
-    service: spelling.typed(@work.name),
-    quantity: Thousandths(@quantity),
+    service: spelling.typed(@work.service.name),
+    occasion: @work.occasion.map(occasion => spelling.typed(occasion)),
+    quantity: Thousandths.units(@quantity.thousandths()),
     price: @price.map(cents => Money.units(cents)),
     cause: @why.map(why => spelling.typed(why.name)),
   }
@@ -305,7 +403,8 @@ test "every account agrees with the model after every action" (
     expect is_accepted == model.apply(sent)
 
     for party, account in call.draft() {
-      expect account.estimated.units == model.estimated(party)
+      expect account.estimated.units == world.estimated(party)
+      expect account.tolerance.units == world.tolerance(party)
       expect account.charged.units == model.charged(party)
       expect account.unapproved.units == model.cost(party) - model.charged(party)
       expect account.newly_charged.units == model.charged(party) - model.last_charged[party]
