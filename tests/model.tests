@@ -2,8 +2,8 @@
 // shares no code with it.
 
 import portcall {
-  Actual, Agreement, Bill, Charge, Consent, Hundredths, Item, Millionths, Money, Party, Payment,
-  PortCall, Shares, Step, Tariff, Terms, Thousandths, Tolerance,
+  Account, Actual, Agreement, Bill, Charge, Consent, Departure, Hundredths, Item, Line, Millionths,
+  Money, Party, Payment, PortCall, Shares, Step, Tariff, Terms, Thousandths, Tolerance,
 }
 
 type Who = owner | time_hirer | voyage_hirer
@@ -24,7 +24,7 @@ table Work | service: Service | occasion: Str? {
 
 const planned_work = [Work.tugs_in, :tugs_out, :berth]
 
-// The model never sees how a name was typed, so that can't change its answers.
+// The model only uses a spelling to write a title, so none can change its figures.
 type Spelling = plain | capitals | padded
 
 fn Spelling.typed(self, name: Str) -> Text {
@@ -71,7 +71,7 @@ data World {
   spellings: [Spelling; 3],  // of the names in the estimate, of clauses and tariffs, and in shares
 }
 
-data Job { id: Id, work: Work, quantity: Measure, price: Cents?, why: Why? }
+data Job { id: Id, work: Work, quantity: Measure, price: Cents?, why: Why?, spelling: Spelling }
 
 // A bill, or a credit or debit note. It may charge for one service more than once. Its number is
 // new, unless it's given one of a few that others may have too.
@@ -108,16 +108,33 @@ type Model {
   world: World,
   jobs: List<Job> = [],
   invoices: List<(Invoice, Int)> = [],
-  transfers: List<Int> = [],
+  transfers: List<Transfer> = [],
   consents: List<(Who, Int)> = [],
-  paid: [Int; 3] = [0; 3],
   consented: [Int; 3] = [0; 3],
   last_charged: [Int; 3] = [0; 3],
-  last_cost: [Int; 3] = [0; 3],
+  last_rows: List<Row> = [],
+  issues: Int = 0,
 }
 
+data Transfer { who: Who, reference: Int, cents: Int }
+
+// A cost as the accounts should show it, with each party's part.
+data Row { whole: WholeCost, estimates: List<Int>, shares: List<Int> }
+
+data WholeCost {
+  title: Text,
+  departure: Departure,
+  cause: Text?,
+  estimated: Int,
+  actual: Int,
+  bills: List<Text>,
+  awaits_bill: Bool,
+}
+
+data ShownLine { whole: WholeCost, estimated: Int, share: Int, share_before: Int }
+
 // Rounds each share down, and hands out the odd cents one at a time.
-fn share_of(cents: Int, split: Split, party: Int) -> Int {
+fn shares_of(cents: Int, split: Split) -> List<Int> {
   whole = split.sum()
   var shares = split.map(weight => cents * weight / whole)
   var remainders = split.map(weight => cents * weight % whole)
@@ -131,7 +148,7 @@ fn share_of(cents: Int, split: Split, party: Int) -> Int {
     remainders[best] = -1
   }
 
-  shares[party]
+  shares
 }
 
 // This is a cent more than the slip says, so that none is for nothing.
@@ -194,23 +211,82 @@ fn Model.covered(self, job: Job) -> Int {
   min(@cost_of(job), estimate * before / planned - estimate * after / planned)
 }
 
-fn Model.cost(self, party: Int) -> Int {
-  var total = 0
-  for work in planned_work {
-    covered = @jobs.filter(job => job.work == work).sum(job => @covered(job))
-    total += share_of(covered, @world.split_of(work), party)
+fn Model.bills_for(self, job: Job) -> List<Text> {
+  @invoices.filter_map(((invoice, number)) => {
+    "{invoice.vendor.name}, no. {number}, {try invoice.total_for(job.id)}"
+  })
+}
+
+fn Model.awaits_bill(self, job: Job) -> Bool { @bills_for(job).is_empty() and @cost_of(job) > 0 }
+
+fn Work.title(self, spelling: Spelling) -> Text {
+  service = spelling.typed(@service.name)
+  if @occasion is some(name) { "{service} ({spelling.typed(name)})" } else { service }
+}
+
+fn WholeCost.row(self, split: Split) -> Row {
+  Row { whole: self, estimates: shares_of(@estimated, split), shares: shares_of(@actual, split) }
+}
+
+fn Model.planned_row(self, work: Work) -> Row {
+  jobs = @jobs.filter(job => job.work == work and (job.why is none or @covered(job) > 0))
+  estimated = @world.estimate_of(work)
+  actual = jobs.sum(job => @covered(job))
+  is_used = actual > 0 or jobs.any(job => job.quantity.thousandths() > 0)
+  WholeCost {
+    title: work.title(@world.spellings[0]),
+    departure: if is_used { outcome(actual - estimated) } else { :not_used },
+    cause: none,
+    estimated,
+    actual,
+    bills: jobs.flat_map(job => @bills_for(job)),
+    awaits_bill: jobs.any(job => @awaits_bill(job)),
+  }.row(@world.split_of(work))
+}
+
+table outcome(overrun: Int) -> Departure {
+  0    => :as_estimated
+  1..  => :dearer
+  else => :cheaper
+}
+
+fn Model.caused_row(self, job: Job) -> Row {
+  WholeCost {
+    title: job.work.title(job.spelling),
+    departure: if planned_work.has(job.work) { :extra } else { :added },
+    cause: job.why.map(why => @world.spellings[1].typed(why.name)),
+    estimated: 0,
+    actual: @cost_of(job) - @covered(job),
+    bills: @bills_for(job),
+    awaits_bill: @awaits_bill(job),
+  }.row(@world.causes[Int(job.why else :engine)])  // With no cause, there's nothing to divide.
+}
+
+fn Model.rows(self) -> List<Row> {
+  planned_work.map(work => @planned_row(work)) + @jobs.map(job => @caused_row(job))
+}
+
+fn Model.cost(self, party: Int) -> Int { @rows().sum(row => row.shares[party]) }
+
+fn Model.lines(self, party: Int) -> List<ShownLine> {
+  var lines = List<ShownLine>()
+  for at, row in @rows() {
+    last = @last_rows.get(at)
+    line = ShownLine {
+      whole: row.whole,
+      estimated: row.estimates[party],
+      share: row.shares[party],
+      share_before: last.map(earlier => earlier.shares[party]) else 0,
+    }
+
+    if last != row and line.estimated + line.share + line.share_before > 0 { lines.push(line) }
   }
 
-  for job in @jobs {
-    why = job.why else continue
-    total += share_of(@cost_of(job) - @covered(job), @world.causes[Int(why)], party)
-  }
-
-  total
+  lines
 }
 
 fn World.estimated(self, party: Int) -> Int {
-  planned_work.sum(work => share_of(@estimate_of(work), @split_of(work), party))
+  planned_work.sum(work => shares_of(@estimate_of(work), @split_of(work))[party])
 }
 
 fn World.tolerance(self, party: Int) -> Int {
@@ -221,6 +297,12 @@ fn World.tolerance(self, party: Int) -> Int {
 fn Model.charged(self, party: Int) -> Int {
   min(@cost(party), @world.estimated(party) + @world.tolerance(party) + @consented[party])
 }
+
+fn Model.transfers_of(self, party: Int) -> List<Transfer> {
+  @transfers.filter(transfer => Int(transfer.who) == party)
+}
+
+fn Model.paid(self, party: Int) -> Int { @transfers_of(party).sum(transfer => transfer.cents) }
 
 // Returns whether the action is accepted.
 fn Model.apply(edit self, sent: Sent) -> Bool {
@@ -248,21 +330,20 @@ fn Model.apply(edit self, sent: Sent) -> Bool {
       @invoices.push((invoice, sent.reference))
     }
     :pay(slip) | :refund(slip) => {
-      paid = @paid[Int(slip.who)]
-        + if sent.action is :pay(_) { slip.amount() } else { -slip.amount() }
-      if @transfers.has(sent.reference) { return false }
-      if sent.action is :refund(_) and paid < @last_charged[Int(slip.who)] { return false }
-      @transfers.push(sent.reference)
-      @paid[Int(slip.who)] = paid
+      cents = if sent.action is :pay(_) { slip.amount() } else { -slip.amount() }
+      if @transfers.any(other => other.reference == sent.reference) { return false }
+      if cents < 0 and @paid(Int(slip.who)) + cents < @last_charged[Int(slip.who)] { return false }
+      @transfers.push(Transfer { who: slip.who, reference: sent.reference, cents })
     }
     :consent(slip) => {
       if @consents.has((slip.who, sent.reference)) { return false }
       @consents.push((slip.who, sent.reference))
       @consented[Int(slip.who)] += slip.amount()
     }
-    :issue => for party in 0..3 {
-      @last_charged[party] = @charged(party)
-      @last_cost[party] = @cost(party)
+    :issue => {
+      for party in 0..3 { @last_charged[party] = @charged(party) }
+      @last_rows = @rows()
+      @issues += 1
     }
   }
 
@@ -323,8 +404,8 @@ fn World.terms(self) -> Terms {
 fn Job.actual(self, spelling: Spelling) -> Actual {
   Actual {
     id: spelling.typed(@id.name),
-    service: spelling.typed(@work.service.name),
-    occasion: @work.occasion.map(occasion => spelling.typed(occasion)),
+    service: @spelling.typed(@work.service.name),
+    occasion: @work.occasion.map(occasion => @spelling.typed(occasion)),
     quantity: Thousandths.units(@quantity.thousandths()),
     price: @price.map(cents => Money.units(cents)),
     cause: @why.map(why => spelling.typed(why.name)),
@@ -389,6 +470,49 @@ fn Model.next(self, move: Move, history: [Sent]) -> Sent? {
   Sent { action, reference: if chosen is some(few) { few } else { 100 + history.size } }
 }
 
+fn untyped(name: Str) -> Text { name.trim().lower_ascii() }
+
+fn shown(line: Line) -> ShownLine {
+  cost = line.cost
+  ShownLine {
+    whole: WholeCost {
+      title: cost.title,
+      departure: cost.departure,
+      cause: cost.cause,
+      estimated: cost.estimated.units,
+      actual: cost.actual.units,
+      bills: cost.vouchers.map(
+        each => "{untyped(each.vendor)}, {untyped(each.number)}, {each.amount.units}"
+      ),
+      awaits_bill: cost.awaits_bill,
+    },
+    estimated: line.estimated.units,
+    share: line.share.units,
+    share_before: line.share_before.units,
+  }
+}
+
+fn Model.check(self, party: Int, account: Account) {
+  cost = @cost(party)
+  charged = @charged(party)
+  expect account.party == Who.all[party].name and (account.role == :owner) == (party == 0)
+  expect account.supplement == @issues
+  expect account.lines.map(shown) == @lines(party)
+  expect account.estimated.units == @world.estimated(party)
+  expect account.tolerance.units == @world.tolerance(party)
+  expect account.consented.units == @consented[party]
+  expect account.cost.units == cost
+  expect account.charged.units == charged
+  expect account.unapproved.units == cost - charged
+  expect account.newly_charged.units == charged - @last_charged[party]
+  expect account.receipts.map(each => (untyped(each.reference), each.amount.units))
+    == @transfers_of(party).map(each => ("no. {each.reference}", each.cents))
+  expect account.paid.units == @paid(party)
+  expect account.balance.units == charged - @paid(party)
+  expect account.lines.sum(line => line.share - line.share_before).units
+    == cost - @last_rows.sum(row => row.shares[party])
+}
+
 test "every account agrees with the model after every action" (
   world: World,
   first: [Job; 3],
@@ -402,15 +526,8 @@ test "every account agrees with the model after every action" (
     perform(edit call, sent, spelling) catch _ { is_accepted = false }
     expect is_accepted == model.apply(sent)
 
-    for party, account in call.draft() {
-      expect account.estimated.units == world.estimated(party)
-      expect account.tolerance.units == world.tolerance(party)
-      expect account.charged.units == model.charged(party)
-      expect account.unapproved.units == model.cost(party) - model.charged(party)
-      expect account.newly_charged.units == model.charged(party) - model.last_charged[party]
-      expect account.balance.units == model.charged(party) - model.paid[party]
-      expect account.lines.sum(line => line.share - line.share_before).units
-        == model.cost(party) - model.last_cost[party]
-    }
+    accounts = call.draft()
+    expect accounts.size == 3
+    for party, account in accounts { model.check(party, account) }
   }
 }
