@@ -1,10 +1,10 @@
 // The terms after they've been checked, with the estimate priced and divided among the parties.
 
 import ./money { Amount, Money, Weights, divide }
-import ./name { Key, Name, key }
+import ./name { Key, Name, is_index, is_same, key }
 import ./problem { Problem, Subject }
 import ./tariff { Quantity, Tariff }
-import ./terms { Item, Party, Shares, Terms, Tolerance }
+import ./terms { Item, Party, Shares, Terms, Tolerance, are_weights_of, gives_weights }
 
 pub type Plan {
   pub readonly members: List<Member>,  // the owner, and then the hirers
@@ -17,6 +17,9 @@ pub type Plan {
 }
   claim every item in @items { item.weights.size == @members.size }
   claim every cause in @causes { cause.weights.size == @members.size }
+  claim is_index(@member_at, @members.map(member => member.name))
+  claim is_index(@cause_at, @causes.map(cause => cause.name))
+  claim is_item_index(@item_at, @items.map(planned => planned.item))
 
 pub type Role = owner | hirer
 
@@ -25,15 +28,42 @@ pub data Member { name: Name, role: Role, estimated: Amount, tolerance: Amount }
 
 pub data PlannedItem { item: Item, price: Amount, weights: Weights }
 
+pub spec fn PlannedItem.is_for(self, service: Str, occasion: Name?) -> Bool {
+  is_same(@item.service, service) and is_same(@item.occasion else "", occasion else "")
+}
+
 // A heading or a cause in the agreement, and who bears it.
 pub data Clause { name: Name, weights: Weights }
 
+// The plan has the parties, items and causes of these terms, each with the agreed weights.
+pub spec fn Plan.follows(self, terms: Terms) -> Bool {
+  agreement = terms.agreement
+  names = agreement.party_names()
+  @members.map(member => member.name) == names
+    and @items.map(planned => planned.item) == terms.estimate
+    and @causes.map(cause => cause.name) == agreement.causes.keys()
+    and (every planned in @items {
+      gives_weights(
+        agreement.headings,
+        planned.item.heading else planned.item.service,
+        names,
+        planned.weights,
+      )
+    })
+    and every cause in @causes {
+      gives_weights(agreement.causes, cause.name, names, cause.weights)
+    }
+}
+
 pub fn Plan.new(terms: Terms) -> Plan fails Problem {
+  claim if succeeds { result.follows(terms) }
+
   agreement = terms.agreement
   parties = [agreement.owner] + agreement.hirers
-  member_at = positions(parties.map(party => party.name), :party)
-  headings = clauses(agreement.headings, :heading, member_at, parties.size)
-  causes = clauses(agreement.causes, :cause, member_at, parties.size)
+  names = parties.map(party => party.name)
+  member_at = positions(names, :party)
+  headings = clauses(agreement.headings, :heading, names, member_at)
+  causes = clauses(agreement.causes, :cause, names, member_at)
 
   _ = positions(terms.tariffs.keys(), :tariff)
   tariffs = Map.of_pairs(terms.tariffs.map((service, tariff) => (key(service), tariff)))
@@ -53,17 +83,23 @@ pub fn Plan.new(terms: Terms) -> Plan fails Problem {
 fn clauses(
   agreed: Map<Name, Shares>,
   subject: Subject,
+  parties: [Name],
   member_at: Map<Key, Size>,
-  party_count: Size,
 ) -> List<Clause> fails Problem {
+  proved require is_index(member_at, parties)
   claim if succeeds {
-    every clause in result { clause.weights.size == party_count }
+    every clause in result {
+      clause.weights.size == parties.size
+        and agreed.get(clause.name) is some(shares)
+        and are_weights_of(shares, parties, clause.weights)
+    }
   }
+
+  claim if succeeds { result.map(clause => clause.name) == agreed.keys() }
 
   var found = List<Clause>()
   for name, shares in agreed {
-    weights =
-      weights_of(shares, member_at, party_count) else fail Problem.nobody_bears(subject, name)
+    weights = weights_of(shares, parties, member_at) else fail Problem.nobody_bears(subject, name)
     found.push(Clause { name, weights })
   }
 
@@ -73,10 +109,15 @@ fn clauses(
 fn priced(estimate: [Item], tariffs: Map<Key, Tariff>, headings: [Clause]) -> List<PlannedItem>
     fails Problem {
   claim if succeeds {
-    every item in result {
-      any heading in headings { item.weights == heading.weights }
+    every planned in result {
+      any heading in headings {
+        is_same(heading.name, planned.item.heading else planned.item.service)
+          and planned.weights == heading.weights
+      }
     }
   }
+
+  claim if succeeds { result.map(planned => planned.item) == estimate }
 
   heading_at = positions(headings.map(heading => heading.name), :heading)
   var items = List<PlannedItem>(), total: Amount = 0
@@ -92,6 +133,8 @@ fn priced(estimate: [Item], tariffs: Map<Key, Tariff>, headings: [Clause]) -> Li
 }
 
 fn item_positions(estimate: [Item]) -> Map<(Key, Key), Size> fails Problem {
+  claim if succeeds { is_item_index(result, estimate) }
+
   var found = Map<(Key, Key), Size>()
   for at, item in estimate {
     pair = pairing_key(item.service, item.occasion)
@@ -105,8 +148,19 @@ fn item_positions(estimate: [Item]) -> Map<(Key, Key), Size> fails Problem {
   found
 }
 
+spec fn is_item_index(found: Map<(Key, Key), Size>, items: [Item]) -> Bool {
+  (every at, item in items {
+    found.get((key(item.service), key(item.occasion else ""))) == at
+  })
+    and every pair, at in found {
+      at < items.size and pair == (key(items[at].service), key(items[at].occasion else ""))
+    }
+}
+
 fn members_of(parties: [Party], items: [PlannedItem]) -> List<Member> fails Problem {
-  claim if succeeds { result.size == parties.size }
+  claim if succeeds {
+    result.map(member => member.name) == parties.map(party => party.name)
+  }
 
   estimates = items.map(item => divide(item.price, item.weights))
   var members = List<Member>()
@@ -126,6 +180,8 @@ fn tolerated(tolerance: Tolerance, estimated: Amount) -> Amount? {
 }
 
 fn positions(names: [Name], subject: Subject) -> Map<Key, Size> fails Problem {
+  claim if succeeds { is_index(result, names) }
+
   var found = Map<Key, Size>()
   for at, name in names {
     if found.has(key(name)) { fail Problem.repeated(subject, name) }
@@ -136,13 +192,26 @@ fn positions(names: [Name], subject: Subject) -> Map<Key, Size> fails Problem {
 }
 
 // Returns none if no party has a share.
-fn weights_of(shares: Shares, member_at: Map<Key, Size>, party_count: Size) -> Weights?
+fn weights_of(shares: Shares, parties: [Name], member_at: Map<Key, Size>) -> Weights?
     fails Problem {
-  claim if succeeds and result is some(weights) { weights.size == party_count }
+  proved require is_index(member_at, parties)
+  claim if succeeds and result is some(weights) {
+    weights.size == parties.size and are_weights_of(shares, parties, weights)
+  }
 
   _ = positions(shares.keys(), :party)
-  var weights = List.filled(party_count, 0)
+  var weights = List.filled(parties.size, 0)
   for name, weight in shares {
+    invariant every other, agreed in shares {
+      if not _rest.has(other) {
+        member_at.get(key(other)) is some(at) and weights[at] == agreed
+      }
+    }
+
+    invariant every at, party in parties {
+      weights[at] == 0 or any other, _ in shares { is_same(other, party) }
+    }
+
     weights[member_at.get(key(name)) else fail Problem.unknown(:party, name)] = weight
   }
 
@@ -165,19 +234,30 @@ pub fn title(service: Str, occasion: Name?) -> Text {
 }
 
 pub spec fn Plan.is_called(self, party: Int, name: Str) -> Bool {
-  @member_at.get(key(name)) is some(at) and at == party
+  0 <= party < @members.size and is_same(@members[party].name, name)
 }
 
 pub fn Plan.find_party(self, name: Str) -> Size fails Problem {
+  claim if succeeds { result < @members.size }
+  claim every party in 0..@members.size {
+    @is_called(party, name) == (succeeds and result == party)
+  }
+
   @member_at.get(key(name)) else fail Problem.unknown(:party, name)
 }
 
 pub fn Plan.find_cause(self, name: Str) -> Size fails Problem {
+  claim if succeeds { result < @causes.size }
+  claim every at, cause in @causes { is_same(cause.name, name) == (succeeds and result == at) }
+
   @cause_at.get(key(name)) else fail Problem.unknown(:cause, name)
 }
 
 // The estimated item that an actual service is paired with, if there is one.
 pub fn Plan.find_item(self, service: Str, occasion: Name?) -> Size? {
+  claim if result is some(at) { at < @items.size }
+  claim every at, planned in @items { planned.is_for(service, occasion) == (result == at) }
+
   @item_at.get(pairing_key(service, occasion))
 }
 

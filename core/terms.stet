@@ -1,7 +1,7 @@
 // What's agreed before the ship arrives, as the agent enters it.
 
 import ./money { Amount }
-import ./name { Name }
+import ./name { Name, is_same }
 import ./tariff { Quantity, Tariff }
 
 pub data Terms {
@@ -40,3 +40,30 @@ pub data Tolerance { percent: Percent = 0, at_least: Amount = 0 }
 
 pub type Percent = Hundredths where it >= 0
 pub type Hundredths = Decimal(2)
+
+// The rest is what the terms mean, for claims about the code that applies them.
+
+pub spec fn Agreement.party_names(self) -> [Name] {
+  [@owner.name] + @hirers.map(hirer => hirer.name)
+}
+
+// The clause with this name gives each of the parties its weight, or leaves it out if that's 0.
+pub spec fn gives_weights(
+  clauses: Map<Name, Shares>,
+  name: Str,
+  parties: [Name],
+  weights: [Int],
+) -> Bool {
+  any clause, shares in clauses {
+    is_same(clause, name) and are_weights_of(shares, parties, weights)
+  }
+}
+
+pub spec fn are_weights_of(shares: Shares, parties: [Name], weights: [Int]) -> Bool {
+  opaque
+  weights.size == parties.size and every at, party in parties {
+    (every name, weight in shares {
+      if is_same(name, party) { weights[at] == weight }
+    }) and (weights[at] == 0 or any name, _ in shares { is_same(name, party) })
+  }
+}
