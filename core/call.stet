@@ -29,6 +29,18 @@ pub type PortCall {
   }
 
 pub fn PortCall.new(terms: Terms) -> PortCall fails Problem {
+  claim if succeeds { identical(result.plan.terms, terms) }
+
+  // Nothing has been spent, paid, consented to or charged.
+  claim if succeeds {
+    result.costs.records.is_empty()
+      and result.costs.bills.is_empty()
+      and result.issued.portions.is_empty()
+      and every ledger in result.ledgers {
+        ledger.paid == 0 and ledger.consented == 0 and ledger.charged == 0
+      }
+  }
+
   plan = Plan.new(terms)
   PortCall { costs: Costs.new(), ledgers: List.filled(plan.members.size, Ledger.new()), plan }
 }

@@ -11,6 +11,7 @@ pub type Weights = List<Int> where it.all(weight => weight >= 0) and it.any(weig
 // party.
 pub fn divide(amount: Amount, weights: Weights) -> List<Money> {
   claim result.size == weights.size and result.sum() == amount
+  claim every party, share in result { share == share_of(amount, weights, party) }
   claim every share in result { 0 <= share <= amount }
   claim every party, share in result {
     if weights[party] == 0 { share == 0 }
@@ -22,6 +23,11 @@ pub fn divide(amount: Amount, weights: Weights) -> List<Money> {
   }
 
   amount.split_by_weights(weights) else panic("some weight is positive")
+}
+
+// What `divide` gives one party.
+pub spec fn share_of(amount: Money, weights: Weights, party: Int) -> Money {
+  if amount.split_by_weights(weights) is some(shares) { shares.get(party) else 0 } else { 0 }
 }
 
 // How far an amount is above a limit, or zero if it's within it.

@@ -1,10 +1,10 @@
 // The terms after they've been checked, with the estimate priced and divided among the parties.
 
-import ./money { Amount, Money, Weights, divide }
-import ./name { Key, Name, is_index, is_same, key }
+import ./money { Amount, Money, Weights, divide, share_of }
+import ./name { Key, Name, is_index, is_same, key, known_key }
 import ./problem { Problem, Subject }
 import ./tariff { Quantity, Tariff }
-import ./terms { Item, Party, Shares, Terms, Tolerance, are_weights_of, gives_weights }
+import ./terms { Item, Party, Shares, Terms, Tolerance, are_weights_of, gives_price, gives_weights }
 
 pub type Plan {
   pub readonly members: List<Member>,  // the owner, and then the hirers
@@ -14,12 +14,17 @@ pub type Plan {
   member_at: Map<Key, Size>,
   item_at: Map<(Key, Key), Size>,
   cause_at: Map<Key, Size>,
+  pub readonly terms: ProofOnly<Terms>,  // as the agent entered them
 }
   claim every item in @items { item.weights.size == @members.size }
   claim every cause in @causes { cause.weights.size == @members.size }
   claim is_index(@member_at, @members.map(member => member.name))
   claim is_index(@cause_at, @causes.map(cause => cause.name))
   claim is_item_index(@item_at, @items.map(planned => planned.item))
+  claim are_items_of(@terms, @items)
+  claim are_causes_of(@terms, @causes)
+  claim are_members_of(@terms, @items, @members)
+  claim are_tariffs_of(@terms.tariffs, @tariffs)
 
 pub type Role = owner | hirer
 
@@ -35,28 +40,54 @@ pub spec fn PlannedItem.is_for(self, service: Str, occasion: Name?) -> Bool {
 // A heading or a cause in the agreement, and who bears it.
 pub data Clause { name: Name, weights: Weights }
 
-// The plan has the parties, items and causes of these terms, each with the agreed weights.
-pub spec fn Plan.follows(self, terms: Terms) -> Bool {
-  agreement = terms.agreement
-  names = agreement.party_names()
-  @members.map(member => member.name) == names
-    and @items.map(planned => planned.item) == terms.estimate
-    and @causes.map(cause => cause.name) == agreement.causes.keys()
-    and (every planned in @items {
-      gives_weights(
-        agreement.headings,
-        planned.item.heading else planned.item.service,
+// Each item has its agreed price, and the weights of its own heading if it names one, or else of
+// the heading that has its service's name.
+pub spec fn are_items_of(terms: Terms, items: [PlannedItem]) -> Bool {
+  opaque
+  names = terms.agreement.party_names()
+  items.map(planned => planned.item) == terms.estimate and every planned in items {
+    item = planned.item
+    gives_price(terms.tariffs, item.service, item.quantity, item.price, planned.price)
+      and gives_weights(
+        terms.agreement.headings,
+        item.heading else item.service,
         names,
         planned.weights,
       )
-    })
-    and every cause in @causes {
-      gives_weights(agreement.causes, cause.name, names, cause.weights)
-    }
+  }
+}
+
+pub spec fn are_causes_of(terms: Terms, causes: [Clause]) -> Bool {
+  opaque
+  agreement = terms.agreement
+  causes.map(cause => cause.name) == agreement.causes.keys() and every cause in causes {
+    gives_weights(agreement.causes, cause.name, agreement.party_names(), cause.weights)
+  }
+}
+
+pub spec fn are_members_of(terms: Terms, items: [PlannedItem], members: [Member]) -> Bool {
+  opaque
+  members.size == 1 + terms.agreement.hirers.size
+    and every at, member in members { is_member_for(terms.agreement.party(at), at, items, member) }
+}
+
+// A party's estimate is its share of each item, and its tolerance is the agreed one for that.
+pub spec fn is_member_for(party: Party, at: Int, items: [PlannedItem], member: Member) -> Bool {
+  member.name == party.name
+    and (member.role == :owner) == (at == 0)
+    and member.estimated == items.sum(item => share_of(item.price, item.weights, at))
+    and member.tolerance.units == party.tolerance.cents_for(member.estimated)
+}
+
+spec fn are_tariffs_of(agreed: Map<Name, Tariff>, tariffs: Map<Key, Tariff>) -> Bool {
+  opaque
+  every found, tariff in tariffs {
+    any name, each in agreed { known_key(name) == found and each == tariff }
+  }
 }
 
 pub fn Plan.new(terms: Terms) -> Plan fails Problem {
-  claim if succeeds { result.follows(terms) }
+  claim if succeeds { identical(result.terms, terms) }
 
   agreement = terms.agreement
   parties = [agreement.owner] + agreement.hirers
@@ -68,6 +99,25 @@ pub fn Plan.new(terms: Terms) -> Plan fails Problem {
   _ = positions(terms.tariffs.keys(), :tariff)
   tariffs = Map.of_pairs(terms.tariffs.map((service, tariff) => (key(service), tariff)))
   items = priced(terms.estimate, tariffs, headings)
+  prove names == agreement.party_names()
+  prove are_tariffs_of(terms.tariffs, tariffs)
+  prove every planned in items {
+    item = planned.item
+    gives_price(terms.tariffs, item.service, item.quantity, item.price, planned.price)
+  } by {
+    has_agreed_price(terms.tariffs, tariffs, planned)
+  }
+
+  prove every planned in items {
+    gives_weights(
+      agreement.headings,
+      planned.item.heading else planned.item.service,
+      names,
+      planned.weights,
+    )
+  }
+
+  prove are_items_of(terms, items)
 
   Plan {
     members: members_of(parties, items),
@@ -77,6 +127,7 @@ pub fn Plan.new(terms: Terms) -> Plan fails Problem {
     member_at,
     item_at: item_positions(terms.estimate),
     cause_at: positions(agreement.causes.keys(), :cause),
+    terms: proof_only(terms),
   }
 }
 
@@ -118,6 +169,9 @@ fn priced(estimate: [Item], tariffs: Map<Key, Tariff>, headings: [Clause]) -> Li
   }
 
   claim if succeeds { result.map(planned => planned.item) == estimate }
+  claim if succeeds {
+    every planned in result { planned.is_priced_by(tariffs) }
+  }
 
   heading_at = positions(headings.map(heading => heading.name), :heading)
   var items = List<PlannedItem>(), total: Amount = 0
@@ -159,7 +213,8 @@ spec fn is_item_index(found: Map<(Key, Key), Size>, items: [Item]) -> Bool {
 
 fn members_of(parties: [Party], items: [PlannedItem]) -> List<Member> fails Problem {
   claim if succeeds {
-    result.map(member => member.name) == parties.map(party => party.name)
+    result.size == parties.size
+      and every at, member in result { is_member_for(parties[at], at, items, member) }
   }
 
   estimates = items.map(item => divide(item.price, item.weights))
@@ -220,8 +275,38 @@ fn weights_of(shares: Shares, parties: [Name], member_at: Map<Key, Size>) -> Wei
 
 fn tariff_price(tariffs: Map<Key, Tariff>, service: Str, quantity: Quantity) -> Amount
     fails Problem {
+  claim if succeeds { is_tariff_price(tariffs, service, quantity, result) }
+
   tariff = tariffs.get(key(service)) else fail Problem.no_price(service)
   tariff.price(quantity) else fail Problem.too_large
+}
+
+spec fn is_tariff_price(
+  tariffs: Map<Key, Tariff>,
+  service: Str,
+  quantity: Quantity,
+  price: Money,
+) -> Bool {
+  known_key(service) is some(found)
+    and tariffs.get(found) is some(tariff)
+    and price.units == tariff.cents_for(quantity)
+}
+
+spec fn PlannedItem.is_priced_by(self, tariffs: Map<Key, Tariff>) -> Bool {
+  opaque
+  if @item.price is some(quoted) { return @price == quoted }
+  is_tariff_price(tariffs, @item.service, @item.quantity, @price)
+}
+
+proof fn has_agreed_price(
+  agreed: Map<Name, Tariff>,
+  tariffs: Map<Key, Tariff>,
+  planned: PlannedItem,
+) {
+  require are_tariffs_of(agreed, tariffs), planned.is_priced_by(tariffs)
+  claim gives_price(
+    agreed, planned.item.service, planned.item.quantity, planned.item.price, planned.price,
+  )
 }
 
 fn pairing_key(service: Str, occasion: Name?) -> (Key, Key) {
@@ -262,5 +347,7 @@ pub fn Plan.find_item(self, service: Str, occasion: Name?) -> Size? {
 }
 
 pub fn Plan.price(self, service: Str, quantity: Quantity) -> Amount fails Problem {
+  claim if succeeds { gives_price(@terms.tariffs, service, quantity, none, result) }
+
   tariff_price(@tariffs, service, quantity)
 }

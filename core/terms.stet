@@ -1,6 +1,6 @@
 // What's agreed before the ship arrives, as the agent enters it.
 
-import ./money { Amount }
+import ./money { Amount, Money }
 import ./name { Name, is_same }
 import ./tariff { Quantity, Tariff }
 
@@ -43,6 +43,8 @@ pub type Hundredths = Decimal(2)
 
 // The rest is what the terms mean, for claims about the code that applies them.
 
+pub spec fn Agreement.party(self, at: Int) -> Party { @hirers.get(at - 1) else @owner }
+
 pub spec fn Agreement.party_names(self) -> [Name] {
   [@owner.name] + @hirers.map(hirer => hirer.name)
 }
@@ -66,4 +68,24 @@ pub spec fn are_weights_of(shares: Shares, parties: [Name], weights: [Int]) -> B
       if is_same(name, party) { weights[at] == weight }
     }) and (weights[at] == 0 or any name, _ in shares { is_same(name, party) })
   }
+}
+
+// The price is the quoted one, or if there's none, what the service's tariff asks.
+pub spec fn gives_price(
+  tariffs: Map<Name, Tariff>,
+  service: Str,
+  quantity: Quantity,
+  quoted: Amount?,
+  price: Money,
+) -> Bool {
+  opaque
+  if quoted is some(amount) { return price == amount }
+  any name, tariff in tariffs {
+    is_same(name, service) and price.units == tariff.cents_for(quantity)
+  }
+}
+
+// A percent has two places, so the whole estimate is 10,000 of its units.
+pub spec fn Tolerance.cents_for(self, estimated: Money) -> Int {
+  max(estimated.units * @percent.units / 10_000, @at_least.units)
 }
