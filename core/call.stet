@@ -61,6 +61,12 @@ pub fn PortCall.add_bill(edit self, bill: Bill) fails Problem {
     @costs.bills.values() == (old @costs.bills).values() + [bill]
   }
 
+  claim succeeds == (old @costs).can_take(bill)
+  claim @costs.records.size == (old @costs.records).size
+  claim if succeeds {
+    every at, record in old @costs.records { @costs.records[at].has_taken(record, bill) }
+  }
+
   @costs.add_bill(bill)
 }
 

@@ -1,7 +1,7 @@
 // The services that the ship really had, and the vendors' bills for them.
 
 import ./money { Amount, Money }
-import ./name { Key, Name, key }
+import ./name { Key, Name, is_index, is_same, key, known_key }
 import ./plan { Plan, title }
 import ./problem { Problem }
 import ./tariff { Quantity }
@@ -58,7 +58,10 @@ pub type Costs {
   claim billed_in(@records) == charged_by(@bills.values())
 
   // Each bill is kept under its own vendor and number, so none is there twice.
-  claim every identity, bill in @bills { identity == bill.identity() }
+  claim every identity, bill in @bills {
+    known_key(bill.vendor) == identity.0 and known_key(bill.number) == identity.1
+  }
+  claim is_index(@record_at, @records.map(record => record.actual.id))
 
 spec fn billed_in(records: [Record]) -> Money { records.sum(record => record.billed else 0) }
 
@@ -68,6 +71,54 @@ spec fn unbilled_in(records: [Record]) -> Money {
 
 spec fn charged_by(bills: [Bill]) -> Money {
   bills.sum(bill => bill.charges.sum(charge => charge.amount))
+}
+
+// What a list of charges comes to for the service with this id.
+pub spec fn charged_for(id: Name, charges: [Charge]) -> Money {
+  charges.sum(charge => if is_same(charge.id, id) { charge.amount } else { 0 })
+}
+
+// The bill has added its charges for this service to what was billed for it. If it has none, the
+// service is as it was.
+pub spec fn Record.has_taken(self, before: Record, bill: Bill) -> Bool {
+  if not bill.charges.any(charge => is_same(charge.id, before.actual.id)) { return self == before }
+  amount = charged_for(before.actual.id, bill.charges)
+  @has_voucher(before, bill, amount)
+}
+
+spec fn Record.has_voucher(self, before: Record, bill: Bill, amount: Money) -> Bool {
+  @actual == before.actual
+    and @item == before.item
+    and @cause == before.cause
+    and @price == before.price
+    and @billed is some(billed)
+    and billed == (before.billed else 0) + amount
+    and @vouchers.size == before.vouchers.size + 1
+    and before.vouchers.is_prefix_of(@vouchers)
+    and @vouchers.last() is some(voucher)
+    and voucher.vendor == bill.vendor
+    and voucher.number == bill.number
+    and voucher.amount == amount
+}
+
+// The bill is new, is for known services, and fits. It's an adjustment just if they have been
+// billed, and it takes none of them below zero.
+pub spec fn Costs.can_take(self, bill: Bill) -> Bool {
+  (every _, earlier in @bills { not earlier.is_same_as(bill) })
+    and (every charge in bill.charges {
+      any record in @records { is_same(charge.id, record.actual.id) }
+    })
+    and @turnover.units + bill.charges.sum(charge => charge.amount.units.abs()) <= Int.max_value()
+    and every record in @records {
+      if bill.charges.any(charge => is_same(charge.id, record.actual.id)) {
+        bill.is_adjustment == (record.billed is not none)
+          and (record.billed else 0) + charged_for(record.actual.id, bill.charges) >= 0
+      }
+    }
+}
+
+spec fn Bill.is_same_as(self, other: Bill) -> Bool {
+  is_same(@vendor, other.vendor) and is_same(@number, other.number)
 }
 
 pub fn Costs.new() -> Costs { Costs {} }
@@ -106,6 +157,13 @@ pub fn Costs.add_bill(edit self, bill: Bill) fails Problem {
   claim if fails { identical(self, old self) }
   claim if succeeds { @bills.values() == (old @bills).values() + [bill] }
   claim if (old @bills).has(bill.identity()) { fails }
+  claim succeeds == (old self).can_take(bill)
+
+  // Each charge goes to the service that it names, and to no other.
+  claim @records.size == (old @records).size
+  claim if succeeds {
+    every at, record in old @records { @records[at].has_taken(record, bill) }
+  }
 
   // Only an adjustment changes what has been billed for a service.
   claim if not bill.is_adjustment {
@@ -121,6 +179,15 @@ pub fn Costs.add_bill(edit self, bill: Bill) fails Problem {
   var turnover = @turnover, amounts = Map<Size, Money>()
   for done, charge in bill.charges {
     invariant amounts.values().sum() == bill.charges[..done].sum(each => each.amount)
+    invariant turnover.units
+      == @turnover.units + bill.charges[..done].sum(each => each.amount.units.abs())
+    invariant every at, record in @records {
+      (amounts.get(at) else 0) == charged_for(record.actual.id, bill.charges[..done])
+    }
+
+    invariant every at, record in @records {
+      amounts.has(at) == bill.charges[..done].any(each => is_same(each.id, record.actual.id))
+    }
 
     turnover = grown(turnover, charge.amount)
     amounts.get_or_insert(@find(charge.id), 0) += charge.amount
@@ -139,13 +206,26 @@ pub fn Costs.add_bill(edit self, bill: Bill) fails Problem {
 fn Bill.identity(self) -> (Key, Key) { (key(@vendor), key(@number)) }
 
 fn add_vouchers(edit records: List<Record>, bill: Bill, amounts: [MapEntry<Size, Money>]) {
+  proved require amounts.all_distinct(entry => entry.key)
   claim billed_in(records) == billed_in(old records) + amounts.sum(entry => entry.value)
   claim records.size == (old records).size
   claim every at, record in old records {
     records[at] == record or amounts.any(entry => entry.key == at)
   }
 
-  for entry in amounts {
+  claim every entry in amounts {
+    records[entry.key].has_voucher((old records)[entry.key], bill, entry.value)
+  }
+
+  for done, entry in amounts {
+    invariant every each in amounts[..done] {
+      records[each.key].has_voucher((old records)[each.key], bill, each.value)
+    }
+
+    invariant every at, record in old records {
+      records[at] == record or amounts[..done].any(each => each.key == at)
+    }
+
     edit record = records[entry.key]
     record.billed = (record.billed else 0) + entry.value
     record.vouchers.push(Voucher { vendor: bill.vendor, number: bill.number, amount: entry.value })
@@ -161,6 +241,11 @@ fn Record.check_charge(self, amount: Money, is_adjustment: Bool) fails Problem {
 }
 
 fn Costs.find(self, id: Str) -> Size fails Problem {
+  claim if succeeds { result < @records.size }
+  claim every at, record in @records {
+    is_same(record.actual.id, id) == (succeeds and result == at)
+  }
+
   @record_at.get(key(id)) else fail Problem.unknown(:service, id)
 }
 
