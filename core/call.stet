@@ -19,6 +19,7 @@ pub type PortCall {
   issued: Issued = Issued {},
 }
   claim @ledgers.size == @plan.members.size
+  claim @costs.are_paired_in(@plan)
   claim every pub method {
     if fails { identical(self, old self) }
   }
@@ -47,11 +48,15 @@ pub fn PortCall.new(terms: Terms) -> PortCall fails Problem {
 
 // Records a service that the ship had. It costs its tariff or quoted price until it's billed.
 pub fn PortCall.add_actual(edit self, actual: Actual) fails Problem {
+  claim if succeeds { @costs.has_added(old @costs, actual) }
+
   @costs.add_actual(@plan, actual)
 }
 
 // Replaces the service that has this id, as when its quantity or its cause was wrong.
 pub fn PortCall.correct_actual(edit self, actual: Actual) fails Problem {
+  claim if succeeds { @costs.has_corrected(old @costs, actual) }
+
   @costs.correct_actual(@plan, actual)
 }
 

@@ -5,6 +5,7 @@ import ./name { Key, Name, is_index, is_same, key, known_key }
 import ./plan { Plan, title }
 import ./problem { Problem }
 import ./tariff { Quantity }
+import ./terms { gives_price }
 
 // A service that the ship had. It's paired with the estimated item that has the same service and
 // occasion. If there's none, it was added, and needs a cause.
@@ -42,6 +43,26 @@ pub data Record {
 
 // The price stands in until the first bill, which replaces it.
 pub fn Record.cost(self) -> Amount { @billed else @price }
+
+// The record has the estimated item for its service and occasion if there is one, the cause that
+// it names, and its quoted or tariff price.
+pub spec fn Record.is_paired_in(self, plan: Plan) -> Bool {
+  is_paired(plan, @actual, @item, @cause, @price)
+}
+
+spec fn is_paired(plan: Plan, actual: Actual, item: Size?, cause: Size?, price: Amount) -> Bool {
+  opaque
+  (if item is some(found) { found < plan.items.size })
+    and (every at, planned in plan.items {
+      planned.is_for(actual.service, actual.occasion) == (item == at)
+    })
+    and (if actual.cause is some(name) {
+      cause is some(at) and at < plan.causes.size and is_same(plan.causes[at].name, name)
+    } else {
+      cause is none
+    })
+    and gives_price(plan.terms.tariffs, actual.service, actual.quantity, actual.price, price)
+}
 
 // A service that was called off costs nothing, and no bill is expected for it.
 pub fn Record.awaits_bill(self) -> Bool { @billed is none and @price > 0 }
@@ -126,9 +147,44 @@ pub fn Costs.new() -> Costs { Costs {} }
 // What all the vendors have billed, and the price of what they haven't billed yet.
 pub spec fn Costs.total(self) -> Money { charged_by(@bills.values()) + unbilled_in(@records) }
 
+// The service has been added with no bills, under an id of its own, and the others are as they
+// were.
+pub spec fn Costs.has_added(self, before: Costs, actual: Actual) -> Bool {
+  @records.size == before.records.size + 1
+    and (every at, record in before.records {
+      @records[at] == record and not is_same(record.actual.id, actual.id)
+    })
+    and @records.last() is some(added)
+    and added.actual == actual
+    and added.billed is none
+    and added.vouchers.is_empty()
+}
+
+// The service with this id has been replaced and has kept its bills, and the others are as they
+// were.
+pub spec fn Costs.has_corrected(self, before: Costs, actual: Actual) -> Bool {
+  @records.size == before.records.size
+    and before.records.any(record => is_same(record.actual.id, actual.id))
+    and every at, record in before.records {
+      if is_same(record.actual.id, actual.id) {
+        @records[at].actual == actual
+          and @records[at].billed == record.billed
+          and @records[at].vouchers == record.vouchers
+      } else {
+        @records[at] == record
+      }
+    }
+}
+
+pub spec fn Costs.are_paired_in(self, plan: Plan) -> Bool {
+  every record in @records { record.is_paired_in(plan) }
+}
+
 pub fn Costs.add_actual(edit self, plan: Plan, actual: Actual) fails Problem {
   claim if fails { identical(self, old self) }
   claim every at, record in old @records { @records[at].billed == record.billed }
+  claim if succeeds { @has_added(old self, actual) }
+  claim if (old self).are_paired_in(plan) { @are_paired_in(plan) }
 
   if @record_at.has(key(actual.id)) { fail Problem.repeated(:service, actual.id) }
   record = paired(plan, actual)
@@ -141,6 +197,8 @@ pub fn Costs.add_actual(edit self, plan: Plan, actual: Actual) fails Problem {
 pub fn Costs.correct_actual(edit self, plan: Plan, actual: Actual) fails Problem {
   claim if fails { identical(self, old self) }
   claim every at, record in old @records { @records[at].billed == record.billed }
+  claim if succeeds { @has_corrected(old self, actual) }
+  claim if (old self).are_paired_in(plan) { @are_paired_in(plan) }
 
   at = @find(actual.id)
   corrected = paired(plan, actual)
@@ -250,7 +308,14 @@ fn Costs.find(self, id: Str) -> Size fails Problem {
 }
 
 fn paired(plan: Plan, actual: Actual) -> Record fails Problem {
+  claim if succeeds { result.actual == actual and result.is_paired_in(plan) }
+  claim if succeeds { result.billed is none and result.vouchers.is_empty() }
+
   item = plan.find_item(actual.service, actual.occasion)
+  prove every at, planned in plan.items {
+    planned.is_for(actual.service, actual.occasion) == (item == at)
+  }
+
   cause: Size? = if actual.cause is some(name) { plan.find_cause(name) } else { none }
   if item is none and cause is none {
     fail Problem.no_cause(title(actual.service, actual.occasion))

@@ -34,6 +34,7 @@ pub data Member { name: Name, role: Role, estimated: Amount, tolerance: Amount }
 pub data PlannedItem { item: Item, price: Amount, weights: Weights }
 
 pub spec fn PlannedItem.is_for(self, service: Str, occasion: Name?) -> Bool {
+  opaque
   is_same(@item.service, service) and is_same(@item.occasion else "", occasion else "")
 }
 
@@ -204,10 +205,14 @@ fn item_positions(estimate: [Item]) -> Map<(Key, Key), Size> fails Problem {
 
 spec fn is_item_index(found: Map<(Key, Key), Size>, items: [Item]) -> Bool {
   (every at, item in items {
-    found.get((key(item.service), key(item.occasion else ""))) == at
+    known_key(item.service) is some(service)
+      and known_key(item.occasion else "") is some(occasion)
+      and found.get((service, occasion)) == at
   })
     and every pair, at in found {
-      at < items.size and pair == (key(items[at].service), key(items[at].occasion else ""))
+      at < items.size
+        and known_key(items[at].service) == pair.0
+        and known_key(items[at].occasion else "") == pair.1
     }
 }
 
