@@ -5,7 +5,7 @@ import ./allocation { Portion, allocate }
 import ./costs { Actual, Bill, Costs }
 import ./ledger { Consent, Ledger, Payment }
 import ./money { Money }
-import ./name { Key, key }
+import ./name { Key, Name, key, known_key }
 import ./plan { Plan }
 import ./problem { Problem }
 import ./terms { Terms }
@@ -20,14 +20,39 @@ pub type PortCall {
 }
   claim @ledgers.size == @plan.members.size
   claim @costs.are_paired_in(@plan)
+  claim are_references_of(@ledgers, @payment_references)
   claim every pub method {
     if fails { identical(self, old self) }
   }
   claim every pub method { identical(@plan, old @plan) }
   claim every pub method except [add_bill] { identical(@costs.bills, old @costs.bills) }
+
+  // No payment, refund or consent is forgotten, so none can be entered again later.
+  claim every pub method {
+    every party, ledger in old @ledgers { ledger.receipts.is_prefix_of(@ledgers[party].receipts) }
+  }
+  claim every pub method except [add_consent] {
+    every party, ledger in old @ledgers { identical(@ledgers[party].consents, ledger.consents) }
+  }
+
   claim every pub method except [receive, refund, add_consent, issue] {
     identical(@ledgers, old @ledgers) and identical(@issued, old @issued)
   }
+
+// These are the references of all the payments and refunds, and no others.
+spec fn are_references_of(ledgers: [Ledger], references: Set<Key>) -> Bool {
+  opaque
+  (every ledger in ledgers {
+    every receipt in ledger.receipts {
+      known_key(receipt.reference) is some(found) and references.has(found)
+    }
+  })
+    and every found in references {
+      any ledger in ledgers {
+        any receipt in ledger.receipts { known_key(receipt.reference) == found }
+      }
+    }
+}
 
 pub fn PortCall.new(terms: Terms) -> PortCall fails Problem {
   claim if succeeds { identical(result.plan.terms, terms) }
@@ -78,6 +103,12 @@ pub fn PortCall.add_bill(edit self, bill: Bill) fails Problem {
 // Records money from a party, whether it's an advance or settles an account.
 pub fn PortCall.receive(edit self, payment: Payment) fails Problem {
   claim if succeeds { @has_moved(old self, payment.party, payment.amount, 0) }
+  claim succeeds
+    == (not (old self).has_receipt(payment.reference) and any party, ledger in old @ledgers {
+      @plan.is_called(party, payment.party) and fits(ledger.paid, payment.amount)
+    })
+
+  claim if succeeds { @has_receipt(payment.reference) }
 
   party = @plan.find_party(payment.party)
   reference = @unused_reference(payment)
@@ -88,6 +119,12 @@ pub fn PortCall.receive(edit self, payment: Payment) fails Problem {
 // Records money that was returned to a party.
 pub fn PortCall.refund(edit self, payment: Payment) fails Problem {
   claim if succeeds { @has_moved(old self, payment.party, -payment.amount, 0) }
+  claim succeeds
+    == (not (old self).has_receipt(payment.reference) and any party, ledger in old @ledgers {
+      @plan.is_called(party, payment.party) and payment.amount <= ledger.paid - ledger.charged
+    })
+
+  claim if succeeds { @has_receipt(payment.reference) }
 
   // What's left of the party's own money still covers its last account.
   claim if succeeds {
@@ -103,6 +140,9 @@ pub fn PortCall.refund(edit self, payment: Payment) fails Problem {
 }
 
 fn PortCall.unused_reference(self, payment: Payment) -> Key fails Problem {
+  claim fails == @has_receipt(payment.reference)
+  claim if succeeds { known_key(payment.reference) == result }
+
   reference = key(payment.reference)
   if @payment_references.has(reference) { fail Problem.repeated(:payment, payment.reference) }
   reference
@@ -110,9 +150,28 @@ fn PortCall.unused_reference(self, payment: Payment) -> Key fails Problem {
 
 pub fn PortCall.add_consent(edit self, consent: Consent) fails Problem {
   claim if succeeds { @has_moved(old self, consent.party, 0, consent.amount) }
+  claim succeeds == any party, ledger in old @ledgers {
+    @plan.is_called(party, consent.party)
+      and not ledger.has_consent(consent.reference)
+      and fits(ledger.consented, consent.amount)
+  }
+
+  claim if succeeds {
+    every party, ledger in @ledgers {
+      if @plan.is_called(party, consent.party) {
+        ledger.consents.values() == (old @ledgers)[party].consents.values() + [consent]
+      }
+    }
+  }
 
   @ledgers[@plan.find_party(consent.party)].add_consent(consent)
 }
+
+spec fn PortCall.has_receipt(self, reference: Name) -> Bool {
+  any ledger in @ledgers { ledger.has_receipt(reference) }
+}
+
+spec fn fits(total: Money, more: Money) -> Bool { total.units + more.units <= Int.max_value() }
 
 pub spec fn PortCall.is_party(self, position: Int, name: Str) -> Bool {
   @plan.is_called(position, name)

@@ -2,7 +2,7 @@
 // nothing moves between them.
 
 import ./money { Amount, Money, excess }
-import ./name { Key, Name, key }
+import ./name { Key, Name, is_same, key, known_key }
 import ./problem { Problem }
 
 pub type Positive = Amount where it > 0, "has to be more than 0"
@@ -19,10 +19,22 @@ pub type Ledger {
   pub readonly receipts: List<Receipt> = [],
   pub readonly paid: Amount = 0,
   pub readonly consented: Amount = 0,
-  pub readonly charged: Amount = 0,  // on its last account
-  consent_references: Set<Key> = Set(),
+  pub readonly charged: Amount = 0,                  // on its last account
+  pub readonly consents: Map<Key, Consent> = Map(),  // by reference
 }
   claim @paid == @receipts.sum(receipt => receipt.amount)
+
+  // Each consent counts once, since it's kept under its own reference.
+  claim @consented == @consents.values().sum(consent => consent.amount)
+  claim every reference, consent in @consents { known_key(consent.reference) == reference }
+
+pub spec fn Ledger.has_consent(self, reference: Name) -> Bool {
+  any _, consent in @consents { is_same(consent.reference, reference) }
+}
+
+pub spec fn Ledger.has_receipt(self, reference: Name) -> Bool {
+  any receipt in @receipts { is_same(receipt.reference, reference) }
+}
 
 pub fn Ledger.new() -> Ledger { Ledger {} }
 
@@ -44,7 +56,7 @@ pub fn Ledger.set_charged(edit self, charged: Amount) { @charged = charged }
 
 pub fn Ledger.add_consent(edit self, consent: Consent) fails Problem {
   reference = key(consent.reference)
-  if @consent_references.has(reference) { fail Problem.repeated(:consent, consent.reference) }
+  if @consents.has(reference) { fail Problem.repeated(:consent, consent.reference) }
   @consented = @consented.checked_add(consent.amount) else fail Problem.too_large
-  @consent_references.add(reference)
+  @consents[reference] = consent
 }
