@@ -1,7 +1,7 @@
 // Sets the actual services against the estimate, and divides every cost among the parties.
 
 import ./costs { Record, Voucher }
-import ./money { Amount, Money, Weights, divide }
+import ./money { Amount, Money, Weights, divide, share_of }
 import ./name { Name }
 import ./plan { Plan, PlannedItem, title }
 import ./tariff { Quantity }
@@ -51,11 +51,14 @@ pub fn allocate(plan: Plan, records: [Record]) -> List<Portion> {
     is_borne_by_cause(result[plan.items.size + at], plan, record)
   }
 
+  claim is_allocation_of(plan, records, result)
+
   covered = covered_by_plan(plan, records)
   var totals = List<Amount>.filled(plan.items.size, 0)
   var paired = List.filled(plan.items.size, List<Record>())
   for at, record in records {
     invariant totals.sum() == covered[..at].sum()
+    invariant every each, total in totals { total.units == covered_under(each, plan, records, at) }
 
     item = record.item else continue
     totals[item] += covered[at]
@@ -65,6 +68,9 @@ pub fn allocate(plan: Plan, records: [Record]) -> List<Portion> {
   var portions = List<Portion>()
   for at, item in plan.items {
     invariant portions.sum(portion => portion.cost.actual) == totals[..at].sum()
+    invariant every each in 0..at {
+      portions[each].is_for_item(plan.items[each]) and portions[each].cost.actual == totals[each]
+    }
 
     portions.push(item_portion(item, totals[at], paired[at]))
   }
@@ -72,11 +78,105 @@ pub fn allocate(plan: Plan, records: [Record]) -> List<Portion> {
   for at, record in records {
     invariant portions.sum(portion => portion.cost.actual) + covered[..at].sum()
       == covered.sum() + records[..at].sum(each => each.cost())
+    invariant every each, planned in plan.items {
+      portions[each].is_for_item(planned) and portions[each].cost.actual == totals[each]
+    }
+
+    invariant every each in 0..at {
+      portions[plan.items.size + each].is_for_cause(plan, records[each])
+        and portions[plan.items.size + each].cost.actual == records[each].cost() - covered[each]
+    }
 
     portions.push(cause_portion(plan, record, record.cost() - covered[at]))
   }
 
   portions
+}
+
+// Each cost is the one that the services call for, and is divided by its own heading or cause.
+pub spec fn is_allocation_of(plan: Plan, records: [Record], portions: [Portion]) -> Bool {
+  opaque
+  portions.size == plan.items.size + records.size
+    and (every item, planned in plan.items {
+      portions[item].is_for_item(planned)
+        and portions[item].cost.actual.units == covered_under(item, plan, records, records.size)
+    })
+    and every at, record in records {
+      portions[plan.items.size + at].is_for_cause(plan, record)
+        and portions[plan.items.size + at].cost.actual.units
+          == record.cost().units - covered_for(plan, records, at)
+    }
+}
+
+pub spec fn Portion.is_for_item(self, planned: PlannedItem) -> Bool {
+  @cost.cause is none and @cost.estimated == planned.price and @is_divided_by(planned.weights)
+}
+
+pub spec fn Portion.is_for_cause(self, plan: Plan, record: Record) -> Bool {
+  @cost.estimated == 0
+    and if record.cause is some(at) {
+      plan.causes.get(at) is some(clause)
+        and @cost.cause == clause.name
+        and @is_divided_by(clause.weights)
+    } else {
+      @cost.cause is none
+    }
+}
+
+// The estimate and the cost are divided alike, and each share is less than a cent from its exact
+// fraction.
+pub spec fn Portion.is_divided_by(self, weights: Weights) -> Bool {
+  opaque
+  @shares.size == weights.size
+    and @estimates.size == weights.size
+    and every party, weight in weights {
+      @estimates[party] == share_of(@cost.estimated, weights, party)
+        and @shares[party] == share_of(@cost.actual, weights, party)
+        and (@shares[party].units * weights.sum() - @cost.actual.units * weight).abs()
+          < weights.sum()
+    }
+}
+
+// The cents that fall on an item's heading, from the first `count` services.
+pub spec fn covered_under(item: Int, plan: Plan, records: [Record], count: Int) -> Int {
+  range_list(0, count).sum(at => if records.get(at) is some(record) and record.item == item {
+    covered_for(plan, records, at)
+  } else {
+    0
+  })
+}
+
+// The cents of one service that fall on its item's heading. With a cause, that's at most the
+// estimate for the planned quantity that's left for it.
+pub spec fn covered_for(plan: Plan, records: [Record], at: Int) -> Int {
+  opaque
+  record = records.get(at) else return 0
+  item = record.item else return 0
+  if record.cause is none { return record.cost().units }
+  planned = plan.items.get(item) else return 0
+  ahead = used_of(item, records, false) + used_of(item, records[..at], true)
+  min(
+    record.cost().units,
+    estimate_beyond(planned, ahead)
+      - estimate_beyond(planned, ahead + record.actual.quantity.units),
+  )
+}
+
+// The thousandths of an item that are used by the services with a cause, or by those without one.
+spec fn used_of(item: Int, records: [Record], has_cause: Bool) -> Int {
+  claim result >= 0
+
+  records.sum(record => if record.item == item and (record.cause is not none) == has_cause {
+    record.actual.quantity.units
+  } else {
+    0
+  })
+}
+
+// The cents of an item's estimate that are left once this much of its quantity has been used.
+spec fn estimate_beyond(planned: PlannedItem, used: Int) -> Int {
+  whole = planned.item.quantity.units
+  planned.price.units * max(whole - used, 0) / whole
 }
 
 spec fn is_borne_by(portion: Portion, weights: [Int]) -> Bool {
@@ -99,17 +199,34 @@ fn covered_by_plan(plan: Plan, records: [Record]) -> List<Amount> {
       and (record.item is not none or result[at] == 0)
   }
 
+  claim every at, amount in result { amount.units == covered_for(plan, records, at) }
+
   // Services with no cause use the plan up first, or an emergency tug that was entered early would
   // pass for a planned one.
   var left = plan.items.map(planned => Quantity(planned.item.quantity))
-  for record in records {
+  for at, record in records {
+    invariant every item, planned in plan.items {
+      left[item].units == max(planned.item.quantity.units - used_of(item, records[..at], false), 0)
+    }
+
     if record.cause is none and record.item is some(item) {
       left[item] -= min(left[item], record.actual.quantity)
     }
   }
 
   var covered = List<Amount>()
-  for record in records {
+  for at, record in records {
+    invariant every item, planned in plan.items {
+      left[item].units == max(
+        planned.item.quantity.units
+          - used_of(item, records, false)
+          - used_of(item, records[..at], true),
+        0,
+      )
+    }
+
+    invariant every each, amount in covered { amount.units == covered_for(plan, records, each) }
+
     covered.push(match (record.item, record.cause) {
       (none, _) => 0
       (some(_), none) => record.cost()
@@ -129,6 +246,8 @@ fn use_up(planned: PlannedItem, edit left: Quantity, wanted: Quantity) -> Amount
 }
 
 fn estimate_for(planned: PlannedItem, quantity: Quantity) -> Amount {
+  claim result.units == planned.price.units * quantity.units / planned.item.quantity.units
+
   planned.price.mul_div(quantity.units, planned.item.quantity.units, :down)
     else panic("no more is left than was planned")
 }
@@ -137,6 +256,7 @@ fn estimate_for(planned: PlannedItem, quantity: Quantity) -> Amount {
 // estimate that was met exactly.
 fn item_portion(planned: PlannedItem, actual: Amount, paired: [Record]) -> Portion {
   claim result.cost.actual == actual and is_borne_by(result, planned.weights)
+  claim result.is_for_item(planned)
 
   departure: Departure = if actual == 0 and paired.all(record => record.actual.quantity == 0) {
     :not_used
@@ -164,6 +284,7 @@ fn item_portion(planned: PlannedItem, actual: Amount, paired: [Record]) -> Porti
 fn cause_portion(plan: Plan, record: Record, actual: Amount) -> Portion {
   claim result.cost.actual == actual and result.shares.size == plan.members.size
   claim if record.cause is not none or actual == 0 { is_borne_by_cause(result, plan, record) }
+  claim result.is_for_cause(plan, record)
 
   // With no cause there's nothing to divide, and the portion only keeps the record's position.
   weights = match (record.cause, record.item) {
@@ -186,5 +307,7 @@ fn cause_portion(plan: Plan, record: Record, actual: Amount) -> Portion {
 }
 
 fn divided(take cost: Cost, weights: Weights) -> Portion {
+  claim result.is_divided_by(weights)
+
   Portion { estimates: divide(cost.estimated, weights), shares: divide(cost.actual, weights), cost }
 }
