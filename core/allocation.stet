@@ -52,6 +52,7 @@ pub fn allocate(plan: Plan, records: [Record]) -> List<Portion> {
   }
 
   claim is_allocation_of(plan, records, result)
+  claim marks_awaited_bills(plan, records, result)
 
   covered = covered_by_plan(plan, records)
   var totals = List<Amount>.filled(plan.items.size, 0)
@@ -59,6 +60,11 @@ pub fn allocate(plan: Plan, records: [Record]) -> List<Portion> {
   for at, record in records {
     invariant totals.sum() == covered[..at].sum()
     invariant every each, total in totals { total.units == covered_under(each, plan, records, at) }
+
+    invariant every each, services in paired {
+      services.any(service => is_unbilled(service))
+        == any done in 0..at { is_awaited_under(each, plan, records, done) }
+    }
 
     item = record.item else continue
     totals[item] += covered[at]
@@ -70,6 +76,10 @@ pub fn allocate(plan: Plan, records: [Record]) -> List<Portion> {
     invariant portions.sum(portion => portion.cost.actual) == totals[..at].sum()
     invariant every each in 0..at {
       portions[each].is_for_item(plan.items[each]) and portions[each].cost.actual == totals[each]
+    }
+
+    invariant every each in 0..at {
+      portions[each].cost.awaits_bill == paired[each].any(service => is_unbilled(service))
     }
 
     portions.push(item_portion(item, totals[at], paired[at]))
@@ -85,6 +95,14 @@ pub fn allocate(plan: Plan, records: [Record]) -> List<Portion> {
     invariant every each in 0..at {
       portions[plan.items.size + each].is_for_cause(plan, records[each])
         and portions[plan.items.size + each].cost.actual == records[each].cost() - covered[each]
+    }
+
+    invariant every each in 0..plan.items.size {
+      portions[each].cost.awaits_bill == paired[each].any(service => is_unbilled(service))
+    }
+
+    invariant every each in 0..at {
+      portions[plan.items.size + each].cost.awaits_bill == is_unbilled(records[each])
     }
 
     portions.push(cause_portion(plan, record, record.cost() - covered[at]))
@@ -107,6 +125,28 @@ pub spec fn is_allocation_of(plan: Plan, records: [Record], portions: [Portion])
           == record.cost().units - covered_for(plan, records, at)
     }
 }
+
+// A cost looks settled only once each of its services has been billed, or costs nothing.
+pub spec fn marks_awaited_bills(plan: Plan, records: [Record], portions: [Portion]) -> Bool {
+  opaque
+  portions.size == plan.items.size + records.size
+    and (every item in 0..plan.items.size {
+      portions[item].cost.awaits_bill
+        == any at in 0..records.size { is_awaited_under(item, plan, records, at) }
+    })
+    and every at, record in records {
+      portions[plan.items.size + at].cost.awaits_bill == is_unbilled(record)
+    }
+}
+
+spec fn is_awaited_under(item: Int, plan: Plan, records: [Record], at: Int) -> Bool {
+  record = records.get(at) else return false
+  record.item == item
+    and is_unbilled(record)
+    and (record.cause is none or covered_for(plan, records, at) > 0)
+}
+
+spec fn is_unbilled(record: Record) -> Bool { record.billed is none and record.price > 0 }
 
 pub spec fn Portion.is_for_item(self, planned: PlannedItem) -> Bool {
   @cost.cause is none and @cost.estimated == planned.price and @is_divided_by(planned.weights)
@@ -257,6 +297,7 @@ fn estimate_for(planned: PlannedItem, quantity: Quantity) -> Amount {
 fn item_portion(planned: PlannedItem, actual: Amount, paired: [Record]) -> Portion {
   claim result.cost.actual == actual and is_borne_by(result, planned.weights)
   claim result.is_for_item(planned)
+  claim result.cost.awaits_bill == paired.any(record => is_unbilled(record))
 
   departure: Departure = if actual == 0 and paired.all(record => record.actual.quantity == 0) {
     :not_used
@@ -285,6 +326,7 @@ fn cause_portion(plan: Plan, record: Record, actual: Amount) -> Portion {
   claim result.cost.actual == actual and result.shares.size == plan.members.size
   claim if record.cause is not none or actual == 0 { is_borne_by_cause(result, plan, record) }
   claim result.is_for_cause(plan, record)
+  claim result.cost.awaits_bill == is_unbilled(record)
 
   // With no cause there's nothing to divide, and the portion only keeps the record's position.
   weights = match (record.cause, record.item) {
