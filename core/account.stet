@@ -42,11 +42,21 @@ pub fn account_of(
   claim result.lines.sum(line => line.share - line.share_before)
     == result.cost - borne_by(party, issued.portions)
   claim is_right_for(result, member, ledger)
+  claim are_lines_for(party, portions, issued.portions, result.lines)
 
   var lines = List<Line>(), cost: Amount = 0
   for at, portion in portions {
     invariant lines.sum(line => line.share - line.share_before)
       == cost - borne_by(party, issued.portions[..min(at, issued.portions.size)])
+    invariant every line in lines {
+      any done in 0..at { line.shows(party, portions[done], issued.portions.get(done)) }
+    }
+
+    invariant every done in 0..at {
+      if is_listed(party, portions[done], issued.portions.get(done)) {
+        any line in lines { line.shows(party, portions[done], issued.portions.get(done)) }
+      }
+    }
 
     share = portion.shares[party]
     cost += share
@@ -85,14 +95,50 @@ pub spec fn borne_by(party: Int, portions: [Portion]) -> Money {
   portions.sum(portion => portion.shares.get(party) else 0)
 }
 
+// There's a line for each cost that has to be listed, and for no other.
+pub spec fn are_lines_for(
+  party: Int,
+  portions: [Portion],
+  earlier: [Portion],
+  lines: [Line],
+) -> Bool {
+  opaque
+  (every line in lines {
+    any at, portion in portions { line.shows(party, portion, earlier.get(at)) }
+  })
+    and every at, portion in portions {
+      if is_listed(party, portion, earlier.get(at)) {
+        any line in lines { line.shows(party, portion, earlier.get(at)) }
+      }
+    }
+}
+
+// The cost is new or has changed, and the party shares it or used to.
+spec fn is_listed(party: Int, portion: Portion, before: Portion?) -> Bool {
+  before != portion
+    and ((portion.estimates.get(party) else 0) > 0
+      or (portion.shares.get(party) else 0) > 0
+      or (before?.shares.get(party) else 0) > 0)
+}
+
+spec fn Line.shows(self, party: Int, portion: Portion, before: Portion?) -> Bool {
+  is_listed(party, portion, before)
+    and @cost == portion.cost
+    and portion.estimates.get(party) == @estimated
+    and portion.shares.get(party) == @share
+    and (before?.shares.get(party) else 0) == @share_before
+}
+
 // The party is charged its cost up to what it has accepted, the rest is held, and only its own
 // payments count toward the balance.
 pub spec fn is_right_for(account: Account, member: Member, ledger: Ledger) -> Bool {
   account.party == member.name
+    and account.role == member.role
     and account.estimated == member.estimated
     and account.tolerance == member.tolerance
     and account.consented == ledger.consented
     and account.paid == ledger.paid
+    and account.receipts == ledger.receipts
     and account.charged == min(account.cost, member.estimated + member.tolerance + ledger.consented)
     and account.charged + account.unapproved == account.cost
     and account.newly_charged == account.charged - ledger.charged

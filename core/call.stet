@@ -1,6 +1,6 @@
 // A port call, from its estimate to its last account.
 
-import ./account { Account, Issued, account_of, borne_by, is_right_for }
+import ./account { Account, Issued, account_of, are_lines_for, borne_by, is_right_for }
 import ./allocation { Portion, allocate }
 import ./costs { Actual, Bill, Costs }
 import ./ledger { Consent, Ledger, Payment }
@@ -206,12 +206,17 @@ spec fn PortCall.has_moved(
 pub fn PortCall.issue(edit self) -> List<Account> {
   claim (old self).is_accounted_for_by(result)
   claim every party, account in result {
+    are_lines_for(party, allocate(@plan, @costs.records), old @issued.portions, account.lines)
+  }
+
+  claim every party, account in result {
     account.cost == borne_by(party, allocate(@plan, @costs.records))
   }
 
   claim identical(@plan, old @plan) and identical(@costs, old @costs)
 
   // The next account starts from this one.
+  claim @issued.portions == allocate(@plan, @costs.records)
   claim every party, account in result {
     @ledgers[party].charged == account.charged
       and borne_by(party, @issued.portions) == account.cost
@@ -229,6 +234,10 @@ pub fn PortCall.issue(edit self) -> List<Account> {
 // The accounts that `issue` would return now.
 pub fn PortCall.draft(self) -> List<Account> {
   claim @is_accounted_for_by(result)
+  claim every party, account in result {
+    are_lines_for(party, allocate(@plan, @costs.records), @issued.portions, account.lines)
+  }
+
   claim every party, account in result {
     account.cost == borne_by(party, allocate(@plan, @costs.records))
   }
@@ -253,6 +262,9 @@ fn PortCall.accounts_from(self, portions: [Portion]) -> List<Account> {
   proved require portions.sum(portion => portion.cost.actual) == @costs.total()
   claim @is_accounted_for_by(result)
   claim every party, account in result { account.cost == borne_by(party, portions) }
+  claim every party, account in result {
+    are_lines_for(party, portions, @issued.portions, account.lines)
+  }
 
   var accounts = List<Account>()
   for party, ledger in @ledgers {
