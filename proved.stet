@@ -1,6 +1,7 @@
 // Harms that must never happen, stated about the accounts that callers get.
 
-import ./portcall { Consent, Payment, PortCall }
+import ./core/name { is_same }
+import ./portcall { Bill, Consent, Payment, PortCall }
 
 // A payment changes what no party is charged, and only one party's balance.
 pub fn an_advance_covers_only_its_payer(take call: PortCall, payment: Payment) -> ProofOnly<Bool> {
@@ -45,4 +46,50 @@ pub fn nothing_is_charged_twice(take call: PortCall) -> ProofOnly<Bool> {
   _ = call.issue()
   again = call.issue()
   proof_only(every account in again { account.newly_charged == 0 })
+}
+
+// A bill or a note that's sent again is refused, however it's typed and whatever it now charges.
+pub fn a_bill_counts_once(take call: PortCall, bill: Bill, again: Bill) -> ProofOnly<Bool> {
+  claim result
+
+  call.add_bill(bill) catch _ { return proof_only(true) }
+  _ = call.issue()
+  call.add_bill(again) catch _ { return proof_only(true) }
+  proof_only(not (is_same(bill.vendor, again.vendor) and is_same(bill.number, again.number)))
+}
+
+// A consent that's sent again is refused, however it's typed.
+pub fn a_consent_counts_once(
+  take call: PortCall,
+  consent: Consent,
+  again: Consent,
+) -> ProofOnly<Bool> {
+  claim result
+
+  call.add_consent(consent) catch _ { return proof_only(true) }
+  _ = call.issue()
+  call.add_consent(again) catch _ { return proof_only(true) }
+  proof_only(
+    not (is_same(consent.party, again.party) and is_same(consent.reference, again.reference))
+  )
+}
+
+// Beyond my estimate and my consents, I'm charged no more than the tolerance in the agreement.
+pub proof fn the_agreed_tolerance_limits_a_charge(call: PortCall) {
+  claim every at, account in call.draft() {
+    party = call.terms().agreement.party(at)
+    overrun = (account.charged - account.estimated - account.consented).units
+    account.party == party.name
+      and (overrun <= party.tolerance.at_least.units
+        or overrun * 10_000 <= account.estimated.units * party.tolerance.percent.units)
+  }
+}
+
+// I have a share of a cost only if the agreement names me, with a weight, in that cost's clause.
+pub proof fn only_agreed_costs_are_shared(call: PortCall) {
+  claim every account in call.draft() {
+    every line in account.lines {
+      if line.share > 0 { line.cost.may_fall_on(account.party, call.terms()) }
+    }
+  }
 }

@@ -3,8 +3,9 @@
 import ./costs { Record, Voucher }
 import ./money { Amount, Money, Weights, divide, share_of }
 import ./name { Name }
-import ./plan { Plan, PlannedItem, title }
+import ./plan { Plan, PlannedItem, known_title, title }
 import ./tariff { Quantity }
+import ./terms { Terms, has_weight, weight_is_agreed }
 
 // How a cost departs from the plan. The first four are for an estimated item.
 pub table Departure | words: Str {
@@ -53,6 +54,7 @@ pub fn allocate(plan: Plan, records: [Record]) -> List<Portion> {
 
   claim is_allocation_of(plan, records, result)
   claim marks_awaited_bills(plan, records, result)
+  claim every portion in result { portion.falls_as_agreed(plan) }
 
   covered = covered_by_plan(plan, records)
   var totals = List<Amount>.filled(plan.items.size, 0)
@@ -83,6 +85,7 @@ pub fn allocate(plan: Plan, records: [Record]) -> List<Portion> {
     }
 
     portions.push(item_portion(item, totals[at], paired[at]))
+    proof item_falls_as_agreed(plan, at, portions[at])
   }
 
   for at, record in records {
@@ -106,9 +109,61 @@ pub fn allocate(plan: Plan, records: [Record]) -> List<Portion> {
     }
 
     portions.push(cause_portion(plan, record, record.cost() - covered[at]))
+    proof cause_falls_as_agreed(plan, record, portions[plan.items.size + at])
   }
 
   portions
+}
+
+// The agreement gives the party a weight in the cost's cause, or else in the heading of the
+// estimated item that the cost is named for.
+pub spec fn Cost.may_fall_on(self, party: Name, terms: Terms) -> Bool {
+  opaque
+  if @cause is some(cause) { return has_weight(party, cause, terms.agreement.causes) }
+  any item in terms.estimate {
+    known_title(item.service, item.occasion) == @title
+      and has_weight(party, item.heading else item.service, terms.agreement.headings)
+  }
+}
+
+pub spec fn Portion.falls_as_agreed(self, plan: Plan) -> Bool {
+  opaque
+  every party, member in plan.members {
+    if (@shares.get(party) else 0) > 0 { @cost.may_fall_on(member.name, plan.terms) }
+  }
+}
+
+proof fn item_falls_as_agreed(plan: Plan, item: Int, portion: Portion) {
+  require 0 <= item < plan.items.size
+  require portion.is_for_item(plan.items[item]), is_borne_by(portion, plan.items[item].weights)
+  claim portion.falls_as_agreed(plan)
+
+  planned = plan.items[item]
+  agreement = plan.terms.agreement
+  heading = planned.item.heading else planned.item.service
+  prove plan.terms.estimate.get(item) == planned.item
+  prove every party, member in plan.members { agreement.party_names().get(party) == member.name }
+  prove every party, member in plan.members {
+    if planned.weights[party] > 0 { has_weight(member.name, heading, agreement.headings) }
+  } by {
+    weight_is_agreed(agreement.headings, heading, agreement.party_names(), planned.weights, party)
+  }
+}
+
+proof fn cause_falls_as_agreed(plan: Plan, record: Record, portion: Portion) {
+  require portion.is_for_cause(plan, record), is_borne_by_cause(portion, plan, record)
+  claim portion.falls_as_agreed(plan)
+
+  if record.cause is some(at) {
+    cause = plan.causes[at]
+    agreement = plan.terms.agreement
+    prove every party, member in plan.members { agreement.party_names().get(party) == member.name }
+    prove every party, member in plan.members {
+      if cause.weights[party] > 0 { has_weight(member.name, cause.name, agreement.causes) }
+    } by {
+      weight_is_agreed(agreement.causes, cause.name, agreement.party_names(), cause.weights, party)
+    }
+  }
 }
 
 // Each cost is the one that the services call for, and is divided by its own heading or cause.
@@ -149,7 +204,10 @@ spec fn is_awaited_under(item: Int, plan: Plan, records: [Record], at: Int) -> B
 spec fn is_unbilled(record: Record) -> Bool { record.billed is none and record.price > 0 }
 
 pub spec fn Portion.is_for_item(self, planned: PlannedItem) -> Bool {
-  @cost.cause is none and @cost.estimated == planned.price and @is_divided_by(planned.weights)
+  known_title(planned.item.service, planned.item.occasion) == @cost.title
+    and @cost.cause is none
+    and @cost.estimated == planned.price
+    and @is_divided_by(planned.weights)
 }
 
 pub spec fn Portion.is_for_cause(self, plan: Plan, record: Record) -> Bool {

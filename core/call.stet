@@ -20,6 +20,7 @@ pub type PortCall {
 }
   claim @ledgers.size == @plan.members.size
   claim @costs.are_paired_in(@plan)
+  claim @issued.portions.size <= @plan.items.size + @costs.records.size
   claim are_references_of(@ledgers, @payment_references)
   claim every pub method {
     if fails { identical(self, old self) }
@@ -172,6 +173,9 @@ spec fn PortCall.has_receipt(self, reference: Name) -> Bool {
 }
 
 spec fn fits(total: Money, more: Money) -> Bool { total.units + more.units <= Int.max_value() }
+
+// The terms that the call was made with.
+pub spec fn PortCall.terms(self) -> Terms { @plan.terms }
 
 pub spec fn PortCall.is_party(self, position: Int, name: Str) -> Bool {
   @plan.is_called(position, name)

@@ -323,6 +323,9 @@ pub fn title(service: Str, occasion: Name?) -> Text {
   if occasion is some(name) { "{service} ({name})" } else { service }
 }
 
+// This is for claims, as `known_key` is.
+pub fn known_title(service: Str, occasion: Name?) -> Text? { title(service, occasion) }
+
 pub spec fn Plan.is_called(self, party: Int, name: Str) -> Bool {
   0 <= party < @members.size and is_same(@members[party].name, name)
 }

@@ -70,6 +70,26 @@ pub spec fn are_weights_of(shares: Shares, parties: [Name], weights: [Int]) -> B
   }
 }
 
+// The clause with this name gives the party a weight above 0.
+pub spec fn has_weight(party: Name, clause: Name, clauses: Map<Name, Shares>) -> Bool {
+  opaque
+  any name, shares in clauses {
+    is_same(name, clause) and any named, weight in shares { is_same(named, party) and weight > 0 }
+  }
+}
+
+pub proof fn weight_is_agreed(
+  clauses: Map<Name, Shares>,
+  clause: Name,
+  parties: [Name],
+  weights: [Int],
+  party: Int,
+) {
+  require gives_weights(clauses, clause, parties, weights), 0 <= party < weights.size
+  claim party < parties.size
+    and if weights[party] > 0 { has_weight(parties[party], clause, clauses) }
+}
+
 // The price is the quoted one, or if there's none, what the service's tariff asks.
 pub spec fn gives_price(
   tariffs: Map<Name, Tariff>,
