@@ -51,6 +51,13 @@ test "a debit note that comes again is refused, however its vendor and number ar
   expect costs.each_cost() == [1250, 5100]
 }
 
+test "a vendor's name matches in capitals or with pasted spaces beyond ASCII too" {
+  var costs = sample_costs()
+  costs.add_bill(Bill { ..bill("1", [("T1", 1200)]), vendor: "Société" })
+  again = Bill { ..bill("1", [("B1", 5)]), vendor: each("SOCIÉTÉ", "Société\u{a0}") }
+  expect costs.add_bill(again) fails :repeated(:bill, _)
+}
+
 test "two vendors may use one number" {
   var costs = sample_costs()
   costs.add_bill(bill("1", [("T1", 1)]))

@@ -29,6 +29,13 @@ test "the latest accounts are printed, or all of one party's" with scenarios {
   })
 }
 
+test "a party isn't sent the account of another whose name begins with its own" with scenarios {
+  with_tool(() => {
+    expect balances("--party 'Kandy Tea'", demo().replace("Baltic Charter", "Kandy Tea Exports"))
+      == ["Kandy Tea 33.33 1700.00"]
+  })
+}
+
 test "entries after the last issue make a draft" with scenarios {
   correction = `{"type":"correction","id":"tug-2","service":"towage","cause":"weather"}`
   with_tool(() => {
@@ -104,5 +111,17 @@ test "a draft says so, and a name can't forge a line of a statement" with scenar
     ).stdout
     expect text.starts_with("DRAFT: Supplementary account 2 for Kandy Tea (hirer)\n")
     expect text.contains("\nNo costs have changed.\n") and not text.contains("\nDue to you")
+  })
+}
+
+test "a cost that's partly billed lists each of its bills, and still awaits one" with scenarios {
+  entries = [
+    `{"type":"actual","id":"pilot-2","service":"pilotage"}`,
+    `{"type":"actual","id":"pilot-3","service":"pilotage"}`,
+    `{"type":"bill","vendor":"Pilots","number":"9","charges":[{"id":"pilot-2","amount":600}]}`,
+  ]
+  with_tool(() => {
+    text = run_command("--party 'Baltic Charter'", input: demo_and(entries.join(","))).stdout
+    expect text.contains("  1,220.00  Ports Authority 7741, Pilots 9, awaiting bill\n")
   })
 }
