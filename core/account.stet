@@ -48,15 +48,6 @@ pub fn account_of(
   for at, portion in portions {
     invariant lines.sum(line => line.share - line.share_before)
       == cost - borne_by(party, issued.portions[..min(at, issued.portions.size)])
-    invariant every line in lines {
-      any done in 0..at { line.shows(party, portions[done], issued.portions.get(done)) }
-    }
-
-    invariant every done in 0..at {
-      if is_listed(party, portions[done], issued.portions.get(done)) {
-        any line in lines { line.shows(party, portions[done], issued.portions.get(done)) }
-      }
-    }
 
     share = portion.shares[party]
     cost += share

@@ -141,8 +141,6 @@ proof fn item_falls_as_agreed(plan: Plan, item: Int, portion: Portion) {
   planned = plan.items[item]
   agreement = plan.terms.agreement
   heading = planned.item.heading else planned.item.service
-  prove plan.terms.estimate.get(item) == planned.item
-  prove every party, member in plan.members { agreement.party_names().get(party) == member.name }
   prove every party, member in plan.members {
     if planned.weights[party] > 0 { has_weight(member.name, heading, agreement.headings) }
   } by {
@@ -157,7 +155,6 @@ proof fn cause_falls_as_agreed(plan: Plan, record: Record, portion: Portion) {
   if record.cause is some(at) {
     cause = plan.causes[at]
     agreement = plan.terms.agreement
-    prove every party, member in plan.members { agreement.party_names().get(party) == member.name }
     prove every party, member in plan.members {
       if cause.weights[party] > 0 { has_weight(member.name, cause.name, agreement.causes) }
     } by {

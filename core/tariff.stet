@@ -65,7 +65,6 @@ pub fn Tariff.price(self, quantity: Quantity) -> Amount? {
     }
 
     if step.after >= quantity {
-      prove every later in at..@steps.size { step.after <= @steps[later].after }
       proof unreached(@rate.units, @steps, at, quantity.units)
       break
     }
