@@ -1,5 +1,7 @@
 // Sets the actual services against the estimate, and divides every cost among the parties.
 
+part allocation_proofs
+
 import ./costs { Record, Voucher }
 import ./money { Amount, Money, Weights, divide, share_of }
 import ./name { Name }
@@ -52,6 +54,7 @@ pub fn allocate(plan: Plan, records: [Record]) -> List<Portion> {
     is_borne_by_cause(result[plan.items.size + at], plan, record)
   }
 
+  // Each cost has the amount and the shares that the terms and the services give it.
   claim is_allocation_of(plan, records, result)
   claim marks_awaited_bills(plan, records, result)
   claim every portion in result { portion.falls_as_agreed(plan) }
@@ -113,206 +116,6 @@ pub fn allocate(plan: Plan, records: [Record]) -> List<Portion> {
   }
 
   portions
-}
-
-// The agreement gives the party a weight in the cost's cause, or else in the heading of the
-// estimated item that the cost is named for.
-pub spec fn Cost.may_fall_on(self, party: Name, terms: Terms) -> Bool {
-  opaque
-  if @cause is some(cause) { return has_weight(party, cause, terms.agreement.causes) }
-  any item in terms.estimate {
-    known_title(item.service, item.occasion) == @title
-      and has_weight(party, item.heading else item.service, terms.agreement.headings)
-  }
-}
-
-pub spec fn Portion.falls_as_agreed(self, plan: Plan) -> Bool {
-  opaque
-  every party, member in plan.members {
-    if (@shares.get(party) else 0) > 0 { @cost.may_fall_on(member.name, plan.terms) }
-  }
-}
-
-proof fn item_falls_as_agreed(plan: Plan, item: Int, portion: Portion) {
-  require 0 <= item < plan.items.size
-  require portion.is_for_item(plan.items[item]), is_borne_by(portion, plan.items[item].weights)
-  claim portion.falls_as_agreed(plan)
-
-  planned = plan.items[item]
-  agreement = plan.terms.agreement
-  heading = planned.item.heading else planned.item.service
-  prove every party, member in plan.members {
-    if planned.weights[party] > 0 { has_weight(member.name, heading, agreement.headings) }
-  } by {
-    weight_is_agreed(agreement.headings, heading, agreement.party_names(), planned.weights, party)
-  }
-}
-
-proof fn cause_falls_as_agreed(plan: Plan, record: Record, portion: Portion) {
-  require portion.is_for_cause(plan, record), is_borne_by_cause(portion, plan, record)
-  claim portion.falls_as_agreed(plan)
-
-  if record.cause is some(at) {
-    cause = plan.causes[at]
-    agreement = plan.terms.agreement
-    prove every party, member in plan.members {
-      if cause.weights[party] > 0 { has_weight(member.name, cause.name, agreement.causes) }
-    } by {
-      weight_is_agreed(agreement.causes, cause.name, agreement.party_names(), cause.weights, party)
-    }
-  }
-}
-
-// Each cost is the one that the services call for, and is divided by its own heading or cause.
-pub spec fn is_allocation_of(plan: Plan, records: [Record], portions: [Portion]) -> Bool {
-  opaque
-  portions.size == plan.items.size + records.size
-    and (every item, planned in plan.items {
-      portions[item].is_for_item(planned)
-        and portions[item].cost.actual.units == covered_under(item, plan, records, records.size)
-    })
-    and every at, record in records {
-      portions[plan.items.size + at].is_for_cause(plan, record)
-        and portions[plan.items.size + at].cost.actual.units
-          == record.cost().units - covered_for(plan, records, at)
-    }
-}
-
-// A cost looks settled only once each of its services has been billed, or costs nothing.
-pub spec fn marks_awaited_bills(plan: Plan, records: [Record], portions: [Portion]) -> Bool {
-  opaque
-  portions.size == plan.items.size + records.size
-    and (every item in 0..plan.items.size {
-      portions[item].cost.awaits_bill
-        == any at in 0..records.size { is_awaited_under(item, plan, records, at) }
-    })
-    and every at, record in records {
-      portions[plan.items.size + at].cost.awaits_bill == is_unbilled(record)
-    }
-}
-
-spec fn is_awaited_under(item: Int, plan: Plan, records: [Record], at: Int) -> Bool {
-  record = records.get(at) else return false
-  record.item == item
-    and is_unbilled(record)
-    and (record.cause is none or covered_for(plan, records, at) > 0)
-}
-
-spec fn is_unbilled(record: Record) -> Bool { record.billed is none and record.price > 0 }
-
-pub spec fn Portion.is_for_item(self, planned: PlannedItem) -> Bool {
-  known_title(planned.item.service, planned.item.occasion) == @cost.title
-    and @cost.cause is none
-    and @cost.estimated == planned.price
-    and @is_divided_by(planned.weights)
-}
-
-pub spec fn Portion.is_for_cause(self, plan: Plan, record: Record) -> Bool {
-  @cost.estimated == 0
-    and if record.cause is some(at) {
-      plan.causes.get(at) is some(clause)
-        and @cost.cause == clause.name
-        and @is_divided_by(clause.weights)
-    } else {
-      @cost.cause is none
-    }
-}
-
-// The estimate and the cost are divided alike, and each share is less than a cent from its exact
-// fraction.
-pub spec fn Portion.is_divided_by(self, weights: Weights) -> Bool {
-  opaque
-  @shares.size == weights.size
-    and @estimates.size == weights.size
-    and every party, weight in weights {
-      @estimates[party] == share_of(@cost.estimated, weights, party)
-        and @shares[party] == share_of(@cost.actual, weights, party)
-        and (@shares[party].units * weights.sum() - @cost.actual.units * weight).abs()
-          < weights.sum()
-    }
-}
-
-// The cents that fall on an item's heading, from the first `count` services.
-pub spec fn covered_under(item: Int, plan: Plan, records: [Record], count: Int) -> Int {
-  range_list(0, count).sum(at => if records.get(at) is some(record) and record.item == item {
-    covered_for(plan, records, at)
-  } else {
-    0
-  })
-}
-
-// The cents of one service that fall on its item's heading. With a cause, that's at most the
-// estimate for the planned quantity that's left for it.
-pub spec fn covered_for(plan: Plan, records: [Record], at: Int) -> Int {
-  opaque
-  record = records.get(at) else return 0
-  item = record.item else return 0
-  if record.cause is none { return record.cost().units }
-  planned = plan.items.get(item) else return 0
-  ahead = used_of(item, records, false) + used_of(item, records[..at], true)
-  min(
-    record.cost().units,
-    estimate_beyond(planned, ahead)
-      - estimate_beyond(planned, ahead + record.actual.quantity.units),
-  )
-}
-
-// The thousandths of an item that are used by the services with a cause, or by those without one.
-spec fn used_of(item: Int, records: [Record], has_cause: Bool) -> Int {
-  claim result >= 0
-
-  records.sum(record => if record.item == item and (record.cause is not none) == has_cause {
-    record.actual.quantity.units
-  } else {
-    0
-  })
-}
-
-// The cents of an item's estimate that are left once this much of its quantity has been used.
-spec fn estimate_beyond(planned: PlannedItem, used: Int) -> Int {
-  whole = planned.item.quantity.units
-  planned.price.units * max(whole - used, 0) / whole
-}
-
-// However many services have a cause, and whatever they cost, they put no more on a heading than
-// the estimate for what the other services left unused.
-pub proof fn causes_stay_within_the_estimate(plan: Plan, records: [Record], item: Int) {
-  require 0 <= item < plan.items.size
-  claim covered_under(item, plan, records, records.size)
-    <= uncaused_cost(item, records)
-      + estimate_beyond(plan.items[item], used_of(item, records, false))
-
-  covered_so_far(plan, records, item, records.size)
-}
-
-spec fn uncaused_cost(item: Int, records: [Record]) -> Int {
-  records.sum(record => if record.item == item and record.cause is none {
-    record.cost().units
-  } else {
-    0
-  })
-}
-
-proof fn covered_so_far(plan: Plan, records: [Record], item: Int, count: Int) {
-  require 0 <= item < plan.items.size, 0 <= count <= records.size
-
-  spec uncaused = used_of(item, records, false)
-  claim covered_under(item, plan, records, count)
-    <= uncaused_cost(item, records[..count])
-      + estimate_beyond(plan.items[item], uncaused)
-      - estimate_beyond(plan.items[item], uncaused + used_of(item, records[..count], true))
-
-  if count > 0 { covered_so_far(plan, records, item, count - 1) }
-}
-
-spec fn is_borne_by(portion: Portion, weights: [Int]) -> Bool {
-  portion.shares.size == weights.size
-    and every party, share in portion.shares { share == 0 or weights[party] > 0 }
-}
-
-spec fn is_borne_by_cause(portion: Portion, plan: Plan, record: Record) -> Bool {
-  cause = record.cause else return portion.cost.actual == 0
-  cause < plan.causes.size and is_borne_by(portion, plan.causes[cause].weights)
 }
 
 // How much of each record's cost falls on those who bear its estimated item. That's all of it if it
@@ -438,4 +241,145 @@ fn divided(take cost: Cost, weights: Weights) -> Portion {
   claim result.is_divided_by(weights)
 
   Portion { estimates: divide(cost.estimated, weights), shares: divide(cost.actual, weights), cost }
+}
+
+// The rest says what an allocation has to be, for the claims above.
+
+// Each cost is the one that the services call for, and is divided by its own heading or cause.
+pub spec fn is_allocation_of(plan: Plan, records: [Record], portions: [Portion]) -> Bool {
+  opaque
+  portions.size == plan.items.size + records.size
+    and (every item, planned in plan.items {
+      portions[item].is_for_item(planned)
+        and portions[item].cost.actual.units == covered_under(item, plan, records, records.size)
+    })
+    and every at, record in records {
+      portions[plan.items.size + at].is_for_cause(plan, record)
+        and portions[plan.items.size + at].cost.actual.units
+          == record.cost().units - covered_for(plan, records, at)
+    }
+}
+
+// A cost looks settled only once each of its services has been billed, or costs nothing.
+pub spec fn marks_awaited_bills(plan: Plan, records: [Record], portions: [Portion]) -> Bool {
+  opaque
+  portions.size == plan.items.size + records.size
+    and (every item in 0..plan.items.size {
+      portions[item].cost.awaits_bill
+        == any at in 0..records.size { is_awaited_under(item, plan, records, at) }
+    })
+    and every at, record in records {
+      portions[plan.items.size + at].cost.awaits_bill == is_unbilled(record)
+    }
+}
+
+spec fn is_awaited_under(item: Int, plan: Plan, records: [Record], at: Int) -> Bool {
+  record = records.get(at) else return false
+  record.item == item
+    and is_unbilled(record)
+    and (record.cause is none or covered_for(plan, records, at) > 0)
+}
+
+spec fn is_unbilled(record: Record) -> Bool { record.billed is none and record.price > 0 }
+
+pub spec fn Portion.is_for_item(self, planned: PlannedItem) -> Bool {
+  known_title(planned.item.service, planned.item.occasion) == @cost.title
+    and @cost.cause is none
+    and @cost.estimated == planned.price
+    and @is_divided_by(planned.weights)
+}
+
+pub spec fn Portion.is_for_cause(self, plan: Plan, record: Record) -> Bool {
+  @cost.estimated == 0
+    and if record.cause is some(at) {
+      plan.causes.get(at) is some(clause)
+        and @cost.cause == clause.name
+        and @is_divided_by(clause.weights)
+    } else {
+      @cost.cause is none
+    }
+}
+
+// The estimate and the cost are divided alike, and each share is less than a cent from its exact
+// fraction.
+pub spec fn Portion.is_divided_by(self, weights: Weights) -> Bool {
+  opaque
+  @shares.size == weights.size
+    and @estimates.size == weights.size
+    and every party, weight in weights {
+      @estimates[party] == share_of(@cost.estimated, weights, party)
+        and @shares[party] == share_of(@cost.actual, weights, party)
+        and (@shares[party].units * weights.sum() - @cost.actual.units * weight).abs()
+          < weights.sum()
+    }
+}
+
+// The cents that fall on an item's heading, from the first `count` services.
+pub spec fn covered_under(item: Int, plan: Plan, records: [Record], count: Int) -> Int {
+  range_list(0, count).sum(at => if records.get(at) is some(record) and record.item == item {
+    covered_for(plan, records, at)
+  } else {
+    0
+  })
+}
+
+// The cents of one service that fall on its item's heading. With a cause, that's at most the
+// estimate for the planned quantity that's left for it.
+pub spec fn covered_for(plan: Plan, records: [Record], at: Int) -> Int {
+  opaque
+  record = records.get(at) else return 0
+  item = record.item else return 0
+  if record.cause is none { return record.cost().units }
+  planned = plan.items.get(item) else return 0
+  ahead = used_of(item, records, false) + used_of(item, records[..at], true)
+  min(
+    record.cost().units,
+    estimate_beyond(planned, ahead)
+      - estimate_beyond(planned, ahead + record.actual.quantity.units),
+  )
+}
+
+// The thousandths of an item that are used by the services with a cause, or by those without one.
+spec fn used_of(item: Int, records: [Record], has_cause: Bool) -> Int {
+  claim result >= 0
+
+  records.sum(record => if record.item == item and (record.cause is not none) == has_cause {
+    record.actual.quantity.units
+  } else {
+    0
+  })
+}
+
+// The cents of an item's estimate that are left once this much of its quantity has been used.
+spec fn estimate_beyond(planned: PlannedItem, used: Int) -> Int {
+  whole = planned.item.quantity.units
+  planned.price.units * max(whole - used, 0) / whole
+}
+
+spec fn is_borne_by(portion: Portion, weights: [Int]) -> Bool {
+  portion.shares.size == weights.size
+    and every party, share in portion.shares { share == 0 or weights[party] > 0 }
+}
+
+spec fn is_borne_by_cause(portion: Portion, plan: Plan, record: Record) -> Bool {
+  cause = record.cause else return portion.cost.actual == 0
+  cause < plan.causes.size and is_borne_by(portion, plan.causes[cause].weights)
+}
+
+// The agreement gives the party a weight in the cost's cause, or else in the heading of the
+// estimated item that the cost is named for.
+pub spec fn Cost.may_fall_on(self, party: Name, terms: Terms) -> Bool {
+  opaque
+  if @cause is some(cause) { return has_weight(party, cause, terms.agreement.causes) }
+  any item in terms.estimate {
+    known_title(item.service, item.occasion) == @title
+      and has_weight(party, item.heading else item.service, terms.agreement.headings)
+  }
+}
+
+pub spec fn Portion.falls_as_agreed(self, plan: Plan) -> Bool {
+  opaque
+  every party, member in plan.members {
+    if (@shares.get(party) else 0) > 0 { @cost.may_fall_on(member.name, plan.terms) }
+  }
 }

@@ -1,0 +1,64 @@
+// Lemmas about allocations.
+
+part of allocation
+
+// However many services have a cause, and whatever they cost, they put no more on a heading than
+// the estimate for what the other services left unused.
+pub proof fn causes_stay_within_the_estimate(plan: Plan, records: [Record], item: Int) {
+  require 0 <= item < plan.items.size
+  claim covered_under(item, plan, records, records.size)
+    <= uncaused_cost(item, records)
+      + estimate_beyond(plan.items[item], used_of(item, records, false))
+
+  covered_so_far(plan, records, item, records.size)
+}
+
+spec fn uncaused_cost(item: Int, records: [Record]) -> Int {
+  records.sum(record => if record.item == item and record.cause is none {
+    record.cost().units
+  } else {
+    0
+  })
+}
+
+proof fn covered_so_far(plan: Plan, records: [Record], item: Int, count: Int) {
+  require 0 <= item < plan.items.size, 0 <= count <= records.size
+
+  spec uncaused = used_of(item, records, false)
+  claim covered_under(item, plan, records, count)
+    <= uncaused_cost(item, records[..count])
+      + estimate_beyond(plan.items[item], uncaused)
+      - estimate_beyond(plan.items[item], uncaused + used_of(item, records[..count], true))
+
+  if count > 0 { covered_so_far(plan, records, item, count - 1) }
+}
+
+proof fn item_falls_as_agreed(plan: Plan, item: Int, portion: Portion) {
+  require 0 <= item < plan.items.size
+  require portion.is_for_item(plan.items[item]), is_borne_by(portion, plan.items[item].weights)
+  claim portion.falls_as_agreed(plan)
+
+  planned = plan.items[item]
+  agreement = plan.terms.agreement
+  heading = planned.item.heading else planned.item.service
+  prove every party, member in plan.members {
+    if planned.weights[party] > 0 { has_weight(member.name, heading, agreement.headings) }
+  } by {
+    weight_is_agreed(agreement.headings, heading, agreement.party_names(), planned.weights, party)
+  }
+}
+
+proof fn cause_falls_as_agreed(plan: Plan, record: Record, portion: Portion) {
+  require portion.is_for_cause(plan, record), is_borne_by_cause(portion, plan, record)
+  claim portion.falls_as_agreed(plan)
+
+  if record.cause is some(at) {
+    cause = plan.causes[at]
+    agreement = plan.terms.agreement
+    prove every party, member in plan.members {
+      if cause.weights[party] > 0 { has_weight(member.name, cause.name, agreement.causes) }
+    } by {
+      weight_is_agreed(agreement.causes, cause.name, agreement.party_names(), cause.weights, party)
+    }
+  }
+}
