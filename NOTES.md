@@ -19,9 +19,10 @@
 - Shares are whole-number weights. Odd cents go to the largest remainders, and on a tie to the owner and then the hirers in order. An estimated item's services are added up before they're divided.
 - A tariff's price is rounded once, with half a cent going up. Its steps and its minimum apply to each actual service by itself, and a quantity of 0 costs nothing, which is how a service is called off.
 - A tolerance is the greater of `percent` of the party's estimate, rounded down, and `at_least`. It's for the whole call, and isn't given again for a supplementary account.
-- Services with no cause use up an item's planned quantity first. Those with a cause get what's left, in the order they were entered.
+- Services with no cause use up an item's planned quantity first. Those with a cause get what's left, in the order they were entered. The estimate for what's left is in proportion to its quantity, fractions included, and is rounded down to a cent.
 - A cause bears a higher price as well as a higher quantity. If only part of a service is due to the cause, enter it as two.
+- A cost is marked as awaiting its bill until each of its services that has a price above 0 is billed.
 - A service has one bill, which may have several charges for it. Anything later is an adjustment, and can't take it below zero.
 - A payment's or a refund's reference is used once in a call, and a consent's once for each party.
 - A refund is at most what the party has paid less the charge on its last account. Before the final account, that's all that it has paid. Nothing is kept back for an unapproved amount.
-- Every party gets an account at each issue. It lists only the costs that the party shares or used to share, and a supplementary one only those whose amount or bills have changed.
+- Every party gets an account at each issue. It lists only the costs that the party shares or used to share, and a supplementary one only those whose amount or bills have changed, or whose name, cause or outcome a correction or a new service has changed.

@@ -38,17 +38,39 @@ It reads a journal, which has the terms and then the entries in order, and print
 It exits with 1 for a mistake in the journal, with 2 for a wrong option or a file that can't be read, and with 3 if output was lost.
 
 ## What's proved
-These hold for every entry that's accepted and every account that's returned.
+These hold for every entry that's accepted and every account that's returned. Names, ids and references are compared whatever their case, or spaces at either end.
+
+The terms:
+- Each item's price is its quoted one, or else what its tariff's steps and minimum give. Its weights are those of its own `heading`, or if it has none, of the heading with its service's name. Each cause has its agreed weights.
+- A party's estimate is the sum of its shares of the items, and its tolerance is the agreed one for that estimate. No entry changes them.
+
+Services and bills:
+- A service is paired with the item that has its service and occasion, and has the cause that it names and its quoted or tariff price. A correction replaces only that service, and keeps its bills.
+- Each charge goes to the service that it names, and to no other. Only an adjustment changes what has been billed for a service.
+- No two bills or notes have the same vendor and number. A new one is accepted if its services are known, it's an adjustment just when they've been billed, it takes none below zero, and it isn't too large.
+
+Dividing:
 - What the parties are charged, plus what's held from them, is exactly the total of the bills and of the prices of services not yet billed.
-- No two bills have the same vendor and number, and only an adjustment changes what has been billed for a service.
+- A cost is split between its heading and its cause as "Who pays" says, for fractional quantities too. Services with a cause put no more on a heading than the estimate for what the others left unused.
+- Each share is less than a cent from its exact proportion by the agreed weights. A party has no share of a cost unless the agreement gives it a weight in that cost's heading or cause.
+- A cost is marked as awaiting a bill just if one of its services has a price above 0 and no bill.
+
+Accounts:
 - A party's balance is its charge less its own payments. A payment changes no charge, and no other party's balance. After a refund, the party's own money still covers its last account.
 - A party is charged its cost up to its estimate, tolerance and consents, and the rest is held. A consent moves no cost, and raises no other party's charge.
-- A party with no weight in a heading or a cause gets no share of what's divided under it.
+- A payment's or a refund's reference is accepted once in a call, and a consent's once for each party. Otherwise they're refused only for an unknown party, a total that's too large, or a refund beyond the party's credit.
+- An account lists the new or changed costs that the party shares or used to share, and no others, each with the party's own share.
 - A supplementary account newly charges just the difference from the last one, and its lines add up to the change in the party's cost.
 - An entry that's refused changes nothing.
 
+The proofs stop at the `Account` that the library returns. They take `unicode.name_key` as the meaning of "the same name".
+
 ## What's only tested
-- Pairing, and how much of a service falls on its cause. Finding a party, a service or a clause by its name, and working out weights, tariff prices, estimates and tolerances from the terms. That valid entries are accepted. tests/model.tests compares generated calls with a plain model.
-- Which lines an account shows, reading the journal, and printing. test/large.sh runs 20,000 services and bills through the built command.
+- That valid terms, services and corrections are accepted and faulty ones refused, which `Problem` a refusal gives, and the running total that makes a bill too large.
+- Which party gets an odd cent.
+- The order of an account's lines, a line's outcome and list of bills, the title of a cost that a cause bears, and the number of a supplement.
+- Reading the journal, choosing a party's accounts, and printing.
+
+tests/model.tests compares every field of each account with a plain model, after each step of a generated call. The calls have occasions, headings, stepped tariffs, fractional quantities, two vendors, bills with several charges, credit and debit notes, entries that come again, and names in capitals or with spaces around them. test/large.sh runs 20,000 services and bills through the built command.
 
 Indexes and sums are checked at run time, and aren't proved free of panics. An entry is refused if it would make a total too large for 64 bits of cents.
