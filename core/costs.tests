@@ -58,6 +58,17 @@ test "a vendor's name matches in capitals or with pasted spaces beyond ASCII too
   expect costs.add_bill(again) fails :repeated(:bill, _)
 }
 
+test "a debit note that comes again is refused, whatever was pasted along with its vendor" {
+  var costs = sample_costs()
+  costs.add_bill(bill("1", [("T1", 1200)]))
+  note = Bill { ..bill("D1", [("T1", 50)]), vendor: "Harbour Tugs", is_adjustment: true }
+  costs.add_bill(note)
+  vendor =
+    each("Harbour\u{a0}Tugs", "Harbour  Tugs", "Harbour Tugs\u{200b}", "\u{200e}Harbour Tugs")
+  expect costs.add_bill(Bill { ..note, vendor }) fails :repeated(:bill, _)
+  expect costs.each_cost() == [1250, 5100]
+}
+
 test "two vendors may use one number" {
   var costs = sample_costs()
   costs.add_bill(bill("1", [("T1", 1)]))

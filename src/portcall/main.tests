@@ -36,6 +36,12 @@ test "a party isn't sent the account of another whose name begins with its own" 
   })
 }
 
+test "a party is found by a name that was pasted" with scenarios {
+  with_tool(() => {
+    expect balances("call.json --party 'Kandy\u{a0}Tea\u{200b}'") == ["Kandy Tea 33.33 1700.00"]
+  })
+}
+
 test "entries after the last issue make a draft" with scenarios {
   correction = `{"type":"correction","id":"tug-2","service":"towage","cause":"weather"}`
   with_tool(() => {
