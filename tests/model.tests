@@ -25,13 +25,14 @@ table Work | service: Service | occasion: Str? {
 const planned_work = [Work.tugs_in, :tugs_out, :berth]
 
 // The model only uses a spelling to write a title, so none can change its figures.
-type Spelling = plain | capitals | padded
+type Spelling = plain | capitals | padded | pasted
 
 fn Spelling.typed(self, name: Str) -> Text {
   match self {
     :plain => name
     :capitals => name.upper_ascii()
     :padded => " {name}  "
+    :pasted => "\u{200e}{name.replace(" ", "\u{a0}")}"
   }
 }
 
@@ -470,7 +471,9 @@ fn Model.next(self, move: Move, history: [Sent]) -> Sent? {
   Sent { action, reference: if chosen is some(few) { few } else { 100 + history.size } }
 }
 
-fn untyped(name: Str) -> Text { name.trim().lower_ascii() }
+fn untyped(name: Str) -> Text {
+  name.trim_prefix("\u{200e}").replace("\u{a0}", " ").trim().lower_ascii()
+}
 
 fn shown(line: Line) -> ShownLine {
   cost = line.cost
