@@ -15,7 +15,7 @@
 6. A supplementary account charges me only what has changed since my last account.
 
 ## Other rules
-- Names, ids and references match whatever their case, or spaces at either end.
+- Names, ids and references match whatever their case, their invisible characters and the spaces at either end. Between words, any run of spaces of any kind counts as one. Punctuation counts, so "T-19" and "T19" differ.
 - Shares are whole-number weights. Odd cents go to the largest remainders, and on a tie to the owner and then the hirers in order. An estimated item's services are added up before they're divided.
 - A tariff's price is rounded once, with half a cent going up. Its steps and its minimum apply to each actual service by itself, and a quantity of 0 costs nothing, which is how a service is called off.
 - A tolerance is the greater of `percent` of the party's estimate, rounded down, and `at_least`. It's for the whole call, and isn't given again for a supplementary account.

@@ -38,7 +38,7 @@ It reads a journal, which has the terms and then the entries in order, and print
 It exits with 1 for a mistake in the journal, with 2 for a wrong option or a file that can't be read, and with 3 if output was lost.
 
 ## What's proved
-These hold for every entry that's accepted and every account that's returned. Names, ids and references are compared whatever their case, or spaces at either end.
+These hold for every entry that's accepted and every account that's returned. NOTES.md says when two names, ids or references are the same.
 
 The terms:
 - Each item's price is its quoted one, or else what its tariff's steps and minimum give. Its weights are those of its own `heading`, or if it has none, of the heading with its service's name. Each cause has its agreed weights.
@@ -63,10 +63,11 @@ Accounts:
 - A supplementary account newly charges just the difference from the last one, and its lines add up to the change in the party's cost.
 - An entry that's refused changes nothing.
 
-The proofs stop at the `Account` that the library returns. They take `unicode.name_key` as the meaning of "the same name".
+The proofs stop at the `Account` that the library returns.
 
 ## What's only tested
 - That valid terms, services and corrections are accepted and faulty ones refused, which `Problem` a refusal gives, and the running total that makes a bill too large.
+- Which spellings count as the same name. The proofs show only that the library uses one rule throughout.
 - Which party gets an odd cent.
 - The order of an account's lines, a line's outcome and list of bills, the title of a cost that a cause bears, and the number of a supplement.
 - Reading the journal, choosing a party's accounts, and printing.

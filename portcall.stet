@@ -61,3 +61,6 @@ pub type Receipt = ledger.Receipt
 // Why something was refused.
 pub type Problem = problem.Problem
 pub type Subject = problem.Subject
+
+// Whether a call takes these for one name, id or reference.
+pub fn is_same_name(a: Str, b: Str) -> Bool { name.key(a) == name.key(b) }

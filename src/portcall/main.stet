@@ -4,8 +4,8 @@
 import cli
 import io
 import json
+import portcall { is_same_name }
 import system
-import unicode
 import ./journal { Refused, Round }
 import ./statement { statement }
 
@@ -25,7 +25,7 @@ fn chosen(take rounds: List<Round>, options: Options) -> List<Round> {
   if not options.all { rounds.remove_range(0, rounds.size - 1) }
   name = options.party else return rounds
   for edit round in rounds {
-    round.accounts.retain(account => unicode.name_key(account.party) == unicode.name_key(name))
+    round.accounts.retain(account => is_same_name(account.party, name))
     if round.accounts.is_empty() { fail UnknownParty { name } }
   }
 
