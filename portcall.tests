@@ -147,6 +147,18 @@ test "a corrected cause credits one party and charges the other" {
   expect port_call.issue().map(changes) == ["repair -100.00", "repair 100.00"]
 }
 
+test "a credit note that cancels a bill is shown to each party that it credits" {
+  var port_call = PortCall.new(sample_terms())
+  port_call.add_actual(Actual { id: "B1", service: "berth", quantity: 60, cause: "engine" })
+  port_call.add_bill(bill("1", [("B1", 6600)]))
+  _ = port_call.issue()
+  port_call.add_bill(Bill { ..bill("C1", [("B1", -6600)]), is_adjustment: true })
+  hirer = port_call.issue()[1]
+  expect changes(hirer) == "berth -4800.00"
+  expect hirer.lines[0].cost.vouchers.map(voucher => voucher.amount) == [6600, -6600]
+  expect hirer.lines[0].cost.departure == :cheaper
+}
+
 test "a refund comes only from the party's own credit on its last account" {
   var port_call = planned_call()
   port_call.add_bill(bill("1", [("B1", 4000)]))
