@@ -534,3 +534,67 @@ test "every account agrees with the model after every action" (
     for party, account in accounts { model.check(party, account) }
   }
 }
+
+// The last two tests say what a party must be able to trust, and don't ask the model.
+
+// A call with a service for each id. A service outside the estimate is given a cause if it has
+// none.
+fn call_with(world: World, jobs: [Job; 4]) -> PortCall {
+  var call = PortCall.new(world.terms())
+  for at, job in jobs {
+    why: Why? = if planned_work.has(job.work) { job.why } else { job.why else :engine }
+    call.add_actual(Job { ..job, id: Id.all[at], why }.actual(:plain))
+  }
+
+  call
+}
+
+// What a service has been billed in all, after its bill and then after each note. A vendor may
+// waive all of it.
+type Total = waived | of(Cents)
+
+fn bills_reaching(id: Id, totals: [Total]) -> List<Bill> {
+  var bills = List<Bill>(), billed = 0
+  for at, total in totals {
+    cents = if total is :of(cents) { cents } else { 0 }
+    charge = Charge { id: id.name, amount: Money.units(cents - billed) }
+    bills.push(Bill { vendor: "port", number: "{at}", charges: [charge], is_adjustment: at > 0 })
+    billed = cents
+  }
+
+  bills
+}
+
+test "a bill that changes my share is named on the line that it changes" (
+  world: World,
+  jobs: [Job; 4],
+  id: Id,
+  totals: [Total; 3],
+) {
+  var call = call_with(world, jobs)
+  _ = call.issue()
+  for bill in bills_reaching(id, totals) {
+    call.add_bill(bill)
+    for line in call.issue().flat_map(account => account.lines) {
+      if line.share != line.share_before {
+        expect line.cost.vouchers.any(voucher => voucher.number == bill.number)
+      }
+    }
+  }
+}
+
+test "I'm never told that an item which the ship had was not used" (
+  world: World,
+  jobs: [Job; 4],
+  id: Id,
+  total: Total,
+) {
+  var call = call_with(world, jobs)
+  for bill in bills_reaching(id, [total]) { call.add_bill(bill) }
+  had = jobs
+    .filter(job => job.quantity.thousandths() > 0)
+    .map(job => job.work.title(world.spellings[0]))
+  for line in call.draft().flat_map(account => account.lines) {
+    if had.has(line.cost.title) { expect line.cost.departure != :not_used }
+  }
+}
