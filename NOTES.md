@@ -21,6 +21,7 @@
 - A tolerance is the greater of `percent` of the party's estimate, rounded down, and `at_least`. It's for the whole call, and isn't given again for a supplementary account.
 - Services with no cause use up an item's planned quantity first. Those with a cause get what's left, in the order they were entered. The estimate for what's left is in proportion to its quantity, fractions included, and is rounded down to a cent.
 - A cause bears a higher price as well as a higher quantity. If only part of a service is due to the cause, enter it as two.
+- An estimated item's services are those with no cause, and those that use some of its planned quantity, even at no charge. Its line lists their bills, and says "not used" only if none has a quantity or a cost.
 - A cost is marked as awaiting its bill until each of its services that has a price above 0 is billed.
 - A service has one bill, which may have several charges for it. Anything later is an adjustment, and can't take it below zero.
 - A payment's or a refund's reference is used once in a call, and a consent's once for each party.

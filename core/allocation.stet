@@ -63,7 +63,7 @@ pub fn allocate(plan: Plan, records: [Record]) -> List<Portion> {
   var totals = List<Amount>.filled(plan.items.size, 0)
   var paired = List.filled(plan.items.size, List<Record>())
   for at, record in records {
-    invariant totals.sum() == covered[..at].sum()
+    invariant totals.sum() == covered[..at].sum(cover => cover.amount)
     invariant every each, total in totals { total.units == covered_under(each, plan, records, at) }
 
     invariant every each, services in paired {
@@ -72,8 +72,8 @@ pub fn allocate(plan: Plan, records: [Record]) -> List<Portion> {
     }
 
     item = record.item else continue
-    totals[item] += covered[at]
-    if record.cause is none or covered[at] > 0 { paired[item].push(record) }
+    totals[item] += covered[at].amount
+    if covered[at].is_planned { paired[item].push(record) }
   }
 
   var portions = List<Portion>()
@@ -92,15 +92,17 @@ pub fn allocate(plan: Plan, records: [Record]) -> List<Portion> {
   }
 
   for at, record in records {
-    invariant portions.sum(portion => portion.cost.actual) + covered[..at].sum()
-      == covered.sum() + records[..at].sum(each => each.cost())
+    invariant portions.sum(portion => portion.cost.actual)
+        + covered[..at].sum(cover => cover.amount)
+      == covered.sum(cover => cover.amount) + records[..at].sum(each => each.cost())
     invariant every each, planned in plan.items {
       portions[each].is_for_item(planned) and portions[each].cost.actual == totals[each]
     }
 
     invariant every each in 0..at {
       portions[plan.items.size + each].is_for_cause(plan, records[each])
-        and portions[plan.items.size + each].cost.actual == records[each].cost() - covered[each]
+        and portions[plan.items.size + each].cost.actual
+          == records[each].cost() - covered[each].amount
     }
 
     invariant every each in 0..plan.items.size {
@@ -111,24 +113,29 @@ pub fn allocate(plan: Plan, records: [Record]) -> List<Portion> {
       portions[plan.items.size + each].cost.awaits_bill == is_unbilled(records[each])
     }
 
-    portions.push(cause_portion(plan, record, record.cost() - covered[at]))
+    portions.push(cause_portion(plan, record, record.cost() - covered[at].amount))
     proof cause_falls_as_agreed(plan, record, portions[plan.items.size + at])
   }
 
   portions
 }
 
+// A service's part in its estimated item. A planned one has no cause, or uses some of the planned
+// quantity. It's shown on the item's line even if its amount is 0, as when its bill was canceled.
+data Cover { is_planned: Bool, amount: Amount }
+
 // How much of each record's cost falls on those who bear its estimated item. That's all of it if it
 // has no cause. If it has one, it's at most the estimate for the planned quantity that it used.
-fn covered_by_plan(plan: Plan, records: [Record]) -> List<Amount> {
+fn covered_by_plan(plan: Plan, records: [Record]) -> List<Cover> {
   claim result.size == records.size
   claim every at, record in records {
-    result[at] <= record.cost()
-      and (record.cause is not none or result[at] == record.cost())
-      and (record.item is not none or result[at] == 0)
+    result[at].amount <= record.cost()
+      and (record.cause is not none or result[at].amount == record.cost())
+      and (record.item is not none or result[at].amount == 0)
   }
 
-  claim every at, amount in result { amount.units == covered_for(plan, records, at) }
+  claim every at, cover in result { cover.amount.units == covered_for(plan, records, at) }
+  claim every at, cover in result { cover.is_planned == is_planned(plan, records, at) }
 
   // Services with no cause use the plan up first, or an emergency tug that was entered early would
   // pass for a planned one.
@@ -143,7 +150,7 @@ fn covered_by_plan(plan: Plan, records: [Record]) -> List<Amount> {
     }
   }
 
-  var covered = List<Amount>()
+  var covered = List<Cover>()
   for at, record in records {
     invariant every item, planned in plan.items {
       left[item].units == max(
@@ -154,24 +161,29 @@ fn covered_by_plan(plan: Plan, records: [Record]) -> List<Amount> {
       )
     }
 
-    invariant every each, amount in covered { amount.units == covered_for(plan, records, each) }
+    invariant every each, cover in covered {
+      cover.amount.units == covered_for(plan, records, each)
+    }
+
+    invariant every each, cover in covered { cover.is_planned == is_planned(plan, records, each) }
 
     covered.push(match (record.item, record.cause) {
-      (none, _) => 0
-      (some(_), none) => record.cost()
-      (some(item), some(_)) =>
-        min(record.cost(), use_up(plan.items[item], edit left[item], record.actual.quantity))
+      (none, _) => Cover { is_planned: false, amount: 0 }
+      (some(_), none) => Cover { is_planned: true, amount: record.cost() }
+      (some(item), some(_)) => use_up(plan.items[item], edit left[item], record)
     })
   }
 
   covered
 }
 
-// Takes up to `wanted` from what's left of an item, and returns what the estimate allowed for it.
-fn use_up(planned: PlannedItem, edit left: Quantity, wanted: Quantity) -> Amount {
+// Takes a service's quantity from what's left of an item, and covers its cost up to what the
+// estimate allowed for that.
+fn use_up(planned: PlannedItem, edit left: Quantity, record: Record) -> Cover {
+  used = min(left, record.actual.quantity)
   before = estimate_for(planned, left)
-  left -= min(left, wanted)
-  before - estimate_for(planned, left)
+  left -= used
+  Cover { is_planned: used > 0, amount: min(record.cost(), before - estimate_for(planned, left)) }
 }
 
 fn estimate_for(planned: PlannedItem, quantity: Quantity) -> Amount {
@@ -275,9 +287,18 @@ pub spec fn marks_awaited_bills(plan: Plan, records: [Record], portions: [Portio
 
 spec fn is_awaited_under(item: Int, plan: Plan, records: [Record], at: Int) -> Bool {
   record = records.get(at) else return false
-  record.item == item
-    and is_unbilled(record)
-    and (record.cause is none or covered_for(plan, records, at) > 0)
+  record.item == item and is_unbilled(record) and is_planned(plan, records, at)
+}
+
+// The service is one of its item's: it has no cause, or some planned quantity was left for it.
+spec fn is_planned(plan: Plan, records: [Record], at: Int) -> Bool {
+  opaque
+  record = records.get(at) else return false
+  item = record.item else return false
+  if record.cause is none { return true }
+  planned = plan.items.get(item) else return false
+  ahead = used_of(item, records, false) + used_of(item, records[..at], true)
+  record.actual.quantity > 0 and ahead < planned.item.quantity.units
 }
 
 spec fn is_unbilled(record: Record) -> Bool { record.billed is none and record.price > 0 }

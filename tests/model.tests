@@ -197,16 +197,21 @@ fn Model.cost_of(self, job: Job) -> Int {
   @billed(job.id) else job.price else @world.tariff_price(job.work, job.quantity)
 }
 
+// The thousandths of its item's planned quantity that the jobs ahead of this one have left.
+fn Model.left_for(self, job: Job) -> Int {
+  alike = @jobs.filter(each => each.work == job.work)
+  queue = alike.filter(each => each.why is none) + alike.filter(each => each.why is not none)
+  ahead = queue[..queue.find(job) else never].sum(each => each.quantity.thousandths())
+  max(@world.estimate[Int(job.work)].quantity.thousandths() - ahead, 0)
+}
+
 // The part of a job's cost that its cause doesn't bear.
 fn Model.covered(self, job: Job) -> Int {
   if job.why is none { return @cost_of(job) }
   if not planned_work.has(job.work) { return 0 }
 
-  alike = @jobs.filter(each => each.work == job.work)
-  queue = alike.filter(each => each.why is none) + alike.filter(each => each.why is not none)
-  ahead = queue[..queue.find(job) else never].sum(each => each.quantity.thousandths())
   planned = @world.estimate[Int(job.work)].quantity.thousandths()
-  before = max(planned - ahead, 0)
+  before = @left_for(job)
   after = max(before - job.quantity.thousandths(), 0)
   estimate = @world.estimate_of(job.work)
   min(@cost_of(job), estimate * before / planned - estimate * after / planned)
@@ -230,7 +235,10 @@ fn WholeCost.row(self, split: Split) -> Row {
 }
 
 fn Model.planned_row(self, work: Work) -> Row {
-  jobs = @jobs.filter(job => job.work == work and (job.why is none or @covered(job) > 0))
+  jobs = @jobs.filter(
+    job => job.work == work
+      and (job.why is none or min(@left_for(job), job.quantity.thousandths()) > 0)
+  )
   estimated = @world.estimate_of(work)
   actual = jobs.sum(job => @covered(job))
   is_used = actual > 0 or jobs.any(job => job.quantity.thousandths() > 0)
