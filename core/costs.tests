@@ -115,3 +115,15 @@ test "a correction prices a service again, and keeps its bills" {
     "B2",
   )
 }
+
+test "a service with no tariff is called off by a quantity of 0, and a fee for that stands" {
+  var costs = Costs.new()
+  plan = sample_plan()
+  costs.add_actual(plan, Actual { id: "P1", service: "provisions", price: 800 })
+  called_off = Actual { id: "P1", service: "provisions", quantity: 0 }
+  costs.correct_actual(plan, called_off)
+  expect costs.each_cost() == [0] and not costs.records[0].awaits_bill()
+  costs.correct_actual(plan, Actual { ..called_off, price: 50 })
+  expect costs.each_cost() == [50]
+  expect costs.correct_actual(plan, Actual { ..called_off, quantity: 0.001 }) fails :no_price(_)
+}
