@@ -74,6 +74,8 @@ pub fn PortCall.new(terms: Terms) -> PortCall fails Problem {
 
 // Records a service that the ship had. It costs its tariff or quoted price until it's billed.
 pub fn PortCall.add_actual(edit self, actual: Actual) fails Problem {
+  claim succeeds
+    == (not (old @costs).has_service(actual.id) and (old @costs).can_record(@plan, actual))
   claim if succeeds { @costs.has_added(old @costs, actual) }
 
   @costs.add_actual(@plan, actual)
@@ -81,6 +83,7 @@ pub fn PortCall.add_actual(edit self, actual: Actual) fails Problem {
 
 // Replaces the service that has this id, as when its quantity or its cause was wrong.
 pub fn PortCall.correct_actual(edit self, actual: Actual) fails Problem {
+  claim succeeds == ((old @costs).has_service(actual.id) and (old @costs).can_record(@plan, actual))
   claim if succeeds { @costs.has_corrected(old @costs, actual) }
 
   @costs.correct_actual(@plan, actual)

@@ -5,7 +5,7 @@ import ./name { Key, Name, is_index, is_same, key, known_key }
 import ./plan { Plan, title }
 import ./problem { Problem }
 import ./tariff { Quantity }
-import ./terms { gives_price }
+import ./terms { can_price, gives_price }
 
 // A service that the ship had. It's paired with the estimated item that has the same service and
 // occasion. If there's none, it was added, and needs a cause.
@@ -138,6 +138,28 @@ pub spec fn Costs.can_take(self, bill: Bill) -> Bool {
     }
 }
 
+pub spec fn Costs.has_service(self, id: Name) -> Bool {
+  any record in @records { is_same(record.actual.id, id) }
+}
+
+// Someone bears the service, and it has a price that fits.
+pub spec fn Costs.can_record(self, plan: Plan, actual: Actual) -> Bool {
+  can_pair(plan, actual) and every price: Amount {
+    if gives_price(plan.terms.tariffs, actual.service, actual.quantity, actual.price, price) {
+      @turnover.units + price.units <= Int.max_value()
+    }
+  }
+}
+
+spec fn can_pair(plan: Plan, actual: Actual) -> Bool {
+  (actual.price is not none or can_price(plan.terms.tariffs, actual.service, actual.quantity))
+    and if actual.cause is some(name) {
+      any cause in plan.causes { is_same(cause.name, name) }
+    } else {
+      any planned in plan.items { planned.is_for(actual.service, actual.occasion) }
+    }
+}
+
 spec fn Bill.is_same_as(self, other: Bill) -> Bool {
   is_same(@vendor, other.vendor) and is_same(@number, other.number)
 }
@@ -183,6 +205,7 @@ pub spec fn Costs.are_paired_in(self, plan: Plan) -> Bool {
 pub fn Costs.add_actual(edit self, plan: Plan, actual: Actual) fails Problem {
   claim if fails { identical(self, old self) }
   claim every at, record in old @records { @records[at].billed == record.billed }
+  claim succeeds == (not (old self).has_service(actual.id) and (old self).can_record(plan, actual))
   claim if succeeds { @has_added(old self, actual) }
   claim if (old self).are_paired_in(plan) { @are_paired_in(plan) }
 
@@ -197,6 +220,7 @@ pub fn Costs.add_actual(edit self, plan: Plan, actual: Actual) fails Problem {
 pub fn Costs.correct_actual(edit self, plan: Plan, actual: Actual) fails Problem {
   claim if fails { identical(self, old self) }
   claim every at, record in old @records { @records[at].billed == record.billed }
+  claim succeeds == ((old self).has_service(actual.id) and (old self).can_record(plan, actual))
   claim if succeeds { @has_corrected(old self, actual) }
   claim if (old self).are_paired_in(plan) { @are_paired_in(plan) }
 
@@ -308,6 +332,7 @@ fn Costs.find(self, id: Str) -> Size fails Problem {
 }
 
 fn paired(plan: Plan, actual: Actual) -> Record fails Problem {
+  claim succeeds == can_pair(plan, actual)
   claim if succeeds { result.actual == actual and result.is_paired_in(plan) }
   claim if succeeds { result.billed is none and result.vouchers.is_empty() }
 

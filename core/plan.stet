@@ -4,7 +4,9 @@ import ./money { Amount, Money, Weights, divide, share_of }
 import ./name { Key, Name, is_index, is_same, key, known_key }
 import ./problem { Problem, Subject }
 import ./tariff { Quantity, Tariff }
-import ./terms { Item, Party, Shares, Terms, Tolerance, are_weights_of, gives_price, gives_weights }
+import ./terms {
+  Item, Party, Shares, Terms, Tolerance, are_weights_of, can_price, gives_price, gives_weights,
+}
 
 pub type Plan {
   pub readonly members: List<Member>,  // the owner, and then the hirers
@@ -25,6 +27,7 @@ pub type Plan {
   claim are_causes_of(@terms, @causes)
   claim are_members_of(@terms, @items, @members)
   claim are_tariffs_of(@terms.tariffs, @tariffs)
+  claim has_every_tariff(@terms.tariffs, @tariffs)
 
 pub type Role = owner | hirer
 
@@ -84,6 +87,13 @@ spec fn are_tariffs_of(agreed: Map<Name, Tariff>, tariffs: Map<Key, Tariff>) -> 
   opaque
   every found, tariff in tariffs {
     any name, each in agreed { known_key(name) == found and each == tariff }
+  }
+}
+
+spec fn has_every_tariff(agreed: Map<Name, Tariff>, tariffs: Map<Key, Tariff>) -> Bool {
+  opaque
+  every name, tariff in agreed {
+    known_key(name) is some(found) and tariffs.get(found) == tariff
   }
 }
 
@@ -355,6 +365,7 @@ pub fn Plan.find_item(self, service: Str, occasion: Name?) -> Size? {
 }
 
 pub fn Plan.price(self, service: Str, quantity: Quantity) -> Amount fails Problem {
+  claim succeeds == can_price(@terms.tariffs, service, quantity)
   claim if succeeds { gives_price(@terms.tariffs, service, quantity, none, result) }
 
   tariff_price(@tariffs, service, quantity)

@@ -105,6 +105,14 @@ pub spec fn gives_price(
   }
 }
 
+// A service needs no quoted price if it was called off, or if its tariff asks an amount that fits.
+pub spec fn can_price(tariffs: Map<Name, Tariff>, service: Str, quantity: Quantity) -> Bool {
+  opaque
+  quantity == 0 or any name, tariff in tariffs {
+    is_same(name, service) and tariff.cents_for(quantity) <= Int.max_value()
+  }
+}
+
 // A percent has two places, so the whole estimate is 10,000 of its units.
 pub spec fn Tolerance.cents_for(self, estimated: Money) -> Int {
   max(estimated.units * @percent.units / 10_000, @at_least.units)
