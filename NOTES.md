@@ -17,7 +17,8 @@
 ## Other rules
 - Names, ids and references match whatever their case, their invisible characters and the spaces at either end. Between words, any run of spaces of any kind counts as one. Punctuation counts, so "T-19" and "T19" differ.
 - Shares are whole-number weights. Odd cents go to the largest remainders, and on a tie to the owner and then the hirers in order. An estimated item's services are added up before they're divided.
-- A tariff's price is rounded once, with half a cent going up. Its steps and its minimum apply to each actual service by itself, and a quantity of 0 costs nothing, which is how a service is called off.
+- A tariff's price is rounded once, with half a cent going up. Its steps and its minimum apply to each actual service by itself.
+- A service is called off by a quantity of 0, which costs nothing, with or without a tariff. A `price` beside it still counts, as a fee for calling it off.
 - A tolerance is the greater of `percent` of the party's estimate, rounded down, and `at_least`. It's for the whole call, and isn't given again for a supplementary account.
 - Services with no cause use up an item's planned quantity first. Those with a cause get what's left, in the order they were entered. The estimate for what's left is in proportion to its quantity, fractions included, and is rounded down to a cent.
 - A cause bears a higher price as well as a higher quantity. If only part of a service is due to the cause, enter it as two.

@@ -368,5 +368,6 @@ pub fn Plan.price(self, service: Str, quantity: Quantity) -> Amount fails Proble
   claim succeeds == can_price(@terms.tariffs, service, quantity)
   claim if succeeds { gives_price(@terms.tariffs, service, quantity, none, result) }
 
+  if quantity == 0 { return 0 }  // It was called off, so it needs no tariff.
   tariff_price(@tariffs, service, quantity)
 }

@@ -90,7 +90,8 @@ pub proof fn weight_is_agreed(
     and if weights[party] > 0 { has_weight(parties[party], clause, clauses) }
 }
 
-// The price is the quoted one, or if there's none, what the service's tariff asks.
+// The price is the quoted one, or if there's none, what the service's tariff asks. A service that
+// was called off needs no tariff.
 pub spec fn gives_price(
   tariffs: Map<Name, Tariff>,
   service: Str,
@@ -100,6 +101,7 @@ pub spec fn gives_price(
 ) -> Bool {
   opaque
   if quoted is some(amount) { return price == amount }
+  if quantity == 0 { return price == 0 }
   any name, tariff in tariffs {
     is_same(name, service) and price.units == tariff.cents_for(quantity)
   }
