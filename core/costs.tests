@@ -92,6 +92,22 @@ test "a bill has to be for a known service, and has to fit" {
   expect costs.add_bill(bill("1", [("T1", extreme)])) fails :too_large
 }
 
+test "costs that fit one by one are refused once their total wouldn't" {
+  var costs = sample_costs()
+  plan = sample_plan()
+  half: Amount = Money.units(Int.max_value() / 2 + 1)
+  berth = Actual { id: "B2", service: "berth", price: half }
+  match each("service", "correction", "bill") {
+    "service" => costs.add_actual(plan, berth)
+    "correction" => costs.correct_actual(plan, Actual { ..berth, id: "B1" })
+    else => costs.add_bill(bill("1", [("B1", half)]))
+  }
+
+  expect costs.add_bill(bill("2", [("T1", half)])) fails :too_large
+}
+
+test "a bill has to charge for something" { expect Charges.of([]) is none }
+
 test "a service needs an id of its own, and an added one needs an agreed cause" {
   var costs = sample_costs()
   plan = sample_plan()

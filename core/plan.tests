@@ -61,6 +61,12 @@ test "the agreement has to say clearly who bears each cost" {
   )
 }
 
+test "a service can't have two tariffs" {
+  var changed = sample_terms()
+  changed.tariffs["Towage"] = Tariff { rate: 1 }
+  expect Plan.new(changed) fails :repeated(:tariff, "Towage")
+}
+
 test "two parties can't have one name" {
   var changed = sample_terms()
   changed.agreement.hirers.push(Party { name: "OWNER", tolerance: Tolerance {} })

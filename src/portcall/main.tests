@@ -86,6 +86,8 @@ test "a mistake in the journal is reported with its place, and no account is pri
       == `"entries[17].charges[0].amount": must have at most 2 digits after the point`
     expect refusal(demo().replace(`"cause"`, `"cuase"`))
       == `"entries[6]": line 47: cuase isn't allowed here. Did you mean cause?`
+    expect refusal(demo().replace(`"steps": [`, `"steps": [{"after": 48, "rate": 1},`))
+      == `"terms.tariffs.*, line 9": each step has to come after the one before`
     expect refusal(demo().replace("2200", "-2200")) == `"entries[0].amount": must be at least 0`
   })
 }
