@@ -57,7 +57,7 @@ Dividing:
 
 Accounts:
 - A party's balance is its charge less its own payments. A payment changes no charge, and no other party's balance. After a refund, the party's own money still covers its last account.
-- A party is charged its cost up to its estimate, tolerance and consents, and the rest is held. A consent moves no cost, and raises no other party's charge.
+- A party is charged its cost up to its estimate, tolerance and consents, and the rest is held. A consent releases what's held from its giver, up to its amount. It moves no cost, and changes no other party's charge.
 - A payment's or a refund's reference is accepted once in a call, and a consent's once for each party. Otherwise they're refused only for an unknown party, a total that's too large, or a refund beyond the party's credit.
 - An account lists the new or changed costs that the party shares or used to share, and no others, each with the party's own share.
 - A supplementary account newly charges just the difference from the last one, and its lines add up to the change in the party's cost.

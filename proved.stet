@@ -33,8 +33,12 @@ pub fn a_consent_binds_only_its_giver(take call: PortCall, consent: Consent) -> 
     account in after {
       account.cost == before[party].cost
         and account.charged
-          <= before[party].charged
-            + if call.is_party(party, consent.party) { consent.amount } else { 0 }
+          == before[party].charged
+            + if call.is_party(party, consent.party) {
+              min(consent.amount, before[party].unapproved)
+            } else {
+              0
+            }
     },
   )
 }
