@@ -1,8 +1,13 @@
 # Notes
 
 ## Open questions about the spec
-- **Is the tolerance on a party's total, or on each item?** It's on the total, so a party's savings offset its own overruns. On each item, every added service would need consent, however small.
-- **What does a consent cover?** A stated amount beyond the tolerance, and not a particular service. It may come before the cost does. A late bill that goes past it is held again.
+- **Is the tolerance on a party's total, or on each item?** It's on the total, so a party's savings offset its own overruns. With the demo's terms, an owner that takes no water or provisions can be charged 2,400.00 for divers without being asked. On each item, every added service would need consent, however small.
+- **What does a consent cover?** A stated amount beyond the tolerance, and not a particular service. It may come before the cost does, and can't be withdrawn, so a consent for a repair that's called off will cover any other overrun. Tying it to a service would stop that. A late bill that goes past it is held again.
+- **Should a refund have to leave enough for costs that aren't on an account yet?** It needn't. Before the final account a hirer can be refunded its whole advance though its tugs have been billed, and afterward nothing is kept for an unapproved or newly consented amount. The debt stays on that party's account, but the agent then holds only the others' money to pay its vendors with. A stricter limit would refuse to record a refund that has already been sent.
+- **How is a payment that was entered for the wrong party put right?** By a refund and a new payment. Once an account has used the money, that refund is refused, and the only way left is to edit the journal, which changes accounts that were sent. An entry that reverses a payment would mend it on the next account.
+- **When two causes want the last planned tug, which gets it?** The one that was entered first, so the order of entry decides which party pays for a tug. They could share it by quantity instead.
+- **Should a tariff's steps run on across the services of one item?** They don't. With the demo's berth, 58 hours cost 6,300.00, and 48 and 10 hours cost 5,800.00 until they're billed. Nor does the estimate follow the steps: if 60 hours are planned and billed as planned, a cause that's named for the last 12 bears 480.00. Running on would be wrong for a tariff that's per job, such as a pilot's.
+- **May a vendor adjust another vendor's bill?** It may, which is how a second vendor charges for one service. But a credit note with a mistyped id then credits the wrong service, and a note counts twice if it comes again from "Harbour Tugs Ltd". Accepting notes only from the vendor that billed would stop the second, and most of the first.
 - **What does a service cost before its bill arrives?** Its tariff or quoted price, marked as awaiting the bill. Leaving it out would refund money that the agent is about to owe.
 - **Is there more than one currency?** No. The agent converts a bill in rupees before entering it.
 

@@ -19,7 +19,7 @@ Add it with `stet add DIR scope/portcall`, and write `import scope/portcall`. de
 | `issue` | `issue` | Returns each party's final account, and after that, supplementary ones. |
 | `draft` | | Returns what `issue` would, and changes nothing. |
 
-An entry that's refused fails with a `Problem`. The library saves nothing, so keep the entries and replay them, as the command does.
+An entry that's refused fails with a `Problem`. `is_same_name` compares two names as a call does. The library saves nothing, so keep the entries and replay them, as the command does.
 
 ## Who pays
 - An actual service is paired with the estimated item that has the same `service` and `occasion`. Its cost is divided as the agreement's heading for that item says, whether it's more or less than the estimate.
@@ -46,6 +46,7 @@ The terms:
 
 Services and bills:
 - A service is paired with the item that has its service and occasion, and has the cause that it names and its quoted or tariff price. A correction replaces only that service, and keeps its bills.
+- A service is accepted just if its id is new, it names an agreed cause or else names none and is in the estimate, it has a quoted price, a tariff or a quantity of 0, and it isn't too large. So is a correction, for an id that's known.
 - Each charge goes to the service that it names, and to no other. Only an adjustment changes what has been billed for a service.
 - No two bills or notes have the same vendor and number. A new one is accepted if its services are known, it's an adjustment just when they've been billed, it takes none below zero, and it isn't too large.
 
@@ -53,10 +54,10 @@ Dividing:
 - What the parties are charged, plus what's held from them, is exactly the total of the bills and of the prices of services not yet billed.
 - A cost is split between its heading and its cause as "Who pays" says, for fractional quantities too. Services with a cause put no more on a heading than the estimate for what the others left unused.
 - Each share is less than a cent from its exact proportion by the agreed weights. A party has no share of a cost unless the agreement gives it a weight in that cost's heading or cause.
-- A cost is marked as awaiting a bill just if one of its services has a price above 0 and no bill.
+- A cost is marked as awaiting a bill just if one of its services has a price above 0 and no bill. An item's services are those with no cause, and those that use some of its planned quantity.
 
 Accounts:
-- A party's balance is its charge less its own payments. A payment changes no charge, and no other party's balance. After a refund, the party's own money still covers its last account.
+- A party's balance is its charge less its own payments. A payment changes no charge, and no other party's balance. After a refund, the party's own money still covers its last account, if it has had one. It may not cover costs that no account has charged.
 - A party is charged its cost up to its estimate, tolerance and consents, and the rest is held. A consent releases what's held from its giver, up to its amount. It moves no cost, and changes no other party's charge.
 - A payment's or a refund's reference is accepted once in a call, and a consent's once for each party. Otherwise they're refused only for an unknown party, a total that's too large, or a refund beyond the party's credit.
 - An account lists the new or changed costs that the party shares or used to share, and no others, each with the party's own share.
@@ -66,12 +67,12 @@ Accounts:
 The proofs stop at the `Account` that the library returns.
 
 ## What's only tested
-- That valid terms, services and corrections are accepted and faulty ones refused, which `Problem` a refusal gives, and the running total that makes a bill too large.
+- That valid terms are accepted and faulty ones refused, which `Problem` a refusal gives, and the running total that makes a bill too large.
 - Which spellings count as the same name. The proofs show only that the library uses one rule throughout.
 - Which party gets an odd cent.
 - The order of an account's lines, a line's outcome and list of bills, the title of a cost that a cause bears, and the number of a supplement.
 - Reading the journal, choosing a party's accounts, and printing.
 
-tests/model.tests compares every field of each account with a plain model, after each step of a generated call. The calls have occasions, headings, stepped tariffs, fractional quantities, two vendors, bills with several charges, credit and debit notes, entries that come again, and names in capitals or with spaces around them. test/large.sh runs 20,000 services and bills through the built command.
+tests/model.tests compares every field of each account with a plain model, after each step of a generated call. The calls have occasions, headings, stepped tariffs, fractional quantities, two vendors, bills with several charges, credit and debit notes, entries that come again, and names in capitals, with spaces around them or with invisible marks. Without the model, it also checks that a bill which changes a share is named on that line, and that "not used" is true. test/large.sh runs 20,000 services and bills through the built command.
 
 Indexes and sums are checked at run time, and aren't proved free of panics. An entry is refused if it would make a total too large for 64 bits of cents.
