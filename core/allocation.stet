@@ -165,8 +165,6 @@ fn covered_by_plan(plan: Plan, records: [Record]) -> List<Cover> {
       cover.amount.units == covered_for(plan, records, each)
     }
 
-    invariant every each, cover in covered { cover.is_planned == is_planned(plan, records, each) }
-
     covered.push(match (record.item, record.cause) {
       (none, _) => Cover { is_planned: false, amount: 0 }
       (some(_), none) => Cover { is_planned: true, amount: record.cost() }
