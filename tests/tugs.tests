@@ -1,0 +1,83 @@
+// Worked cases on the terms of demo/main.stet. Towage is 600, and two tugs are estimated, borne by
+// Hirer, whose tolerance is 10%.
+
+import portcall {
+  Actual, Agreement, Bill, Charge, Consent, Item, Money, Name, Party, Payment, PortCall, Positive,
+  Tariff, Terms, Tolerance,
+}
+
+fn new_call() -> PortCall {
+  PortCall.new(Terms {
+    tariffs: Map.of_pairs([("towage", Tariff { rate: 600 })]),
+    estimate: [Item { service: "towage", quantity: 2 }],
+    agreement: Agreement {
+      owner: Party { name: "Owner", tolerance: Tolerance { at_least: 250 } },
+      hirers: [Party { name: "Hirer", tolerance: Tolerance { percent: 10 } }],
+      headings: Map.of_pairs([("towage", Map.of_pairs([("Hirer", 1)]))]),
+      causes: Map.of_pairs([("engine trouble", Map.of_pairs([("Owner", 1)]))]),
+    },
+  })
+}
+
+// The position of the hirer's account.
+const hirer = 1
+
+fn tugs() -> Actual { Actual { id: "tugs", service: "towage", quantity: 2 } }
+
+fn bill(number: Name, amount: Money, vendor: Name = "Harbour Tugs") -> Bill {
+  Bill { vendor, number, charges: [Charge { id: "tugs", amount }] }
+}
+
+fn note(number: Name, amount: Money, vendor: Name = "Harbour Tugs") -> Bill {
+  Bill { ..bill(number, amount, vendor), is_adjustment: true }
+}
+
+fn transfer(reference: Name, amount: Positive, party: Name = "Hirer") -> Payment {
+  Payment { party, reference, amount }
+}
+
+// The hirer has paid this advance as TT-1, and has had its tugs.
+fn call_with_advance(amount: Positive) -> PortCall {
+  var call = new_call()
+  call.receive(transfer("TT-1", amount))
+  call.add_actual(tugs())
+  call
+}
+
+test "a refund leaves enough for tugs that no account has charged, billed or not" {
+  var call = call_with_advance(1500)
+  if each(true, false) { call.add_bill(bill("19", 1200)) }
+  expect call.refund(transfer("R-1", each(1500, 300.01))) fails :refund_too_large("Hirer", 300)
+  call.refund(transfer("R-1", 300))
+  expect call.draft()[hirer].balance == 0
+}
+
+test "a whole advance can be refunded before the ship has had anything" {
+  var call = new_call()
+  call.receive(transfer("TT-1", 1500))
+  expect call.refund(transfer("R-1", 1500)) succeeds
+}
+
+test "a refund leaves enough for an overrun only once it has consent" {
+  var call = call_with_advance(2000)
+  call.add_bill(bill("19", 1500))
+  account = call.issue()[hirer]
+  expect account.charged == 1320 and account.unapproved == 180
+  if each(true, false) {
+    call.add_consent(Consent { party: "Hirer", reference: "e-mail", amount: 180 })
+    expect call.refund(transfer("R-1", 680)) fails :refund_too_large("Hirer", 500)
+    expect call.refund(transfer("R-1", 500)) succeeds
+  } else {
+    expect call.refund(transfer("R-1", 680)) succeeds
+  }
+}
+
+test "a credit note can be refunded only once an account has shown it" {
+  var call = call_with_advance(1500)
+  call.add_bill(bill("19", 1200))
+  _ = call.issue()
+  call.add_bill(note("C-1", -200))
+  expect call.refund(transfer("R-1", 500)) fails :refund_too_large("Hirer", 300)
+  _ = call.issue()
+  expect call.refund(transfer("R-1", 500)) succeeds
+}
