@@ -21,6 +21,19 @@ pub fn an_advance_covers_only_its_payer(take call: PortCall, payment: Payment) -
   )
 }
 
+// After a refund, my own money covers what I've been charged, and what I would be charged now.
+pub fn a_refund_leaves_no_debt(take call: PortCall, payment: Payment) -> ProofOnly<Bool> {
+  claim result
+
+  call.refund(payment) catch _ { return proof_only(true) }
+  after = call.draft()
+  proof_only(every party, account in after {
+    if call.is_party(party, payment.party) {
+      account.paid >= account.charged - account.newly_charged and account.balance <= 0
+    }
+  })
+}
+
 // A consent moves no cost between parties, and changes no other party's charge.
 pub fn a_consent_binds_only_its_giver(take call: PortCall, consent: Consent) -> ProofOnly<Bool> {
   claim result

@@ -543,7 +543,7 @@ test "every account agrees with the model after every action" (
   }
 }
 
-// The last two tests say what a party must be able to trust, and don't ask the model.
+// The remaining tests say what a party must be able to trust, and don't ask the model.
 
 // A call with a service for each id. A service outside the estimate is given a cause if it has
 // none.
@@ -604,5 +604,35 @@ test "I'm never told that an item which the ship had was not used" (
     .map(job => job.work.title(world.spellings[0]))
   for line in call.draft().flat_map(account => account.lines) {
     if had.has(line.cost.title) { expect line.cost.departure != :not_used }
+  }
+}
+
+// A call that has had these moves. The model only chooses them.
+fn call_after(world: World, jobs: [Job; 4], moves: Moves) -> PortCall {
+  var call = PortCall.new(world.terms()), model = Model { world }, history = List<Sent>()
+  for (move, spelling) in jobs.map(job => (Move.act(:enter(job)), Spelling.plain)) + moves {
+    sent = model.next(move, history) else continue
+    history.push(sent)
+    _ = model.apply(sent)
+    perform(edit call, sent, spelling) catch _ {}
+  }
+
+  call
+}
+
+test "I can be refunded all of my spare money, and not a cent more" (
+  world: World,
+  jobs: [Job; 4],
+  moves: Moves,
+  advance: Slip,
+) {
+  var call = call_after(world, jobs, moves)
+  call.receive(advance.payment("advance", :plain))
+  account = call.draft()[Int(advance.who)]
+  spare = max(min(-account.balance, -account.balance + account.newly_charged), 0)
+  too_much = Payment { party: account.party, reference: "refund", amount: spare + 0.01 }
+  expect call.refund(too_much) fails :refund_too_large(_, most) and most == spare
+  if spare > 0 {
+    expect call.refund(Payment { ..too_much, amount: spare }) succeeds
   }
 }
