@@ -3,7 +3,6 @@
 ## Open questions about the spec
 - **Is the tolerance on a party's total, or on each item?** It's on the total, so a party's savings offset its own overruns. With the demo's terms, an owner that takes no water or provisions can be charged 2,400.00 for divers without being asked. On each item, every added service would need consent, however small.
 - **What does a consent cover?** A stated amount beyond the tolerance, and not a particular service. It may come before the cost does, and can't be withdrawn, so a consent for a repair that's called off will cover any other overrun. Tying it to a service would stop that. A late bill that goes past it is held again.
-- **Should a refund have to leave enough for costs that aren't on an account yet?** It needn't. Before the final account a hirer can be refunded its whole advance though its tugs have been billed, and afterward nothing is kept for an unapproved or newly consented amount. The debt stays on that party's account, but the agent then holds only the others' money to pay its vendors with. A stricter limit would refuse to record a refund that has already been sent.
 - **How is a payment that was entered for the wrong party put right?** By a refund and a new payment. Once an account has used the money, that refund is refused, and the only way left is to edit the journal, which changes accounts that were sent. An entry that reverses a payment would mend it on the next account.
 - **When two causes want the last planned tug, which gets it?** The one that was entered first, so the order of entry decides which party pays for a tug. They could share it by quantity instead.
 - **Should a tariff's steps run on across the services of one item?** They don't. With the demo's berth, 58 hours cost 6,300.00, and 48 and 10 hours cost 5,800.00 until they're billed. Nor does the estimate follow the steps: if 60 hours are planned and billed as planned, a cause that's named for the last 12 bears 480.00. Running on would be wrong for a tariff that's per job, such as a pilot's.
@@ -18,6 +17,7 @@
 4. I'm never charged more than my estimate, my tolerance and what I've consented to. The rest is held apart, and isn't passed to anyone else.
 5. I pay nothing toward a cost that the agreement gives me no share of.
 6. A supplementary account charges me only what has changed since my last account.
+7. A refund never leaves my own money short of what I've been charged, or would be charged now.
 
 ## Other rules
 - Names, ids and references match whatever their case, their invisible characters and the spaces at either end. Between words, any run of spaces of any kind counts as one. Punctuation counts, so "T-19" and "T19" differ.
@@ -31,5 +31,4 @@
 - A cost is marked as awaiting its bill until each of its services that has a price above 0 is billed.
 - A service has one bill, which may have several charges for it. Anything later is an adjustment, and can't take it below zero.
 - A payment's or a refund's reference is used once in a call, and a consent's once for each party.
-- A refund is at most what the party has paid less the charge on its last account. Before the final account, that's all that it has paid. Nothing is kept back for an unapproved amount.
 - Every party gets an account at each issue. It lists only the costs that the party shares or used to share, and a supplementary one only those whose amount or bills have changed, or whose name, cause or outcome a correction or a new service has changed.

@@ -27,6 +27,9 @@ An entry that's refused fails with a `Problem`. `is_same_name` compares two name
 - A service that isn't in the estimate needs a cause, which bears all of it.
 - A party is charged up to its share of the estimate, plus its tolerance, plus its consents. Anything more is shown as unapproved, and is left out of its balance.
 
+## Refunds
+Enter a refund before you send it, since it may be refused. It's at most what the party has paid, less the greater of its total charge on its last account and the total that a draft would charge it now. So unbilled services and new consents count, and nothing is kept back for an unapproved amount. The refusal gives the most that can be refunded, which is never less than 0.
+
 ## The command
     stet build src/portcall/main.stet -o tmp/portcall
     tmp/portcall demo/colombo.json
@@ -57,9 +60,9 @@ Dividing:
 - A cost is marked as awaiting a bill just if one of its services has a price above 0 and no bill. An item's services are those with no cause, and those that use some of its planned quantity.
 
 Accounts:
-- A party's balance is its charge less its own payments. A payment changes no charge, and no other party's balance. After a refund, the party's own money still covers its last account, if it has had one. It may not cover costs that no account has charged.
+- A party's balance is its charge less its own payments. A payment changes no charge, and no other party's balance. After a refund, the party's own money covers both its last account and what a draft would charge it.
 - A party is charged its cost up to its estimate, tolerance and consents, and the rest is held. A consent releases what's held from its giver, up to its amount. It moves no cost, and changes no other party's charge.
-- A payment's or a refund's reference is accepted once in a call, and a consent's once for each party. Otherwise they're refused only for an unknown party, a total that's too large, or a refund beyond the party's credit.
+- A payment's or a refund's reference is accepted once in a call, and a consent's once for each party. Otherwise they're refused only for an unknown party, a total that's too large, or a refund beyond that limit.
 - An account lists the new or changed costs that the party shares or used to share, and no others, each with the party's own share.
 - A supplementary account newly charges just the difference from the last one, and its lines add up to the change in the party's cost.
 - An entry that's refused changes nothing.

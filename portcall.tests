@@ -159,7 +159,7 @@ test "a credit note that cancels a bill is shown to each party that it credits" 
   expect hirer.lines[0].cost.departure == :cheaper
 }
 
-test "a refund comes only from the party's own credit on its last account" {
+test "a refund comes only from the party's own credit, on its last account and on a draft" {
   var port_call = planned_call()
   port_call.add_bill(bill("1", [("B1", 4000)]))
   _ = port_call.issue()
@@ -169,6 +169,7 @@ test "a refund comes only from the party's own credit on its last account" {
   port_call.add_bill(bill("2", [("T1", 1300)]))
   port_call.refund(payment("Hirer", "R1", 400))
   expect port_call.refund(payment("Hirer", "R1", 400)) fails :repeated(:payment, "R1")
-  port_call.refund(payment("Hirer", "R2", 400))
-  expect figures(port_call.issue()) == [(2050, 0, 50), (5250, 0, 50)]
+  expect port_call.refund(payment("Hirer", "R2", 400)) fails :refund_too_large("Hirer", 350)
+  port_call.refund(payment("Hirer", "R2", 350))
+  expect figures(port_call.issue()) == [(2050, 0, 50), (5250, 0, 0)]
 }

@@ -27,11 +27,14 @@ pub fn a_refund_leaves_no_debt(take call: PortCall, payment: Payment) -> ProofOn
 
   call.refund(payment) catch _ { return proof_only(true) }
   after = call.draft()
-  proof_only(every party, account in after {
-    if call.is_party(party, payment.party) {
-      account.paid >= account.charged - account.newly_charged and account.balance <= 0
-    }
-  })
+  proof_only(
+    every party,
+    account in after {
+      if call.is_party(party, payment.party) {
+        account.paid >= account.charged - account.newly_charged and account.balance <= 0
+      }
+    },
+  )
 }
 
 // A consent moves no cost between parties, and changes no other party's charge.

@@ -61,9 +61,7 @@ pub fn account_of(
     }
   }
 
-  // The limits are taken off one at a time, since their sum might not fit in Money.
-  unapproved = excess(excess(excess(cost, member.estimated), member.tolerance), ledger.consented)
-  charged = cost - unapproved
+  charged = charge_for(cost, member, ledger)
   Account {
     party: member.name,
     role: member.role,
@@ -73,13 +71,19 @@ pub fn account_of(
     cost,
     tolerance: member.tolerance,
     consented: ledger.consented,
-    unapproved,
+    unapproved: cost - charged,
     charged,
     newly_charged: charged - ledger.charged,
     receipts: ledger.receipts,
     paid: ledger.paid,
     balance: charged - ledger.paid,
   }
+}
+
+// How much of its cost a party is charged. The rest is held until it consents.
+pub fn charge_for(cost: Amount, member: Member, ledger: Ledger) -> Amount {
+  // The limits are taken off one at a time, since their sum might not fit in Money.
+  cost - excess(excess(excess(cost, member.estimated), member.tolerance), ledger.consented)
 }
 
 pub spec fn borne_by(party: Int, portions: [Portion]) -> Money {

@@ -1,10 +1,10 @@
 // A port call, from its estimate to its last account.
 
-import ./account { Account, Issued, account_of, are_lines_for, borne_by, is_right_for }
+import ./account { Account, Issued, account_of, are_lines_for, borne_by, charge_for, is_right_for }
 import ./allocation { Portion, allocate }
 import ./costs { Actual, Bill, Costs }
 import ./ledger { Consent, Ledger, Payment }
-import ./money { Money }
+import ./money { Amount, Money }
 import ./name { Key, Name, key, known_key }
 import ./plan { Plan }
 import ./problem { Problem }
@@ -120,12 +120,13 @@ pub fn PortCall.receive(edit self, payment: Payment) fails Problem {
   @payment_references.add(reference)
 }
 
-// Records money that was returned to a party.
+// Records money that is to be returned to a party. Send it only once this has accepted it.
 pub fn PortCall.refund(edit self, payment: Payment) fails Problem {
   claim if succeeds { @has_moved(old self, payment.party, -payment.amount, 0) }
   claim succeeds
     == (not (old self).has_receipt(payment.reference) and any party, ledger in old @ledgers {
-      @plan.is_called(party, payment.party) and payment.amount <= ledger.paid - ledger.charged
+      @plan.is_called(party, payment.party)
+        and payment.amount <= ledger.paid - max(ledger.charged, (old self).draft()[party].charged)
     })
 
   claim if succeeds { @has_receipt(payment.reference) }
@@ -139,8 +140,14 @@ pub fn PortCall.refund(edit self, payment: Payment) fails Problem {
 
   party = @plan.find_party(payment.party)
   reference = @unused_reference(payment)
-  @ledgers[party].refund(payment)
+  @ledgers[party].refund(payment, @draft_charge(party))
   @payment_references.add(reference)
+}
+
+// What a draft would charge the party, without the work of drawing up every account.
+fn PortCall.draft_charge(self, party: Size) -> Amount {
+  cost = allocate(@plan, @costs.records).sum(portion => portion.shares[party])
+  charge_for(cost, @plan.members[party], @ledgers[party])
 }
 
 fn PortCall.unused_reference(self, payment: Payment) -> Key fails Problem {

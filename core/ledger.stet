@@ -43,10 +43,10 @@ pub fn Ledger.receive(edit self, payment: Payment) fails Problem {
   @receipts.push(Receipt { reference: payment.reference, amount: payment.amount })
 }
 
-// The limit comes from the last account and not from today's costs, since a refund may be on its
-// way when a late bill arrives. Paying out more would spend the other parties' money.
-pub fn Ledger.refund(edit self, payment: Payment) fails Problem {
-  credit = excess(@paid, @charged)
+// Keeps back the greater of the last account's charge and what a draft would charge now. Paying out
+// more would leave the party's vendors to be paid with the other parties' money.
+pub fn Ledger.refund(edit self, payment: Payment, draft_charge: Amount) fails Problem {
+  credit = excess(@paid, max(@charged, draft_charge))
   if payment.amount > credit { fail Problem.refund_too_large(payment.party, credit) }
   @paid -= payment.amount
   @receipts.push(Receipt { reference: payment.reference, amount: -payment.amount })

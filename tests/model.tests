@@ -341,7 +341,11 @@ fn Model.apply(edit self, sent: Sent) -> Bool {
     :pay(slip) | :refund(slip) => {
       cents = if sent.action is :pay(_) { slip.amount() } else { -slip.amount() }
       if @transfers.any(other => other.reference == sent.reference) { return false }
-      if cents < 0 and @paid(Int(slip.who)) + cents < @last_charged[Int(slip.who)] { return false }
+      party = Int(slip.who)
+      if cents < 0 and @paid(party) + cents < max(@last_charged[party], @charged(party)) {
+        return false
+      }
+
       @transfers.push(Transfer { who: slip.who, reference: sent.reference, cents })
     }
     :consent(slip) => {
