@@ -81,3 +81,23 @@ test "a credit note can be refunded only once an account has shown it" {
   _ = call.issue()
   expect call.refund(transfer("R-1", 500)) succeeds
 }
+
+// The tugs have been billed at 1,200 by Harbour Tugs, on bill 19.
+fn billed_call() -> PortCall {
+  var call = new_call()
+  call.add_actual(tugs())
+  call.add_bill(bill("19", 1200))
+  call
+}
+
+fn cost_of_tugs(call: PortCall) -> Money { call.draft()[hirer].cost }
+
+test "a note is accepted only from the vendor that billed, in capitals or not" {
+  var call = billed_call()
+  call.add_bill(note("D-1", 100))
+  stray = each(note("D-1", 100, "Harbour Tugs Ltd"), note("C-9", -500, "Lanka Chandlers"))
+  expect call.add_bill(stray) fails _
+  expect cost_of_tugs(call) == 1300
+  call.add_bill(note("D-2", 10, "HARBOUR TUGS"))
+  expect cost_of_tugs(call) == 1310
+}
