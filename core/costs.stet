@@ -83,6 +83,21 @@ pub type Costs {
     known_key(bill.vendor) == identity.0 and known_key(bill.number) == identity.1
   }
   claim is_index(@record_at, @records.map(record => record.actual.id))
+  claim every record in @records { record.is_owed_to_one_vendor() }
+
+// What's been billed for the service is just what its latest vendor's own bills and notes come to.
+// Any other vendor's come to 0.
+spec fn Record.is_owed_to_one_vendor(self) -> Bool {
+  opaque
+  every vendor: Name {
+    is_latest = @vouchers.last() is some(last) and is_same(last.vendor, vendor)
+    billed_by(vendor, @vouchers) == if is_latest { @billed else 0 } else { 0 }
+  }
+}
+
+spec fn billed_by(vendor: Name, vouchers: [Voucher]) -> Money {
+  vouchers.sum(voucher => if is_same(voucher.vendor, vendor) { voucher.amount } else { 0 })
+}
 
 spec fn billed_in(records: [Record]) -> Money { records.sum(record => record.billed else 0) }
 
