@@ -6,7 +6,6 @@
 - **How is a payment that was entered for the wrong party put right?** By a refund and a new payment. Once an account has used the money, that refund is refused, and the only way left is to edit the journal, which changes accounts that were sent. An entry that reverses a payment would mend it on the next account.
 - **When two causes want the last planned tug, which gets it?** The one that was entered first, so the order of entry decides which party pays for a tug. They could share it by quantity instead.
 - **Should a tariff's steps run on across the services of one item?** They don't. With the demo's berth, 58 hours cost 6,300.00, and 48 and 10 hours cost 5,800.00 until they're billed. Nor does the estimate follow the steps: if 60 hours are planned and billed as planned, a cause that's named for the last 12 bears 480.00. Running on would be wrong for a tariff that's per job, such as a pilot's.
-- **May a vendor adjust another vendor's bill?** It may, which is how a second vendor charges for one service. But a credit note with a mistyped id then credits the wrong service, and a note counts twice if it comes again from "Harbour Tugs Ltd". Accepting notes only from the vendor that billed would stop the second, and most of the first.
 - **What does a service cost before its bill arrives?** Its tariff or quoted price, marked as awaiting the bill. Leaving it out would refund money that the agent is about to owe.
 - **Is there more than one currency?** No. The agent converts a bill in rupees before entering it.
 
@@ -18,6 +17,7 @@
 5. I pay nothing toward a cost that the agreement gives me no share of.
 6. A supplementary account charges me only what has changed since my last account.
 7. A refund never leaves my own money short of what I've been charged, or would be charged now.
+8. Only the vendor that billed a service can change what that bill charges.
 
 ## Other rules
 - Names, ids and references match whatever their case, their invisible characters and the spaces at either end. Between words, any run of spaces of any kind counts as one. Punctuation counts, so "T-19" and "T19" differ.

@@ -27,6 +27,14 @@ An entry that's refused fails with a `Problem`. `is_same_name` compares two name
 - A service that isn't in the estimate needs a cause, which bears all of it.
 - A party is charged up to its share of the estimate, plus its tolerance, plus its consents. Anything more is shown as unapproved, and is left out of its balance.
 
+## Vendors
+A service's vendor is the one on its latest ordinary bill. A note from any other vendor is refused, whole. Capitals and extra spaces don't matter, but other spellings are other vendors: "Harbour Tugs Ltd" isn't "Harbour Tugs".
+
+Enter a second vendor's charge as a service of its own. These entries add one to the arrival towage in demo/colombo.json. The quantity is 0 so that it doesn't use up a planned tug. If a cause should bear it, name the `cause` too.
+
+    {"type": "actual", "id": "tug-lines", "service": "towage", "occasion": "arrival", "quantity": 0, "price": 80},
+    {"type": "bill", "vendor": "Lanka Mooring", "number": "5", "charges": [{"id": "tug-lines", "amount": 80}]}
+
 ## Refunds
 Enter a refund before you send it, since it may be refused. It's at most what the party has paid, less the greater of its total charge on its last account and the total that a draft would charge it now. So unbilled services and new consents count, and nothing is kept back for an unapproved amount. The refusal gives the most that can be refunded, which is never less than 0.
 

@@ -22,7 +22,7 @@ pub data Bill {
   vendor: Name,
   number: Name,
   charges: Charges,
-  is_adjustment: Bool = false,  // a credit or debit note, for services that are billed already
+  is_adjustment: Bool = false,  // a credit or debit note, for services that this vendor has billed
 }
 
 pub type Charges = List<Charge> where not it.is_empty(), "can't be empty"
@@ -38,6 +38,7 @@ pub data Record {
   cause: Size?,
   price: Amount,
   billed: Amount? = none,
+  vendor: Name? = none,  // on its latest ordinary bill
   vouchers: List<Voucher> = [],
 } where item is not none or cause is not none
 
@@ -83,7 +84,17 @@ pub type Costs {
     known_key(bill.vendor) == identity.0 and known_key(bill.number) == identity.1
   }
   claim is_index(@record_at, @records.map(record => record.actual.id))
-  claim every record in @records { record.is_owed_to_one_vendor() }
+  claim every record in @records { record.knows_its_vendor() and record.is_owed_to_one_vendor() }
+
+// A service has a vendor once it's billed, and its last bill or note is from that vendor.
+spec fn Record.knows_its_vendor(self) -> Bool {
+  last = @vouchers.last() else return @vendor is none and @billed is none
+  @billed is not none and @is_billed_by(last.vendor)
+}
+
+spec fn Record.is_billed_by(self, name: Name) -> Bool {
+  @vendor is some(vendor) and is_same(vendor, name)
+}
 
 // What's been billed for the service is just what its latest vendor's own bills and notes come to.
 // Any other vendor's come to 0.
@@ -129,6 +140,7 @@ spec fn Record.has_voucher(self, before: Record, bill: Bill, amount: Money) -> B
     and @price == before.price
     and @billed is some(billed)
     and billed == (before.billed else 0) + amount
+    and (if bill.is_adjustment { @vendor == before.vendor } else { @vendor == bill.vendor })
     and @vouchers.size == before.vouchers.size + 1
     and before.vouchers.is_prefix_of(@vouchers)
     and @vouchers.last() is some(voucher)
@@ -138,7 +150,7 @@ spec fn Record.has_voucher(self, before: Record, bill: Bill, amount: Money) -> B
 }
 
 // The bill is new, is for known services, and fits. It's an adjustment just if they have been
-// billed, and it takes none of them below zero.
+// billed, and then it's from their vendor. It takes none of them below zero.
 pub spec fn Costs.can_take(self, bill: Bill) -> Bool {
   (every _, earlier in @bills { not earlier.is_same_as(bill) })
     and (every charge in bill.charges {
@@ -147,7 +159,7 @@ pub spec fn Costs.can_take(self, bill: Bill) -> Bool {
     and @turnover.units + bill.charges.sum(charge => charge.amount.units.abs()) <= Int.max_value()
     and every record in @records {
       if bill.charges.any(charge => is_same(charge.id, record.actual.id)) {
-        bill.is_adjustment == (record.billed is not none)
+        (if bill.is_adjustment { record.is_billed_by(bill.vendor) } else { record.billed is none })
           and (record.billed else 0) + charged_for(record.actual.id, bill.charges) >= 0
       }
     }
@@ -206,6 +218,7 @@ pub spec fn Costs.has_corrected(self, before: Costs, actual: Actual) -> Bool {
       if is_same(record.actual.id, actual.id) {
         @records[at].actual == actual
           and @records[at].billed == record.billed
+          and @records[at].vendor == record.vendor
           and @records[at].vouchers == record.vouchers
       } else {
         @records[at] == record
@@ -246,6 +259,7 @@ pub fn Costs.correct_actual(edit self, plan: Plan, actual: Actual) fails Problem
   record = Record {
     ..corrected,
     billed: record.billed,
+    vendor: record.vendor,
     vouchers: replace(edit record.vouchers, []),
   }
 }
@@ -291,9 +305,7 @@ pub fn Costs.add_bill(edit self, bill: Bill) fails Problem {
   }
 
   by_service = amounts.entry_list()
-  for entry in by_service {
-    @records[entry.key].check_charge(entry.value, bill.is_adjustment)
-  }
+  for entry in by_service { @records[entry.key].check_charge(entry.value, bill) }
 
   add_vouchers(edit @records, bill, by_service)
   @turnover = turnover
@@ -325,15 +337,22 @@ fn add_vouchers(edit records: List<Record>, bill: Bill, amounts: [MapEntry<Size,
 
     edit record = records[entry.key]
     record.billed = (record.billed else 0) + entry.value
+    if not bill.is_adjustment { record.vendor = bill.vendor }
     record.vouchers.push(Voucher { vendor: bill.vendor, number: bill.number, amount: entry.value })
   }
 }
 
 // A second bill for a service is most often the first one again under a new number, so it has to
-// say that it's an adjustment.
-fn Record.check_charge(self, amount: Money, is_adjustment: Bool) fails Problem {
-  if @billed is not none and not is_adjustment { fail Problem.already_billed(@actual.id) }
-  if @billed is none and is_adjustment { fail Problem.not_billed(@actual.id) }
+// say that it's an adjustment. Another vendor's note may be an earlier one under a new spelling, or
+// be meant for another service.
+fn Record.check_charge(self, amount: Money, bill: Bill) fails Problem {
+  if bill.is_adjustment {
+    vendor = @vendor else fail Problem.not_billed(@actual.id)
+    if key(vendor) != key(bill.vendor) { fail Problem.wrong_vendor(@actual.id, vendor) }
+  } else if @billed is not none {
+    fail Problem.already_billed(@actual.id)
+  }
+
   if (@billed else 0) + amount < 0 { fail Problem.credit_too_large(@actual.id) }
 }
 
@@ -349,7 +368,9 @@ fn Costs.find(self, id: Str) -> Size fails Problem {
 fn paired(plan: Plan, actual: Actual) -> Record fails Problem {
   claim succeeds == can_pair(plan, actual)
   claim if succeeds { result.actual == actual and result.is_paired_in(plan) }
-  claim if succeeds { result.billed is none and result.vouchers.is_empty() }
+  claim if succeeds {
+    result.billed is none and result.vendor is none and result.vouchers.is_empty()
+  }
 
   item = plan.find_item(actual.service, actual.occasion)
   prove every at, planned in plan.items {

@@ -38,7 +38,7 @@ test "a bill that comes again is refused, under its own number or a new one" {
 
 test "a debit note that comes again is refused, however its vendor and number are typed" {
   var costs = sample_costs()
-  costs.add_bill(bill("1", [("T1", 1200)]))
+  costs.add_bill(Bill { ..bill("1", [("T1", 1200)]), vendor: "Harbour Tugs" })
   note = Bill { ..bill("D1", [("T1", 50)]), vendor: "Harbour Tugs", is_adjustment: true }
   costs.add_bill(note)
   again = Bill {
@@ -60,7 +60,7 @@ test "a vendor's name matches in capitals or with pasted spaces beyond ASCII too
 
 test "a debit note that comes again is refused, whatever was pasted along with its vendor" {
   var costs = sample_costs()
-  costs.add_bill(bill("1", [("T1", 1200)]))
+  costs.add_bill(Bill { ..bill("1", [("T1", 1200)]), vendor: "Harbour Tugs" })
   note = Bill { ..bill("D1", [("T1", 50)]), vendor: "Harbour Tugs", is_adjustment: true }
   costs.add_bill(note)
   vendor =

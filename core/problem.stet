@@ -22,6 +22,7 @@ pub type Problem =
   | no_cause(service: Text)
   | already_billed(id: Text)
   | not_billed(id: Text)
+  | wrong_vendor(id: Text, vendor: Text)  // names the vendor that did bill the service
   | credit_too_large(id: Text)
   | refund_too_large(party: Text, credit: Amount)
   | too_large
@@ -36,6 +37,8 @@ pub Problem is Shown {
       :no_cause(service) => "'{service}' isn't in the estimate, so it needs a cause"
       :already_billed(id) => "'{id}' has been billed already, so only an adjustment can change it"
       :not_billed(id) => "'{id}' has no bill to adjust"
+      :wrong_vendor(id, vendor) =>
+        "'{id}' was billed by '{vendor}', so no other vendor can adjust it"
       :credit_too_large(id) => "'{id}' would be credited with more than was billed for it"
       :refund_too_large(party, credit) => "'{party}' has only {credit} to be refunded"
       :too_large => "an amount or a total is too large to count in cents"

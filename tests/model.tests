@@ -169,6 +169,12 @@ fn Model.billed(self, id: Id) -> Int? {
   if totals.is_empty() { none } else { totals.sum() }
 }
 
+fn Model.vendor_of(self, id: Id) -> Vendor? {
+  (latest, _) =
+    try @invoices.last_where(((each, _)) => not each.is_note and each.total_for(id) is not none)
+  latest.vendor
+}
+
 // Prices the thousandths that fall in each band, and rounds the total half up.
 fn World.tariff_price(self, work: Work, quantity: Measure) -> Int {
   scale = @scales[Int(work.service)]
@@ -333,6 +339,7 @@ fn Model.apply(edit self, sent: Sent) -> Bool {
         total = invoice.total_for(id) else continue
         if not @jobs.any(job => job.id == id) { return false }
         if invoice.is_note == (@billed(id) is none) { return false }
+        if invoice.is_note and @vendor_of(id) != invoice.vendor { return false }
         if (@billed(id) else 0) + total < 0 { return false }
       }
 

@@ -96,8 +96,24 @@ test "a note is accepted only from the vendor that billed, in capitals or not" {
   var call = billed_call()
   call.add_bill(note("D-1", 100))
   stray = each(note("D-1", 100, "Harbour Tugs Ltd"), note("C-9", -500, "Lanka Chandlers"))
-  expect call.add_bill(stray) fails _
+  expect call.add_bill(stray) fails :wrong_vendor("tugs", "Harbour Tugs")
   expect cost_of_tugs(call) == 1300
   call.add_bill(note("D-2", 10, "HARBOUR TUGS"))
   expect cost_of_tugs(call) == 1310
+
+  // The vendor is named as on its bill, and a correction keeps it.
+  call.correct_actual(tugs())
+  expect call.add_bill(stray) fails :wrong_vendor("tugs", "Harbour Tugs")
+}
+
+test "a second vendor's charge is a service of its own, and neither can adjust both" {
+  var call = billed_call()
+  call.add_actual(Actual { id: "tug-lines", service: "towage", quantity: 0, price: 80 })
+  expect cost_of_tugs(call) == 1280
+  lines = Charge { id: "tug-lines", amount: 90 }
+  call.add_bill(Bill { vendor: "Lanka Mooring", number: "5", charges: [lines] })
+  both = Bill { ..note("D-1", 10), charges: [Charge { id: "tugs", amount: 10 }, lines] }
+  expect call.add_bill(both) fails :wrong_vendor("tug-lines", "Lanka Mooring")
+  expect cost_of_tugs(call) == 1290
+  expect call.add_bill(note("D-1", 10)) succeeds
 }

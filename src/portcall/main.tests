@@ -78,6 +78,9 @@ test "a mistake in the journal is reported with its place, and no account is pri
       == "entries[17]: 'tug-1' has been billed already, so only an adjustment can change it"
     expect refusal(tug_bill("T-20", "-1200.01", `,"is_adjustment":true`))
       == "entries[17]: 'tug-1' would be credited with more than was billed for it"
+    expect refusal(
+      tug_bill("D-1", "1", `,"is_adjustment":true`).replace(`Tugs","number"`, `Tugs Ltd","number"`)
+    ) == "entries[17]: 'tug-1' was billed by 'Harbour Tugs', so no other vendor can adjust it"
     expect refusal(demo().replace("498.99", "499"))
       == "entries[13]: 'Baltic Charter' has only 498.99 to be refunded"
     expect refusal(demo().replace(`"crew"}`, `"crow"}`))
