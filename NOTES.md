@@ -29,6 +29,6 @@
 - A cause bears a higher price as well as a higher quantity. If only part of a service is due to the cause, enter it as two.
 - An estimated item's services are those with no cause, and those that use some of its planned quantity, even at no charge. Its line lists their bills, and says "not used" only if none has a quantity or a cost.
 - A cost is marked as awaiting its bill until each of its services that has a price above 0 is billed.
-- A service has one bill, which may have several charges for it. Anything later is an adjustment, and can't take it below zero.
+- A bill may have several charges for one service. Anything later is an adjustment, unless what's been billed has come to 0. An adjustment can't take it below zero, and the service's vendor can still send one at 0.
 - A payment's or a refund's reference is used once in a call, and a consent's once for each party.
 - Every party gets an account at each issue. It lists only the costs that the party shares or used to share, and a supplementary one only those whose amount or bills have changed, or whose name, cause or outcome a correction or a new service has changed.

@@ -30,6 +30,8 @@ An entry that's refused fails with a `Problem`. `is_same_name` compares two name
 ## Vendors
 A service's vendor is the one on its latest ordinary bill. A note from any other vendor is refused, whole. Capitals and extra spaces don't matter, but other spellings are other vendors: "Harbour Tugs Ltd" isn't "Harbour Tugs".
 
+When what's been billed for a service comes to 0, it may have a new ordinary bill, from any vendor. Until then it costs 0. Its earlier bills and notes stay listed, and can't be entered again.
+
 Enter a second vendor's charge as a service of its own. These entries add one to the arrival towage in demo/colombo.json. The quantity is 0 so that it doesn't use up a planned tug. If a cause should bear it, name the `cause` too.
 
     {"type": "actual", "id": "tug-lines", "service": "towage", "occasion": "arrival", "quantity": 0, "price": 80},

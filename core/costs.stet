@@ -149,8 +149,8 @@ spec fn Record.has_voucher(self, before: Record, bill: Bill, amount: Money) -> B
     and voucher.amount == amount
 }
 
-// The bill is new, is for known services, and fits. It's an adjustment just if they have been
-// billed, and then it's from their vendor. It takes none of them below zero.
+// The bill is new, is for known services, and fits. A note is from their vendor, and an ordinary
+// bill is for services whose bills so far come to 0. It takes none of them below zero.
 pub spec fn Costs.can_take(self, bill: Bill) -> Bool {
   (every _, earlier in @bills { not earlier.is_same_as(bill) })
     and (every charge in bill.charges {
@@ -159,8 +159,11 @@ pub spec fn Costs.can_take(self, bill: Bill) -> Bool {
     and @turnover.units + bill.charges.sum(charge => charge.amount.units.abs()) <= Int.max_value()
     and every record in @records {
       if bill.charges.any(charge => is_same(charge.id, record.actual.id)) {
-        (if bill.is_adjustment { record.is_billed_by(bill.vendor) } else { record.billed is none })
-          and (record.billed else 0) + charged_for(record.actual.id, bill.charges) >= 0
+        (if bill.is_adjustment {
+          record.is_billed_by(bill.vendor)
+        } else {
+          (record.billed else 0) == 0
+        }) and (record.billed else 0) + charged_for(record.actual.id, bill.charges) >= 0
       }
     }
 }
@@ -276,10 +279,10 @@ pub fn Costs.add_bill(edit self, bill: Bill) fails Problem {
     every at, record in old @records { @records[at].has_taken(record, bill) }
   }
 
-  // Only an adjustment changes what has been billed for a service.
+  // Only an adjustment changes what has been billed for a service, unless that comes to 0.
   claim if not bill.is_adjustment {
     every at, record in old @records {
-      if record.billed is not none { @records[at].billed == record.billed }
+      if (record.billed else 0) > 0 { @records[at].billed == record.billed }
     }
   }
 
@@ -343,13 +346,13 @@ fn add_vouchers(edit records: List<Record>, bill: Bill, amounts: [MapEntry<Size,
 }
 
 // A second bill for a service is most often the first one again under a new number, so it has to
-// say that it's an adjustment. Another vendor's note may be an earlier one under a new spelling, or
-// be meant for another service.
+// say that it's an adjustment, unless the first has come to 0. Another vendor's note may be an
+// earlier one under a new spelling, or be meant for another service.
 fn Record.check_charge(self, amount: Money, bill: Bill) fails Problem {
   if bill.is_adjustment {
     vendor = @vendor else fail Problem.not_billed(@actual.id)
     if key(vendor) != key(bill.vendor) { fail Problem.wrong_vendor(@actual.id, vendor) }
-  } else if @billed is not none {
+  } else if (@billed else 0) > 0 {
     fail Problem.already_billed(@actual.id)
   }
 

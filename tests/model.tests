@@ -92,12 +92,14 @@ type Action =
   | consent(Slip)
   | issue
 
-// Besides any action, a step can bill every service that has no bill, adjust one that has, or send
-// an earlier action again. Few generated actions would do those by chance.
+// Besides any action, a step can bill every service that may have a bill, adjust one that has had
+// one, credit it in full, or send an earlier action again. Few generated actions would do those by
+// chance.
 type Move =
   | act(Action)
   | bill_the_rest(Vendor, Cents)
   | adjust(Vendor, Cents, is_credit: Bool)
+  | cancel
   | again(back: Few)
 
 type Moves = List<(Move, Spelling)> where it.size <= 40
@@ -338,7 +340,7 @@ fn Model.apply(edit self, sent: Sent) -> Bool {
       for id in Id.all {
         total = invoice.total_for(id) else continue
         if not @jobs.any(job => job.id == id) { return false }
-        if invoice.is_note == (@billed(id) is none) { return false }
+        if not invoice.is_note and (@billed(id) else 0) != 0 { return false }
         if invoice.is_note and @vendor_of(id) != invoice.vendor { return false }
         if (@billed(id) else 0) + total < 0 { return false }
       }
@@ -470,7 +472,7 @@ fn Model.next(self, move: Move, history: [Sent]) -> Sent? {
     :act(action) => action
     :again(back) => return try history.get(history.size - 1 - back)
     :bill_the_rest(vendor, cents) => {
-      unbilled = @jobs.filter(job => @billed(job.id) is none).first_items(3)
+      unbilled = @jobs.filter(job => (@billed(job.id) else 0) == 0).first_items(3)
       entries = try Entries.of(unbilled.map(job => Entry { id: job.id, cents, is_credit: false }))
       :bill(Invoice { vendor, number: none, entries, is_note: false })
     }
@@ -478,6 +480,12 @@ fn Model.next(self, move: Move, history: [Sent]) -> Sent? {
       job = try @jobs.last_where(job => @billed(job.id) is not none)
       entries: Entries = [Entry { id: job.id, cents, is_credit }]
       :bill(Invoice { vendor, number: none, entries, is_note: true })
+    }
+    :cancel => {
+      job = try @jobs.last_where(job => @billed(job.id) is not none)
+      cents = try Cents.of(try @billed(job.id))
+      entries: Entries = [Entry { id: job.id, cents, is_credit: true }]
+      :bill(Invoice { vendor: try @vendor_of(job.id), number: none, entries, is_note: true })
     }
   }
 

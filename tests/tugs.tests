@@ -117,3 +117,35 @@ test "a second vendor's charge is a service of its own, and neither can adjust b
   expect cost_of_tugs(call) == 1290
   expect call.add_bill(note("D-1", 10)) succeeds
 }
+
+test "a service that was credited in full can be billed again, and then has the new vendor" {
+  var call = billed_call()
+  call.add_bill(note("C-1", -1200))
+  expect cost_of_tugs(call) == 0 and not call.draft()[hirer].lines[0].cost.awaits_bill
+  expect call.add_bill(bill("19", 1200)) fails :repeated(:bill, _)
+  expect call.add_bill(note("8", 50, "Lanka Towage")) fails :wrong_vendor("tugs", "Harbour Tugs")
+
+  call.add_bill(bill("7", 1100, "Lanka Towage"))
+  expect cost_of_tugs(call) == 1100
+  vouchers = call.draft()[hirer].lines[0].cost.vouchers
+  expect vouchers.map(voucher => voucher.number).join(", ") == "19, C-1, 7"
+  expect call.add_bill(note("D-2", 50)) fails :wrong_vendor("tugs", "Lanka Towage")
+  call.add_bill(note("8", 50, "Lanka Towage"))
+  expect cost_of_tugs(call) == 1150
+}
+
+test "a service can't be billed again while a cent of its bill stands" {
+  var call = billed_call()
+  call.add_bill(note("C-1", -1200))
+  call.add_bill(note("D-1", 0.01))
+  again = bill("7", 1100, each("Harbour Tugs", "Lanka Towage"))
+  expect call.add_bill(again) fails :already_billed("tugs")
+}
+
+test "a vendor that bills a service again can't repeat its earlier note" {
+  var call = billed_call()
+  call.add_bill(note("C-1", -1200))
+  call.add_bill(bill("20", 1200))
+  expect call.add_bill(note("C-1", -1200)) fails :repeated(:bill, _)
+  expect cost_of_tugs(call) == 1200
+}
