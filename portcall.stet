@@ -47,6 +47,7 @@ pub type Bill = costs.Bill
 pub type Charges = costs.Charges
 pub type Charge = costs.Charge
 pub type Payment = ledger.Payment
+pub type Reversal = ledger.Reversal
 pub type Consent = ledger.Consent
 
 // What each party is sent.

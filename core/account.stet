@@ -19,7 +19,7 @@ pub data Account {
   charged: Amount,       // for the whole call so far
   newly_charged: Money,  // since the last account
   receipts: List<Receipt>,
-  paid: Amount,
+  paid: Money,     // can be below 0 after a reversal
   balance: Money,  // due from the party, or due to it if it's negative
 }
 

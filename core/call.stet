@@ -3,7 +3,7 @@
 import ./account { Account, Issued, account_of, are_lines_for, borne_by, charge_for, is_right_for }
 import ./allocation { Portion, allocate }
 import ./costs { Actual, Bill, Costs }
-import ./ledger { Consent, Ledger, Payment }
+import ./ledger { Consent, Ledger, Payment, Reversal }
 import ./money { Amount, Money }
 import ./name { Key, Name, key, known_key }
 import ./plan { Plan }
@@ -28,7 +28,7 @@ pub type PortCall {
   claim every pub method { identical(@plan, old @plan) }
   claim every pub method except [add_bill] { identical(@costs.bills, old @costs.bills) }
 
-  // No payment, refund or consent is forgotten, so none can be entered again later.
+  // No payment, refund, reversal or consent is forgotten.
   claim every pub method {
     every party, ledger in old @ledgers { ledger.receipts.is_prefix_of(@ledgers[party].receipts) }
   }
@@ -36,23 +36,16 @@ pub type PortCall {
     every party, ledger in old @ledgers { identical(@ledgers[party].consents, ledger.consents) }
   }
 
-  claim every pub method except [receive, refund, add_consent, issue] {
+  claim every pub method except [receive, refund, reverse, add_consent, issue] {
     identical(@ledgers, old @ledgers) and identical(@issued, old @issued)
   }
 
-// These are the references of all the payments and refunds, and no others.
+// These are the references of the payments and refunds that stand, and each is one party's.
 spec fn are_references_of(ledgers: [Ledger], references: Set<Key>) -> Bool {
   opaque
-  (every ledger in ledgers {
-    every receipt in ledger.receipts {
-      known_key(receipt.reference) is some(found) and references.has(found)
-    }
-  })
-    and every found in references {
-      any ledger in ledgers {
-        any receipt in ledger.receipts { known_key(receipt.reference) == found }
-      }
-    }
+  every found: Key {
+    ledgers.count(ledger => ledger.standing.has(found)) == if references.has(found) { 1 } else { 0 }
+  }
 }
 
 pub fn PortCall.new(terms: Terms) -> PortCall fails Problem {
@@ -108,11 +101,11 @@ pub fn PortCall.add_bill(edit self, bill: Bill) fails Problem {
 pub fn PortCall.receive(edit self, payment: Payment) fails Problem {
   claim if succeeds { @has_moved(old self, payment.party, payment.amount, 0) }
   claim succeeds
-    == (not (old self).has_receipt(payment.reference) and any party, ledger in old @ledgers {
+    == (not (old self).has_transfer(payment.reference) and any party, ledger in old @ledgers {
       @plan.is_called(party, payment.party) and fits(ledger.paid, payment.amount)
     })
 
-  claim if succeeds { @has_receipt(payment.reference) }
+  claim if succeeds { @has_transfer(payment.reference) }
 
   party = @plan.find_party(payment.party)
   reference = @unused_reference(payment)
@@ -124,12 +117,12 @@ pub fn PortCall.receive(edit self, payment: Payment) fails Problem {
 pub fn PortCall.refund(edit self, payment: Payment) fails Problem {
   claim if succeeds { @has_moved(old self, payment.party, -payment.amount, 0) }
   claim succeeds
-    == (not (old self).has_receipt(payment.reference) and any party, ledger in old @ledgers {
+    == (not (old self).has_transfer(payment.reference) and any party, ledger in old @ledgers {
       @plan.is_called(party, payment.party)
         and payment.amount <= ledger.paid - max(ledger.charged, (old self).draft()[party].charged)
     })
 
-  claim if succeeds { @has_receipt(payment.reference) }
+  claim if succeeds { @has_transfer(payment.reference) }
 
   // What's left of the party's own money still covers its last account.
   claim if succeeds {
@@ -150,8 +143,33 @@ fn PortCall.draft_charge(self, party: Size) -> Amount {
   charge_for(cost, @plan.members[party], @ledgers[party])
 }
 
+// Takes back a payment or a refund, even if an account or a refund has used the money. Its
+// reference can then be entered again, for any party.
+pub fn PortCall.reverse(edit self, reversal: Reversal) fails Problem {
+  claim succeeds == any party, ledger in old @ledgers {
+    @plan.is_called(party, reversal.party)
+      and ledger.transfer(reversal.reference) is some(original)
+      and fits(ledger.paid, -original.amount)
+      and (old @costs).turnover.units - ledger.paid.units + original.amount.units <= Int.max_value()
+  }
+
+  claim if succeeds {
+    every party, ledger in old @ledgers {
+      if @plan.is_called(party, reversal.party) {
+        ledger.transfer(reversal.reference) is some(original)
+          and @has_moved(old self, reversal.party, -original.amount, 0)
+      }
+    }
+  }
+
+  claim if succeeds { not @has_transfer(reversal.reference) }
+
+  @ledgers[@plan.find_party(reversal.party)].reverse(reversal, @costs.turnover)
+  @payment_references.swap_remove(key(reversal.reference))
+}
+
 fn PortCall.unused_reference(self, payment: Payment) -> Key fails Problem {
-  claim fails == @has_receipt(payment.reference)
+  claim fails == @has_transfer(payment.reference)
   claim if succeeds { known_key(payment.reference) == result }
 
   reference = key(payment.reference)
@@ -178,8 +196,8 @@ pub fn PortCall.add_consent(edit self, consent: Consent) fails Problem {
   @ledgers[@plan.find_party(consent.party)].add_consent(consent)
 }
 
-spec fn PortCall.has_receipt(self, reference: Name) -> Bool {
-  any ledger in @ledgers { ledger.has_receipt(reference) }
+spec fn PortCall.has_transfer(self, reference: Name) -> Bool {
+  any ledger in @ledgers { ledger.transfer(reference) is not none }
 }
 
 spec fn fits(total: Money, more: Money) -> Bool { total.units + more.units <= Int.max_value() }

@@ -74,7 +74,7 @@ pub type Costs {
   record_at: Map<Key, Size> = Map(),
 
   // Every price and charge so far, without its sign. While this fits in Money, so does any total.
-  turnover: Amount = 0,
+  pub readonly turnover: Amount = 0,
 }
   // Each cent on a bill has gone to exactly one service.
   claim billed_in(@records) == charged_by(@bills.values())

@@ -1,7 +1,7 @@
 // What one party has paid, consented to and been charged. Each party has a ledger of its own, and
 // nothing moves between them.
 
-import ./money { Amount, Money, excess }
+import ./money { Amount, Money }
 import ./name { Key, Name, is_same, key, known_key }
 import ./problem { Problem }
 
@@ -12,17 +12,26 @@ pub data Payment { party: Name, reference: Name, amount: Positive }
 // A party's acceptance of this much more overrun, beyond its tolerance and its earlier consents.
 pub data Consent { party: Name, reference: Name, amount: Positive }
 
-// A payment as an account lists it. A refund is negative.
-pub data Receipt { reference: Name, amount: Money }
+// Takes back the whole of this party's payment or refund that has this reference.
+pub data Reversal { party: Name, reference: Name }
+
+// A payment as an account lists it. A refund is negative, and a reversal has the opposite amount to
+// what it takes back.
+pub data Receipt { reference: Name, amount: Money, is_reversal: Bool = false }
 
 pub type Ledger {
   pub readonly receipts: List<Receipt> = [],
-  pub readonly paid: Amount = 0,
+  pub readonly standing: Map<Key, Receipt> = Map(),  // the payments and refunds not yet reversed
+  pub readonly paid: Money = 0,                      // can be below 0 after a reversal
   pub readonly consented: Amount = 0,
   pub readonly charged: Amount = 0,                  // on its last account
   pub readonly consents: Map<Key, Consent> = Map(),  // by reference
 }
   claim @paid == @receipts.sum(receipt => receipt.amount)
+
+  // Each transfer counts once, since it's kept under its own reference.
+  claim @paid == @standing.values().sum(receipt => receipt.amount)
+  claim every reference, receipt in @standing { known_key(receipt.reference) == reference }
 
   // Each consent counts once, since it's kept under its own reference.
   claim @consented == @consents.values().sum(consent => consent.amount)
@@ -32,24 +41,45 @@ pub spec fn Ledger.has_consent(self, reference: Name) -> Bool {
   any _, consent in @consents { is_same(consent.reference, reference) }
 }
 
-pub spec fn Ledger.has_receipt(self, reference: Name) -> Bool {
-  any receipt in @receipts { is_same(receipt.reference, reference) }
+// The payment or refund with this reference, unless it has been reversed.
+pub spec fn Ledger.transfer(self, reference: Name) -> Receipt? {
+  @standing.get(try known_key(reference))
 }
 
 pub fn Ledger.new() -> Ledger { Ledger {} }
 
 pub fn Ledger.receive(edit self, payment: Payment) fails Problem {
-  @paid = @paid.checked_add(payment.amount) else fail Problem.too_large
-  @receipts.push(Receipt { reference: payment.reference, amount: payment.amount })
+  @add_transfer(Receipt { reference: payment.reference, amount: payment.amount })
 }
 
 // Keeps back the greater of the last account's charge and what a draft would charge now. Paying out
 // more would leave the party's vendors to be paid with the other parties' money.
 pub fn Ledger.refund(edit self, payment: Payment, draft_charge: Amount) fails Problem {
-  credit = excess(@paid, max(@charged, draft_charge))
+  kept = max(@charged, draft_charge)
+  credit: Amount = if @paid > kept { @paid - kept } else { 0 }
   if payment.amount > credit { fail Problem.refund_too_large(payment.party, credit) }
-  @paid -= payment.amount
-  @receipts.push(Receipt { reference: payment.reference, amount: -payment.amount })
+  @add_transfer(Receipt { reference: payment.reference, amount: -payment.amount })
+}
+
+fn Ledger.add_transfer(edit self, receipt: Receipt) fails Problem {
+  proved require @transfer(receipt.reference) is none
+
+  @paid = @paid.checked_add(receipt.amount) else fail Problem.too_large
+  @standing[key(receipt.reference)] = receipt
+  @receipts.push(receipt)
+}
+
+// No charge can be more than the call's turnover, so the party's balance fits if that less its
+// payments does.
+pub fn Ledger.reverse(edit self, reversal: Reversal, turnover: Amount) fails Problem {
+  reference = key(reversal.reference)
+  original = @standing.get(reference)
+    else fail Problem.nothing_to_reverse(reversal.party, reversal.reference)
+  paid = @paid.checked_sub(original.amount) else fail Problem.too_large
+  if turnover.checked_sub(paid) is none { fail Problem.too_large }
+  @paid = paid
+  @receipts.push(Receipt { ..original, amount: -original.amount, is_reversal: true })
+  _ = @standing.swap_remove(reference)
 }
 
 pub fn Ledger.set_charged(edit self, charged: Amount) { @charged = charged }

@@ -25,6 +25,7 @@ pub type Problem =
   | wrong_vendor(id: Text, vendor: Text)  // names the vendor that did bill the service
   | credit_too_large(id: Text)
   | refund_too_large(party: Text, credit: Amount)
+  | nothing_to_reverse(party: Text, reference: Text)
   | too_large
 
 pub Problem is Shown {
@@ -41,6 +42,8 @@ pub Problem is Shown {
         "'{id}' was billed by '{vendor}', so no other vendor can adjust it"
       :credit_too_large(id) => "'{id}' would be credited with more than was billed for it"
       :refund_too_large(party, credit) => "'{party}' has only {credit} to be refunded"
+      :nothing_to_reverse(party, reference) =>
+        "'{party}' has no payment or refund '{reference}' to reverse"
       :too_large => "an amount or a total is too large to count in cents"
     }
   }

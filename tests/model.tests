@@ -3,7 +3,7 @@
 
 import portcall {
   Account, Actual, Agreement, Bill, Charge, Consent, Departure, Hundredths, Item, Line, Millionths,
-  Money, Party, Payment, PortCall, Shares, Step, Tariff, Terms, Thousandths, Tolerance,
+  Money, Party, Payment, PortCall, Reversal, Shares, Step, Tariff, Terms, Thousandths, Tolerance,
 }
 
 type Who = owner | time_hirer | voyage_hirer
@@ -89,17 +89,20 @@ type Action =
   | bill(Invoice)
   | pay(Slip)
   | refund(Slip)
+  | reverse(Who, reference: Few)
   | consent(Slip)
   | issue
 
 // Besides any action, a step can bill every service that may have a bill, adjust one that has had
-// one, credit it in full, or send an earlier action again. Few generated actions would do those by
-// chance.
+// one, credit it in full, reverse an earlier transfer, enter its reference for some party, or send
+// an earlier action again. Few generated actions would do those by chance.
 type Move =
   | act(Action)
   | bill_the_rest(Vendor, Cents)
   | adjust(Vendor, Cents, is_credit: Bool)
   | cancel
+  | take_back(back: Few)
+  | reassign(back: Few, Who)
   | again(back: Few)
 
 type Moves = List<(Move, Spelling)> where it.size <= 40
@@ -119,7 +122,7 @@ type Model {
   issues: Int = 0,
 }
 
-data Transfer { who: Who, reference: Int, cents: Int }
+data Transfer { who: Who, reference: Int, cents: Int, is_reversal: Bool = false }
 
 // A cost as the accounts should show it, with each party's part.
 data Row { whole: WholeCost, estimates: List<Int>, shares: List<Int> }
@@ -321,6 +324,12 @@ fn Model.transfers_of(self, party: Int) -> List<Transfer> {
 
 fn Model.paid(self, party: Int) -> Int { @transfers_of(party).sum(transfer => transfer.cents) }
 
+// The last entry under a reference stands, unless it's a reversal.
+fn Model.standing(self, reference: Int) -> Transfer? {
+  last = try @transfers.last_where(transfer => transfer.reference == reference)
+  if last.is_reversal { none } else { last }
+}
+
 // Returns whether the action is accepted.
 fn Model.apply(edit self, sent: Sent) -> Bool {
   match sent.action {
@@ -349,13 +358,18 @@ fn Model.apply(edit self, sent: Sent) -> Bool {
     }
     :pay(slip) | :refund(slip) => {
       cents = if sent.action is :pay(_) { slip.amount() } else { -slip.amount() }
-      if @transfers.any(other => other.reference == sent.reference) { return false }
+      if @standing(sent.reference) is not none { return false }
       party = Int(slip.who)
       if cents < 0 and @paid(party) + cents < max(@last_charged[party], @charged(party)) {
         return false
       }
 
       @transfers.push(Transfer { who: slip.who, reference: sent.reference, cents })
+    }
+    :reverse(who, _) => {
+      original = @standing(sent.reference) else return false
+      if original.who != who { return false }
+      @transfers.push(Transfer { ..original, cents: -original.cents, is_reversal: true })
     }
     :consent(slip) => {
       if @consents.has((slip.who, sent.reference)) { return false }
@@ -458,6 +472,7 @@ fn perform(edit call: PortCall, sent: Sent, spelling: Spelling) {
     :bill(invoice) => call.add_bill(invoice.bill(reference, spelling))
     :pay(slip) => call.receive(slip.payment(reference, spelling))
     :refund(slip) => call.refund(slip.payment(reference, spelling))
+    :reverse(who, _) => call.reverse(Reversal { party: spelling.typed(who.name), reference })
     :consent(slip) => {
       Payment { party, amount, .. } = slip.payment(reference, spelling)
       call.add_consent(Consent { party, reference, amount })
@@ -466,11 +481,23 @@ fn perform(edit call: PortCall, sent: Sent, spelling: Spelling) {
   }
 }
 
+// The transfer that's this far from the last, or else the first.
+fn Model.recent_transfer(self, back: Few) -> Transfer? { @transfers.last_items(back + 1).first() }
+
 // What a move sends, or none if there's nothing for it to do.
 fn Model.next(self, move: Move, history: [Sent]) -> Sent? {
   action: Action = match move {
     :act(action) => action
     :again(back) => return try history.get(history.size - 1 - back)
+    :take_back(back) => {
+      earlier = try @recent_transfer(back)
+      return Sent { action: :reverse(earlier.who, 0), reference: earlier.reference }
+    }
+    :reassign(back, who) => {
+      earlier = try @recent_transfer(back)
+      slip = Slip { who, cents: try Cents.of(earlier.cents.abs() - 1), reference: none }
+      return Sent { action: :pay(slip), reference: earlier.reference }
+    }
     :bill_the_rest(vendor, cents) => {
       unbilled = @jobs.filter(job => (@billed(job.id) else 0) == 0).first_items(3)
       entries = try Entries.of(unbilled.map(job => Entry { id: job.id, cents, is_credit: false }))
@@ -492,6 +519,7 @@ fn Model.next(self, move: Move, history: [Sent]) -> Sent? {
   chosen: Few? = match action {
     :bill(invoice) => invoice.number
     :pay(slip) | :refund(slip) | :consent(slip) => slip.reference
+    :reverse(_, reference) => reference
     :enter(_) | :correct(_) | :issue => none
   }
 
@@ -535,8 +563,9 @@ fn Model.check(self, party: Int, account: Account) {
   expect account.charged.units == charged
   expect account.unapproved.units == cost - charged
   expect account.newly_charged.units == charged - @last_charged[party]
-  expect account.receipts.map(each => (untyped(each.reference), each.amount.units))
-    == @transfers_of(party).map(each => ("no. {each.reference}", each.cents))
+  expect account.receipts.map(
+    each => (untyped(each.reference), each.amount.units, each.is_reversal)
+  ) == @transfers_of(party).map(each => ("no. {each.reference}", each.cents, each.is_reversal))
   expect account.paid.units == @paid(party)
   expect account.balance.units == charged - @paid(party)
   expect account.lines.sum(line => line.share - line.share_before).units
@@ -653,5 +682,21 @@ test "I can be refunded all of my spare money, and not a cent more" (
   expect call.refund(too_much) fails :refund_too_large(_, most) and most == spare
   if spare > 0 {
     expect call.refund(Payment { ..too_much, amount: spare }) succeeds
+  }
+}
+
+test "the accounts count a reference for one party at most, and for one transfer's amount" (
+  world: World,
+  jobs: [Job; 4],
+  moves: Moves,
+) {
+  var counted = Set<Text>()
+  for account in call_after(world, jobs, moves).draft() {
+    for reference, receipts in account.receipts.group_by(receipt => untyped(receipt.reference)) {
+      total = receipts.sum(receipt => receipt.amount)
+      if total == 0 { continue }
+      expect counted.add(reference)
+      expect receipts.last() is some(last) and last.amount == total and not last.is_reversal
+    }
   }
 }

@@ -3,7 +3,7 @@
 
 import portcall {
   Actual, Agreement, Bill, Charge, Consent, Item, Money, Name, Party, Payment, PortCall, Positive,
-  Tariff, Terms, Tolerance,
+  Receipt, Reversal, Tariff, Terms, Tolerance,
 }
 
 fn new_call() -> PortCall {
@@ -19,7 +19,8 @@ fn new_call() -> PortCall {
   })
 }
 
-// The position of the hirer's account.
+// The positions of the accounts.
+const owner = 0
 const hirer = 1
 
 fn tugs() -> Actual { Actual { id: "tugs", service: "towage", quantity: 2 } }
@@ -148,4 +149,67 @@ test "a vendor that bills a service again can't repeat its earlier note" {
   call.add_bill(bill("20", 1200))
   expect call.add_bill(note("C-1", -1200)) fails :repeated(:bill, _)
   expect cost_of_tugs(call) == 1200
+}
+
+fn reversal(reference: Name, party: Name = "Hirer") -> Reversal { Reversal { party, reference } }
+
+test "a payment that was entered for the wrong party is put right on the next accounts" {
+  var call = new_call()
+  call.receive(transfer("TT-1", 1200, "Owner"))
+  call.add_actual(tugs())
+  expect call.issue().map(account => account.balance) == [-1200, 1200]
+
+  expect call.reverse(reversal("TT-1")) fails :nothing_to_reverse("Hirer", "TT-1")
+  expect call.reverse(reversal("TT-1", "Port")) fails :unknown(:party, "Port")
+  call.reverse(reversal("tt-1", "Owner"))
+  call.receive(transfer("TT-1", 1200))
+  expect call.reverse(reversal("TT-1", "Owner")) fails :nothing_to_reverse("Owner", "TT-1")
+
+  accounts = call.issue()
+  expect accounts.map(account => (account.balance, account.newly_charged)) == [(0, 0), (0, 0)]
+  expect accounts[owner].receipts == [
+    Receipt { reference: "TT-1", amount: 1200 },
+    Receipt { reference: "TT-1", amount: -1200, is_reversal: true },
+  ]
+}
+
+test "a party owes a refund whose payment was reversed, until that's reversed too" {
+  var call = call_with_advance(1500)
+  _ = call.issue()
+  call.refund(transfer("R-1", 300))
+  call.reverse(reversal("TT-1"))
+  expect call.draft()[hirer].paid == -300 and call.draft()[hirer].balance == 1500
+  expect call.refund(transfer("R-2", 0.01)) fails :refund_too_large("Hirer", 0)
+  call.reverse(reversal("R-1"))
+  expect call.draft()[hirer].paid == 0 and call.draft()[hirer].balance == 1200
+}
+
+test "a reference that's entered again is reversed for its latest amount" {
+  var call = call_with_advance(1500)
+  call.reverse(reversal("TT-1"))
+  call.receive(transfer("TT-1", 150))
+  expect call.receive(transfer("TT-1", 150, each("Owner", "Hirer"))) fails :repeated(:payment, _)
+  call.reverse(reversal("TT-1"))
+  expect call.draft()[hirer].receipts.map(receipt => receipt.amount) == [1500, -1500, 150, -150]
+}
+
+const most: Positive = Money.units(Int.max_value())
+
+// The hirer has paid the largest amount as TT-1, and has had it back as R-1.
+fn call_with_largest_refund() -> PortCall {
+  var call = new_call()
+  call.receive(transfer("TT-1", most))
+  call.refund(transfer("R-1", most))
+  call
+}
+
+test "a reversal is refused if what the party has paid or owes wouldn't fit" {
+  var call = call_with_largest_refund()
+  call.receive(transfer("TT-2", 1199.99))
+  expect call.reverse(reversal("R-1")) fails :too_large
+  call.add_actual(tugs())
+  expect call.reverse(reversal("TT-1")) fails :too_large
+  call.receive(transfer("TT-3", 0.01))
+  call.reverse(reversal("TT-1"))
+  expect call.draft()[hirer].balance == most
 }
