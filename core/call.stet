@@ -22,6 +22,10 @@ pub type PortCall {
   claim @costs.are_paired_in(@plan)
   claim @issued.portions.size <= @plan.items.size + @costs.records.size
   claim are_references_of(@ledgers, @payment_references)
+
+  // A party's balance would fit even if it bore every cost.
+  claim every ledger in @ledgers { fits(@costs.turnover, -ledger.paid) }
+
   claim every pub method {
     if fails { identical(self, old self) }
   }
@@ -68,18 +72,21 @@ pub fn PortCall.new(terms: Terms) -> PortCall fails Problem {
 // Records a service that the ship had. It costs its tariff or quoted price until it's billed.
 pub fn PortCall.add_actual(edit self, actual: Actual) fails Problem {
   claim succeeds
-    == (not (old @costs).has_service(actual.id) and (old @costs).can_record(@plan, actual))
+    == (not (old @costs).has_service(actual.id)
+      and (old @costs).can_record(@plan, actual, (old self).overdraft()))
   claim if succeeds { @costs.has_added(old @costs, actual) }
 
-  @costs.add_actual(@plan, actual)
+  @costs.add_actual(@plan, actual, @overdraft())
 }
 
 // Replaces the service that has this id, as when its quantity or its cause was wrong.
 pub fn PortCall.correct_actual(edit self, actual: Actual) fails Problem {
-  claim succeeds == ((old @costs).has_service(actual.id) and (old @costs).can_record(@plan, actual))
+  claim succeeds
+    == ((old @costs).has_service(actual.id)
+      and (old @costs).can_record(@plan, actual, (old self).overdraft()))
   claim if succeeds { @costs.has_corrected(old @costs, actual) }
 
-  @costs.correct_actual(@plan, actual)
+  @costs.correct_actual(@plan, actual, @overdraft())
 }
 
 // Records a vendor's bill or adjustment, whether it comes before the final accounts or after them.
@@ -88,13 +95,23 @@ pub fn PortCall.add_bill(edit self, bill: Bill) fails Problem {
     @costs.bills.values() == (old @costs.bills).values() + [bill]
   }
 
-  claim succeeds == (old @costs).can_take(bill)
+  claim succeeds == (old @costs).can_take(bill, (old self).overdraft())
   claim @costs.records.size == (old @costs.records).size
   claim if succeeds {
     every at, record in old @costs.records { @costs.records[at].has_taken(record, bill) }
   }
 
-  @costs.add_bill(bill)
+  @costs.add_bill(bill, @overdraft())
+}
+
+// The most that a reversal has left any party's payments below 0.
+fn PortCall.overdraft(self) -> Amount {
+  claim every ledger in @ledgers { -ledger.paid <= result }
+  claim result == 0 or any ledger in @ledgers { -ledger.paid == result }
+
+  var most: Amount = 0
+  for ledger in @ledgers { most = max(most, -ledger.paid) }
+  most
 }
 
 // Records money from a party, whether it's an advance or settles an account.

@@ -151,12 +151,13 @@ spec fn Record.has_voucher(self, before: Record, bill: Bill, amount: Money) -> B
 
 // The bill is new, is for known services, and fits. A note is from their vendor, and an ordinary
 // bill is for services whose bills so far come to 0. It takes none of them below zero.
-pub spec fn Costs.can_take(self, bill: Bill) -> Bool {
+pub spec fn Costs.can_take(self, bill: Bill, overdraft: Money) -> Bool {
   (every _, earlier in @bills { not earlier.is_same_as(bill) })
     and (every charge in bill.charges {
       any record in @records { is_same(charge.id, record.actual.id) }
     })
-    and @turnover.units + bill.charges.sum(charge => charge.amount.units.abs()) <= Int.max_value()
+    and @turnover.units + bill.charges.sum(charge => charge.amount.units.abs())
+      <= Int.max_value() - overdraft.units
     and every record in @records {
       if bill.charges.any(charge => is_same(charge.id, record.actual.id)) {
         (if bill.is_adjustment {
@@ -173,10 +174,10 @@ pub spec fn Costs.has_service(self, id: Name) -> Bool {
 }
 
 // Someone bears the service, and it has a price that fits.
-pub spec fn Costs.can_record(self, plan: Plan, actual: Actual) -> Bool {
+pub spec fn Costs.can_record(self, plan: Plan, actual: Actual, overdraft: Money) -> Bool {
   can_pair(plan, actual) and every price: Amount {
     if gives_price(plan.terms.tariffs, actual.service, actual.quantity, actual.price, price) {
-      @turnover.units + price.units <= Int.max_value()
+      @turnover.units + price.units <= Int.max_value() - overdraft.units
     }
   }
 }
@@ -233,31 +234,35 @@ pub spec fn Costs.are_paired_in(self, plan: Plan) -> Bool {
   every record in @records { record.is_paired_in(plan) }
 }
 
-pub fn Costs.add_actual(edit self, plan: Plan, actual: Actual) fails Problem {
+pub fn Costs.add_actual(edit self, plan: Plan, actual: Actual, overdraft: Amount = 0)
+    fails Problem {
   claim if fails { identical(self, old self) }
   claim every at, record in old @records { @records[at].billed == record.billed }
-  claim succeeds == (not (old self).has_service(actual.id) and (old self).can_record(plan, actual))
+  claim succeeds
+    == (not (old self).has_service(actual.id) and (old self).can_record(plan, actual, overdraft))
   claim if succeeds { @has_added(old self, actual) }
   claim if (old self).are_paired_in(plan) { @are_paired_in(plan) }
 
   if @record_at.has(key(actual.id)) { fail Problem.repeated(:service, actual.id) }
   record = paired(plan, actual)
-  @turnover = grown(@turnover, record.price)
+  @turnover = grown(@turnover, record.price, overdraft)
   @record_at[key(actual.id)] = @records.size
   @records.push(record)
 }
 
 // Replaces the service that has this id, and keeps its bills.
-pub fn Costs.correct_actual(edit self, plan: Plan, actual: Actual) fails Problem {
+pub fn Costs.correct_actual(edit self, plan: Plan, actual: Actual, overdraft: Amount = 0)
+    fails Problem {
   claim if fails { identical(self, old self) }
   claim every at, record in old @records { @records[at].billed == record.billed }
-  claim succeeds == ((old self).has_service(actual.id) and (old self).can_record(plan, actual))
+  claim succeeds
+    == ((old self).has_service(actual.id) and (old self).can_record(plan, actual, overdraft))
   claim if succeeds { @has_corrected(old self, actual) }
   claim if (old self).are_paired_in(plan) { @are_paired_in(plan) }
 
   at = @find(actual.id)
   corrected = paired(plan, actual)
-  @turnover = grown(@turnover, corrected.price)
+  @turnover = grown(@turnover, corrected.price, overdraft)
   edit record = @records[at]
   record = Record {
     ..corrected,
@@ -267,11 +272,11 @@ pub fn Costs.correct_actual(edit self, plan: Plan, actual: Actual) fails Problem
   }
 }
 
-pub fn Costs.add_bill(edit self, bill: Bill) fails Problem {
+pub fn Costs.add_bill(edit self, bill: Bill, overdraft: Amount = 0) fails Problem {
   claim if fails { identical(self, old self) }
   claim if succeeds { @bills.values() == (old @bills).values() + [bill] }
   claim if (old @bills).has(bill.identity()) { fails }
-  claim succeeds == (old self).can_take(bill)
+  claim succeeds == (old self).can_take(bill, overdraft)
 
   // Each charge goes to the service that it names, and to no other.
   claim @records.size == (old @records).size
@@ -303,7 +308,7 @@ pub fn Costs.add_bill(edit self, bill: Bill) fails Problem {
       amounts.has(at) == bill.charges[..done].any(each => is_same(each.id, record.actual.id))
     }
 
-    turnover = grown(turnover, charge.amount)
+    turnover = grown(turnover, charge.amount, overdraft)
     amounts.get_or_insert(@find(charge.id), 0) += charge.amount
   }
 
@@ -389,7 +394,10 @@ fn paired(plan: Plan, actual: Actual) -> Record fails Problem {
   Record { actual, item, cause, price }
 }
 
-fn grown(turnover: Amount, amount: Money) -> Amount fails Problem {
+// Leaves room for the call's largest overdraft, since that party owes it as well as its charge.
+fn grown(turnover: Amount, amount: Money, overdraft: Amount) -> Amount fails Problem {
   sum = if amount < 0 { turnover.checked_sub(amount) } else { turnover.checked_add(amount) }
-  sum else fail Problem.too_large
+  total = sum else fail Problem.too_large
+  if total.checked_add(overdraft) is none { fail Problem.too_large }
+  total
 }

@@ -213,3 +213,62 @@ test "a reversal is refused if what the party has paid or owes wouldn't fit" {
   call.reverse(reversal("TT-1"))
   expect call.draft()[hirer].balance == most
 }
+
+test "after a reversal, a cost is refused if a balance wouldn't fit" {
+  var call = call_with_largest_refund()
+  call.add_actual(Actual { ..tugs(), quantity: 0 })
+  call.reverse(reversal("TT-1"))
+  expect call.add_actual(Actual { ..tugs(), id: "more" }) fails :too_large
+  expect call.correct_actual(tugs()) fails :too_large
+  expect call.add_bill(bill("19", 0.01)) fails :too_large
+  expect call.issue()[hirer].balance == most
+
+  call.reverse(reversal("R-1"))
+  call.add_bill(bill("19", 1200))
+  expect call.draft()[hirer].balance == 1200
+}
+
+table Sum | cents: Int {
+  cent    | 1
+  half    | 1 << 62
+  whole   | Int.max_value()
+}
+
+type Entry =
+  | pay_and_refund(Sum)
+  | pay(Sum)
+  | reverse(Earlier, is_refund: Bool)
+  | serve(Sum)
+  | bill(Earlier, Sum)
+  | issue
+
+type Earlier = Int where 0 <= it <= 3
+
+fn Sum.amount(self) -> Positive { Money.units(@cents) }
+
+test "whatever is accepted of the largest amounts, the accounts can be drawn up" (
+  entries: List<Entry>,
+) {
+  var call = new_call()
+  call.add_consent(Consent { party: "Hirer", reference: "e-mail", amount: most })
+  for at, entry in entries {
+    match entry {
+      :pay_and_refund(sum) => {
+        call.receive(transfer("TT-{at}", sum.amount()))
+        call.refund(transfer("R-{at}", sum.amount()))
+      }
+      :pay(sum) => call.receive(transfer("TT-{at}", sum.amount()))
+      :reverse(earlier, is_refund) =>
+        call.reverse(reversal("{if is_refund { "R" } else { "TT" }}-{earlier}"))
+      :serve(sum) => call.add_actual(Actual { ..tugs(), id: "{at}", price: sum.amount() })
+      :bill(earlier, sum) => call.add_bill(Bill {
+        ..bill("{at}", 0),
+        charges: [Charge { id: "{earlier}", amount: sum.amount() }],
+      })
+      :issue => _ = call.issue()
+    } catch _ {}
+
+    account = call.draft()[hirer]
+    expect account.balance + account.paid == account.cost
+  }
+}
