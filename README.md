@@ -15,6 +15,7 @@ Add it with `stet add DIR scope/portcall`, and write `import scope/portcall`. de
 | `correct_actual` | `correction` | Replaces the service with that id, as when its cause was wrong. |
 | `add_bill` | `bill` | Records a vendor's bill. A credit or debit note has `is_adjustment`. |
 | `receive`, `refund` | `payment`, `refund` | Records money from or to one party. |
+| `reverse` | `reversal` | Takes back one party's payment or refund, as when it was entered for the wrong party. |
 | `add_consent` | `consent` | Records that a party accepts an amount of overrun beyond its tolerance. |
 | `issue` | `issue` | Returns each party's final account, and after that, supplementary ones. |
 | `draft` | | Returns what `issue` would, and changes nothing. |
@@ -37,8 +38,12 @@ Enter a second vendor's charge as a service of its own. These entries add one to
     {"type": "actual", "id": "tug-lines", "service": "towage", "occasion": "arrival", "quantity": 0, "price": 80},
     {"type": "bill", "vendor": "Lanka Mooring", "number": "5", "charges": [{"id": "tug-lines", "amount": 80}]}
 
-## Refunds
+## Refunds and reversals
 Enter a refund before you send it, since it may be refused. It's at most what the party has paid, less the greater of its total charge on its last account and the total that a draft would charge it now. So unbilled services and new consents count, and nothing is kept back for an unapproved amount. The refusal gives the most that can be refunded, which is never less than 0.
+
+    {"type": "reversal", "party": "Owner", "reference": "TT-1"}
+
+A reversal takes back that party's whole payment or refund with that reference, even if an account or a refund has used the money. What the party has paid may then be below 0, and it owes that too. The reference is free to be entered again, for any party. Later accounts list the original and, in the order of entry, "Reversed, TT-1" with the opposite amount. In JSON that's a receipt with `"is_reversal": true`, and other receipts leave the field out. No cost, charge or earlier account changes.
 
 ## The command
     stet build src/portcall/main.stet -o tmp/portcall

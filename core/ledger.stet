@@ -1,6 +1,7 @@
 // What one party has paid, consented to and been charged. Each party has a ledger of its own, and
 // nothing moves between them.
 
+import json { Json }
 import ./money { Amount, Money }
 import ./name { Key, Name, is_same, key, known_key }
 import ./problem { Problem }
@@ -18,6 +19,9 @@ pub data Reversal { party: Name, reference: Name }
 // A payment as an account lists it. A refund is negative, and a reversal has the opposite amount to
 // what it takes back.
 pub data Receipt { reference: Name, amount: Money, is_reversal: Bool = false }
+
+// Only a reversal is marked, so accounts that have none are written just as they were sent.
+Receipt is Json { omits_defaults = true }
 
 pub type Ledger {
   pub readonly receipts: List<Receipt> = [],

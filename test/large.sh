@@ -28,6 +28,16 @@ for n in range(count):
     billed += 90 + n % 61
     charges = [{"id": f"{n}", "amount": 90 + n % 61}]
     entries.append({"type": "bill", "vendor": "Port", "number": f"{n}", "charges": charges})
+for n in range(count):
+    entries.append({"type": "reversal", "party": names[n % 7], "reference": f"p{n}"})
+    entries.append({"type": "payment", "party": names[(n + 1) % 7], "reference": f"p{n}", "amount": 90})
+    charges = [{"id": f"{n}", "amount": -(90 + n % 61)}]
+    entries.append({"type": "bill", "vendor": "Port", "number": f"C{n}", "charges": charges, "is_adjustment": True})
+    charges = [{"id": f"{n}", "amount": 90 + n % 61}]
+    entries.append({"type": "bill", "vendor": "Other", "number": f"{n}", "charges": charges})
+for name in names:
+    entries.append({"type": "payment", "party": name, "reference": f"top-up {name}", "amount": 10**7})
+    entries.append({"type": "refund", "party": name, "reference": f"refund {name}", "amount": 10**6})
 entries.append({"type": "issue"})
 journal = json.dumps({"call": "Large", "currency": "USD", "terms": terms, "entries": entries})
 
@@ -36,7 +46,7 @@ def run(*options):
 
 accounts = json.loads(run("--json"), parse_float=Decimal)[0]["accounts"]
 assert sum(account["charged"] + account["unapproved"] for account in accounts) == billed
-assert sum(account["paid"] for account in accounts) == 90 * count
+assert sum(account["paid"] for account in accounts) == 90 * count + 9 * 10**6 * len(names)
 assert all(account["charged"] <= account["estimated"] * Decimal("1.1") for account in accounts)
 assert run("--all").count("Total charged") == 5 * len(names)
 END

@@ -1,7 +1,9 @@
 // The file that an agent keeps for one call: its terms, and then each entry in the order it came.
 
 import json { Json }
-import portcall { Account, Actual, Bill, Consent, Name, Payment, PortCall, Problem, Terms }
+import portcall {
+  Account, Actual, Bill, Consent, Name, Payment, PortCall, Problem, Reversal, Terms,
+}
 
 data Journal { call: Name, currency: Name, terms: Terms, entries: List<Entry> = [] }
 
@@ -13,6 +15,7 @@ type Entry =
   | bill(Bill)
   | payment(Payment)
   | refund(Payment)
+  | reversal(Reversal)
   | consent(Consent)
   | issue
 
@@ -39,6 +42,7 @@ pub fn replay(source: [u8]) -> List<Round> {
       :bill(bill) => call.add_bill(bill)
       :payment(payment) => call.receive(payment)
       :refund(payment) => call.refund(payment)
+      :reversal(reversal) => call.reverse(reversal)
       :consent(consent) => call.add_consent(consent)
       :issue => rounds.push(journal.round(call.issue(), is_draft: false))
     } catch problem {

@@ -136,3 +136,39 @@ test "a cost that's partly billed lists each of its bills, and still awaits one"
     expect text.contains("  1,220.00  Ports Authority 7741, Pilots 9, awaiting bill\n")
   })
 }
+
+fn reversal(party: Str, reference: Str) -> Text {
+  json.object().put("type", "reversal").put("party", party).put("reference", reference).finish()
+}
+
+test "a reversal is listed after its original, and leaves the earlier accounts as they were"
+    with scenarios {
+  entries = [
+    reversal("Baltic Charter", "TT-102"),
+    `{"type":"payment","party":"Baltic Charter","reference":"TT-102","amount":700}`,
+    reversal("Baltic Charter", "TT-140"),
+  ]
+  with_tool(() => {
+    text = run_command("--all", input: demo_and(entries.join(","))).stdout
+    expect text.starts_with(demo_statements.utf8_lossy())
+    expect text.contains("""
+      Received, TT-102                    -7,000.00
+      Refunded, TT-140                       498.99
+      Reversed, TT-102                     7,000.00
+      Received, TT-102                      -700.00
+      Reversed, TT-140                      -498.99
+      Due from you                         5,834.34
+      """)
+  })
+}
+
+test "a reversal is marked in JSON, and is refused for another party's payment" with scenarios {
+  with_tool(() => {
+    journal = demo_and(reversal("Kandy Tea", "TT-103"))
+    output = run_command("--json --party 'Kandy Tea'", input: journal).stdout
+    expect json.parse(output).root().item(0).at("accounts").item(0).at("receipts").json()
+      == `[{"reference":"TT-103","amount":3600.00},{"reference":"TT-103","amount":-3600.00,"is_reversal":true}]`
+    expect refusal(demo_and(reversal("Kandy Tea", "TT-101")))
+      == "entries[17]: 'Kandy Tea' has no payment or refund 'TT-101' to reverse"
+  })
+}

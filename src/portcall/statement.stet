@@ -88,7 +88,14 @@ fn totals(account: Account) -> Text {
 
   rows.push(("Total charged", account.charged))
   for receipt in account.receipts {
-    verb = if receipt.amount < 0 { "Refunded" } else { "Received" }
+    verb = if receipt.is_reversal {
+      "Reversed"
+    } else if receipt.amount < 0 {
+      "Refunded"
+    } else {
+      "Received"
+    }
+
     rows.push(("{verb}, {receipt.reference}", -receipt.amount))
   }
 
