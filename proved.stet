@@ -1,7 +1,8 @@
 // Harms that must never happen, stated about the accounts that callers get.
 
-import ./core/name { is_same }
-import ./portcall { Bill, Consent, Payment, PortCall }
+import ./core/ledger { counted_under }
+import ./core/name { Key, is_same, known_key }
+import ./portcall { Bill, Consent, Payment, PortCall, Reversal }
 
 // A payment changes what no party is charged, and only one party's balance.
 pub fn an_advance_covers_only_its_payer(take call: PortCall, payment: Payment) -> ProofOnly<Bool> {
@@ -91,6 +92,46 @@ pub fn a_consent_counts_once(
   call.add_consent(again) catch _ { return proof_only(true) }
   proof_only(
     not (is_same(consent.party, again.party) and is_same(consent.reference, again.reference))
+  )
+}
+
+// However often a reference is reversed and entered again, it counts for one party at most, and for
+// the amount of one of its payments or refunds.
+pub proof fn a_transfer_counts_once(call: PortCall, reference: Key) {
+  spec accounts = call.draft()
+  claim every party, account in accounts {
+    counted = counted_under(reference, account.receipts)
+    if counted != 0 {
+      (any receipt in account.receipts {
+        known_key(receipt.reference) == reference
+          and receipt.amount == counted
+          and not receipt.is_reversal
+      })
+        and every other, each in accounts {
+          other == party or counted_under(reference, each.receipts) == 0
+        }
+    }
+  }
+}
+
+// A reversal changes no cost and no charge, and only one party's balance.
+pub fn a_reversal_moves_only_its_own_money(
+  take call: PortCall,
+  reversal: Reversal,
+) -> ProofOnly<Bool> {
+  claim result
+
+  before = call.draft()
+  call.reverse(reversal) catch _ { return proof_only(true) }
+  after = call.draft()
+  proof_only(
+    after.size == before.size and every party,
+    account in after {
+      account.cost == before[party].cost
+        and account.charged == before[party].charged
+        and account.newly_charged == before[party].newly_charged
+        and (call.is_party(party, reversal.party) or account.balance == before[party].balance)
+    },
   )
 }
 

@@ -47,9 +47,38 @@ pub type PortCall {
 // These are the references of the payments and refunds that stand, and each is one party's.
 spec fn are_references_of(ledgers: [Ledger], references: Set<Key>) -> Bool {
   opaque
-  every found: Key {
-    ledgers.count(ledger => ledger.standing.has(found)) == if references.has(found) { 1 } else { 0 }
+  (every party, ledger in ledgers {
+    every found, _ in ledger.standing {
+      references.has(found)
+        and every other, each in ledgers { other == party or not each.standing.has(found) }
+    }
+  })
+    and every found in references {
+      any ledger in ledgers { ledger.standing.has(found) }
+    }
+}
+
+// The references are still right if one party's transfer and its reference come or go together.
+proof fn references_follow(
+  before: PortCall,
+  ledgers: [Ledger],
+  references: Set<Key>,
+  party: Int,
+  changed: Key,
+) {
+  require ledgers.size == before.ledgers.size, 0 <= party < ledgers.size
+  require every other, ledger in ledgers {
+    other == party or identical(ledger, before.ledgers[other])
   }
+
+  require ledgers[party].differs_only_in(before.ledgers[party], changed)
+  require every found: Key {
+    found == changed or references.has(found) == before.payment_references.has(found)
+  }
+
+  require references.has(changed) == ledgers[party].standing.has(changed)
+  require before.payment_references.has(changed) == before.ledgers[party].standing.has(changed)
+  claim are_references_of(ledgers, references)
 }
 
 pub fn PortCall.new(terms: Terms) -> PortCall fails Problem {
@@ -117,6 +146,10 @@ fn PortCall.overdraft(self) -> Amount {
 // Records money from a party, whether it's an advance or settles an account.
 pub fn PortCall.receive(edit self, payment: Payment) fails Problem {
   claim if succeeds { @has_moved(old self, payment.party, payment.amount, 0) }
+  claim if succeeds {
+    @has_listed(old self, payment.party, payment.reference, payment.amount, false)
+  }
+
   claim succeeds
     == (not (old self).has_transfer(payment.reference) and any party, ledger in old @ledgers {
       @plan.is_called(party, payment.party) and fits(ledger.paid, payment.amount)
@@ -128,15 +161,20 @@ pub fn PortCall.receive(edit self, payment: Payment) fails Problem {
   reference = @unused_reference(payment)
   @ledgers[party].receive(payment)
   @payment_references.add(reference)
+  proof references_follow(old self, @ledgers, @payment_references, party, reference)
 }
 
 // Records money that is to be returned to a party. Send it only once this has accepted it.
 pub fn PortCall.refund(edit self, payment: Payment) fails Problem {
   claim if succeeds { @has_moved(old self, payment.party, -payment.amount, 0) }
+  claim if succeeds {
+    @has_listed(old self, payment.party, payment.reference, -payment.amount, false)
+  }
+
   claim succeeds
     == (not (old self).has_transfer(payment.reference) and any party, ledger in old @ledgers {
       @plan.is_called(party, payment.party)
-        and payment.amount <= ledger.paid - max(ledger.charged, (old self).draft()[party].charged)
+        and payment.amount <= ledger.paid - max(ledger.charged, (old self).draft_charge(party))
     })
 
   claim if succeeds { @has_transfer(payment.reference) }
@@ -152,10 +190,18 @@ pub fn PortCall.refund(edit self, payment: Payment) fails Problem {
   reference = @unused_reference(payment)
   @ledgers[party].refund(payment, @draft_charge(party))
   @payment_references.add(reference)
+  proof references_follow(old self, @ledgers, @payment_references, party, reference)
 }
 
 // What a draft would charge the party, without the work of drawing up every account.
 fn PortCall.draft_charge(self, party: Size) -> Amount {
+  require party < @ledgers.size
+  spec member = @plan.members[party]
+  claim result == min(
+    borne_by(party, allocate(@plan, @costs.records)),
+    member.estimated + member.tolerance + @ledgers[party].consented,
+  )
+
   cost = allocate(@plan, @costs.records).sum(portion => portion.shares[party])
   charge_for(cost, @plan.members[party], @ledgers[party])
 }
@@ -175,19 +221,25 @@ pub fn PortCall.reverse(edit self, reversal: Reversal) fails Problem {
       if @plan.is_called(party, reversal.party) {
         ledger.transfer(reversal.reference) is some(original)
           and @has_moved(old self, reversal.party, -original.amount, 0)
+          and @has_listed(old self, reversal.party, original.reference, -original.amount, true)
       }
     }
   }
 
   claim if succeeds { not @has_transfer(reversal.reference) }
 
-  @ledgers[@plan.find_party(reversal.party)].reverse(reversal, @costs.turnover)
-  @payment_references.swap_remove(key(reversal.reference))
+  party = @plan.find_party(reversal.party)
+  reference = key(reversal.reference)
+  @ledgers[party].reverse(reversal, @costs.turnover)
+  @payment_references.swap_remove(reference)
+  proof references_follow(old self, @ledgers, @payment_references, party, reference)
 }
 
 fn PortCall.unused_reference(self, payment: Payment) -> Key fails Problem {
   claim fails == @has_transfer(payment.reference)
-  claim if succeeds { known_key(payment.reference) == result }
+  claim if succeeds {
+    known_key(payment.reference) == result and not @payment_references.has(result)
+  }
 
   reference = key(payment.reference)
   if @payment_references.has(reference) { fail Problem.repeated(:payment, payment.reference) }
@@ -248,6 +300,27 @@ spec fn PortCall.has_moved(
         identical(ledger, before.ledgers[party])
       }
     }
+}
+
+// The named party has one more receipt than before, which is this one.
+spec fn PortCall.has_listed(
+  self,
+  before: PortCall,
+  name: Str,
+  reference: Name,
+  amount: Money,
+  is_reversal: Bool,
+) -> Bool {
+  every party, ledger in before.ledgers {
+    if before.plan.is_called(party, name) {
+      @ledgers.get(party) is some(after)
+        and after.receipts.size == ledger.receipts.size + 1
+        and after.receipts.last() is some(receipt)
+        and receipt.reference == reference
+        and receipt.amount == amount
+        and receipt.is_reversal == is_reversal
+    }
+  }
 }
 
 // Returns each party's account, with the owner's first. They're the final accounts the first time,

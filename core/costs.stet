@@ -92,6 +92,12 @@ spec fn Record.knows_its_vendor(self) -> Bool {
   @billed is not none and @is_billed_by(last.vendor)
 }
 
+// A note is from the service's vendor, and an ordinary bill comes when its bills so far come to 0.
+spec fn Record.is_open_to(self, bill: Bill) -> Bool {
+  opaque
+  if bill.is_adjustment { @is_billed_by(bill.vendor) } else { (@billed else 0) == 0 }
+}
+
 spec fn Record.is_billed_by(self, name: Name) -> Bool {
   @vendor is some(vendor) and is_same(vendor, name)
 }
@@ -149,22 +155,17 @@ spec fn Record.has_voucher(self, before: Record, bill: Bill, amount: Money) -> B
     and voucher.amount == amount
 }
 
-// The bill is new, is for known services, and fits. A note is from their vendor, and an ordinary
-// bill is for services whose bills so far come to 0. It takes none of them below zero.
+// The bill is new, is for known services that are open to it, and fits. It takes none of them below
+// zero.
 pub spec fn Costs.can_take(self, bill: Bill, overdraft: Money) -> Bool {
   (every _, earlier in @bills { not earlier.is_same_as(bill) })
-    and (every charge in bill.charges {
-      any record in @records { is_same(charge.id, record.actual.id) }
-    })
+    and (every charge in bill.charges { @has_service(charge.id) })
     and @turnover.units + bill.charges.sum(charge => charge.amount.units.abs())
       <= Int.max_value() - overdraft.units
     and every record in @records {
       if bill.charges.any(charge => is_same(charge.id, record.actual.id)) {
-        (if bill.is_adjustment {
-          record.is_billed_by(bill.vendor)
-        } else {
-          (record.billed else 0) == 0
-        }) and (record.billed else 0) + charged_for(record.actual.id, bill.charges) >= 0
+        record.is_open_to(bill)
+          and (record.billed else 0) + charged_for(record.actual.id, bill.charges) >= 0
       }
     }
 }
@@ -300,6 +301,8 @@ pub fn Costs.add_bill(edit self, bill: Bill, overdraft: Amount = 0) fails Proble
     invariant amounts.values().sum() == bill.charges[..done].sum(each => each.amount)
     invariant turnover.units
       == @turnover.units + bill.charges[..done].sum(each => each.amount.units.abs())
+    invariant every each in bill.charges[..done] { @has_service(each.id) }
+    invariant done == 0 or turnover.units <= Int.max_value() - overdraft.units
     invariant every at, record in @records {
       (amounts.get(at) else 0) == charged_for(record.actual.id, bill.charges[..done])
     }
@@ -316,6 +319,12 @@ pub fn Costs.add_bill(edit self, bill: Bill, overdraft: Amount = 0) fails Proble
   for entry in by_service { @records[entry.key].check_charge(entry.value, bill) }
 
   add_vouchers(edit @records, bill, by_service)
+  prove every entry in by_service {
+    @records[entry.key].knows_its_vendor() and @records[entry.key].is_owed_to_one_vendor()
+  } by {
+    keeps_one_vendor((old @records)[entry.key], @records[entry.key], bill, entry.value)
+  }
+
   @turnover = turnover
   @bills[bill.identity()] = bill
 }
@@ -354,6 +363,8 @@ fn add_vouchers(edit records: List<Record>, bill: Bill, amounts: [MapEntry<Size,
 // say that it's an adjustment, unless the first has come to 0. Another vendor's note may be an
 // earlier one under a new spelling, or be meant for another service.
 fn Record.check_charge(self, amount: Money, bill: Bill) fails Problem {
+  claim succeeds == (@is_open_to(bill) and (@billed else 0) + amount >= 0)
+
   if bill.is_adjustment {
     vendor = @vendor else fail Problem.not_billed(@actual.id)
     if key(vendor) != key(bill.vendor) { fail Problem.wrong_vendor(@actual.id, vendor) }
@@ -362,6 +373,18 @@ fn Record.check_charge(self, amount: Money, bill: Bill) fails Problem {
   }
 
   if (@billed else 0) + amount < 0 { fail Problem.credit_too_large(@actual.id) }
+}
+
+proof fn keeps_one_vendor(before: Record, after: Record, bill: Bill, amount: Money) {
+  require before.knows_its_vendor(), before.is_owed_to_one_vendor()
+  require before.is_open_to(bill), after.has_voucher(before, bill, amount)
+  claim after.knows_its_vendor() and after.is_owed_to_one_vendor()
+
+  prove after.vouchers[..before.vouchers.size] == before.vouchers
+  prove every vendor: Name {
+    billed_by(vendor, after.vouchers)
+      == billed_by(vendor, before.vouchers) + if is_same(bill.vendor, vendor) { amount } else { 0 }
+  }
 }
 
 fn Costs.find(self, id: Str) -> Size fails Problem {

@@ -36,10 +36,30 @@ pub type Ledger {
   // Each transfer counts once, since it's kept under its own reference.
   claim @paid == @standing.values().sum(receipt => receipt.amount)
   claim every reference, receipt in @standing { known_key(receipt.reference) == reference }
+  claim are_standing_in(@receipts, @standing)
 
   // Each consent counts once, since it's kept under its own reference.
   claim @consented == @consents.values().sum(consent => consent.amount)
   claim every reference, consent in @consents { known_key(consent.reference) == reference }
+
+// The receipts under a reference come to the amount of the transfer that stands, or else to 0.
+spec fn are_standing_in(receipts: [Receipt], standing: Map<Key, Receipt>) -> Bool {
+  opaque
+  (every reference: Key {
+    counted_under(reference, receipts) == (standing.get(reference)?.amount else 0)
+  })
+    and every _, receipt in standing {
+      receipt.amount != 0 and not receipt.is_reversal and receipts.has(receipt)
+    }
+}
+
+pub spec fn counted_under(reference: Key, receipts: [Receipt]) -> Money {
+  receipts.sum(receipt => if known_key(receipt.reference) == reference {
+    receipt.amount
+  } else {
+    0
+  })
+}
 
 pub spec fn Ledger.has_consent(self, reference: Name) -> Bool {
   any _, consent in @consents { is_same(consent.reference, reference) }
@@ -50,15 +70,25 @@ pub spec fn Ledger.transfer(self, reference: Name) -> Receipt? {
   @standing.get(try known_key(reference))
 }
 
+pub spec fn Ledger.differs_only_in(self, before: Ledger, reference: Key) -> Bool {
+  every other: Key {
+    other == reference or @standing.has(other) == before.standing.has(other)
+  }
+}
+
 pub fn Ledger.new() -> Ledger { Ledger {} }
 
 pub fn Ledger.receive(edit self, payment: Payment) fails Problem {
+  proved require @transfer(payment.reference) is none
+
   @add_transfer(Receipt { reference: payment.reference, amount: payment.amount })
 }
 
 // Keeps back the greater of the last account's charge and what a draft would charge now. Paying out
 // more would leave the party's vendors to be paid with the other parties' money.
 pub fn Ledger.refund(edit self, payment: Payment, draft_charge: Amount) fails Problem {
+  proved require @transfer(payment.reference) is none
+
   kept = max(@charged, draft_charge)
   credit: Amount = if @paid > kept { @paid - kept } else { 0 }
   if payment.amount > credit { fail Problem.refund_too_large(payment.party, credit) }
@@ -67,6 +97,7 @@ pub fn Ledger.refund(edit self, payment: Payment, draft_charge: Amount) fails Pr
 
 fn Ledger.add_transfer(edit self, receipt: Receipt) fails Problem {
   proved require @transfer(receipt.reference) is none
+  proved require receipt.amount != 0 and not receipt.is_reversal
 
   @paid = @paid.checked_add(receipt.amount) else fail Problem.too_large
   @standing[key(receipt.reference)] = receipt

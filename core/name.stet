@@ -8,7 +8,11 @@ pub type Name = Text
 // Two names are the same if they read the same, whatever their case.
 pub type Key = Text
 
-pub fn key(name: Str) -> Key { unicode.name_key(as_read(name)) }
+pub fn key(name: Str) -> Key {
+  claim known_key(name) == result
+
+  unicode.name_key(as_read(name))
+}
 
 // The name's words, with one plain space between them. Text that's copied from a PDF or an e-mail
 // brings no-break spaces and invisible marks, which would let one bill pass for two.
