@@ -379,12 +379,6 @@ proof fn keeps_one_vendor(before: Record, after: Record, bill: Bill, amount: Mon
   require before.knows_its_vendor(), before.is_owed_to_one_vendor()
   require before.is_open_to(bill), after.has_voucher(before, bill, amount)
   claim after.knows_its_vendor() and after.is_owed_to_one_vendor()
-
-  prove after.vouchers[..before.vouchers.size] == before.vouchers
-  prove every vendor: Name {
-    billed_by(vendor, after.vouchers)
-      == billed_by(vendor, before.vouchers) + if is_same(bill.vendor, vendor) { amount } else { 0 }
-  }
 }
 
 fn Costs.find(self, id: Str) -> Size fails Problem {
