@@ -65,8 +65,9 @@ The terms:
 Services and bills:
 - A service is paired with the item that has its service and occasion, and has the cause that it names and its quoted or tariff price. A correction replaces only that service, and keeps its bills.
 - A service is accepted just if its id is new, it names an agreed cause or else names none and is in the estimate, it has a quoted price, a tariff or a quantity of 0, and it isn't too large. So is a correction, for an id that's known.
-- Each charge goes to the service that it names, and to no other. Only an adjustment changes what has been billed for a service.
-- No two bills or notes have the same vendor and number. A new one is accepted if its services are known, it's an adjustment just when they've been billed, it takes none below zero, and it isn't too large.
+- Each charge goes to the service that it names, and to no other. Only an adjustment changes what has been billed for a service, unless that comes to 0.
+- What's been billed for a service is just what its own vendor's bills and notes come to. Any earlier vendor's come to 0.
+- No two bills or notes have the same vendor and number. A new one is accepted just if its services are known, it takes none below zero, it isn't too large, and it's either a note from their vendor or an ordinary bill for services whose bills so far come to 0.
 
 Dividing:
 - What the parties are charged, plus what's held from them, is exactly the total of the bills and of the prices of services not yet billed.
@@ -77,7 +78,9 @@ Dividing:
 Accounts:
 - A party's balance is its charge less its own payments. A payment changes no charge, and no other party's balance. After a refund, the party's own money covers both its last account and what a draft would charge it.
 - A party is charged its cost up to its estimate, tolerance and consents, and the rest is held. A consent releases what's held from its giver, up to its amount. It moves no cost, and changes no other party's charge.
-- A payment's or a refund's reference is accepted once in a call, and a consent's once for each party. Otherwise they're refused only for an unknown party, a total that's too large, or a refund beyond that limit.
+- A payment's or a refund's reference is accepted once in a call until it's reversed, and a consent's once for each party. Otherwise they're refused only for an unknown party, a total that's too large, or a refund beyond the limit in "Refunds and reversals".
+- A reversal is accepted just if that party has that payment or refund standing, and no total would be too large. It adds a receipt for the opposite amount and frees the reference. It changes no cost, no charge and no other party's balance.
+- However often a reference is reversed and entered again, it counts for one party at most, and for the amount of one of that party's payments or refunds.
 - An account lists the new or changed costs that the party shares or used to share, and no others, each with the party's own share.
 - A supplementary account newly charges just the difference from the last one, and its lines add up to the change in the party's cost.
 - An entry that's refused changes nothing.
@@ -85,12 +88,13 @@ Accounts:
 The proofs stop at the `Account` that the library returns.
 
 ## What's only tested
-- That valid terms are accepted and faulty ones refused, which `Problem` a refusal gives, and the running total that makes a bill too large.
+- That valid terms are accepted and faulty ones refused, and which `Problem` a refusal gives, with the vendor or the most that can be refunded.
+- The running total that makes an entry too large, and that it keeps every balance within 64 bits.
 - Which spellings count as the same name. The proofs show only that the library uses one rule throughout.
 - Which party gets an odd cent.
 - The order of an account's lines, a line's outcome and list of bills, the title of a cost that a cause bears, and the number of a supplement.
 - Reading the journal, choosing a party's accounts, and printing.
 
-tests/model.tests compares every field of each account with a plain model, after each step of a generated call. The calls have occasions, headings, stepped tariffs, fractional quantities, two vendors, bills with several charges, credit and debit notes, entries that come again, and names in capitals, with spaces around them or with invisible marks. Without the model, it also checks that a bill which changes a share is named on that line, and that "not used" is true. test/large.sh runs 20,000 services and bills through the built command.
+tests/model.tests compares every field of each account with a plain model, after each step of a generated call. The calls have occasions, headings, stepped tariffs, fractional quantities, two vendors, bills with several charges, credit and debit notes, services that are billed again, reversals, entries that come again, and names in capitals, with spaces around them or with invisible marks. Without the model, it also checks that a bill which changes a share is named on that line, that "not used" is true, that a party can be refunded exactly its spare money, and that a reference counts once. tests/tugs.tests has worked cases of refunds, notes and reversals. test/large.sh runs 20,000 services, bills and reversals through the built command.
 
 Indexes and sums are checked at run time, and aren't proved free of panics. An entry is refused if it would make a total too large for 64 bits of cents.
