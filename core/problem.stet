@@ -20,6 +20,8 @@ pub type Problem =
   | nobody_bears(Subject, name: Text)
   | no_price(service: Text)
   | no_cause(service: Text)
+  | cause_in_two_parts(cause: Text)
+  | parts_too_large(service: Text)
   | already_billed(id: Text)
   | not_billed(id: Text)
   | wrong_vendor(id: Text, vendor: Text)  // names the vendor that did bill the service
@@ -36,6 +38,8 @@ pub Problem is Shown {
       :nobody_bears(subject, name) => "no party has a share of the {subject.noun} '{name}'"
       :no_price(service) => "'{service}' has no tariff, so it needs a price"
       :no_cause(service) => "'{service}' isn't in the estimate, so it needs a cause"
+      :cause_in_two_parts(cause) => "the cause '{cause}' is in more than one part"
+      :parts_too_large(service) => "the parts of '{service}' come to more than its quantity"
       :already_billed(id) => "'{id}' has been billed already, so only an adjustment can change it"
       :not_billed(id) => "'{id}' has no bill to adjust"
       :wrong_vendor(id, vendor) =>
