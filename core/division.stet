@@ -1,0 +1,75 @@
+// How one service's cost is divided between its parts, which each have a cause, and the rest.
+
+import ./money { Amount, Money, Weights, divide }
+import ./name { Name }
+import ./plan { Plan }
+import ./problem { Problem }
+import ./tariff { Quantity, Thousandths }
+
+// So much of a service's quantity is due to this cause.
+pub data Part { cause: Name, quantity: PartQuantity }
+
+pub type PartQuantity = Thousandths where it > 0, "has to be more than 0"
+
+// A part, with its cause's position in the plan.
+pub data Piece { cause: Size, quantity: Quantity }
+
+pub data Fraction { numerator: Int, denominator: Int }
+  where 0 <= numerator <= denominator and denominator > 0
+
+pub type Division {
+  pub readonly pieces: List<Piece>,   // in the agreement's order of causes
+  pub readonly rest: Quantity,        // the quantity that's in no part
+  pub readonly rest_takes: Fraction,  // of whatever the service costs
+}
+
+pub Division is Equal
+
+// `tariff_price` is for the whole quantity, and is none if the service has a price of its own.
+pub fn Division.new(
+  plan: Plan,
+  service: Str,
+  whole: Quantity,
+  tariff_price: Amount?,
+  parts: [Part],
+) -> Division fails Problem {
+  pieces = pieces_of(plan, parts)
+  rest = rest_of(whole, parts) else fail Problem.parts_too_large(service)
+  rest_takes = if parts.is_empty() {
+    Fraction { numerator: 1, denominator: 1 }
+  } else if tariff_price is some(price) and price > 0 {
+    Fraction { numerator: plan.price(service, rest).units, denominator: price.units }
+  } else {
+    Fraction { numerator: rest.units, denominator: whole.units }
+  }
+
+  Division { pieces, rest, rest_takes }
+}
+
+fn pieces_of(plan: Plan, parts: [Part]) -> List<Piece> fails Problem {
+  var pieces = List<Piece>(), causes = Set<Size>()
+  for part in parts {
+    cause = plan.find_cause(part.cause)
+    if not causes.add(cause) { fail Problem.cause_in_two_parts(plan.causes[cause].name) }
+    pieces.push(Piece { cause, quantity: part.quantity })
+  }
+
+  pieces.sorted_by(piece => piece.cause)
+}
+
+// The parts are taken off one at a time, since their sum might not fit in a Quantity.
+fn rest_of(whole: Quantity, parts: [Part]) -> Quantity? {
+  var rest = whole
+  for part in parts { rest = try Quantity.of(rest - part.quantity) }
+  rest
+}
+
+pub fn Division.rest_cost(self, cost: Amount) -> Amount {
+  cost.mul_div(@rest_takes.numerator, @rest_takes.denominator, :down) else never
+}
+
+// What each piece costs. Odd cents go to the largest remainders, and then to the earlier cause.
+pub fn Division.piece_costs(self, cost: Amount) -> List<Money> {
+  weights = Weights.of(@pieces.map(piece => piece.quantity.units)) else return []
+  divide(cost - @rest_cost(cost), weights)
+}
