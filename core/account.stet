@@ -1,6 +1,6 @@
 // One party's account: its shares of the costs, set against its own payments.
 
-import ./allocation { Cost, Portion }
+import ./allocation { Cost, Portion, are_in_order, has_source }
 import ./ledger { Ledger, Receipt }
 import ./money { Amount, Money, excess }
 import ./name { Name }
@@ -37,21 +37,25 @@ pub fn account_of(
   portions: [Portion],
   issued: Issued,
 ) -> Account {
-  require issued.portions.size <= portions.size
+  proved require grew_from(issued.portions, portions)
   claim result.cost == borne_by(party, portions)
   claim result.lines.sum(line => line.share - line.share_before)
     == result.cost - borne_by(party, issued.portions)
   claim is_right_for(result, member, ledger)
   claim are_lines_for(party, portions, issued.portions, result.lines)
 
-  var lines = List<Line>(), cost: Amount = 0
-  for at, portion in portions {
+  var lines = List<Line>(), cost: Amount = 0, matched = 0
+  for portion in portions {
     invariant lines.sum(line => line.share - line.share_before)
-      == cost - borne_by(party, issued.portions[..min(at, issued.portions.size)])
+      == cost - borne_by(party, issued.portions[..matched])
 
     share = portion.shares[party]
     cost += share
-    before = issued.portions.get(at)
+
+    // Both lists are in the same order, so a cost is new unless it's the next that was issued.
+    next = issued.portions.get(matched)
+    before = if next?.source == portion.source { next } else { none }
+    if before is not none { matched += 1 }
     if before == portion { continue }
 
     estimated = portion.estimates[party]
@@ -90,6 +94,17 @@ pub spec fn borne_by(party: Int, portions: [Portion]) -> Money {
   portions.sum(portion => portion.shares.get(party) else 0)
 }
 
+// Each earlier cost is still there, and in the same order.
+pub spec fn grew_from(earlier: [Portion], portions: [Portion]) -> Bool {
+  are_in_order(earlier)
+    and are_in_order(portions)
+    and every shown in earlier { has_source(portions, shown.source) }
+}
+
+spec fn as_before(portion: Portion, earlier: [Portion]) -> Portion? {
+  earlier.get(try earlier.find_where(shown => shown.source == portion.source))
+}
+
 // There's a line for each cost that has to be listed, and for no other.
 pub spec fn are_lines_for(
   party: Int,
@@ -99,11 +114,11 @@ pub spec fn are_lines_for(
 ) -> Bool {
   opaque
   (every line in lines {
-    any at, portion in portions { line.shows(party, portion, earlier.get(at)) }
+    any portion in portions { line.shows(party, portion, as_before(portion, earlier)) }
   })
-    and every at, portion in portions {
-      if is_listed(party, portion, earlier.get(at)) {
-        any line in lines { line.shows(party, portion, earlier.get(at)) }
+    and every portion in portions {
+      if is_listed(party, portion, as_before(portion, earlier)) {
+        any line in lines { line.shows(party, portion, as_before(portion, earlier)) }
       }
     }
 }

@@ -30,8 +30,13 @@ pub data Cost {
   awaits_bill: Bool,        // whether one of those services is still at its tariff or quoted price
 }
 
+// What a cost is for, by position in the plan or among the records. Records are never removed, so a
+// source means the same in every later allocation.
+pub type Source = item(Size) | service(Size)
+
 // A cost, with each party's share of what was estimated and of what it came to.
 pub type Portion {
+  pub readonly source: Source,
   pub readonly cost: Cost,
   pub readonly estimates: List<Money>,
   pub readonly shares: List<Money>,
@@ -42,21 +47,15 @@ pub type Portion {
 pub Portion is Equal
 
 // Returns a portion for each estimated item, and then one for each record, which holds what its
-// cause bears. Records are never removed, so a position means the same in every later allocation.
+// cause bears.
 pub fn allocate(plan: Plan, records: [Record]) -> List<Portion> {
-  claim result.size == plan.items.size + records.size
+  claim are_in_order(result) and has_every_source(plan, records, result)
+  claim every portion in result { portion.source.is_in(plan, records) }
   claim every portion in result { portion.shares.size == plan.members.size }
   claim result.sum(portion => portion.cost.actual) == records.sum(record => record.cost())
 
-  // A party pays nothing toward a heading or a cause that it has no share of.
-  claim every at, item in plan.items { is_borne_by(result[at], item.weights) }
-  claim every at, record in records {
-    is_borne_by_cause(result[plan.items.size + at], plan, record)
-  }
-
   // Each cost has the amount and the shares that the terms and the services give it.
-  claim is_allocation_of(plan, records, result)
-  claim marks_awaited_bills(plan, records, result)
+  claim every portion in result { portion.is_allocated_from(plan, records) }
   claim every portion in result { portion.falls_as_agreed(plan) }
 
   covered = covered_by_plan(plan, records)
@@ -77,44 +76,18 @@ pub fn allocate(plan: Plan, records: [Record]) -> List<Portion> {
   }
 
   var portions = List<Portion>()
-  for at, item in plan.items {
+  for at in 0..plan.items.size {
     invariant portions.sum(portion => portion.cost.actual) == totals[..at].sum()
-    invariant every each in 0..at {
-      portions[each].is_for_item(plan.items[each]) and portions[each].cost.actual == totals[each]
-    }
 
-    invariant every each in 0..at {
-      portions[each].cost.awaits_bill == paired[each].any(service => is_unbilled(service))
-    }
-
-    portions.push(item_portion(item, totals[at], paired[at]))
-    proof item_falls_as_agreed(plan, at, portions[at])
+    portions.push(item_portion(plan, at, totals[at], paired[at]))
   }
 
   for at, record in records {
     invariant portions.sum(portion => portion.cost.actual)
         + covered[..at].sum(cover => cover.amount)
       == covered.sum(cover => cover.amount) + records[..at].sum(each => each.cost())
-    invariant every each, planned in plan.items {
-      portions[each].is_for_item(planned) and portions[each].cost.actual == totals[each]
-    }
 
-    invariant every each in 0..at {
-      portions[plan.items.size + each].is_for_cause(plan, records[each])
-        and portions[plan.items.size + each].cost.actual
-          == records[each].cost() - covered[each].amount
-    }
-
-    invariant every each in 0..plan.items.size {
-      portions[each].cost.awaits_bill == paired[each].any(service => is_unbilled(service))
-    }
-
-    invariant every each in 0..at {
-      portions[plan.items.size + each].cost.awaits_bill == is_unbilled(records[each])
-    }
-
-    portions.push(cause_portion(plan, record, record.cost() - covered[at].amount))
-    proof cause_falls_as_agreed(plan, record, portions[plan.items.size + at])
+    portions.push(cause_portion(plan, at, record, record.cost() - covered[at].amount))
   }
 
   portions
@@ -193,11 +166,14 @@ fn estimate_for(planned: PlannedItem, quantity: Quantity) -> Amount {
 
 // An item's services are divided as one sum. Rounding each could make a party a cent over an
 // estimate that was met exactly.
-fn item_portion(planned: PlannedItem, actual: Amount, paired: [Record]) -> Portion {
-  claim result.cost.actual == actual and is_borne_by(result, planned.weights)
-  claim result.is_for_item(planned)
+fn item_portion(plan: Plan, at: Size, actual: Amount, paired: [Record]) -> Portion {
+  require at < plan.items.size
+  claim result.source == :item(at) and result.cost.actual == actual
+  claim result.is_for_item(plan.items[at]) and is_borne_by(result, plan.items[at].weights)
   claim result.cost.awaits_bill == paired.any(record => is_unbilled(record))
+  claim result.falls_as_agreed(plan) by { item_falls_as_agreed(plan, at, result) }
 
+  planned = plan.items[at]
   departure: Departure = if actual == 0 and paired.all(record => record.actual.quantity == 0) {
     :not_used
   } else if actual > planned.price {
@@ -218,14 +194,18 @@ fn item_portion(planned: PlannedItem, actual: Amount, paired: [Record]) -> Porti
     awaits_bill: paired.any(record => record.awaits_bill()),
   }
 
-  divided(cost, planned.weights)
+  divided(:item(at), cost, planned.weights)
 }
 
-fn cause_portion(plan: Plan, record: Record, actual: Amount) -> Portion {
+fn cause_portion(plan: Plan, at: Size, record: Record, actual: Amount) -> Portion {
+  claim result.source == :service(at)
   claim result.cost.actual == actual and result.shares.size == plan.members.size
   claim if record.cause is not none or actual == 0 { is_borne_by_cause(result, plan, record) }
   claim result.is_for_cause(plan, record)
   claim result.cost.awaits_bill == is_unbilled(record)
+  claim if record.cause is not none or actual == 0 { result.falls_as_agreed(plan) } by {
+    cause_falls_as_agreed(plan, record, result)
+  }
 
   // With no cause there's nothing to divide, and the portion only keeps the record's position.
   weights = match (record.cause, record.item) {
@@ -244,43 +224,74 @@ fn cause_portion(plan: Plan, record: Record, actual: Amount) -> Portion {
     awaits_bill: record.awaits_bill(),
   }
 
-  divided(cost, weights)
+  divided(:service(at), cost, weights)
 }
 
-fn divided(take cost: Cost, weights: Weights) -> Portion {
+fn divided(source: Source, take cost: Cost, weights: Weights) -> Portion {
   claim result.is_divided_by(weights)
 
-  Portion { estimates: divide(cost.estimated, weights), shares: divide(cost.actual, weights), cost }
+  Portion {
+    source,
+    estimates: divide(cost.estimated, weights),
+    shares: divide(cost.actual, weights),
+    cost,
+  }
 }
 
 // The rest says what an allocation has to be, for the claims above.
 
-// Each cost is the one that the services call for, and is divided by its own heading or cause.
-pub spec fn is_allocation_of(plan: Plan, records: [Record], portions: [Portion]) -> Bool {
-  opaque
-  portions.size == plan.items.size + records.size
-    and (every item, planned in plan.items {
-      portions[item].is_for_item(planned)
-        and portions[item].cost.actual.units == covered_under(item, plan, records, records.size)
-    })
-    and every at, record in records {
-      portions[plan.items.size + at].is_for_cause(plan, record)
-        and portions[plan.items.size + at].cost.actual.units
-          == record.cost().units - covered_for(plan, records, at)
-    }
+pub spec fn Source.is_in(self, plan: Plan, records: [Record]) -> Bool {
+  match self {
+    :item(at) => at < plan.items.size
+    :service(at) => at < records.size
+  }
 }
 
-// A cost looks settled only once each of its services has been billed, or costs nothing.
-pub spec fn marks_awaited_bills(plan: Plan, records: [Record], portions: [Portion]) -> Bool {
+pub spec fn Source.is_before(self, other: Source) -> Bool {
+  match (self, other) {
+    (:item(a), :item(b)) | (:service(a), :service(b)) => a < b
+    (:item(_), _) => true
+    (_, :item(_)) => false
+  }
+}
+
+// They're in the order of an account's lines, so no source is there twice.
+pub spec fn are_in_order(portions: [Portion]) -> Bool {
   opaque
-  portions.size == plan.items.size + records.size
-    and (every item in 0..plan.items.size {
-      portions[item].cost.awaits_bill
+  every later in 0..portions.size {
+    every at in 0..later { portions[at].source.is_before(portions[later].source) }
+  }
+}
+
+pub spec fn has_source(portions: [Portion], source: Source) -> Bool {
+  portions.any(portion => portion.source == source)
+}
+
+pub spec fn has_every_source(plan: Plan, records: [Record], portions: [Portion]) -> Bool {
+  opaque
+  every source: Source {
+    if source.is_in(plan, records) { has_source(portions, source) }
+  }
+}
+
+// The cost is the one that the services call for. It's divided by its own heading or cause, and a
+// party with no share of that pays nothing. It looks settled only once each of its services has
+// been billed, or costs nothing.
+pub spec fn Portion.is_allocated_from(self, plan: Plan, records: [Record]) -> Bool {
+  opaque
+  match @source {
+    :item(item) => plan.items.get(item) is some(planned)
+      and @is_for_item(planned)
+      and is_borne_by(self, planned.weights)
+      and @cost.actual.units == covered_under(item, plan, records, records.size)
+      and @cost.awaits_bill
         == any at in 0..records.size { is_awaited_under(item, plan, records, at) }
-    })
-    and every at, record in records {
-      portions[plan.items.size + at].cost.awaits_bill == is_unbilled(record)
-    }
+    :service(at) => records.get(at) is some(record)
+      and @is_for_cause(plan, record)
+      and is_borne_by_cause(self, plan, record)
+      and @cost.actual.units == record.cost().units - covered_for(plan, records, at)
+      and @cost.awaits_bill == is_unbilled(record)
+  }
 }
 
 spec fn is_awaited_under(item: Int, plan: Plan, records: [Record], at: Int) -> Bool {

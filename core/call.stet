@@ -1,7 +1,9 @@
 // A port call, from its estimate to its last account.
 
-import ./account { Account, Issued, account_of, are_lines_for, borne_by, charge_for, is_right_for }
-import ./allocation { Portion, allocate }
+import ./account {
+  Account, Issued, account_of, are_lines_for, borne_by, charge_for, grew_from, is_right_for,
+}
+import ./allocation { Portion, allocate, are_in_order }
 import ./costs { Actual, Bill, Costs }
 import ./ledger { Consent, Ledger, Payment, Reversal }
 import ./money { Amount, Money }
@@ -20,7 +22,8 @@ pub type PortCall {
 }
   claim @ledgers.size == @plan.members.size
   claim @costs.are_paired_in(@plan)
-  claim @issued.portions.size <= @plan.items.size + @costs.records.size
+  claim are_in_order(@issued.portions)
+  claim every portion in @issued.portions { portion.source.is_in(@plan, @costs.records) }
   claim are_references_of(@ledgers, @payment_references)
 
   // A party's balance would fit even if it bore every cost.
@@ -381,6 +384,7 @@ spec fn PortCall.is_accounted_for_by(self, accounts: [Account]) -> Bool {
 
 fn PortCall.accounts_from(self, portions: [Portion]) -> List<Account> {
   proved require every portion in portions { portion.shares.size == @ledgers.size }
+  proved require grew_from(@issued.portions, portions)
   proved require portions.sum(portion => portion.cost.actual) == @costs.total()
   claim @is_accounted_for_by(result)
   claim every party, account in result { account.cost == borne_by(party, portions) }
