@@ -11,7 +11,7 @@ pub data Part { cause: Name, quantity: PartQuantity }
 
 pub type PartQuantity = Thousandths where it > 0, "has to be more than 0"
 
-// A part, with its cause's position in the plan.
+// A part, with its cause's position in the plan. Its quantity is 0 once it has been removed.
 pub data Piece { cause: Size, quantity: Quantity }
 
 pub data Fraction { numerator: Int, denominator: Int }
@@ -64,12 +64,24 @@ fn rest_of(whole: Quantity, parts: [Part]) -> Quantity? {
   rest
 }
 
+// Keeps each earlier part that a correction has left out, at 0, so that an account can credit it.
+pub fn Division.after(self, earlier: Division) -> Division {
+  causes = Set.of(@pieces.map(piece => piece.cause))
+  var pieces = copy @pieces
+  for piece in earlier.pieces {
+    if not causes.has(piece.cause) { pieces.push(Piece { ..piece, quantity: 0 }) }
+  }
+
+  Division { ..self, pieces: pieces.sorted_by(piece => piece.cause) }
+}
+
 pub fn Division.rest_cost(self, cost: Amount) -> Amount {
   cost.mul_div(@rest_takes.numerator, @rest_takes.denominator, :down) else never
 }
 
 // What each piece costs. Odd cents go to the largest remainders, and then to the earlier cause.
 pub fn Division.piece_costs(self, cost: Amount) -> List<Money> {
-  weights = Weights.of(@pieces.map(piece => piece.quantity.units)) else return []
+  weights = Weights.of(@pieces.map(piece => piece.quantity.units))
+    else return List.filled(@pieces.size, Money(0))
   divide(cost - @rest_cost(cost), weights)
 }
