@@ -6,6 +6,7 @@ import ./core/account
 import ./core/allocation
 import ./core/call
 import ./core/costs
+import ./core/division
 import ./core/ledger
 import ./core/money
 import ./core/name
@@ -43,6 +44,8 @@ pub type Weight = terms.Weight
 
 // What happens during and after the call.
 pub type Actual = costs.Actual
+pub type Part = division.Part
+pub type PartQuantity = division.PartQuantity
 pub type Bill = costs.Bill
 pub type Charges = costs.Charges
 pub type Charge = costs.Charge

@@ -3,6 +3,7 @@
 part allocation_proofs
 
 import ./costs { Record, Voucher }
+import ./division { Piece }
 import ./money { Amount, Money, Weights, divide, share_of }
 import ./name { Name }
 import ./plan { Plan, PlannedItem, known_title, title }
@@ -15,8 +16,9 @@ pub table Departure | words: Str {
   dearer            | "over estimate"
   cheaper           | "under estimate"
   not_used          | "not used"
-  extra             | "extra"  // the part of a paired service that its cause bears
+  extra             | "extra"  // what a paired service's cause bears
   added             | "added"  // a service that wasn't in the estimate
+  part              | "part"   // a quantity of a service that has a cause of its own
 }
 
 // A cost that one clause of the agreement divides. The amounts are for all parties together.
@@ -24,6 +26,8 @@ pub data Cost {
   title: Text,
   departure: Departure,
   cause: Name?,
+  quantity: Quantity? = none,        // only for a part, and 0 if it has been removed
+  whole_quantity: Quantity? = none,  // of that part's service
   estimated: Amount,
   actual: Amount,
   vouchers: List<Voucher>,  // the bills for the services that it comes from
@@ -32,7 +36,7 @@ pub data Cost {
 
 // What a cost is for, by position in the plan or among the records. Records are never removed, so a
 // source means the same in every later allocation.
-pub type Source = item(Size) | service(Size)
+pub type Source = item(Size) | service(Size) | part(service: Size, cause: Size)
 
 // A cost, with each party's share of what was estimated and of what it came to.
 pub type Portion {
@@ -46,8 +50,8 @@ pub type Portion {
 
 pub Portion is Equal
 
-// Returns a portion for each estimated item, and then one for each record, which holds what its
-// cause bears.
+// Returns a portion for each estimated item, and then for each record, one that holds what its
+// cause bears and one for each of its parts.
 pub fn allocate(plan: Plan, records: [Record]) -> List<Portion> {
   claim are_in_order(result) and has_every_source(plan, records, result)
   claim every portion in result { portion.source.is_in(plan, records) }
@@ -87,23 +91,26 @@ pub fn allocate(plan: Plan, records: [Record]) -> List<Portion> {
         + covered[..at].sum(cover => cover.amount)
       == covered.sum(cover => cover.amount) + records[..at].sum(each => each.cost())
 
-    portions.push(cause_portion(plan, at, record, record.cost() - covered[at].amount))
+    portions.push(cause_portion(plan, at, record, record.rest_cost() - covered[at].amount))
+    portions.append(part_portions(plan, at, record))
   }
 
   portions
 }
 
-// A service's part in its estimated item. A planned one has no cause, or uses some of the planned
-// quantity. It's shown on the item's line even if its amount is 0, as when its bill was canceled.
+// What a service puts on its estimated item. A planned one has a rest with no cause, or uses some
+// of the planned quantity. It's shown on the item's line even if its amount is 0, as when its bill
+// was canceled.
 data Cover { is_planned: Bool, amount: Amount }
 
-// How much of each record's cost falls on those who bear its estimated item. That's all of it if it
-// has no cause. If it has one, it's at most the estimate for the planned quantity that it used.
+// How much of each record's cost falls on those who bear its estimated item. That's all but its
+// parts if it has no cause. If it has one, it's at most the estimate for the planned quantity that
+// it used.
 fn covered_by_plan(plan: Plan, records: [Record]) -> List<Cover> {
   claim result.size == records.size
   claim every at, record in records {
-    result[at].amount <= record.cost()
-      and (record.cause is not none or result[at].amount == record.cost())
+    result[at].amount <= record.rest_cost()
+      and (record.cause is not none or result[at].amount == record.rest_cost())
       and (record.item is not none or result[at].amount == 0)
   }
 
@@ -119,7 +126,7 @@ fn covered_by_plan(plan: Plan, records: [Record]) -> List<Cover> {
     }
 
     if record.cause is none and record.item is some(item) {
-      left[item] -= min(left[item], record.actual.quantity)
+      left[item] -= min(left[item], record.division.rest)
     }
   }
 
@@ -140,7 +147,10 @@ fn covered_by_plan(plan: Plan, records: [Record]) -> List<Cover> {
 
     covered.push(match (record.item, record.cause) {
       (none, _) => Cover { is_planned: false, amount: 0 }
-      (some(_), none) => Cover { is_planned: true, amount: record.cost() }
+      (some(_), none) => Cover {
+        is_planned: not record.division.is_wholly_in_parts(),
+        amount: record.rest_cost(),
+      }
       (some(item), some(_)) => use_up(plan.items[item], edit left[item], record)
     })
   }
@@ -151,10 +161,13 @@ fn covered_by_plan(plan: Plan, records: [Record]) -> List<Cover> {
 // Takes a service's quantity from what's left of an item, and covers its cost up to what the
 // estimate allowed for that.
 fn use_up(planned: PlannedItem, edit left: Quantity, record: Record) -> Cover {
-  used = min(left, record.actual.quantity)
+  used = min(left, record.division.rest)
   before = estimate_for(planned, left)
   left -= used
-  Cover { is_planned: used > 0, amount: min(record.cost(), before - estimate_for(planned, left)) }
+  Cover {
+    is_planned: used > 0,
+    amount: min(record.rest_cost(), before - estimate_for(planned, left)),
+  }
 }
 
 fn estimate_for(planned: PlannedItem, quantity: Quantity) -> Amount {
@@ -174,7 +187,7 @@ fn item_portion(plan: Plan, at: Size, actual: Amount, paired: [Record]) -> Porti
   claim result.falls_as_agreed(plan) by { item_falls_as_agreed(plan, at, result) }
 
   planned = plan.items[at]
-  departure: Departure = if actual == 0 and paired.all(record => record.actual.quantity == 0) {
+  departure: Departure = if actual == 0 and paired.all(record => record.division.rest == 0) {
     :not_used
   } else if actual > planned.price {
     :dearer
@@ -207,11 +220,12 @@ fn cause_portion(plan: Plan, at: Size, record: Record, actual: Amount) -> Portio
     cause_falls_as_agreed(plan, record, result)
   }
 
-  // With no cause there's nothing to divide, and the portion only keeps the record's position.
+  // With no cause there's nothing to divide, and the portion is only there to credit an earlier
+  // one.
   weights = match (record.cause, record.item) {
     (some(cause), _) => plan.causes[cause].weights
     (none, some(item)) => plan.items[item].weights
-    (none, none) => never
+    (none, none) => plan.causes[record.division.pieces[0].cause].weights
   }
 
   cost = Cost {
@@ -225,6 +239,33 @@ fn cause_portion(plan: Plan, at: Size, record: Record, actual: Amount) -> Portio
   }
 
   divided(:service(at), cost, weights)
+}
+
+fn part_portions(plan: Plan, at: Size, record: Record) -> List<Portion> {
+  amounts = record.division.piece_costs(record.cost())
+  var portions = List<Portion>()
+  for index, piece in record.division.pieces {
+    portions.push(part_portion(plan, at, record, piece, amounts[index]))
+  }
+
+  portions
+}
+
+fn part_portion(plan: Plan, at: Size, record: Record, piece: Piece, actual: Amount) -> Portion {
+  clause = plan.causes[piece.cause]
+  cost = Cost {
+    title: title(record.actual.service, record.actual.occasion),
+    departure: :part,
+    cause: clause.name,
+    quantity: piece.quantity,
+    whole_quantity: record.actual.quantity,
+    estimated: 0,
+    actual,
+    vouchers: record.vouchers,
+    awaits_bill: record.awaits_bill(),
+  }
+
+  divided(:part(at, piece.cause), cost, clause.weights)
 }
 
 fn divided(source: Source, take cost: Cost, weights: Weights) -> Portion {
@@ -244,6 +285,7 @@ pub spec fn Source.is_in(self, plan: Plan, records: [Record]) -> Bool {
   match self {
     :item(at) => at < plan.items.size
     :service(at) => at < records.size
+    :part(at, cause) => records.get(at) is some(record) and record.division.has_cause(cause)
   }
 }
 
@@ -252,6 +294,9 @@ pub spec fn Source.is_before(self, other: Source) -> Bool {
     (:item(a), :item(b)) | (:service(a), :service(b)) => a < b
     (:item(_), _) => true
     (_, :item(_)) => false
+    (:service(a), :part(b, _)) => a <= b
+    (:part(a, _), :service(b)) => a < b
+    (:part(a, first), :part(b, second)) => a < b or (a == b and first < second)
   }
 }
 
@@ -289,7 +334,10 @@ pub spec fn Portion.is_allocated_from(self, plan: Plan, records: [Record]) -> Bo
     :service(at) => records.get(at) is some(record)
       and @is_for_cause(plan, record)
       and is_borne_by_cause(self, plan, record)
-      and @cost.actual.units == record.cost().units - covered_for(plan, records, at)
+      and @cost.actual.units == record.rest_cost().units - covered_for(plan, records, at)
+      and @cost.awaits_bill == is_unbilled(record)
+    :part(at, cause) => records.get(at) is some(record)
+      and @is_for_part(plan, record, cause)
       and @cost.awaits_bill == is_unbilled(record)
   }
 }
@@ -299,15 +347,16 @@ spec fn is_awaited_under(item: Int, plan: Plan, records: [Record], at: Int) -> B
   record.item == item and is_unbilled(record) and is_planned(plan, records, at)
 }
 
-// The service is one of its item's: it has no cause, or some planned quantity was left for it.
+// The service is one of its item's: it has a rest with no cause, or some planned quantity was left
+// for it.
 spec fn is_planned(plan: Plan, records: [Record], at: Int) -> Bool {
   opaque
   record = records.get(at) else return false
   item = record.item else return false
-  if record.cause is none { return true }
+  if record.cause is none { return not record.division.is_wholly_in_parts() }
   planned = plan.items.get(item) else return false
   ahead = used_of(item, records, false) + used_of(item, records[..at], true)
-  record.actual.quantity > 0 and ahead < planned.item.quantity.units
+  record.division.rest > 0 and ahead < planned.item.quantity.units
 }
 
 spec fn is_unbilled(record: Record) -> Bool { record.billed is none and record.price > 0 }
@@ -328,6 +377,15 @@ pub spec fn Portion.is_for_cause(self, plan: Plan, record: Record) -> Bool {
     } else {
       @cost.cause is none
     }
+}
+
+pub spec fn Portion.is_for_part(self, plan: Plan, record: Record, cause: Size) -> Bool {
+  @cost.estimated == 0
+    and @cost.whole_quantity == record.actual.quantity
+    and plan.causes.get(cause) is some(clause)
+    and @cost.cause == clause.name
+    and @is_divided_by(clause.weights)
+    and is_borne_by(self, clause.weights)
 }
 
 // The estimate and the cost are divided alike, and each share is less than a cent from its exact
@@ -359,13 +417,12 @@ pub spec fn covered_for(plan: Plan, records: [Record], at: Int) -> Int {
   opaque
   record = records.get(at) else return 0
   item = record.item else return 0
-  if record.cause is none { return record.cost().units }
+  if record.cause is none { return record.rest_cost().units }
   planned = plan.items.get(item) else return 0
   ahead = used_of(item, records, false) + used_of(item, records[..at], true)
   min(
-    record.cost().units,
-    estimate_beyond(planned, ahead)
-      - estimate_beyond(planned, ahead + record.actual.quantity.units),
+    record.rest_cost().units,
+    estimate_beyond(planned, ahead) - estimate_beyond(planned, ahead + record.division.rest.units),
   )
 }
 
@@ -374,7 +431,7 @@ spec fn used_of(item: Int, records: [Record], has_cause: Bool) -> Int {
   claim result >= 0
 
   records.sum(record => if record.item == item and (record.cause is not none) == has_cause {
-    record.actual.quantity.units
+    record.division.rest.units
   } else {
     0
   })

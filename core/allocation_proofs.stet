@@ -15,7 +15,7 @@ pub proof fn causes_stay_within_the_estimate(plan: Plan, records: [Record], item
 
 spec fn uncaused_cost(item: Int, records: [Record]) -> Int {
   records.sum(record => if record.item == item and record.cause is none {
-    record.cost().units
+    record.rest_cost().units
   } else {
     0
   })

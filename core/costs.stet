@@ -1,5 +1,6 @@
 // The services that the ship really had, and the vendors' bills for them.
 
+import ./division { Division, Part }
 import ./money { Amount, Money }
 import ./name { Key, Name, is_index, is_same, key, known_key }
 import ./plan { Plan, title }
@@ -8,7 +9,7 @@ import ./tariff { Quantity }
 import ./terms { can_price, gives_price }
 
 // A service that the ship had. It's paired with the estimated item that has the same service and
-// occasion. If there's none, it was added, and needs a cause.
+// occasion. If there's none, it was added, and needs a cause or has to be wholly in parts.
 pub data Actual {
   id: Name,  // what bills call it, such as a job number
   service: Name,
@@ -16,6 +17,8 @@ pub data Actual {
   quantity: Quantity = 1,
   price: Amount? = none,  // for the whole quantity, in place of the tariff
   cause: Name? = none,    // bears whatever the estimate doesn't cover
+  // in place of a cause, and each is borne by its own, whatever was planned
+  parts: List<Part> = [],
 }
 
 pub data Bill {
@@ -37,13 +40,17 @@ pub data Record {
   item: Size?,
   cause: Size?,
   price: Amount,
+  division: Division,
   billed: Amount? = none,
   vendor: Name? = none,  // on its latest ordinary bill
   vouchers: List<Voucher> = [],
-} where item is not none or cause is not none
+} where item is not none or cause is not none or division.is_wholly_in_parts()
 
 // The price stands in until the first bill, which replaces it.
 pub fn Record.cost(self) -> Amount { @billed else @price }
+
+// What the quantity that's in no part costs, which for most services is the whole cost.
+pub fn Record.rest_cost(self) -> Amount { @division.rest_cost(@cost()) }
 
 // The record has the estimated item for its service and occasion if there is one, the cause that
 // it names, and its quoted or tariff price.
@@ -144,6 +151,7 @@ spec fn Record.has_voucher(self, before: Record, bill: Bill, amount: Money) -> B
     and @item == before.item
     and @cause == before.cause
     and @price == before.price
+    and @division == before.division
     and @billed is some(billed)
     and billed == (before.billed else 0) + amount
     and (if bill.is_adjustment { @vendor == before.vendor } else { @vendor == bill.vendor })
@@ -267,6 +275,7 @@ pub fn Costs.correct_actual(edit self, plan: Plan, actual: Actual, overdraft: Am
   edit record = @records[at]
   record = Record {
     ..corrected,
+    division: corrected.division.after(record.division),
     billed: record.billed,
     vendor: record.vendor,
     vouchers: replace(edit record.vouchers, []),
@@ -403,12 +412,23 @@ fn paired(plan: Plan, actual: Actual) -> Record fails Problem {
   }
 
   cause: Size? = if actual.cause is some(name) { plan.find_cause(name) } else { none }
-  if item is none and cause is none {
+  if cause is not none and not actual.parts.is_empty() {
+    fail Problem.cause_beside_parts(title(actual.service, actual.occasion))
+  }
+
+  nobody_bears_the_rest = item is none and cause is none
+  if nobody_bears_the_rest and actual.parts.is_empty() {
     fail Problem.no_cause(title(actual.service, actual.occasion))
   }
 
   price = actual.price else plan.price(actual.service, actual.quantity)
-  Record { actual, item, cause, price }
+  tariff_price: Amount? = if actual.price is none { price } else { none }
+  division = Division.new(plan, actual.service, actual.quantity, tariff_price, actual.parts)
+  if nobody_bears_the_rest and not division.is_wholly_in_parts() {
+    fail Problem.parts_too_small(title(actual.service, actual.occasion))
+  }
+
+  Record { actual, item, cause, price, division }
 }
 
 // Leaves room for the call's largest overdraft, since that party owes it as well as its charge.

@@ -75,6 +75,10 @@ pub fn Division.after(self, earlier: Division) -> Division {
   Division { ..self, pieces: pieces.sorted_by(piece => piece.cause) }
 }
 
+pub fn Division.is_wholly_in_parts(self) -> Bool {
+  @rest == 0 and @pieces.any(piece => piece.quantity > 0)
+}
+
 pub fn Division.rest_cost(self, cost: Amount) -> Amount {
   cost.mul_div(@rest_takes.numerator, @rest_takes.denominator, :down) else never
 }
@@ -84,4 +88,9 @@ pub fn Division.piece_costs(self, cost: Amount) -> List<Money> {
   weights = Weights.of(@pieces.map(piece => piece.quantity.units))
     else return List.filled(@pieces.size, Money(0))
   divide(cost - @rest_cost(cost), weights)
+}
+
+// The service has a part for this cause, or once had.
+pub spec fn Division.has_cause(self, cause: Int) -> Bool {
+  @pieces.any(piece => piece.cause == cause)
 }

@@ -20,8 +20,10 @@ pub type Problem =
   | nobody_bears(Subject, name: Text)
   | no_price(service: Text)
   | no_cause(service: Text)
+  | cause_beside_parts(service: Text)
   | cause_in_two_parts(cause: Text)
   | parts_too_large(service: Text)
+  | parts_too_small(service: Text)
   | already_billed(id: Text)
   | not_billed(id: Text)
   | wrong_vendor(id: Text, vendor: Text)  // names the vendor that did bill the service
@@ -38,8 +40,11 @@ pub Problem is Shown {
       :nobody_bears(subject, name) => "no party has a share of the {subject.noun} '{name}'"
       :no_price(service) => "'{service}' has no tariff, so it needs a price"
       :no_cause(service) => "'{service}' isn't in the estimate, so it needs a cause"
+      :cause_beside_parts(service) => "'{service}' can have a cause or parts, but not both"
       :cause_in_two_parts(cause) => "the cause '{cause}' is in more than one part"
       :parts_too_large(service) => "the parts of '{service}' come to more than its quantity"
+      :parts_too_small(service) =>
+        "'{service}' isn't in the estimate, so its parts have to come to its whole quantity"
       :already_billed(id) => "'{id}' has been billed already, so only an adjustment can change it"
       :not_billed(id) => "'{id}' has no bill to adjust"
       :wrong_vendor(id, vendor) =>
