@@ -172,3 +172,50 @@ test "a reversal is marked in JSON, and is refused for another party's payment" 
       == "entries[17]: 'Kandy Tea' has no payment or refund 'TT-101' to reverse"
   })
 }
+
+// The demo, with its stay at the berth corrected to have these fields.
+fn stay(fields: Str) -> Text {
+  demo_and(`{"type":"correction","id":"berth","service":"berth",` + fields + "}")
+}
+
+test "a part's outcome has both quantities, with no trailing zeros" with scenarios {
+  first = `"quantity":12.250,"parts":[{"cause":"WEATHER","quantity":0.50}]`
+  then = `},{"type":"issue"},{"type":"correction","id":"berth","service":"berth","quantity":100`
+  with_tool(() => {
+    text = run_command("--all --party 'Serendib Shipping'", input: stay(first + then)).stdout
+    expect text.contains(
+      "berth    0.5 of 12.25: weather      257.15    0.00       85.72   85.72  Ports Authority 7741\n"
+    )
+    expect text.contains(
+      "berth    0 of 100: weather        0.00   85.72        0.00  -85.72  Ports Authority 7741\n"
+    )
+  })
+}
+
+test "only a part has quantities in JSON" with scenarios {
+  journal = stay(`"quantity":58,"parts":[{"cause":"engine trouble","quantity":6}]`)
+  with_tool(() => {
+    output = run_command("--json --party 'Serendib Shipping'", input: journal).stdout
+    expect json.parse(output)
+      .root()
+      .json()
+      .contains(
+        `"departure":"part","cause":"engine trouble","quantity":6.000,"whole_quantity":58.000,`
+      )
+    expect not run_command("call.json --all --json").stdout.contains("quantity")
+  })
+}
+
+test "a part needs a quantity above 0, and an empty list may stand beside a cause" with scenarios {
+  with_tool(() => {
+    expect refusal(stay(`"parts":[{"cause":"weather"}]`))
+      == `"entries[17].parts[0].quantity": is needed`
+    for quantity in ["0", "-1"] {
+      expect refusal(stay(`"parts":[{"cause":"weather","quantity":` + quantity + "}]"))
+        == `"entries[17].parts[0].quantity": has to be more than 0`
+    }
+
+    unchanged = run_command("", input: stay(`"quantity":58,"cause":"late cargo","parts":[]`))
+    expect unchanged.stdout.count("No costs have changed.") == 3
+  })
+}

@@ -1,6 +1,6 @@
 // Lays an account out as text, to send to its party.
 
-import portcall { Account, Cost, Line, Money }
+import portcall { Account, Cost, Line, Money, Quantity }
 import printf
 import unicode
 import ./journal { Round }
@@ -50,21 +50,24 @@ fn costs(account: Account) -> Text {
 
 fn row(line: Line, earlier: Money) -> List<Text> {
   cost = line.cost
-  outcome = if cost.cause is some(cause) {
-    "{cost.departure.words}: {cause}"
-  } else {
-    "{cost.departure.words}"
-  }
-
   [
     cost.title,
-    outcome,
+    outcome(cost),
     shown(cost.actual),
     shown(earlier),
     shown(line.share),
     shown(line.share - earlier),
     bills(cost),
   ]
+}
+
+fn outcome(cost: Cost) -> Text {
+  cause = cost.cause else return cost.departure.words
+  if cost.quantity is some(quantity) and cost.whole_quantity is some(whole) {
+    "{counted(quantity)} of {counted(whole)}: {cause}"
+  } else {
+    "{cost.departure.words}: {cause}"
+  }
 }
 
 fn bills(cost: Cost) -> Text {
@@ -108,3 +111,5 @@ fn totals(account: Account) -> Text {
 }
 
 fn shown(amount: Money) -> Text { amount.text().with_commas() }
+
+fn counted(quantity: Quantity) -> Text { quantity.text().without_trailing_zeros() }
