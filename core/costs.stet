@@ -422,8 +422,7 @@ fn paired(plan: Plan, actual: Actual) -> Record fails Problem {
   }
 
   price = actual.price else plan.price(actual.service, actual.quantity)
-  tariff_price: Amount? = if actual.price is none { price } else { none }
-  division = Division.new(plan, actual.service, actual.quantity, tariff_price, actual.parts)
+  division = Division.new(plan, actual)
   if nobody_bears_the_rest and not division.is_wholly_in_parts() {
     fail Problem.parts_too_small(title(actual.service, actual.occasion))
   }

@@ -1,8 +1,9 @@
 // How one service's cost is divided between its parts, which each have a cause, and the rest.
 
+import ./costs { Actual }
 import ./money { Amount, Money, Weights, divide }
 import ./name { Name }
-import ./plan { Plan }
+import ./plan { Plan, title }
 import ./problem { Problem }
 import ./tariff { Quantity, Thousandths }
 
@@ -25,25 +26,28 @@ pub type Division {
 
 pub Division is Equal
 
-// `tariff_price` is for the whole quantity, and is none if the service has a price of its own.
-pub fn Division.new(
-  plan: Plan,
-  service: Str,
-  whole: Quantity,
-  tariff_price: Amount?,
-  parts: [Part],
-) -> Division fails Problem {
-  pieces = pieces_of(plan, parts)
-  rest = rest_of(whole, parts) else fail Problem.parts_too_large(service)
-  rest_takes = if parts.is_empty() {
-    Fraction { numerator: 1, denominator: 1 }
-  } else if tariff_price is some(price) and price > 0 {
-    Fraction { numerator: plan.price(service, rest).units, denominator: price.units }
-  } else {
-    Fraction { numerator: rest.units, denominator: whole.units }
+pub fn Division.new(plan: Plan, actual: Actual) -> Division fails Problem {
+  pieces = pieces_of(plan, actual.parts)
+  rest = rest_of(actual.quantity, actual.parts)
+    else fail Problem.parts_too_large(title(actual.service, actual.occasion))
+  Division { pieces, rest, rest_takes: fraction_for(plan, actual, rest) }
+}
+
+fn fraction_for(plan: Plan, actual: Actual, rest: Quantity) -> Fraction fails Problem {
+  require rest <= actual.quantity
+
+  if rest == actual.quantity { return Fraction { numerator: 1, denominator: 1 } }
+  if actual.price is none {
+    price = plan.price(actual.service, actual.quantity)
+    if price > 0 {
+      return Fraction {
+        numerator: plan.price(actual.service, rest).units,
+        denominator: price.units,
+      }
+    }
   }
 
-  Division { pieces, rest, rest_takes }
+  Fraction { numerator: rest.units, denominator: actual.quantity.units }
 }
 
 fn pieces_of(plan: Plan, parts: [Part]) -> List<Piece> fails Problem {
