@@ -3,11 +3,12 @@
 
 import portcall {
   Account, Actual, Agreement, Bill, Charge, Consent, Departure, Hundredths, Item, Line, Millionths,
-  Money, Party, Payment, PortCall, Reversal, Shares, Step, Tariff, Terms, Thousandths, Tolerance,
+  Money, Part, Party, Payment, PortCall, Reversal, Shares, Step, Tariff, Terms, Thousandths,
+  Tolerance,
 }
 
 type Who = owner | time_hirer | voyage_hirer
-type Why = engine | weather
+type Why = engine | weather | cargo
 type Service = tugs | berth | repair
 type Heading = tugs | berth | port
 type Id = a | b | c | d
@@ -65,14 +66,56 @@ data Leeway { hundredths_of_a_percent: Cents, floor: Cents }
 
 data World {
   headings: [Split; 3],
-  causes: [Split; 2],
+  causes: [Split; 3],
   scales: [Scale; 3],
   estimate: [Planned; 3],
   leeways: [Leeway; 3],
   spellings: [Spelling; 3],  // of the names in the estimate, of clauses and tariffs, and in shares
 }
 
-data Job { id: Id, work: Work, quantity: Measure, price: Cents?, why: Why?, spelling: Spelling }
+data Job {
+  id: Id,
+  work: Work,
+  quantity: Measure,
+  price: Cents?,
+  why: Why?,
+  parting: Parting,
+  spelling: Spelling,
+}
+
+// Parts that are `within` a job's quantity are entered as they were drawn, and most are refused.
+// The others are made valid, and are either `beyond` its quantity or take its place.
+type Parting = undivided | within(Delays) | beyond(Delays) | wholly(Delays)
+type Delays = List<Delay> where it.size <= 4
+data Delay { why: Why, quantity: SomeMeasure }
+
+fn Job.delays(self) -> List<Delay> {
+  match @parting {
+    :within(delays) => delays
+    :beyond(delays) | :wholly(delays) if @why is none =>
+      Map.of(delays, delay => (delay.why, delay)).values()
+    else => []
+  }
+}
+
+// These three are in thousandths.
+fn Job.delayed(self) -> Int { @delays().sum(delay => delay.quantity.thousandths()) }
+
+fn Job.whole(self) -> Int {
+  if @parting is :within(_) or @delays().is_empty() { return @quantity.thousandths() }
+  @delayed() + if @parting is :beyond(_) { @quantity.thousandths() } else { 0 }
+}
+
+fn Job.rest(self) -> Int { @whole() - @delayed() }
+
+fn Job.is_wholly_in_parts(self) -> Bool { not @delays().is_empty() and @rest() == 0 }
+
+fn Job.is_valid(self) -> Bool {
+  @rest() >= 0
+    and Why.all.all(why => @delays().count(delay => delay.why == why) <= 1)
+    and (@why is none or @delays().is_empty())
+    and (planned_work.has(@work) or @why is not none or @is_wholly_in_parts())
+}
 
 // A bill, or a credit or debit note. It may charge for one service more than once. Its number is
 // new, unless it's given one of a few that others may have too.
@@ -131,6 +174,8 @@ data WholeCost {
   title: Text,
   departure: Departure,
   cause: Text?,
+  quantity: Int? = none,
+  whole_quantity: Int? = none,
   estimated: Int,
   actual: Int,
   bills: List<Text>,
@@ -140,13 +185,13 @@ data WholeCost {
 data ShownLine { whole: WholeCost, estimated: Int, share: Int, share_before: Int }
 
 // Rounds each share down, and hands out the odd cents one at a time.
-fn shares_of(cents: Int, split: Split) -> List<Int> {
+fn shares_of(cents: Int, split: [Int]) -> List<Int> {
   whole = split.sum()
   var shares = split.map(weight => cents * weight / whole)
   var remainders = split.map(weight => cents * weight % whole)
   while shares.sum() < cents {
     var best = 0
-    for at in 1..3 {
+    for at in 1..split.size {
       if remainders[at] > remainders[best] { best = at }
     }
 
@@ -181,9 +226,9 @@ fn Model.vendor_of(self, id: Id) -> Vendor? {
 }
 
 // Prices the thousandths that fall in each band, and rounds the total half up.
-fn World.tariff_price(self, work: Work, quantity: Measure) -> Int {
+fn World.tariff_price(self, work: Work, thousandths: Int) -> Int {
   scale = @scales[Int(work.service)]
-  var exact = 0, left = quantity.thousandths()
+  var exact = 0, left = thousandths
   if left == 0 { return 0 }
   for band in 0..=scale.steps {
     used = if band == scale.steps { left } else { min(left, step_length) }
@@ -196,7 +241,7 @@ fn World.tariff_price(self, work: Work, quantity: Measure) -> Int {
 
 fn World.estimate_of(self, work: Work) -> Int {
   planned = @estimate[Int(work)]
-  planned.price else @tariff_price(work, planned.quantity)
+  planned.price else @tariff_price(work, planned.quantity.thousandths())
 }
 
 fn World.split_of(self, work: Work) -> Split {
@@ -205,20 +250,27 @@ fn World.split_of(self, work: Work) -> Split {
 }
 
 fn Model.cost_of(self, job: Job) -> Int {
-  @billed(job.id) else job.price else @world.tariff_price(job.work, job.quantity)
+  @billed(job.id) else job.price else @world.tariff_price(job.work, job.whole())
+}
+
+fn Model.rest_cost(self, job: Job) -> Int {
+  if job.delays().is_empty() { return @cost_of(job) }
+  tariff = @world.tariff_price(job.work, job.whole())
+  if job.price is not none or tariff == 0 { return @cost_of(job) * job.rest() / job.whole() }
+  @cost_of(job) * @world.tariff_price(job.work, job.rest()) / tariff
 }
 
 // The thousandths of its item's planned quantity that the jobs ahead of this one have left.
 fn Model.left_for(self, job: Job) -> Int {
   alike = @jobs.filter(each => each.work == job.work)
   queue = alike.filter(each => each.why is none) + alike.filter(each => each.why is not none)
-  ahead = queue[..queue.find(job) else never].sum(each => each.quantity.thousandths())
+  ahead = queue[..queue.find(job) else never].sum(each => each.rest())
   max(@world.estimate[Int(job.work)].quantity.thousandths() - ahead, 0)
 }
 
-// The part of a job's cost that its cause doesn't bear.
+// What neither a job's cause nor its parts bear.
 fn Model.covered(self, job: Job) -> Int {
-  if job.why is none { return @cost_of(job) }
+  if job.why is none { return @rest_cost(job) }
   if not planned_work.has(job.work) { return 0 }
 
   planned = @world.estimate[Int(job.work)].quantity.thousandths()
@@ -248,6 +300,7 @@ fn WholeCost.row(self, split: Split) -> Row {
 fn Model.planned_row(self, work: Work) -> Row {
   jobs = @jobs.filter(
     job => job.work == work
+      and not job.is_wholly_in_parts()
       and (job.why is none or min(@left_for(job), job.quantity.thousandths()) > 0)
   )
   estimated = @world.estimate_of(work)
@@ -276,14 +329,36 @@ fn Model.caused_row(self, job: Job) -> Row {
     departure: if planned_work.has(job.work) { :extra } else { :added },
     cause: job.why.map(why => @world.spellings[1].typed(why.name)),
     estimated: 0,
-    actual: @cost_of(job) - @covered(job),
+    actual: @rest_cost(job) - @covered(job),
     bills: @bills_for(job),
     awaits_bill: @awaits_bill(job),
   }.row(@world.causes[Int(job.why else :engine)])  // With no cause, there's nothing to divide.
 }
 
+// A row for every cause. One that the job has no part for costs nothing.
+fn Model.part_rows(self, job: Job) -> List<Row> {
+  quantities = Why.all.map(
+    why => job.delays().filter(delay => delay.why == why).sum(delay => delay.quantity.thousandths())
+  )
+  left = @cost_of(job) - @rest_cost(job)
+  Why.all.map(
+    why => WholeCost {
+      title: job.work.title(job.spelling),
+      departure: :part,
+      cause: @world.spellings[1].typed(why.name),
+      quantity: quantities[Int(why)],
+      whole_quantity: job.whole(),
+      estimated: 0,
+      actual: if left == 0 { 0 } else { shares_of(left, quantities)[Int(why)] },
+      bills: @bills_for(job),
+      awaits_bill: @awaits_bill(job),
+    }.row(@world.causes[Int(why)])
+  )
+}
+
 fn Model.rows(self) -> List<Row> {
-  planned_work.map(work => @planned_row(work)) + @jobs.map(job => @caused_row(job))
+  planned_work.map(work => @planned_row(work))
+    + @jobs.flat_map(job => [@caused_row(job)] + @part_rows(job))
 }
 
 fn Model.cost(self, party: Int) -> Int { @rows().sum(row => row.shares[party]) }
@@ -335,7 +410,7 @@ fn Model.apply(edit self, sent: Sent) -> Bool {
   match sent.action {
     :enter(job) | :correct(job) => {
       at = @jobs.find_where(each => each.id == job.id)
-      if not planned_work.has(job.work) and job.why is none { return false }
+      if not job.is_valid() { return false }
       if (at is none) != (sent.action is :enter(_)) { return false }
       if at is some(found) { @jobs[found] = job } else { @jobs.push(job) }
     }
@@ -442,9 +517,13 @@ fn Job.actual(self, spelling: Spelling) -> Actual {
     id: spelling.typed(@id.name),
     service: @spelling.typed(@work.service.name),
     occasion: @work.occasion.map(occasion => @spelling.typed(occasion)),
-    quantity: Thousandths.units(@quantity.thousandths()),
+    quantity: Thousandths.units(@whole()),
     price: @price.map(cents => Money.units(cents)),
     cause: @why.map(why => spelling.typed(why.name)),
+    parts: @delays().map(delay => Part {
+      cause: spelling.typed(delay.why.name),
+      quantity: Thousandths.units(delay.quantity.thousandths()),
+    }),
   }
 }
 
@@ -537,6 +616,8 @@ fn shown(line: Line) -> ShownLine {
       title: cost.title,
       departure: cost.departure,
       cause: cost.cause,
+      quantity: cost.quantity.map(quantity => Int(quantity.units)),
+      whole_quantity: cost.whole_quantity.map(quantity => Int(quantity.units)),
       estimated: cost.estimated.units,
       actual: cost.actual.units,
       bills: cost.vouchers.map(
@@ -593,13 +674,18 @@ test "every account agrees with the model after every action" (
 
 // The remaining tests say what a party must be able to trust, and don't ask the model.
 
-// A call with a service for each id. A service outside the estimate is given a cause if it has
-// none.
+// The job without any faulty parts. If it's outside the estimate and needs a cause, it's given one.
+fn Job.made_valid(self) -> Job {
+  if @is_valid() { return self }
+  why: Why? = if planned_work.has(@work) { @why } else { @why else :engine }
+  Job { ..self, why, parting: :undivided }
+}
+
+// A call with a service for each id.
 fn call_with(world: World, jobs: [Job; 4]) -> PortCall {
   var call = PortCall.new(world.terms())
   for at, job in jobs {
-    why: Why? = if planned_work.has(job.work) { job.why } else { job.why else :engine }
-    call.add_actual(Job { ..job, id: Id.all[at], why }.actual(:plain))
+    call.add_actual(Job { ..job.made_valid(), id: Id.all[at] }.actual(:plain))
   }
 
   call
@@ -639,7 +725,7 @@ test "a bill that changes my share is named on the line that it changes" (
   }
 }
 
-test "I'm never told that an item which the ship had was not used" (
+test "I'm never told that an item which the ship had was not used, unless it was all in parts" (
   world: World,
   jobs: [Job; 4],
   id: Id,
@@ -648,7 +734,7 @@ test "I'm never told that an item which the ship had was not used" (
   var call = call_with(world, jobs)
   for bill in bills_reaching(id, [total]) { call.add_bill(bill) }
   had = jobs
-    .filter(job => job.quantity.thousandths() > 0)
+    .filter(job => job.made_valid().rest() > 0)
     .map(job => job.work.title(world.spellings[0]))
   for line in call.draft().flat_map(account => account.lines) {
     if had.has(line.cost.title) { expect line.cost.departure != :not_used }
