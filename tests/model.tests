@@ -6,6 +6,7 @@ import portcall {
   Money, Part, Party, Payment, PortCall, Reversal, Shares, Step, Tariff, Terms, Thousandths,
   Tolerance,
 }
+import random
 
 type Who = owner | time_hirer | voyage_hirer
 type Why = engine | weather | cargo
@@ -785,4 +786,68 @@ test "the accounts count a reference for one party at most, and for one transfer
       expect receipts.last() is some(last) and last.amount == total and not last.is_reversal
     }
   }
+}
+
+// What each cost on these accounts comes to. With one service, its cause tells a part from the
+// rest.
+fn costs_by_cause(accounts: [Account]) -> Map<Text?, Money> {
+  lines = accounts.flat_map(account => account.lines).filter(line => line.cost.actual > 0)
+  Map.of(lines, line => (line.cost.cause.map(untyped), Money(line.cost.actual)))
+}
+
+test "a service's rest and parts add up to its bills and notes, however it's corrected" (
+  world: World,
+  jobs: [Job; 4],
+  totals: [Total; 3],
+) {
+  versions = jobs.map(job => Job { ..job.made_valid(), id: :a }.actual(:plain))
+  var call = PortCall.new(world.terms()), billed: Money = 0
+  call.add_actual(versions[0])
+  var listed = call.issue().sum(account => account.cost)
+  for at, bill in bills_reaching(:a, totals) {
+    call.add_bill(bill)
+    call.correct_actual(versions[at + 1])
+    billed += bill.charges[0].amount
+    accounts = call.issue()
+    listed += accounts.sum(account => account.lines.sum(line => line.share - line.share_before))
+    expect costs_by_cause(accounts).values().sum() == billed and listed == billed
+  }
+}
+
+test "at its tariff, the rest costs me just what it would have without the parts" (
+  world: World,
+  job: Job,
+  delays: Delays,
+) {
+  alone = Job {
+    ..job,
+    work: each(Work.tugs_in, :berth),
+    price: none,
+    why: none,
+    parting: :undivided,
+  }
+
+  borne = [alone, Job { ..alone, parting: :beyond(delays) }].map(version => {
+    var call = PortCall.new(world.terms())
+    call.add_actual(version.actual(:plain))
+    call.draft()
+      .map(account => account.lines.filter(line => line.cost.cause is none).sum(line => line.share))
+  })
+
+  expect borne[0] == borne[1]
+}
+
+test "the order in which I list the parts changes nothing" (
+  world: World,
+  jobs: [Job; 4],
+  seed: u64,
+) {
+  var call = PortCall.new(world.terms()), rng = random.new(seed)
+  for at, job in jobs {
+    var actual = Job { ..job.made_valid(), id: Id.all[at] }.actual(:plain)
+    rng.shuffle(edit actual.parts)
+    call.add_actual(actual)
+  }
+
+  expect call.draft() == call_with(world, jobs).draft()
 }
