@@ -49,4 +49,27 @@ assert sum(account["charged"] + account["unapproved"] for account in accounts) =
 assert sum(account["paid"] for account in accounts) == 90 * count + 9 * 10**6 * len(names)
 assert all(account["charged"] <= account["estimated"] * Decimal("1.1") for account in accounts)
 assert run("--all").count("Total charged") == 5 * len(names)
+
+# Each service has two parts, out of as many causes as there are services, and one more service has
+# a part for every cause. After an account, corrections remove half of the parts.
+terms["agreement"]["causes"] = {f"c{n}": {names[n % 7]: 1, names[(n + 1) % 7]: 2} for n in range(count)}
+
+def divided(kind, name, quantity, causes):
+    parts = [{"cause": f"c{n % count}", "quantity": 1} for n in causes]
+    return {"type": kind, "id": name, "service": name, "quantity": quantity, "price": 1000, "parts": parts}
+
+entries = [divided("actual", "launch", count, reversed(range(count)))]
+entries += [divided("actual", f"s{n}", 3, [n + 1, n]) for n in range(count)]
+entries += [{"type": "issue"}, divided("correction", "launch", count // 2, range(0, count, 2))]
+entries += [divided("correction", f"s{n}", 3, [n + 1, n + 2]) for n in range(count)]
+journal = json.dumps({"call": "Parts", "currency": "USD", "terms": terms, "entries": entries})
+
+accounts = json.loads(run("--json"), parse_float=Decimal)[0]["accounts"]
+assert sum(account["cost"] for account in accounts) == 1000 * (count + 1)
+lines = [line for account in accounts for line in account["lines"]]
+assert sum(line["share"] - line["share_before"] for line in lines) == 0
+
+# Two parties see each part. A service's kept part now gets the odd cent, so it's listed too, except
+# for the last two services, whose causes wrap around.
+assert len(lines) == 2 * (count + 3 * count - 2)
 END
