@@ -53,8 +53,8 @@ pub fn account_of(
     cost += share
 
     // Both lists are in the same order, so a cost is new unless it's the next that was issued.
-    next = issued.portions.get(matched)
-    before = if next?.source == portion.source { next } else { none }
+    next: read Portion? = issued.portions.get(matched)
+    before: read Portion? = if next?.source == portion.source { next } else { none }
     if before is not none { matched += 1 }
     if before == portion { continue }
 

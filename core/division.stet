@@ -79,9 +79,8 @@ pub fn Division.after(self, earlier: Division) -> Division {
   Division { ..self, pieces: pieces.sorted_by(piece => piece.cause) }
 }
 
-pub fn Division.is_wholly_in_parts(self) -> Bool {
-  @rest == 0 and @pieces.any(piece => piece.quantity > 0)
-}
+// A service that was called off has no rest either, but there the rest takes any fee.
+pub fn Division.is_wholly_in_parts(self) -> Bool { @rest == 0 and @rest_takes.numerator == 0 }
 
 pub fn Division.rest_cost(self, cost: Amount) -> Amount {
   cost.mul_div(@rest_takes.numerator, @rest_takes.denominator, :down) else never
