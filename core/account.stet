@@ -45,7 +45,12 @@ pub fn account_of(
   claim are_lines_for(party, portions, issued.portions, result.lines)
 
   var lines = List<Line>(), cost: Amount = 0, matched = 0
-  for portion in portions {
+  for at, portion in portions {
+    invariant 0 <= matched <= issued.portions.size
+    invariant every each, shown in issued.portions {
+      (each < matched) == has_source(portions[..at], shown.source)
+    }
+
     invariant lines.sum(line => line.share - line.share_before)
       == cost - borne_by(party, issued.portions[..matched])
 

@@ -53,8 +53,7 @@ pub Portion is Equal
 // Returns a portion for each estimated item, and then for each record, one that holds what its
 // cause bears and one for each of its parts.
 pub fn allocate(plan: Plan, records: [Record]) -> List<Portion> {
-  claim are_in_order(result) and has_every_source(plan, records, result)
-  claim every portion in result { portion.source.is_in(plan, records) }
+  claim lists_sources(plan, records, result)
   claim every portion in result { portion.shares.size == plan.members.size }
   claim result.sum(portion => portion.cost.actual) == records.sum(record => record.cost())
 
@@ -82,17 +81,29 @@ pub fn allocate(plan: Plan, records: [Record]) -> List<Portion> {
   var portions = List<Portion>()
   for at in 0..plan.items.size {
     invariant portions.sum(portion => portion.cost.actual) == totals[..at].sum()
+    invariant portions.size == at
+    invariant every each, portion in portions { portion.source == :item(each) }
+    invariant every portion in portions { portion.is_allocated_from(plan, records) }
 
     portions.push(item_portion(plan, at, totals[at], paired[at]))
   }
+
+  proof items_come_first(plan, records[..0], portions)
 
   for at, record in records {
     invariant portions.sum(portion => portion.cost.actual)
         + covered[..at].sum(cover => cover.amount)
       == covered.sum(cover => cover.amount) + records[..at].sum(each => each.cost())
+    invariant lists_sources(plan, records[..at], portions)
+    invariant every portion in portions { portion.is_allocated_from(plan, records) }
 
-    portions.push(cause_portion(plan, at, record, record.rest_cost() - covered[at].amount))
-    portions.append(part_portions(plan, at, record))
+    caused = cause_portion(plan, at, record, record.rest_cost() - covered[at].amount)
+    parts = part_portions(plan, at, record)
+    prove caused.is_allocated_from(plan, records)
+    prove every portion in parts { portion.is_allocated_from(plan, records) }
+    proof service_comes_next(plan, records, at, portions, caused, parts)
+    portions.push(caused)
+    portions.append(parts)
   }
 
   portions
@@ -242,9 +253,24 @@ fn cause_portion(plan: Plan, at: Size, record: Record, actual: Amount) -> Portio
 }
 
 fn part_portions(plan: Plan, at: Size, record: Record) -> List<Portion> {
+  // A service's rest and parts add up to its cost.
+  claim record.rest_cost() + result.sum(portion => portion.cost.actual) == record.cost()
+
+  claim result.size == record.division.pieces.size
+  claim every index, piece in record.division.pieces {
+    result[index].source == :part(at, piece.cause)
+      and result[index].is_for_part(plan, record, piece)
+  }
+
+  claim every portion in result {
+    portion.shares.size == plan.members.size and portion.falls_as_agreed(plan)
+  }
+
   amounts = record.division.piece_costs(record.cost())
   var portions = List<Portion>()
   for index, piece in record.division.pieces {
+    invariant portions.sum(portion => portion.cost.actual) == amounts[..index].sum()
+
     portions.push(part_portion(plan, at, record, piece, amounts[index]))
   }
 
@@ -252,6 +278,12 @@ fn part_portions(plan: Plan, at: Size, record: Record) -> List<Portion> {
 }
 
 fn part_portion(plan: Plan, at: Size, record: Record, piece: Piece, actual: Amount) -> Portion {
+  proved require record.division.gives(piece, record.cost(), actual)
+  claim result.source == :part(at, piece.cause) and result.cost.actual == actual
+  claim result.shares.size == plan.members.size
+  claim result.is_for_part(plan, record, piece)
+  claim result.falls_as_agreed(plan) by { clause_falls_as_agreed(plan, piece.cause, result) }
+
   clause = plan.causes[piece.cause]
   cost = Cost {
     title: title(record.actual.service, record.actual.occasion),
@@ -312,11 +344,14 @@ pub spec fn has_source(portions: [Portion], source: Source) -> Bool {
   portions.any(portion => portion.source == source)
 }
 
-pub spec fn has_every_source(plan: Plan, records: [Record], portions: [Portion]) -> Bool {
+// There's one portion for each item, service and part, and no other.
+pub spec fn lists_sources(plan: Plan, records: [Record], portions: [Portion]) -> Bool {
   opaque
-  every source: Source {
-    if source.is_in(plan, records) { has_source(portions, source) }
-  }
+  are_in_order(portions)
+    and (every portion in portions { portion.source.is_in(plan, records) })
+    and every source: Source {
+      if source.is_in(plan, records) { has_source(portions, source) }
+    }
 }
 
 // The cost is the one that the services call for. It's divided by its own heading or cause, and a
@@ -336,9 +371,9 @@ pub spec fn Portion.is_allocated_from(self, plan: Plan, records: [Record]) -> Bo
       and is_borne_by_cause(self, plan, record)
       and @cost.actual.units == record.rest_cost().units - covered_for(plan, records, at)
       and @cost.awaits_bill == is_unbilled(record)
-    :part(at, cause) => records.get(at) is some(record)
-      and @is_for_part(plan, record, cause)
-      and @cost.awaits_bill == is_unbilled(record)
+    :part(at, cause) => records.get(at) is some(record) and any piece in record.division.pieces {
+      piece.cause == cause and @is_for_part(plan, record, piece)
+    }
   }
 }
 
@@ -379,10 +414,14 @@ pub spec fn Portion.is_for_cause(self, plan: Plan, record: Record) -> Bool {
     }
 }
 
-pub spec fn Portion.is_for_part(self, plan: Plan, record: Record, cause: Size) -> Bool {
+pub spec fn Portion.is_for_part(self, plan: Plan, record: Record, piece: Piece) -> Bool {
+  opaque
   @cost.estimated == 0
+    and record.division.gives(piece, record.cost(), @cost.actual)
+    and @cost.awaits_bill == is_unbilled(record)
+    and @cost.quantity == piece.quantity
     and @cost.whole_quantity == record.actual.quantity
-    and plan.causes.get(cause) is some(clause)
+    and plan.causes.get(piece.cause) is some(clause)
     and @cost.cause == clause.name
     and @is_divided_by(clause.weights)
     and is_borne_by(self, clause.weights)

@@ -33,6 +33,53 @@ proof fn covered_so_far(plan: Plan, records: [Record], item: Int, count: Int) {
   if count > 0 { covered_so_far(plan, records, item, count - 1) }
 }
 
+proof fn items_come_first(plan: Plan, records: [Record], portions: [Portion]) {
+  require records.is_empty(), portions.size == plan.items.size
+  require every at, portion in portions { portion.source is :item(item) and item == at }
+  claim lists_sources(plan, records, portions)
+
+  prove every item: Size {
+    if item < portions.size {
+      portions[item].source == :item(item) and has_source(portions, :item(item))
+    }
+  }
+}
+
+proof fn service_comes_next(
+  plan: Plan,
+  records: [Record],
+  at: Size,
+  earlier: [Portion],
+  caused: Portion,
+  parts: [Portion],
+) {
+  require at < records.size, lists_sources(plan, records[..at], earlier)
+  require caused.source == :service(at), parts.size == records[at].division.pieces.size
+  require every index, piece in records[at].division.pieces {
+    parts[index].source == :part(at, piece.cause)
+  }
+
+  claim lists_sources(plan, records[..at + 1], earlier + [caused] + parts)
+
+  added = [caused] + parts
+  prove are_in_order(parts)
+  prove are_in_order(added)
+  prove every portion in added { portion.source.is_in(plan, records[..at + 1]) }
+  prove every portion in earlier { portion.source.is_in(plan, records[..at + 1]) }
+  prove every portion in earlier {
+    every next in added { portion.source.is_before(next.source) }
+  }
+
+  prove are_in_order(earlier + added)
+  prove every source: Source {
+    if source.is_in(plan, records[..at + 1]) {
+      source.is_in(plan, records[..at]) or source == caused.source or has_source(parts, source)
+    }
+  }
+
+  prove lists_sources(plan, records[..at + 1], earlier + added)
+}
+
 proof fn item_falls_as_agreed(plan: Plan, item: Int, portion: Portion) {
   require 0 <= item < plan.items.size
   require portion.is_for_item(plan.items[item]), is_borne_by(portion, plan.items[item].weights)
@@ -52,13 +99,19 @@ proof fn cause_falls_as_agreed(plan: Plan, record: Record, portion: Portion) {
   require portion.is_for_cause(plan, record), is_borne_by_cause(portion, plan, record)
   claim portion.falls_as_agreed(plan)
 
-  if record.cause is some(at) {
-    cause = plan.causes[at]
-    agreement = plan.terms.agreement
-    prove every party, member in plan.members {
-      if cause.weights[party] > 0 { has_weight(member.name, cause.name, agreement.causes) }
-    } by {
-      weight_is_agreed(agreement.causes, cause.name, agreement.party_names(), cause.weights, party)
-    }
+  if record.cause is some(at) { clause_falls_as_agreed(plan, at, portion) }
+}
+
+proof fn clause_falls_as_agreed(plan: Plan, at: Int, portion: Portion) {
+  require 0 <= at < plan.causes.size
+  require portion.cost.cause == plan.causes[at].name, is_borne_by(portion, plan.causes[at].weights)
+  claim portion.falls_as_agreed(plan)
+
+  cause = plan.causes[at]
+  agreement = plan.terms.agreement
+  prove every party, member in plan.members {
+    if cause.weights[party] > 0 { has_weight(member.name, cause.name, agreement.causes) }
+  } by {
+    weight_is_agreed(agreement.causes, cause.name, agreement.party_names(), cause.weights, party)
   }
 }

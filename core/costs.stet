@@ -1,12 +1,12 @@
 // The services that the ship really had, and the vendors' bills for them.
 
-import ./division { Division, Part }
+import ./division { Division, Part, can_divide, has_price, is_all_in_parts }
 import ./money { Amount, Money }
 import ./name { Key, Name, is_index, is_same, key, known_key }
 import ./plan { Plan, title }
 import ./problem { Problem }
 import ./tariff { Quantity }
-import ./terms { can_price, gives_price }
+import ./terms { gives_price }
 
 // A service that the ship had. It's paired with the estimated item that has the same service and
 // occasion. If there's none, it was added, and needs a cause or has to be wholly in parts.
@@ -53,9 +53,9 @@ pub fn Record.cost(self) -> Amount { @billed else @price }
 pub fn Record.rest_cost(self) -> Amount { @division.rest_cost(@cost()) }
 
 // The record has the estimated item for its service and occasion if there is one, the cause that
-// it names, and its quoted or tariff price.
+// it names, its parts, and its quoted or tariff price.
 pub spec fn Record.is_paired_in(self, plan: Plan) -> Bool {
-  is_paired(plan, @actual, @item, @cause, @price)
+  is_paired(plan, @actual, @item, @cause, @price) and @division.is_for(plan, @actual)
 }
 
 spec fn is_paired(plan: Plan, actual: Actual, item: Size?, cause: Size?, price: Amount) -> Bool {
@@ -167,7 +167,7 @@ spec fn Record.has_voucher(self, before: Record, bill: Bill, amount: Money) -> B
 // zero.
 pub spec fn Costs.can_take(self, bill: Bill, overdraft: Money) -> Bool {
   (every _, earlier in @bills { not earlier.is_same_as(bill) })
-    and (every charge in bill.charges { @has_service(charge.id) })
+    and @has_services_for(bill.charges)
     and @turnover.units + bill.charges.sum(charge => charge.amount.units.abs())
       <= Int.max_value() - overdraft.units
     and every record in @records {
@@ -178,11 +178,16 @@ pub spec fn Costs.can_take(self, bill: Bill, overdraft: Money) -> Bool {
     }
 }
 
+spec fn Costs.has_services_for(self, charges: [Charge]) -> Bool {
+  opaque
+  every charge in charges { @has_service(charge.id) }
+}
+
 pub spec fn Costs.has_service(self, id: Name) -> Bool {
   any record in @records { is_same(record.actual.id, id) }
 }
 
-// Someone bears the service, and it has a price that fits.
+// Someone bears all of the service, any parts are valid, and it has a price that fits.
 pub spec fn Costs.can_record(self, plan: Plan, actual: Actual, overdraft: Money) -> Bool {
   can_pair(plan, actual) and every price: Amount {
     if gives_price(plan.terms.tariffs, actual.service, actual.quantity, actual.price, price) {
@@ -192,11 +197,13 @@ pub spec fn Costs.can_record(self, plan: Plan, actual: Actual, overdraft: Money)
 }
 
 spec fn can_pair(plan: Plan, actual: Actual) -> Bool {
-  (actual.price is not none or can_price(plan.terms.tariffs, actual.service, actual.quantity))
+  has_price(plan, actual)
+    and can_divide(plan, actual)
     and if actual.cause is some(name) {
-      any cause in plan.causes { is_same(cause.name, name) }
+      actual.parts.is_empty() and any cause in plan.causes { is_same(cause.name, name) }
     } else {
-      any planned in plan.items { planned.is_for(actual.service, actual.occasion) }
+      is_all_in_parts(actual)
+        or any planned in plan.items { planned.is_for(actual.service, actual.occasion) }
     }
 }
 
@@ -231,6 +238,7 @@ pub spec fn Costs.has_corrected(self, before: Costs, actual: Actual) -> Bool {
       if is_same(record.actual.id, actual.id) {
         @records[at].actual == actual
           and @records[at].billed == record.billed
+          and @records[at].division.has_causes_of(record.division)
           and @records[at].vendor == record.vendor
           and @records[at].vouchers == record.vouchers
       } else {
@@ -254,6 +262,7 @@ pub fn Costs.add_actual(edit self, plan: Plan, actual: Actual, overdraft: Amount
 
   if @record_at.has(key(actual.id)) { fail Problem.repeated(:service, actual.id) }
   record = paired(plan, actual)
+  proof plan.has_one_price(actual.service, actual.quantity)
   @turnover = grown(@turnover, record.price, overdraft)
   @record_at[key(actual.id)] = @records.size
   @records.push(record)
@@ -271,11 +280,14 @@ pub fn Costs.correct_actual(edit self, plan: Plan, actual: Actual, overdraft: Am
 
   at = @find(actual.id)
   corrected = paired(plan, actual)
+  proof plan.has_one_price(actual.service, actual.quantity)
   @turnover = grown(@turnover, corrected.price, overdraft)
   edit record = @records[at]
+  division = corrected.division.after(record.division)
+  proof division.is_still_for(plan, actual, corrected.division)
   record = Record {
     ..corrected,
-    division: corrected.division.after(record.division),
+    division,
     billed: record.billed,
     vendor: record.vendor,
     vouchers: replace(edit record.vouchers, []),
@@ -310,7 +322,7 @@ pub fn Costs.add_bill(edit self, bill: Bill, overdraft: Amount = 0) fails Proble
     invariant amounts.values().sum() == bill.charges[..done].sum(each => each.amount)
     invariant turnover.units
       == @turnover.units + bill.charges[..done].sum(each => each.amount.units.abs())
-    invariant every each in bill.charges[..done] { @has_service(each.id) }
+    invariant @has_services_for(bill.charges[..done])
     invariant done == 0 or turnover.units <= Int.max_value() - overdraft.units
     invariant every at, record in @records {
       (amounts.get(at) else 0) == charged_for(record.actual.id, bill.charges[..done])
@@ -324,9 +336,11 @@ pub fn Costs.add_bill(edit self, bill: Bill, overdraft: Amount = 0) fails Proble
     amounts.get_or_insert(@find(charge.id), 0) += charge.amount
   }
 
+  prove @has_services_for(bill.charges)
   by_service = amounts.entry_list()
   for entry in by_service { @records[entry.key].check_charge(entry.value, bill) }
 
+  prove @can_take(bill, overdraft)
   add_vouchers(edit @records, bill, by_service)
   prove every entry in by_service {
     @records[entry.key].knows_its_vendor() and @records[entry.key].is_owed_to_one_vendor()

@@ -2,10 +2,11 @@
 
 import ./costs { Actual }
 import ./money { Amount, Money, Weights, divide }
-import ./name { Name }
+import ./name { Name, is_same, known_key }
 import ./plan { Plan, title }
 import ./problem { Problem }
 import ./tariff { Quantity, Thousandths }
+import ./terms { can_price, gives_price }
 
 // So much of a service's quantity is due to this cause.
 pub data Part { cause: Name, quantity: PartQuantity }
@@ -23,10 +24,18 @@ pub type Division {
   pub readonly rest: Quantity,        // the quantity that's in no part
   pub readonly rest_takes: Fraction,  // of whatever the service costs
 }
+  claim are_by_cause(@pieces)
+  claim @rest_takes.is_everything() or @pieces.any(piece => piece.quantity > 0)
 
 pub Division is Equal
 
 pub fn Division.new(plan: Plan, actual: Actual) -> Division fails Problem {
+  claim if has_price(plan, actual) { succeeds == can_divide(plan, actual) }
+  claim if succeeds { result.is_for(plan, actual) }
+  claim if succeeds {
+    every piece in result.pieces { piece.quantity > 0 }
+  }
+
   pieces = pieces_of(plan, actual.parts)
   rest = rest_of(actual.quantity, actual.parts)
     else fail Problem.parts_too_large(title(actual.service, actual.occasion))
@@ -35,10 +44,16 @@ pub fn Division.new(plan: Plan, actual: Actual) -> Division fails Problem {
 
 fn fraction_for(plan: Plan, actual: Actual, rest: Quantity) -> Fraction fails Problem {
   require rest <= actual.quantity
+  claim if has_price(plan, actual) { succeeds }
+  claim if succeeds { result.is_for(plan, actual, rest) }
+  claim if succeeds and rest == actual.quantity { result.is_everything() }
+  claim if succeeds and rest == 0 and actual.quantity > 0 { result.numerator == 0 }
 
   if rest == actual.quantity { return Fraction { numerator: 1, denominator: 1 } }
   if actual.price is none {
     price = plan.price(actual.service, actual.quantity)
+    proof plan.less_costs_no_more(actual.service, rest, actual.quantity, price)
+    proof plan.has_one_price(actual.service, actual.quantity)
     if price > 0 {
       return Fraction {
         numerator: plan.price(actual.service, rest).units,
@@ -51,8 +66,22 @@ fn fraction_for(plan: Plan, actual: Actual, rest: Quantity) -> Fraction fails Pr
 }
 
 fn pieces_of(plan: Plan, parts: [Part]) -> List<Piece> fails Problem {
+  claim succeeds == have_their_own_causes(plan, parts)
+  claim if succeeds { are_by_cause(result) and are_pieces_of(plan, parts, result) }
+  claim if succeeds {
+    result.size == parts.size and every piece in result { piece.quantity > 0 }
+  }
+
   var pieces = List<Piece>(), causes = Set<Size>()
-  for part in parts {
+  for at, part in parts {
+    invariant pieces.size == at
+    invariant every each in 0..at { pieces[each].is_for(plan, parts[each]) }
+    invariant every cause: Size {
+      causes.has(cause) == pieces.any(piece => piece.cause == cause)
+    }
+
+    invariant pieces.all_distinct(piece => piece.cause)
+
     cause = plan.find_cause(part.cause)
     if not causes.add(cause) { fail Problem.cause_in_two_parts(plan.causes[cause].name) }
     pieces.push(Piece { cause, quantity: part.quantity })
@@ -63,16 +92,38 @@ fn pieces_of(plan: Plan, parts: [Part]) -> List<Piece> fails Problem {
 
 // The parts are taken off one at a time, since their sum might not fit in a Quantity.
 fn rest_of(whole: Quantity, parts: [Part]) -> Quantity? {
+  claim if result is some(rest) {
+    rest.units == whole.units - quantity_in(parts)
+  } else {
+    whole.units < quantity_in(parts)
+  }
+
   var rest = whole
-  for part in parts { rest = try Quantity.of(rest - part.quantity) }
+  for at, part in parts {
+    invariant rest.units == whole.units - quantity_in(parts[..at])
+
+    rest = try Quantity.of(rest - part.quantity)
+  }
+
   rest
 }
 
 // Keeps each earlier part that a correction has left out, at 0, so that an account can credit it.
 pub fn Division.after(self, earlier: Division) -> Division {
+  claim result.only_adds_zeros_to(self) and result.has_causes_of(earlier)
+
   causes = Set.of(@pieces.map(piece => piece.cause))
   var pieces = copy @pieces
-  for piece in earlier.pieces {
+  for at, piece in earlier.pieces {
+    invariant pieces.all_distinct(each => each.cause)
+    invariant @pieces.is_prefix_of(pieces)
+    invariant every each in pieces {
+      @pieces.has(each)
+        or (each.quantity == 0 and earlier.pieces[..at].any(done => done.cause == each.cause))
+    }
+
+    invariant every done in earlier.pieces[..at] { pieces.any(each => each.cause == done.cause) }
+
     if not causes.has(piece.cause) { pieces.push(Piece { ..piece, quantity: 0 }) }
   }
 
@@ -83,17 +134,181 @@ pub fn Division.after(self, earlier: Division) -> Division {
 pub fn Division.is_wholly_in_parts(self) -> Bool { @rest == 0 and @rest_takes.numerator == 0 }
 
 pub fn Division.rest_cost(self, cost: Amount) -> Amount {
+  claim result.units == cost.units * @rest_takes.numerator / @rest_takes.denominator
+  claim result <= cost and if @rest_takes.is_everything() { result == cost }
+
   cost.mul_div(@rest_takes.numerator, @rest_takes.denominator, :down) else never
 }
 
 // What each piece costs. Odd cents go to the largest remainders, and then to the earlier cause.
 pub fn Division.piece_costs(self, cost: Amount) -> List<Money> {
+  claim result.size == @pieces.size and @rest_cost(cost) + result.sum() == cost
+  claim every at, piece in @pieces { @gives(piece, cost, result[at]) }
+
   weights = Weights.of(@pieces.map(piece => piece.quantity.units))
     else return List.filled(@pieces.size, Money(0))
   divide(cost - @rest_cost(cost), weights)
 }
 
+// What follows says what a division has to be, for the claims above.
+
 // The service has a part for this cause, or once had.
 pub spec fn Division.has_cause(self, cause: Int) -> Bool {
   @pieces.any(piece => piece.cause == cause)
+}
+
+pub spec fn Division.has_causes_of(self, earlier: Division) -> Bool {
+  every piece in earlier.pieces { @has_cause(piece.cause) }
+}
+
+spec fn are_by_cause(pieces: [Piece]) -> Bool {
+  every later in 0..pieces.size {
+    every at in 0..later { pieces[at].cause < pieces[later].cause }
+  }
+}
+
+// In thousandths.
+pub spec fn quantity_in(parts: [Part]) -> Int {
+  claim result >= parts.size
+
+  parts.sum(part => part.quantity.units)
+}
+
+pub spec fn has_price(plan: Plan, actual: Actual) -> Bool {
+  actual.price is not none or can_price(plan.terms.tariffs, actual.service, actual.quantity)
+}
+
+pub spec fn can_divide(plan: Plan, actual: Actual) -> Bool {
+  have_their_own_causes(plan, actual.parts) and quantity_in(actual.parts) <= actual.quantity.units
+}
+
+pub spec fn is_all_in_parts(actual: Actual) -> Bool {
+  not actual.parts.is_empty() and quantity_in(actual.parts) == actual.quantity.units
+}
+
+// Each part names an agreed cause, and no two name the same.
+spec fn have_their_own_causes(plan: Plan, parts: [Part]) -> Bool {
+  opaque
+  parts.all(part => plan.causes.any(cause => is_same(cause.name, part.cause)))
+    and parts.all_distinct(part => known_key(part.cause))
+}
+
+// The division has the service's parts, and its rest is the quantity that's in none of them.
+pub spec fn Division.is_for(self, plan: Plan, actual: Actual) -> Bool {
+  opaque
+  are_pieces_of(plan, actual.parts, @pieces)
+    and @rest.units == actual.quantity.units - quantity_in(actual.parts)
+    and @rest_takes.is_for(plan, actual, @rest)
+    and @is_wholly_in_parts() == is_all_in_parts(actual)
+}
+
+// There's a piece for each part, and any other has been removed.
+spec fn are_pieces_of(plan: Plan, parts: [Part], pieces: [Piece]) -> Bool {
+  (every part in parts { pieces.any(piece => piece.is_for(plan, part)) })
+    and every piece in pieces {
+      piece.quantity == 0 or parts.any(part => piece.is_for(plan, part))
+    }
+}
+
+spec fn Piece.is_for(self, plan: Plan, part: Part) -> Bool {
+  @cause < plan.causes.size
+    and is_same(plan.causes[@cause].name, part.cause)
+    and @quantity == part.quantity
+}
+
+spec fn Fraction.is_everything(self) -> Bool { @numerator == 1 and @denominator == 1 }
+
+// It's the tariff's price for the rest over its price for the whole. If the service has its own
+// price, or the tariff gives 0, it's their quantities.
+spec fn Fraction.is_for(self, plan: Plan, actual: Actual, rest: Quantity) -> Bool {
+  opaque
+  tariffs = plan.terms.tariffs
+  if rest == actual.quantity { return @is_everything() }
+  if actual.price is not none or gives_price(tariffs, actual.service, actual.quantity, none, 0) {
+    return @numerator == rest.units and @denominator == actual.quantity.units
+  }
+
+  gives_price(tariffs, actual.service, rest, none, Money.units(@numerator))
+    and gives_price(tariffs, actual.service, actual.quantity, none, Money.units(@denominator))
+}
+
+// The amount is less than a cent from the piece's share, by quantity, of what the rest leaves.
+pub spec fn Division.gives(self, piece: Piece, cost: Amount, amount: Money) -> Bool {
+  opaque
+  if piece.quantity == 0 { return amount == 0 }
+  total = @pieces.sum(each => each.quantity.units)
+  (amount.units * total - (cost - @rest_cost(cost)).units * piece.quantity.units).abs() < total
+}
+
+// While a service with no price of its own costs its tariff, its rest costs just what it would have
+// without the parts.
+pub proof fn the_rest_costs_its_own_tariff(
+  plan: Plan,
+  actual: Actual,
+  division: Division,
+  cost: Amount,
+) {
+  require division.is_for(plan, actual), actual.price is none
+  require gives_price(plan.terms.tariffs, actual.service, actual.quantity, none, cost)
+  claim gives_price(
+    plan.terms.tariffs,
+    actual.service,
+    division.rest,
+    none,
+    division.rest_cost(cost),
+  )
+
+  plan.less_costs_no_more(actual.service, division.rest, actual.quantity, cost)
+}
+
+// In whatever order its parts are listed, a service is accepted alike and has the same division.
+pub proof fn the_order_of_parts_is_ignored(plan: Plan, actual: Actual, parts: List<Part>) {
+  require is_permutation(parts, actual.parts)
+
+  spec reordered = Actual { ..actual, parts }
+  claim can_divide(plan, reordered) == can_divide(plan, actual)
+  claim is_all_in_parts(reordered) == is_all_in_parts(actual)
+  claim if Division.new(plan, actual) returns one and Division.new(plan, reordered) returns other {
+    one == other
+  }
+
+  if Division.new(plan, actual) returns one and Division.new(plan, reordered) returns other {
+    same_parts_same_pieces(plan, actual.parts, parts, one.pieces, other.pieces)
+    same_parts_same_pieces(plan, parts, actual.parts, other.pieces, one.pieces)
+    same_members_sorted(one.pieces, other.pieces, (a, b) => a.cause < b.cause)
+    plan.has_one_price(actual.service, one.rest)
+    plan.has_one_price(actual.service, actual.quantity)
+  }
+}
+
+proof fn same_parts_same_pieces(
+  plan: Plan,
+  parts: [Part],
+  reordered: [Part],
+  pieces: [Piece],
+  others: [Piece],
+) {
+  require is_permutation(parts, reordered), every piece in pieces { piece.quantity > 0 }
+  require are_pieces_of(plan, parts, pieces), are_pieces_of(plan, reordered, others)
+  claim every piece in pieces { others.has(piece) }
+
+  prove every part in parts { reordered.has(part) }
+  prove every at, cause in plan.causes {
+    every other, each in plan.causes {
+      if is_same(cause.name, each.name) { at == other }
+    }
+  }
+}
+
+pub spec fn Division.only_adds_zeros_to(self, other: Division) -> Bool {
+  opaque
+  @rest == other.rest
+    and @rest_takes == other.rest_takes
+    and (every piece in other.pieces { @pieces.has(piece) })
+    and every piece in @pieces { piece.quantity == 0 or other.pieces.has(piece) }
+}
+
+pub proof fn Division.is_still_for(self, plan: Plan, actual: Actual, other: Division) {
+  require other.is_for(plan, actual), @only_adds_zeros_to(other)
+  claim @is_for(plan, actual)
 }

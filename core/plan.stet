@@ -371,3 +371,43 @@ pub fn Plan.price(self, service: Str, quantity: Quantity) -> Amount fails Proble
   if quantity == 0 { return 0 }  // It was called off, so it needs no tariff.
   tariff_price(@tariffs, service, quantity)
 }
+
+pub proof fn Plan.has_one_price(self, service: Str, quantity: Quantity) {
+  claim every one: Money {
+    every other: Money {
+      if gives_price(@terms.tariffs, service, quantity, none, one)
+          and gives_price(@terms.tariffs, service, quantity, none, other) {
+        one == other
+      }
+    }
+  }
+}
+
+// If a quantity of a service has a price, so has any smaller one, and that's no higher.
+pub proof fn Plan.less_costs_no_more(
+  self,
+  service: Str,
+  less: Quantity,
+  more: Quantity,
+  price: Amount,
+) {
+  require less <= more, gives_price(@terms.tariffs, service, more, none, price)
+  claim can_price(@terms.tariffs, service, less)
+  claim if price == 0 { gives_price(@terms.tariffs, service, less, none, 0) }
+  claim every lower: Money {
+    if gives_price(@terms.tariffs, service, less, none, lower) { 0 <= lower <= price }
+  }
+
+  if more > 0 {
+    prove known_key(service) is some(found) and @tariffs.has(found)
+  }
+
+  if more > 0 and known_key(service) is some(found) and @tariffs.get(found) is some(tariff) {
+    prove every name, each in @terms.tariffs {
+      if is_same(name, service) { each == tariff }
+    }
+
+    prove price.units == tariff.cents_for(more)
+    tariff.rises(less, more)
+  }
+}

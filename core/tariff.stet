@@ -43,6 +43,28 @@ proof fn unreached(rate: Int, steps: [Step], reached: Int, quantity: Int) {
   if reached < steps.size { unreached(rate, steps[..steps.size - 1], reached, quantity) }
 }
 
+// A smaller quantity never costs more.
+pub proof fn Tariff.rises(self, less: Quantity, more: Quantity) {
+  require less <= more
+  claim 0 <= @cents_for(less) <= @cents_for(more)
+
+  exact_price_rises(@rate.units, @steps, less.units, more.units)
+}
+
+proof fn exact_price_rises(rate: Int, steps: [Step], less: Int, more: Int) {
+  require rate >= 0, less <= more
+  claim exact_price(rate, steps, less) <= exact_price(rate, steps, more)
+
+  if steps.last() is some(last) {
+    exact_price_rises(
+      rate,
+      steps[..steps.size - 1],
+      min(less, last.after.units),
+      min(more, last.after.units),
+    )
+  }
+}
+
 // Rounds once, to the nearest cent. Returns none if the price is too large to be Money.
 pub fn Tariff.price(self, quantity: Quantity) -> Amount? {
   claim if result is some(price) {
