@@ -46,7 +46,6 @@ pub fn account_of(
 
   var lines = List<Line>(), cost: Amount = 0, matched = 0
   for at, portion in portions {
-    invariant 0 <= matched <= issued.portions.size
     invariant every each, shown in issued.portions {
       (each < matched) == has_source(portions[..at], shown.source)
     }

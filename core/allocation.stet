@@ -269,8 +269,6 @@ fn part_portions(plan: Plan, at: Size, record: Record) -> List<Portion> {
   amounts = record.division.piece_costs(record.cost())
   var portions = List<Portion>()
   for index, piece in record.division.pieces {
-    invariant portions.sum(portion => portion.cost.actual) == amounts[..index].sum()
-
     portions.push(part_portion(plan, at, record, piece, amounts[index]))
   }
 

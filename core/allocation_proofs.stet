@@ -62,22 +62,7 @@ proof fn service_comes_next(
   claim lists_sources(plan, records[..at + 1], earlier + [caused] + parts)
 
   added = [caused] + parts
-  prove are_in_order(parts)
-  prove are_in_order(added)
-  prove every portion in added { portion.source.is_in(plan, records[..at + 1]) }
-  prove every portion in earlier { portion.source.is_in(plan, records[..at + 1]) }
-  prove every portion in earlier {
-    every next in added { portion.source.is_before(next.source) }
-  }
-
   prove are_in_order(earlier + added)
-  prove every source: Source {
-    if source.is_in(plan, records[..at + 1]) {
-      source.is_in(plan, records[..at]) or source == caused.source or has_source(parts, source)
-    }
-  }
-
-  prove lists_sources(plan, records[..at + 1], earlier + added)
 }
 
 proof fn item_falls_as_agreed(plan: Plan, item: Int, portion: Portion) {

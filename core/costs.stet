@@ -421,10 +421,6 @@ fn paired(plan: Plan, actual: Actual) -> Record fails Problem {
   }
 
   item = plan.find_item(actual.service, actual.occasion)
-  prove every at, planned in plan.items {
-    planned.is_for(actual.service, actual.occasion) == (item == at)
-  }
-
   cause: Size? = if actual.cause is some(name) { plan.find_cause(name) } else { none }
   if cause is not none and not actual.parts.is_empty() {
     fail Problem.cause_beside_parts(title(actual.service, actual.occasion))

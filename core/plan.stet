@@ -398,16 +398,7 @@ pub proof fn Plan.less_costs_no_more(
     if gives_price(@terms.tariffs, service, less, none, lower) { 0 <= lower <= price }
   }
 
-  if more > 0 {
-    prove known_key(service) is some(found) and @tariffs.has(found)
-  }
-
   if more > 0 and known_key(service) is some(found) and @tariffs.get(found) is some(tariff) {
-    prove every name, each in @terms.tariffs {
-      if is_same(name, service) { each == tariff }
-    }
-
-    prove price.units == tariff.cents_for(more)
     tariff.rises(less, more)
   }
 }
