@@ -12,7 +12,7 @@ Add it with `stet add DIR scope/portcall`, and write `import scope/portcall`. de
 | Method | Entry in a journal | What it does |
 |-|-|-|
 | `add_actual` | `actual` | Records a service. It costs its tariff, or its own `price`, until it's billed. |
-| `correct_actual` | `correction` | Replaces the service with that id, as when its cause was wrong. |
+| `correct_actual` | `correction` | Replaces the service with that id, as when its cause or its parts were wrong. |
 | `add_bill` | `bill` | Records a vendor's bill. A credit or debit note has `is_adjustment`. |
 | `receive`, `refund` | `payment`, `refund` | Records money from or to one party. |
 | `reverse` | `reversal` | Takes back one party's payment or refund, as when it was entered for the wrong party. |
@@ -25,8 +25,27 @@ An entry that's refused fails with a `Problem`. `is_same_name` compares two name
 ## Who pays
 - An actual service is paired with the estimated item that has the same `service` and `occasion`. Its cost is divided as the agreement's heading for that item says, whether it's more or less than the estimate.
 - If it names a `cause`, the heading bears at most the estimate for the planned quantity that it used, and the cause bears the rest.
-- A service that isn't in the estimate needs a cause, which bears all of it.
+- If it has `parts`, each part's cause bears that part, and the rest counts as a service with no cause.
+- A service that isn't in the estimate needs a cause, which bears all of it, or has to be wholly in parts.
 - A party is charged up to its share of the estimate, plus its tolerance, plus its consents. Anything more is shown as unapproved, and is left out of its balance.
+
+## `cause` or `parts`
+Use `cause` when one cause should bear whatever the estimate doesn't cover, be it a higher quantity or a higher price. It bears nothing if the service stays within the estimate. With the 48 hours that demo/colombo.json plans, late cargo bears 1,500.00 of this 6,300.00, and all of any increase on the bill:
+
+    {"type": "actual", "id": "berth", "service": "berth", "quantity": 58, "cause": "late cargo"}
+
+Use `parts` when you know what quantity each cause brought: there are several causes, or one should pay although the service stayed within the plan. Here the berth's heading bears 4,800.00, late cargo 900.00 and weather 600.00, and a higher bill raises all three:
+
+    {"type": "actual", "id": "berth", "service": "berth", "quantity": 58,
+     "parts": [{"cause": "late cargo", "quantity": 6}, {"cause": "weather", "quantity": 4}]}
+
+In the library that's `parts: [Part { cause: "late cargo", quantity: 6 }, …]`. It's still one service, priced once and billed under one id. The quantity in no part is "the rest", and only that uses up the plan.
+
+- The rest takes the cost, times the tariff's price for the rest alone, divided by its price for the whole, rounded down. So the rest bears a tariff's minimum, and the parts may cost nothing. If the service has its own `price`, or the tariff gives 0, the two quantities are used instead.
+- The parts share what's left by quantity. Odd cents go to the largest remainders, and then to the cause that the agreement lists first.
+- Each part needs an agreed cause of its own and a quantity above 0. Parts can't exceed the service's quantity, or stand beside a `cause`. An empty list is the same as none.
+- Each part has its own line, such as "6 of 58: late cargo", in the agreement's order of causes. In JSON its cost has `"departure": "part"`, `cause`, `quantity` and `whole_quantity`. Other costs leave the last two out.
+- A correction replaces all of the parts. One that it removes is credited once, as "0 of 58: late cargo".
 
 ## Vendors
 A service's vendor is the one on its latest ordinary bill. A note from any other vendor is refused, whole. Capitals and extra spaces don't matter, but other spellings are other vendors: "Harbour Tugs Ltd" isn't "Harbour Tugs".
@@ -63,8 +82,8 @@ The terms:
 - A party's estimate is the sum of its shares of the items, and its tolerance is the agreed one for that estimate. No entry changes them.
 
 Services and bills:
-- A service is paired with the item that has its service and occasion, and has the cause that it names and its quoted or tariff price. A correction replaces only that service, and keeps its bills.
-- A service is accepted just if its id is new, it names an agreed cause or else names none and is in the estimate, it has a quoted price, a tariff or a quantity of 0, and it isn't too large. So is a correction, for an id that's known.
+- A service is paired with the item that has its service and occasion, and has the cause or the parts that it names and its quoted or tariff price. A correction replaces only that service, and keeps its bills.
+- A service is accepted just if its id is new, it names an agreed cause and no parts or else names none and is in the estimate or wholly in parts, any parts have agreed causes of their own and fit in its quantity, it has a quoted price, a tariff or a quantity of 0, and it isn't too large. So is a correction, for an id that's known.
 - Each charge goes to the service that it names, and to no other. Only an adjustment changes what has been billed for a service, unless that comes to 0.
 - What's been billed for a service is just what its own vendor's bills and notes come to. Any earlier vendor's come to 0.
 - No two bills or notes have the same vendor and number. A new one is accepted just if its services are known, it takes none below zero, it isn't too large, and it's either a note from their vendor or an ordinary bill for services whose bills so far come to 0.
@@ -72,8 +91,11 @@ Services and bills:
 Dividing:
 - What the parties are charged, plus what's held from them, is exactly the total of the bills and of the prices of services not yet billed.
 - A cost is split between its heading and its cause as "Who pays" says, for fractional quantities too. Services with a cause put no more on a heading than the estimate for what the others left unused.
+- A service's rest and parts add up to its cost, to the cent. The rest takes what "`cause` or `parts`" says, and each part is less than a cent from its exact proportion of what's left. A removed part costs 0.
+- While a service with no `price` of its own costs its tariff, its rest costs the tariff's price for the rest alone.
+- In whatever order a service's parts are listed, it's accepted or refused alike, and its cost is divided alike.
 - Each share is less than a cent from its exact proportion by the agreed weights. A party has no share of a cost unless the agreement gives it a weight in that cost's heading or cause.
-- A cost is marked as awaiting a bill just if one of its services has a price above 0 and no bill. An item's services are those with no cause, and those that use some of its planned quantity.
+- A cost is marked as awaiting a bill just if one of its services has a price above 0 and no bill. An item's services are those with no cause that aren't wholly in parts, and those that use some of its planned quantity.
 
 Accounts:
 - A party's balance is its charge less its own payments. A payment changes no charge, and no other party's balance. After a refund, the party's own money covers both its last account and what a draft would charge it.
@@ -91,10 +113,11 @@ The proofs stop at the `Account` that the library returns.
 - That valid terms are accepted and faulty ones refused, and which `Problem` a refusal gives, with the vendor or the most that can be refunded.
 - The running total that makes an entry too large, and that it keeps every balance within 64 bits.
 - Which spellings count as the same name. The proofs show only that the library uses one rule throughout.
-- Which party gets an odd cent.
+- Which party or part gets an odd cent.
+- That the order of the parts changes nothing else on an account.
 - The order of an account's lines, a line's outcome and list of bills, the title of a cost that a cause bears, and the number of a supplement.
 - Reading the journal, choosing a party's accounts, and printing.
 
-tests/model.tests compares every field of each account with a plain model, after each step of a generated call. The calls have occasions, headings, stepped tariffs, fractional quantities, two vendors, bills with several charges, credit and debit notes, services that are billed again, reversals, entries that come again, and names in capitals, with spaces around them or with invisible marks. Without the model, it also checks that a bill which changes a share is named on that line, that "not used" is true, that a party can be refunded exactly its spare money, and that a reference counts once. tests/tugs.tests has worked cases of refunds, notes and reversals. test/large.sh runs 20,000 services, bills and reversals through the built command.
+tests/model.tests compares every field of each account with a plain model, after each step of a generated call. The calls have occasions, headings, stepped tariffs, fractional quantities, valid and faulty parts, two vendors, bills with several charges, credit and debit notes, services that are billed again, reversals, entries that come again, and names in capitals, with spaces around them or with invisible marks. Without the model, it also checks that a bill which changes a share is named on that line, that "not used" is true, that a party can be refunded exactly its spare money, that a reference counts once, and the three rules for parts in NOTES.md. tests/tugs.tests has worked cases of refunds, notes and reversals, and tests/parts.tests of parts. test/large.sh runs 20,000 services, bills and reversals through the built command, and then 60,000 parts and their corrections.
 
 Indexes and sums are checked at run time, and aren't proved free of panics. An entry is refused if it would make a total too large for 64 bits of cents.
