@@ -17,7 +17,8 @@ pub data Actual {
   quantity: Quantity = 1,
   price: Amount? = none,  // for the whole quantity, in place of the tariff
   cause: Name? = none,    // bears whatever the estimate doesn't cover
-  // in place of a cause, and each is borne by its own, whatever was planned
+
+  // These take the place of `cause`. Each is borne by its own cause, whatever was planned.
   parts: List<Part> = [],
 }
 
