@@ -79,6 +79,7 @@ pub fn allocate(plan: Plan, records: [Record]) -> List<Portion> {
   }
 
   var portions = List<Portion>()
+  portions.reserve(plan.items.size + records.size)
   for at in 0..plan.items.size {
     invariant portions.sum(portion => portion.cost.actual) == totals[..at].sum()
     invariant portions.size == at
