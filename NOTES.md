@@ -1,7 +1,7 @@
 # Notes
 
 ## Open questions about the spec
-None.
+- Should a commission be charged even beyond a party's tolerance? Its ticket counts it toward the total charged, and leaves the estimate and the tolerance as they are, but doesn't lift rule 4. So rule 4 stands: whatever a party's costs and commission together come to beyond its limit is held until it consents. A party whose tolerance is less than its commission therefore has some held even when the call goes as estimated.
 
 ## Rules that must always hold
 1. Every vendor charge is allocated in full, to the cent.
@@ -16,6 +16,8 @@ None.
 10. A service's rest and parts add up to its cost, to the cent, whatever is billed, credited or corrected.
 11. While a service with no `price` of its own costs its tariff, its rest costs just what it would have without the parts.
 12. The order in which I list a service's parts changes nothing.
+13. The same costs give me the same commission, however many bills and accounts it took to reach them.
+14. Another party's commission changes nothing on my account.
 
 ## Other rules
 - There's one currency. The agent converts a bill in any other before entering it.
@@ -26,6 +28,7 @@ None.
 - An unbilled service costs its tariff or quoted price.
 - A tolerance is on a party's total, and not on each item, so its savings offset its own overruns. It's the greater of `percent` of the party's estimate, rounded down, and `at_least`. It's for the whole call, and isn't given again for a supplementary account.
 - A consent is for an amount beyond the tolerance, and not for a particular service. It may come before the cost does, and can't be withdrawn. A late bill that goes past it is held again.
+- A commission is on all of a party's costs, even those that are held. It uses up tolerance and consents as a cost does, and a refund leaves enough for as much of it as would be charged.
 - Services with no cause use up an item's planned quantity first. So does the rest of a service with parts, and its parts use none. Services with a cause get what's left, in the order they were entered, so the cause entered first gets the last planned tug. The estimate for what's left is in proportion to its quantity, fractions included, and is rounded down to a cent.
 - A cause bears a higher price as well as a higher quantity. If only some of a service is due to the cause, enter that as a part.
 - A service with parts is priced and billed as one. Its rest takes the cost in the ratio of the tariff's prices for the rest and the whole, rounded down, or of their quantities if it has its own `price` or the tariff gives 0. The parts share what's left by quantity, and a tie for an odd cent goes to the cause that the agreement lists first.
@@ -35,6 +38,6 @@ None.
 - A bill may have several charges for one service. Anything later is an adjustment, unless what's been billed has come to 0. An adjustment can't take it below zero, and the service's vendor can still send one at 0.
 - A payment's or a refund's reference is used once in a call, until it's reversed. A consent's is used once for each party.
 - A reversal is listed under the reference as its payment or refund spelled it. It can't itself be reversed, so enter the transfer again.
-- Every price and charge so far, without its sign, plus the most that any party's payments are below 0, has to fit in 64 bits of cents. An entry that would pass that is refused, so that every balance fits.
+- For each party, every price and charge so far, without its sign, plus that party's commission on all of that, plus what its payments are below 0, has to fit in 64 bits of cents. An entry that would pass that is refused, so that every balance fits.
 - Every party gets an account at each issue. It lists only the costs that the party shares or used to share, and a supplementary one only those whose amount or bills have changed, or whose name, cause or outcome a correction or a new service has changed.
 - A part is the same line on every account while its service's id and its cause are the same. Its outcome has both quantities, so a change to either is listed. A removed part is credited once, as "0 of" the service's quantity now, with the title and bills that the service has now.
