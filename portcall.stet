@@ -28,6 +28,7 @@ pub type Thousandths = tariff.Thousandths
 pub type Rate = tariff.Rate
 pub type Millionths = tariff.Millionths
 pub type Percent = terms.Percent
+pub type CommissionPercent = terms.CommissionPercent
 pub type Hundredths = terms.Hundredths
 
 // What's agreed before the ship arrives.

@@ -1,10 +1,12 @@
-// One party's account: its shares of the costs, set against its own payments.
+// One party's account: its shares of the costs and its commission, set against its own payments.
 
 import ./allocation { Cost, Portion, are_in_order, has_source }
+import ./commission { commission_on }
 import ./ledger { Ledger, Receipt }
 import ./money { Amount, Money, excess }
 import ./name { Name }
 import ./plan { Member, Role }
+import ./terms { CommissionPercent }
 
 pub data Account {
   party: Name,
@@ -12,11 +14,13 @@ pub data Account {
   supplement: Size,   // 0 for the final account, and then 1, 2 and so on
   lines: List<Line>,  // in a supplementary account, only those that have changed
   estimated: Amount,
-  cost: Amount,  // all that's allocated to the party, which is `charged` plus `unapproved`
+  cost: Amount,  // the party's share of all costs
+  commission: Amount?,  // on all of `cost`, or none if the party pays no commission
+  commission_percent: CommissionPercent?,  // none if `commission` is
   tolerance: Amount,
   consented: Amount,
-  unapproved: Amount,    // held apart until the party consents
-  charged: Amount,       // for the whole call so far
+  unapproved: Amount,    // what's held of the cost and the commission, until the party consents
+  charged: Amount,       // the rest of them, for the whole call so far
   newly_charged: Money,  // since the last account
   receipts: List<Receipt>,
   paid: Money,     // can be below 0 after a reversal
@@ -69,6 +73,8 @@ pub fn account_of(
     }
   }
 
+  commission = commission_on(cost, member.commission_percent)
+  has_commission = member.commission_percent > 0
   charged = charge_for(cost, member, ledger)
   Account {
     party: member.name,
@@ -77,9 +83,11 @@ pub fn account_of(
     lines,
     estimated: member.estimated,
     cost,
+    commission: if has_commission { commission } else { none },
+    commission_percent: if has_commission { member.commission_percent } else { none },
     tolerance: member.tolerance,
     consented: ledger.consented,
-    unapproved: cost - charged,
+    unapproved: cost + commission - charged,
     charged,
     newly_charged: charged - ledger.charged,
     receipts: ledger.receipts,
@@ -88,10 +96,12 @@ pub fn account_of(
   }
 }
 
-// How much of its cost a party is charged. The rest is held until it consents.
+// How much of its cost and its commission a party is charged. The rest is held until it consents.
 pub fn charge_for(cost: Amount, member: Member, ledger: Ledger) -> Amount {
+  total = cost + commission_on(cost, member.commission_percent)
+
   // The limits are taken off one at a time, since their sum might not fit in Money.
-  cost - excess(excess(excess(cost, member.estimated), member.tolerance), ledger.consented)
+  total - excess(excess(excess(total, member.estimated), member.tolerance), ledger.consented)
 }
 
 pub spec fn borne_by(party: Int, portions: [Portion]) -> Money {

@@ -5,7 +5,8 @@ import ./name { Key, Name, is_index, is_same, key, known_key }
 import ./problem { Problem, Subject }
 import ./tariff { Quantity, Tariff }
 import ./terms {
-  Item, Party, Shares, Terms, Tolerance, are_weights_of, can_price, gives_price, gives_weights,
+  CommissionPercent, Item, Party, Shares, Terms, Tolerance, are_weights_of, can_price, gives_price,
+  gives_weights,
 }
 
 pub type Plan {
@@ -32,7 +33,13 @@ pub type Plan {
 pub type Role = owner | hirer
 
 // A party, with its share of the whole estimate and the overrun that it has accepted in advance.
-pub data Member { name: Name, role: Role, estimated: Amount, tolerance: Amount }
+pub data Member {
+  name: Name,
+  role: Role,
+  estimated: Amount,
+  tolerance: Amount,
+  commission_percent: CommissionPercent,
+}
 
 pub data PlannedItem { item: Item, price: Amount, weights: Weights }
 
@@ -238,7 +245,13 @@ fn members_of(parties: [Party], items: [PlannedItem]) -> List<Member> fails Prob
     estimated = estimates.sum(shares => shares[at])
     tolerance = tolerated(party.tolerance, estimated) else fail Problem.too_large
     role: Role = if at == 0 { :owner } else { :hirer }
-    members.push(Member { name: party.name, role, estimated, tolerance })
+    members.push(Member {
+      name: party.name,
+      role,
+      estimated,
+      tolerance,
+      commission_percent: party.commission,
+    })
   }
 
   members

@@ -4,8 +4,8 @@ test "the estimate is priced and divided, and the greater tolerance counts" {
   plan = Plan.new(sample_terms())
   expect plan.items.map(item => item.price) == [1200, 1200, 4800, 800]
   expect plan.members == [
-    Member { name: "Owner", role: :owner, estimated: 2000, tolerance: 150 },
-    Member { name: "Hirer", role: :hirer, estimated: 6000, tolerance: 600 },
+    Member { name: "Owner", role: :owner, estimated: 2000, tolerance: 150, commission_percent: 0 },
+    Member { name: "Hirer", role: :hirer, estimated: 6000, tolerance: 600, commission_percent: 0 },
   ]
 }
 

@@ -32,13 +32,18 @@ pub data Agreement {
 pub type Shares = Map<Name, Weight>
 pub type Weight = Int where it >= 0
 
-pub data Party { name: Name, tolerance: Tolerance }
+pub data Party {
+  name: Name,
+  tolerance: Tolerance,
+  commission: CommissionPercent = 0,  // what it pays the agent, on its share of all costs
+}
 
 // How far a party's cost may exceed its estimate without its consent. The greater of the two
 // counts.
 pub data Tolerance { percent: Percent = 0, at_least: Amount = 0 }
 
 pub type Percent = Hundredths where it >= 0
+pub type CommissionPercent = Hundredths where 0 <= it <= 100
 pub type Hundredths = Decimal(2)
 
 // The rest is what the terms mean, for claims about the code that applies them.
