@@ -219,3 +219,69 @@ test "a part needs a quantity above 0, and an empty list may stand beside a caus
     expect unchanged.stdout.count("No costs have changed.") == 3
   })
 }
+
+// The demo, with this commission for Baltic Charter.
+fn demo_at(percent: Str) -> Text {
+  party = `"name": "Baltic Charter",`
+  demo().replace(party, party + `"commission":` + percent + ",")
+}
+
+test "a commission is under the party's share of all costs, on every account" with scenarios {
+  with_tool(() => {
+    journal = demo_at("2.5").replace("498.99", "336.46")
+    text = run_command("--all", input: journal).stdout
+    expect text.count("Commission") == 2
+    expect text.contains("""
+      Your share of all costs              6,501.01
+      Commission, 2.5%                       162.53
+      Unapproved, held until you consent       0.00
+      Total charged                        6,663.54
+      """)
+    expect text.contains("""
+      Your share of all costs              6,534.34
+      Commission, 2.5%                       163.36
+      Unapproved, held until you consent       0.00
+      Charged before                       6,663.54
+      Charged on this account                 34.16
+      Total charged                        6,697.70
+      """)
+  })
+}
+
+fn without_entries(journal: Str) -> Text { journal.cut_text(`"entries"`).0 + `"entries":[]}` }
+
+test "a draft with no costs has a commission, and its rate has no trailing zeros" with scenarios {
+  with_tool(() => {
+    for (percent, label) in [("2.50", "2.5"), ("2", "2"), ("0.01", "0.01"), ("100", "100")] {
+      text = run_command("", input: without_entries(demo_at(percent))).stdout
+      expect text.contains("\n{"Commission, {label}%".pad_end(38)}  0.00\n")
+    }
+  })
+}
+
+test "only a party with a commission has its two fields in JSON" with scenarios {
+  with_tool(() => {
+    output = run_command("--json", input: without_entries(demo_at("2.5"))).stdout
+    account = json.parse(output).root().item(0).at("accounts").item(1).json()
+    expect account.contains(`"cost":0.00,"commission":0.00,"commission_percent":2.50,`)
+    expect output.count("commission") == 2
+  })
+}
+
+test "a commission of 0 is the same as none" with scenarios {
+  with_tool(() => {
+    expect run_command("--all", input: demo_at("0")).stdout == demo_statements.utf8_lossy()
+    as_json = run_command("--all --json", input: demo_at("0"))
+    expect as_json == run_command("call.json --all --json")
+    expect not as_json.stdout.contains("commission")
+  })
+}
+
+test "a commission has to be from 0 to 100, with at most two places" with scenarios {
+  place = `"terms.agreement.hirers[0].commission"`
+  with_tool(() => {
+    expect refusal(demo_at("-1")) == "{place}: must be 0 to 100"
+    expect refusal(demo_at("100.01")) == "{place}: must be 0 to 100"
+    expect refusal(demo_at("2.555")) == "{place}: must have at most 2 digits after the point"
+  })
+}

@@ -82,8 +82,12 @@ fn totals(account: Account) -> Text {
     ("Tolerance", account.tolerance),
     ("Overrun consented to", account.consented),
     ("Your share of all costs", account.cost),
-    ("Unapproved, held until you consent", -account.unapproved),
   ]
+  if account.commission is some(amount) and account.commission_percent is some(percent) {
+    rows.push(("Commission, {percent.text().without_trailing_zeros()}%", amount))
+  }
+
+  rows.push(("Unapproved, held until you consent", -account.unapproved))
   if account.supplement > 0 {
     rows.push(("Charged before", account.charged - account.newly_charged))
     rows.push(("Charged on this account", account.newly_charged))
