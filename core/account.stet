@@ -1,7 +1,7 @@
 // One party's account: its shares of the costs and its commission, set against its own payments.
 
 import ./allocation { Cost, Portion, are_in_order, has_source }
-import ./commission { commission_on }
+import ./commission { commission_on, with_commission }
 import ./ledger { Ledger, Receipt }
 import ./money { Amount, Money, excess }
 import ./name { Name }
@@ -98,7 +98,7 @@ pub fn account_of(
 
 // How much of its cost and its commission a party is charged. The rest is held until it consents.
 pub fn charge_for(cost: Amount, member: Member, ledger: Ledger) -> Amount {
-  total = cost + commission_on(cost, member.commission_percent)
+  total = with_commission(cost, member.commission_percent)
 
   // The limits are taken off one at a time, since their sum might not fit in Money.
   total - excess(excess(excess(total, member.estimated), member.tolerance), ledger.consented)

@@ -4,9 +4,10 @@ import ./account {
   Account, Issued, account_of, are_lines_for, borne_by, charge_for, grew_from, is_right_for,
 }
 import ./allocation { Portion, allocate, are_in_order }
+import ./commission { largest_cost_within, with_commission }
 import ./costs { Actual, Bill, Costs }
 import ./ledger { Consent, Ledger, Payment, Reversal }
-import ./money { Amount, Money }
+import ./money { Amount, Money, largest_amount }
 import ./name { Key, Name, key, known_key }
 import ./plan { Plan }
 import ./problem { Problem }
@@ -105,20 +106,20 @@ pub fn PortCall.new(terms: Terms) -> PortCall fails Problem {
 pub fn PortCall.add_actual(edit self, actual: Actual) fails Problem {
   claim succeeds
     == (not (old @costs).has_service(actual.id)
-      and (old @costs).can_record(@plan, actual, (old self).overdraft()))
+      and (old @costs).can_record(@plan, actual, (old self).turnover_limit()))
   claim if succeeds { @costs.has_added(old @costs, actual) }
 
-  @costs.add_actual(@plan, actual, @overdraft())
+  @costs.add_actual(@plan, actual, @turnover_limit())
 }
 
 // Replaces the service that has this id, as when its quantity or its cause was wrong.
 pub fn PortCall.correct_actual(edit self, actual: Actual) fails Problem {
   claim succeeds
     == ((old @costs).has_service(actual.id)
-      and (old @costs).can_record(@plan, actual, (old self).overdraft()))
+      and (old @costs).can_record(@plan, actual, (old self).turnover_limit()))
   claim if succeeds { @costs.has_corrected(old @costs, actual) }
 
-  @costs.correct_actual(@plan, actual, @overdraft())
+  @costs.correct_actual(@plan, actual, @turnover_limit())
 }
 
 // Records a vendor's bill or adjustment, whether it comes before the final accounts or after them.
@@ -127,23 +128,25 @@ pub fn PortCall.add_bill(edit self, bill: Bill) fails Problem {
     @costs.bills.values() == (old @costs.bills).values() + [bill]
   }
 
-  claim succeeds == (old @costs).can_take(bill, (old self).overdraft())
+  claim succeeds == (old @costs).can_take(bill, (old self).turnover_limit())
   claim @costs.records.size == (old @costs.records).size
   claim if succeeds {
     every at, record in old @costs.records { @costs.records[at].has_taken(record, bill) }
   }
 
-  @costs.add_bill(bill, @overdraft())
+  @costs.add_bill(bill, @turnover_limit())
 }
 
-// The most that a reversal has left any party's payments below 0.
-fn PortCall.overdraft(self) -> Amount {
-  claim every ledger in @ledgers { -ledger.paid <= result }
-  claim result == 0 or any ledger in @ledgers { -ledger.paid == result }
+// The largest turnover at which each party's account would fit even if it bore every cost. It would
+// owe its commission too, and whatever a reversal has left its payments below 0.
+fn PortCall.turnover_limit(self) -> Amount {
+  var limit = largest_amount
+  for party, ledger in @ledgers {
+    room = largest_amount + min(ledger.paid, 0)
+    limit = min(limit, largest_cost_within(room, @plan.members[party].commission_percent))
+  }
 
-  var most: Amount = 0
-  for ledger in @ledgers { most = max(most, -ledger.paid) }
-  most
+  limit
 }
 
 // Records money from a party, whether it's an advance or settles an account.
@@ -233,7 +236,8 @@ pub fn PortCall.reverse(edit self, reversal: Reversal) fails Problem {
 
   party = @plan.find_party(reversal.party)
   reference = key(reversal.reference)
-  @ledgers[party].reverse(reversal, @costs.turnover)
+  largest_charge = with_commission(@costs.turnover, @plan.members[party].commission_percent)
+  @ledgers[party].reverse(reversal, largest_charge)
   @payment_references.swap_remove(reference)
   proof references_follow(old self, @ledgers, @payment_references, party, reference)
 }

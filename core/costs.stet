@@ -1,7 +1,7 @@
 // The services that the ship really had, and the vendors' bills for them.
 
 import ./division { Division, Part, can_divide, has_price, is_all_in_parts }
-import ./money { Amount, Money }
+import ./money { Amount, Money, largest_amount }
 import ./name { Key, Name, is_index, is_same, key, known_key }
 import ./plan { Plan, title }
 import ./problem { Problem }
@@ -81,7 +81,8 @@ pub type Costs {
   pub readonly bills: Map<(Key, Key), Bill> = Map(),  // by vendor and number
   record_at: Map<Key, Size> = Map(),
 
-  // Every price and charge so far, without its sign. While this fits in Money, so does any total.
+  // Every price and charge so far, without its sign. No total of costs can be more. A method
+  // refuses an entry that would take this past the `limit` that it's given.
   pub readonly turnover: Amount = 0,
 }
   // Each cent on a bill has gone to exactly one service.
@@ -166,11 +167,10 @@ spec fn Record.has_voucher(self, before: Record, bill: Bill, amount: Money) -> B
 
 // The bill is new, is for known services that are open to it, and fits. It takes none of them below
 // zero.
-pub spec fn Costs.can_take(self, bill: Bill, overdraft: Money) -> Bool {
+pub spec fn Costs.can_take(self, bill: Bill, limit: Money) -> Bool {
   (every _, earlier in @bills { not earlier.is_same_as(bill) })
     and @has_services_for(bill.charges)
-    and @turnover.units + bill.charges.sum(charge => charge.amount.units.abs())
-      <= Int.max_value() - overdraft.units
+    and @turnover.units + bill.charges.sum(charge => charge.amount.units.abs()) <= limit.units
     and every record in @records {
       if bill.charges.any(charge => is_same(charge.id, record.actual.id)) {
         record.is_open_to(bill)
@@ -189,10 +189,10 @@ pub spec fn Costs.has_service(self, id: Name) -> Bool {
 }
 
 // Someone bears all of the service, any parts are valid, and it has a price that fits.
-pub spec fn Costs.can_record(self, plan: Plan, actual: Actual, overdraft: Money) -> Bool {
+pub spec fn Costs.can_record(self, plan: Plan, actual: Actual, limit: Money) -> Bool {
   can_pair(plan, actual) and every price: Amount {
     if gives_price(plan.terms.tariffs, actual.service, actual.quantity, actual.price, price) {
-      @turnover.units + price.units <= Int.max_value() - overdraft.units
+      @turnover.units + price.units <= limit.units
     }
   }
 }
@@ -252,37 +252,37 @@ pub spec fn Costs.are_paired_in(self, plan: Plan) -> Bool {
   every record in @records { record.is_paired_in(plan) }
 }
 
-pub fn Costs.add_actual(edit self, plan: Plan, actual: Actual, overdraft: Amount = 0)
+pub fn Costs.add_actual(edit self, plan: Plan, actual: Actual, limit: Amount = largest_amount)
     fails Problem {
   claim if fails { identical(self, old self) }
   claim every at, record in old @records { @records[at].billed == record.billed }
   claim succeeds
-    == (not (old self).has_service(actual.id) and (old self).can_record(plan, actual, overdraft))
+    == (not (old self).has_service(actual.id) and (old self).can_record(plan, actual, limit))
   claim if succeeds { @has_added(old self, actual) }
   claim if (old self).are_paired_in(plan) { @are_paired_in(plan) }
 
   if @record_at.has(key(actual.id)) { fail Problem.repeated(:service, actual.id) }
   record = paired(plan, actual)
   proof plan.has_one_price(actual.service, actual.quantity)
-  @turnover = grown(@turnover, record.price, overdraft)
+  @turnover = grown(@turnover, record.price, limit)
   @record_at[key(actual.id)] = @records.size
   @records.push(record)
 }
 
 // Replaces the service that has this id, and keeps its bills.
-pub fn Costs.correct_actual(edit self, plan: Plan, actual: Actual, overdraft: Amount = 0)
+pub fn Costs.correct_actual(edit self, plan: Plan, actual: Actual, limit: Amount = largest_amount)
     fails Problem {
   claim if fails { identical(self, old self) }
   claim every at, record in old @records { @records[at].billed == record.billed }
   claim succeeds
-    == ((old self).has_service(actual.id) and (old self).can_record(plan, actual, overdraft))
+    == ((old self).has_service(actual.id) and (old self).can_record(plan, actual, limit))
   claim if succeeds { @has_corrected(old self, actual) }
   claim if (old self).are_paired_in(plan) { @are_paired_in(plan) }
 
   at = @find(actual.id)
   corrected = paired(plan, actual)
   proof plan.has_one_price(actual.service, actual.quantity)
-  @turnover = grown(@turnover, corrected.price, overdraft)
+  @turnover = grown(@turnover, corrected.price, limit)
   edit record = @records[at]
   division = corrected.division.after(record.division)
   proof division.is_still_for(plan, actual, corrected.division)
@@ -295,11 +295,11 @@ pub fn Costs.correct_actual(edit self, plan: Plan, actual: Actual, overdraft: Am
   }
 }
 
-pub fn Costs.add_bill(edit self, bill: Bill, overdraft: Amount = 0) fails Problem {
+pub fn Costs.add_bill(edit self, bill: Bill, limit: Amount = largest_amount) fails Problem {
   claim if fails { identical(self, old self) }
   claim if succeeds { @bills.values() == (old @bills).values() + [bill] }
   claim if (old @bills).has(bill.identity()) { fails }
-  claim succeeds == (old self).can_take(bill, overdraft)
+  claim succeeds == (old self).can_take(bill, limit)
 
   // Each charge goes to the service that it names, and to no other.
   claim @records.size == (old @records).size
@@ -324,7 +324,7 @@ pub fn Costs.add_bill(edit self, bill: Bill, overdraft: Amount = 0) fails Proble
     invariant turnover.units
       == @turnover.units + bill.charges[..done].sum(each => each.amount.units.abs())
     invariant @has_services_for(bill.charges[..done])
-    invariant done == 0 or turnover.units <= Int.max_value() - overdraft.units
+    invariant done == 0 or turnover.units <= limit.units
     invariant every at, record in @records {
       (amounts.get(at) else 0) == charged_for(record.actual.id, bill.charges[..done])
     }
@@ -333,7 +333,7 @@ pub fn Costs.add_bill(edit self, bill: Bill, overdraft: Amount = 0) fails Proble
       amounts.has(at) == bill.charges[..done].any(each => is_same(each.id, record.actual.id))
     }
 
-    turnover = grown(turnover, charge.amount, overdraft)
+    turnover = grown(turnover, charge.amount, limit)
     amounts.get_or_insert(@find(charge.id), 0) += charge.amount
   }
 
@@ -341,7 +341,7 @@ pub fn Costs.add_bill(edit self, bill: Bill, overdraft: Amount = 0) fails Proble
   by_service = amounts.entry_list()
   for entry in by_service { @records[entry.key].check_charge(entry.value, bill) }
 
-  prove @can_take(bill, overdraft)
+  prove @can_take(bill, limit)
   add_vouchers(edit @records, bill, by_service)
   prove every entry in by_service {
     @records[entry.key].knows_its_vendor() and @records[entry.key].is_owed_to_one_vendor()
@@ -441,10 +441,9 @@ fn paired(plan: Plan, actual: Actual) -> Record fails Problem {
   Record { actual, item, cause, price, division }
 }
 
-// Leaves room for the call's largest overdraft, since that party owes it as well as its charge.
-fn grown(turnover: Amount, amount: Money, overdraft: Amount) -> Amount fails Problem {
+fn grown(turnover: Amount, amount: Money, limit: Amount) -> Amount fails Problem {
   sum = if amount < 0 { turnover.checked_sub(amount) } else { turnover.checked_add(amount) }
   total = sum else fail Problem.too_large
-  if total.checked_add(overdraft) is none { fail Problem.too_large }
+  if total > limit { fail Problem.too_large }
   total
 }

@@ -104,14 +104,14 @@ fn Ledger.add_transfer(edit self, receipt: Receipt) fails Problem {
   @receipts.push(receipt)
 }
 
-// No charge can be more than the call's turnover, so the party's balance fits if that less its
+// The party can't be charged more than `largest_charge`, so its balance fits if that less its
 // payments does.
-pub fn Ledger.reverse(edit self, reversal: Reversal, turnover: Amount) fails Problem {
+pub fn Ledger.reverse(edit self, reversal: Reversal, largest_charge: Amount) fails Problem {
   reference = key(reversal.reference)
   original = @standing.get(reference)
     else fail Problem.nothing_to_reverse(reversal.party, reversal.reference)
   paid = @paid.checked_sub(original.amount) else fail Problem.too_large
-  if turnover.checked_sub(paid) is none { fail Problem.too_large }
+  if largest_charge.checked_sub(paid) is none { fail Problem.too_large }
   @paid = paid
   @receipts.push(Receipt { ..original, amount: -original.amount, is_reversal: true })
   _ = @standing.swap_remove(reference)

@@ -3,6 +3,8 @@
 pub type Money = Decimal(2)
 pub type Amount = Money where it >= 0
 
+pub const largest_amount: Amount = Money.units(Int.max_value())
+
 // Each party's weight in a cost, in the order of the parties. [1, 1, 0] halves it between the first
 // two.
 pub type Weights = List<Int> where it.all(weight => weight >= 0) and it.any(weight => weight > 0)

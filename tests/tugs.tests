@@ -2,17 +2,17 @@
 // Hirer, whose tolerance is 10%.
 
 import portcall {
-  Actual, Agreement, Bill, Charge, Consent, Item, Money, Name, Party, Payment, PortCall, Positive,
-  Receipt, Reversal, Tariff, Terms, Tolerance,
+  Actual, Agreement, Bill, Charge, CommissionPercent, Consent, Item, Money, Name, Party, Payment,
+  PortCall, Positive, Receipt, Reversal, Tariff, Terms, Tolerance,
 }
 
-fn new_call() -> PortCall {
+fn new_call(commission: CommissionPercent = 0) -> PortCall {
   PortCall.new(Terms {
     tariffs: Map.of_pairs([("towage", Tariff { rate: 600 })]),
     estimate: [Item { service: "towage", quantity: 2 }],
     agreement: Agreement {
       owner: Party { name: "Owner", tolerance: Tolerance { at_least: 250 } },
-      hirers: [Party { name: "Hirer", tolerance: Tolerance { percent: 10 } }],
+      hirers: [Party { name: "Hirer", tolerance: Tolerance { percent: 10 }, commission }],
       headings: Map.of_pairs([("towage", Map.of_pairs([("Hirer", 1)]))]),
       causes: Map.of_pairs([("engine trouble", Map.of_pairs([("Owner", 1)]))]),
     },
@@ -196,8 +196,8 @@ test "a reference that's entered again is reversed for its latest amount" {
 const most: Positive = Money.units(Int.max_value())
 
 // The hirer has paid the largest amount as TT-1, and has had it back as R-1.
-fn call_with_largest_refund() -> PortCall {
-  var call = new_call()
+fn call_with_largest_refund(commission: CommissionPercent = 0) -> PortCall {
+  var call = new_call(commission)
   call.receive(transfer("TT-1", most))
   call.refund(transfer("R-1", most))
   call
@@ -228,6 +228,28 @@ test "after a reversal, a cost is refused if a balance wouldn't fit" {
   expect call.draft()[hirer].balance == 1200
 }
 
+test "a cost is refused if it wouldn't fit with its commission" {
+  var call = new_call(commission: 100)
+  half: Positive = Money.units(Int.max_value() / 2)
+  expect call.add_actual(Actual { ..tugs(), price: half + 0.01 }) fails :too_large
+  call.add_actual(Actual { ..tugs(), price: half })
+  expect call.add_bill(bill("19", 0.01)) fails :too_large
+  account = call.issue()[hirer]
+  expect account.commission == half and account.charged + account.unapproved == most - 0.01
+}
+
+test "a reversal leaves room for the commission, and so does a cost after it" {
+  var call = call_with_largest_refund(commission: 2.5)
+  call.receive(transfer("TT-2", 1229.99))
+  call.add_actual(tugs())
+  expect call.reverse(reversal("TT-1")) fails :too_large
+  call.receive(transfer("TT-3", 0.21))
+  call.reverse(reversal("TT-1"))
+  expect call.add_actual(Actual { ..tugs(), id: "more", price: 0.20 }) fails :too_large
+  call.add_actual(Actual { ..tugs(), id: "more", price: 0.19 })
+  expect call.draft()[hirer].balance == most - 0.01
+}
+
 table Sum | cents: Int {
   cent    | 1
   half    | 1 << 62
@@ -249,7 +271,7 @@ fn Sum.amount(self) -> Positive { Money.units(@cents) }
 test "whatever is accepted of the largest amounts, the accounts can be drawn up" (
   entries: List<Entry>,
 ) {
-  var call = new_call()
+  var call = new_call(commission: each(0, 0.01, 100))
   call.add_consent(Consent { party: "Hirer", reference: "e-mail", amount: most })
   for at, entry in entries {
     match entry {
@@ -269,6 +291,6 @@ test "whatever is accepted of the largest amounts, the accounts can be drawn up"
     } catch _ {}
 
     account = call.draft()[hirer]
-    expect account.balance + account.paid == account.cost
+    expect account.balance + account.paid == account.cost + (account.commission else 0)
   }
 }
