@@ -65,12 +65,16 @@ type SomeMeasure = Measure where it.thousandths() > 0
 
 data Leeway { hundredths_of_a_percent: Cents, floor: Cents }
 
+// In hundredths of a percent.
+type Commission = Int where 0 <= it <= 10_000
+
 data World {
   headings: [Split; 3],
   causes: [Split; 3],
   scales: [Scale; 3],
   estimate: [Planned; 3],
   leeways: [Leeway; 3],
+  commissions: [Commission?; 3],
   spellings: [Spelling; 3],  // of the names in the estimate, of clauses and tariffs, and in shares
 }
 
@@ -390,8 +394,16 @@ fn World.tolerance(self, party: Int) -> Int {
   max(@estimated(party) * leeway.hundredths_of_a_percent / 10_000, leeway.floor)
 }
 
+fn World.rate(self, party: Int) -> Commission { @commissions[party] else 0 }
+
+fn Model.commission(self, party: Int) -> Int {
+  exact = @cost(party) * @world.rate(party)
+  exact / 10_000 + if exact % 10_000 >= 5000 { 1 } else { 0 }
+}
+
 fn Model.charged(self, party: Int) -> Int {
-  min(@cost(party), @world.estimated(party) + @world.tolerance(party) + @consented[party])
+  accepted = @world.estimated(party) + @world.tolerance(party) + @consented[party]
+  min(@cost(party) + @commission(party), accepted)
 }
 
 fn Model.transfers_of(self, party: Int) -> List<Transfer> {
@@ -472,7 +484,11 @@ fn World.shares(self, split: Split) -> Shares {
 fn World.party(self, who: Who) -> Party {
   leeway = @leeways[Int(who)]
   percent = Hundredths.units(leeway.hundredths_of_a_percent)
-  Party { name: who.name, tolerance: Tolerance { percent, at_least: Money.units(leeway.floor) } }
+  Party {
+    name: who.name,
+    tolerance: Tolerance { percent, at_least: Money.units(leeway.floor) },
+    commission: Hundredths.units(@rate(Int(who))),
+  }
 }
 
 fn Scale.tariff(self) -> Tariff {
@@ -634,6 +650,7 @@ fn shown(line: Line) -> ShownLine {
 
 fn Model.check(self, party: Int, account: Account) {
   cost = @cost(party)
+  commission = @commission(party)
   charged = @charged(party)
   expect account.party == Who.all[party].name and (account.role == :owner) == (party == 0)
   expect account.supplement == @issues
@@ -642,8 +659,15 @@ fn Model.check(self, party: Int, account: Account) {
   expect account.tolerance.units == @world.tolerance(party)
   expect account.consented.units == @consented[party]
   expect account.cost.units == cost
+  if @world.rate(party) == 0 {
+    expect account.commission is none and account.commission_percent is none
+  } else {
+    expect account.commission?.units == commission
+    expect account.commission_percent?.units == @world.rate(party)
+  }
+
   expect account.charged.units == charged
-  expect account.unapproved.units == cost - charged
+  expect account.unapproved.units == cost + commission - charged
   expect account.newly_charged.units == charged - @last_charged[party]
   expect account.receipts.map(
     each => (untyped(each.reference), each.amount.units, each.is_reversal)
@@ -742,13 +766,22 @@ test "I'm never told that an item which the ship had was not used, unless it was
   }
 }
 
-// A call that has had these moves. The model only chooses them.
-fn call_after(world: World, jobs: [Job; 4], moves: Moves) -> PortCall {
-  var call = PortCall.new(world.terms()), model = Model { world }, history = List<Sent>()
+// What's sent for these jobs and moves, and how it's spelled. The model only chooses it.
+fn sent_for(world: World, jobs: [Job; 4], moves: Moves) -> List<(Sent, Spelling)> {
+  var model = Model { world }, history = List<Sent>(), spelled = List<(Sent, Spelling)>()
   for (move, spelling) in jobs.map(job => (Move.act(:enter(job)), Spelling.plain)) + moves {
     sent = model.next(move, history) else continue
     history.push(sent)
     _ = model.apply(sent)
+    spelled.push((sent, spelling))
+  }
+
+  spelled
+}
+
+fn call_after(world: World, jobs: [Job; 4], moves: Moves) -> PortCall {
+  var call = PortCall.new(world.terms())
+  for (sent, spelling) in sent_for(world, jobs, moves) {
     perform(edit call, sent, spelling) catch _ {}
   }
 
@@ -850,4 +883,45 @@ test "the order in which I list the parts changes nothing" (
   }
 
   expect call.draft() == call_with(world, jobs).draft()
+}
+
+test "the same costs give me the same commission, however many bills and accounts it took" (
+  world: World,
+  jobs: [Job; 4],
+  totals: [[Total; 3]; 4],
+) {
+  var gradual = call_with(world, jobs), direct = call_with(world, jobs)
+  var issued = gradual.issue()
+  for at, id in Id.all {
+    for bill in bills_reaching(id, totals[at]) {
+      gradual.add_bill(Bill { ..bill, vendor: id.name })
+      issued.append(gradual.issue())
+    }
+
+    direct.add_bill(Bill { ..bills_reaching(id, totals[at].last_items(1))[0], vendor: id.name })
+  }
+
+  for account in direct.issue() {
+    mine = issued.filter(each => each.party == account.party)
+    expect mine.last() is some(last) and last.commission == account.commission
+    expect mine.sum(each => each.newly_charged) == account.charged
+  }
+}
+
+test "another party's commission changes nothing on my account" (
+  world: World,
+  jobs: [Job; 4],
+  moves: Moves,
+  other: Who,
+) {
+  var without = world
+  without.commissions[Int(other)] = none
+  var call = PortCall.new(world.terms()), twin = PortCall.new(without.terms())
+  for (sent, spelling) in sent_for(world, jobs, moves) {
+    // Both calls get the same entries, so neither has a refund that the commission rules out.
+    perform(edit call, sent, spelling) catch _ { continue }
+    perform(edit twin, sent, spelling)
+    expect call.draft().filter(account => account.party != other.name)
+      == twin.draft().filter(account => account.party != other.name)
+  }
 }
