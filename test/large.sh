@@ -3,7 +3,7 @@
 set -e
 python3 - "$PROGRAM" <<'END'
 import json, subprocess, sys
-from decimal import Decimal
+from decimal import ROUND_HALF_UP, Decimal
 
 count = 20_000
 names = ["Owner"] + [f"Hirer {n}" for n in range(6)]
@@ -49,6 +49,20 @@ assert sum(account["charged"] + account["unapproved"] for account in accounts) =
 assert sum(account["paid"] for account in accounts) == 90 * count + 9 * 10**6 * len(names)
 assert all(account["charged"] <= account["estimated"] * Decimal("1.1") for account in accounts)
 assert run("--all").count("Total charged") == 5 * len(names)
+
+# The same call, with a commission for each hirer.
+rates = [1, 2.5, 3.33, 10, 99.99, 100]
+hirers = [{**party, "commission": rate} for party, rate in zip(parties[1:], rates)]
+agreed = {**terms, "agreement": {**terms["agreement"], "hirers": hirers}}
+journal = json.dumps({"call": "Large", "currency": "USD", "terms": agreed, "entries": entries})
+
+commissioned = json.loads(run("--json"), parse_float=Decimal)[0]["accounts"]
+assert len(commissioned) == len(names) and commissioned[0] == accounts[0]
+for account, without, rate in zip(commissioned[1:], accounts[1:], rates):
+    commission = (without["cost"] * Decimal(str(rate)) / 100).quantize(Decimal("0.01"), ROUND_HALF_UP)
+    assert account["commission"] == commission and account["lines"] == without["lines"]
+    assert account["charged"] + account["unapproved"] == without["cost"] + commission
+    assert account["charged"] <= without["estimated"] + without["tolerance"]
 
 # Each service has two parts, out of as many causes as there are services, and one more service has
 # a part for every cause. After an account, corrections remove half of the parts.
