@@ -154,3 +154,27 @@ pub proof fn only_agreed_costs_are_shared(call: PortCall) {
     }
   }
 }
+
+// My commission is within half a cent of the agreed percentage of my costs, so rounding never
+// builds up.
+pub proof fn a_commission_is_the_agreed_one(call: PortCall) {
+  claim every at, account in call.draft() {
+    exact = account.cost.units * call.terms().agreement.party(at).commission.units
+    -5000 < (account.commission else 0).units * 10_000 - exact <= 5000
+  }
+}
+
+// On the same terms for me, the same costs give me the same commission, and with the same estimate
+// and consents, the same charge. The two calls may differ in all else, such as their bills, their
+// earlier accounts and the other parties' commissions.
+pub proof fn the_same_costs_give_the_same_commission(one: PortCall, other: PortCall, at: Size) {
+  require one.terms().agreement.party(at) == other.terms().agreement.party(at)
+  claim if one.draft().get(at) is some(a)
+      and other.draft().get(at) is some(b)
+      and a.cost == b.cost {
+    a.commission == b.commission
+      and if a.estimated == b.estimated and a.consented == b.consented {
+        a.charged == b.charged and a.unapproved == b.unapproved
+      }
+  }
+}

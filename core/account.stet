@@ -1,7 +1,7 @@
 // One party's account: its shares of the costs and its commission, set against its own payments.
 
 import ./allocation { Cost, Portion, are_in_order, has_source }
-import ./commission { commission_on, with_commission }
+import ./commission { commission_cents, commission_on, with_commission }
 import ./ledger { Ledger, Receipt }
 import ./money { Amount, Money, excess }
 import ./name { Name }
@@ -153,18 +153,27 @@ spec fn Line.shows(self, party: Int, portion: Portion, before: Portion?) -> Bool
     and (before?.shares.get(party) else 0) == @share_before
 }
 
-// The party is charged its cost up to what it has accepted, the rest is held, and only its own
-// payments count toward the balance.
+// The party is charged its cost and its commission up to what it has accepted, the rest is held,
+// and only its own payments count toward the balance.
 pub spec fn is_right_for(account: Account, member: Member, ledger: Ledger) -> Bool {
+  total = account.cost + (account.commission else 0)
   account.party == member.name
     and account.role == member.role
     and account.estimated == member.estimated
     and account.tolerance == member.tolerance
+    and account.has_commission_at(member.commission_percent)
     and account.consented == ledger.consented
     and account.paid == ledger.paid
     and account.receipts == ledger.receipts
-    and account.charged == min(account.cost, member.estimated + member.tolerance + ledger.consented)
-    and account.charged + account.unapproved == account.cost
+    and account.charged == min(total, member.estimated + member.tolerance + ledger.consented)
+    and account.charged + account.unapproved == total
     and account.newly_charged == account.charged - ledger.charged
     and account.balance == account.charged - ledger.receipts.sum(receipt => receipt.amount)
+}
+
+spec fn Account.has_commission_at(self, percent: CommissionPercent) -> Bool {
+  if percent == 0 { return @commission is none and @commission_percent is none }
+  @commission_percent == percent
+    and @commission is some(amount)
+    and amount.units == commission_cents(@cost, percent)
 }

@@ -4,12 +4,12 @@ import ./account {
   Account, Issued, account_of, are_lines_for, borne_by, charge_for, grew_from, is_right_for,
 }
 import ./allocation { Portion, allocate, are_in_order }
-import ./commission { largest_cost_within, with_commission }
+import ./commission { cents_with_commission, largest_cost_within, with_commission }
 import ./costs { Actual, Bill, Costs }
 import ./ledger { Consent, Ledger, Payment, Reversal }
 import ./money { Amount, Money, largest_amount }
 import ./name { Key, Name, key, known_key }
-import ./plan { Plan }
+import ./plan { Member, Plan }
 import ./problem { Problem }
 import ./terms { Terms }
 
@@ -27,8 +27,10 @@ pub type PortCall {
   claim every portion in @issued.portions { portion.source.is_in(@plan, @costs.records) }
   claim are_references_of(@ledgers, @payment_references)
 
-  // A party's balance would fit even if it bore every cost.
-  claim every ledger in @ledgers { fits(@costs.turnover, -ledger.paid) }
+  // A party's account would fit even if it bore every cost.
+  claim every party, ledger in @ledgers {
+    can_owe(@costs.turnover, @plan.members[party], ledger.paid)
+  }
 
   claim every pub method {
     if fails { identical(self, old self) }
@@ -140,8 +142,18 @@ pub fn PortCall.add_bill(edit self, bill: Bill) fails Problem {
 // The largest turnover at which each party's account would fit even if it bore every cost. It would
 // owe its commission too, and whatever a reversal has left its payments below 0.
 fn PortCall.turnover_limit(self) -> Amount {
+  claim every turnover: Amount {
+    (turnover <= result)
+      == every party, ledger in @ledgers { can_owe(turnover, @plan.members[party], ledger.paid) }
+  }
+
   var limit = largest_amount
   for party, ledger in @ledgers {
+    invariant every turnover: Amount {
+      (turnover <= limit)
+        == every done in 0..party { can_owe(turnover, @plan.members[done], @ledgers[done].paid) }
+    }
+
     room = largest_amount + min(ledger.paid, 0)
     limit = min(limit, largest_cost_within(room, @plan.members[party].commission_percent))
   }
@@ -203,9 +215,12 @@ pub fn PortCall.refund(edit self, payment: Payment) fails Problem {
 fn PortCall.draft_charge(self, party: Size) -> Amount {
   require party < @ledgers.size
   spec member = @plan.members[party]
-  claim result == min(
-    borne_by(party, allocate(@plan, @costs.records)),
-    member.estimated + member.tolerance + @ledgers[party].consented,
+  claim result.units == min(
+    cents_with_commission(
+      borne_by(party, allocate(@plan, @costs.records)),
+      member.commission_percent,
+    ),
+    (member.estimated + member.tolerance + @ledgers[party].consented).units,
   )
 
   cost = allocate(@plan, @costs.records).sum(portion => portion.shares[party])
@@ -219,7 +234,7 @@ pub fn PortCall.reverse(edit self, reversal: Reversal) fails Problem {
     @plan.is_called(party, reversal.party)
       and ledger.transfer(reversal.reference) is some(original)
       and fits(ledger.paid, -original.amount)
-      and (old @costs).turnover.units - ledger.paid.units + original.amount.units <= Int.max_value()
+      and can_owe((old @costs).turnover, @plan.members[party], ledger.paid - original.amount)
   }
 
   claim if succeeds {
@@ -277,6 +292,12 @@ spec fn PortCall.has_transfer(self, reference: Name) -> Bool {
 }
 
 spec fn fits(total: Money, more: Money) -> Bool { total.units + more.units <= Int.max_value() }
+
+// This cost and the party's commission on it fit in Money, before and after what it has paid.
+spec fn can_owe(cost: Money, member: Member, paid: Money) -> Bool {
+  total = cents_with_commission(cost, member.commission_percent)
+  total <= Int.max_value() and total - paid.units <= Int.max_value()
+}
 
 // The terms that the call was made with.
 pub spec fn PortCall.terms(self) -> Terms { @plan.terms }

@@ -3,8 +3,19 @@
 import ./money { Amount, Money }
 import ./terms { CommissionPercent }
 
+// A percent has two places, so the whole cost is 10,000 of its units. Half a cent goes up.
+pub spec fn commission_cents(cost: Money, percent: CommissionPercent) -> Int {
+  (cost.units * percent.units + 5000) / 10_000
+}
+
+pub spec fn cents_with_commission(cost: Money, percent: CommissionPercent) -> Int {
+  cost.units + commission_cents(cost, percent)
+}
+
 // Give it a party's whole cost, so that the commission is rounded only once.
 pub fn commission_on(cost: Amount, percent: CommissionPercent) -> Amount {
+  claim result.units == commission_cents(cost, percent)
+
   cost.mul_div(percent.units, 10_000, :half_up) else never
 }
 
@@ -14,6 +25,10 @@ pub fn with_commission(cost: Amount, percent: CommissionPercent) -> Amount {
 
 // The largest cost that, with its commission, comes to no more than this total.
 pub fn largest_cost_within(total: Amount, percent: CommissionPercent) -> Amount {
+  claim every cost: Amount {
+    (cost <= result) == (cents_with_commission(cost, percent) <= total.units)
+  }
+
   if percent == 0 { return total }  // This saves a slow division for each party and entry.
 
   // Before it's rounded, the sum may be just under half a cent more than the total.

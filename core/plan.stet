@@ -82,12 +82,14 @@ pub spec fn are_members_of(terms: Terms, items: [PlannedItem], members: [Member]
     and every at, member in members { is_member_for(terms.agreement.party(at), at, items, member) }
 }
 
-// A party's estimate is its share of each item, and its tolerance is the agreed one for that.
+// A party's estimate is its share of each item, its tolerance is the agreed one for that, and its
+// commission has the agreed rate.
 pub spec fn is_member_for(party: Party, at: Int, items: [PlannedItem], member: Member) -> Bool {
   member.name == party.name
     and (member.role == :owner) == (at == 0)
     and member.estimated == items.sum(item => share_of(item.price, item.weights, at))
     and member.tolerance.units == party.tolerance.cents_for(member.estimated)
+    and member.commission_percent == party.commission
 }
 
 spec fn are_tariffs_of(agreed: Map<Name, Tariff>, tariffs: Map<Key, Tariff>) -> Bool {
