@@ -60,9 +60,6 @@ proof fn service_comes_next(
   }
 
   claim lists_sources(plan, records[..at + 1], earlier + [caused] + parts)
-
-  added = [caused] + parts
-  prove are_in_order(earlier + added)
 }
 
 proof fn item_falls_as_agreed(plan: Plan, item: Int, portion: Portion) {

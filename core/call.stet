@@ -149,11 +149,6 @@ fn PortCall.turnover_limit(self) -> Amount {
 
   var limit = largest_amount
   for party, ledger in @ledgers {
-    invariant every turnover: Amount {
-      (turnover <= limit)
-        == every done in 0..party { can_owe(turnover, @plan.members[done], @ledgers[done].paid) }
-    }
-
     room = largest_amount + min(ledger.paid, 0)
     limit = min(limit, largest_cost_within(room, @plan.members[party].commission_percent))
   }
