@@ -27,7 +27,7 @@ An entry that's refused fails with a `Problem`. `is_same_name` compares two name
 - If it names a `cause`, the heading bears at most the estimate for the planned quantity that it used, and the cause bears the rest.
 - If it has `parts`, each part's cause bears that part, and the rest counts as a service with no cause.
 - A service that isn't in the estimate needs a cause, which bears all of it, or has to be wholly in parts.
-- A party is charged up to its share of the estimate, plus its tolerance, plus its consents. Anything more is shown as unapproved, and is left out of its balance.
+- A party is charged its costs and any commission, up to its share of the estimate, plus its tolerance, plus its consents. Anything more is shown as unapproved, and is left out of its balance.
 
 ## `cause` or `parts`
 Use `cause` when one cause should bear whatever the estimate doesn't cover, be it a higher quantity or a higher price. It bears nothing if the service stays within the estimate. With the 48 hours that demo/colombo.json plans, late cargo bears 1,500.00 of this 6,300.00, and all of any increase on the bill:
@@ -47,6 +47,24 @@ In the library that's `parts: [Part { cause: "late cargo", quantity: 6 }, …]`.
 - Each part has its own line, such as "6 of 58: late cargo", in the agreement's order of causes. In JSON its cost has `"departure": "part"`, `cause`, `quantity` and `whole_quantity`. Other costs leave the last two out.
 - A correction replaces all of the parts. One that it removes is credited once, as "0 of 58: late cargo".
 
+## Commission
+The agreement may give the owner or any hirer a `commission`, which is a percentage from 0 to 100 with at most two decimal places:
+
+    {"name": "Baltic Charter", "tolerance": {"percent": 10}, "commission": 2.5}
+
+In the library that's `Party { name, tolerance, commission: 2.5 }`. A journal with any other value is refused, and the field's type, `CommissionPercent`, can't hold one.
+
+The commission is that percentage of the party's share of all costs, billed or not. It's rounded once, on that total, with half a cent going up. Every account shows it for the whole call so far, and a supplementary one charges or credits the difference.
+
+    Your share of all costs              6,301.01
+    Commission, 2.5%                       157.53
+    Unapproved, held until you consent       0.00
+    Total charged                        6,458.54
+
+- It has no line among the costs, and doesn't change the party's estimate, tolerance or share of all costs.
+- It counts against the tolerance, as the costs do. If a party's estimate and tolerance come to 3,960.00, its costs are 3,900.00 and its commission is 78.00, then 18.00 is held until it consents.
+- In JSON the account has `commission`, which is the amount, and `commission_percent`. A party with no commission, or one of 0, has neither the row nor those fields, and in the library both are `none`.
+
 ## Vendors
 A service's vendor is the one on its latest ordinary bill. A note from any other vendor is refused, whole. Capitals and extra spaces don't matter, but other spellings are other vendors: "Harbour Tugs Ltd" isn't "Harbour Tugs".
 
@@ -58,7 +76,7 @@ Enter a second vendor's charge as a service of its own. These entries add one to
     {"type": "bill", "vendor": "Lanka Mooring", "number": "5", "charges": [{"id": "tug-lines", "amount": 80}]}
 
 ## Refunds and reversals
-Enter a refund before you send it, since it may be refused. It's at most what the party has paid, less the greater of its total charge on its last account and the total that a draft would charge it now. So unbilled services and new consents count, and nothing is kept back for an unapproved amount. The refusal gives the most that can be refunded, which is never less than 0.
+Enter a refund before you send it, since it may be refused. It's at most what the party has paid, less the greater of its total charge on its last account and the total that a draft would charge it now. So unbilled services, commission and new consents count, and nothing is kept back for an unapproved amount. The refusal gives the most that can be refunded, which is never less than 0.
 
     {"type": "reversal", "party": "Owner", "reference": "TT-1"}
 
@@ -89,7 +107,7 @@ Services and bills:
 - No two bills or notes have the same vendor and number. A new one is accepted just if its services are known, it takes none below zero, it isn't too large, and it's either a note from their vendor or an ordinary bill for services whose bills so far come to 0.
 
 Dividing:
-- What the parties are charged, plus what's held from them, is exactly the total of the bills and of the prices of services not yet billed.
+- What the parties are charged, plus what's held from them, less their commissions, is exactly the total of the bills and of the prices of services not yet billed.
 - A cost is split between its heading and its cause as "Who pays" says, for fractional quantities too. Services with a cause put no more on a heading than the estimate for what the others left unused.
 - A service's rest and parts add up to its cost, to the cent. The rest takes what "`cause` or `parts`" says, and each part is less than a cent from its exact proportion of what's left. A removed part costs 0.
 - While a service with no `price` of its own costs its tariff, its rest costs the tariff's price for the rest alone.
@@ -99,7 +117,9 @@ Dividing:
 
 Accounts:
 - A party's balance is its charge less its own payments. A payment changes no charge, and no other party's balance. After a refund, the party's own money covers both its last account and what a draft would charge it.
-- A party is charged its cost up to its estimate, tolerance and consents, and the rest is held. A consent releases what's held from its giver, up to its amount. It moves no cost, and changes no other party's charge.
+- A party's commission is the agreed percentage of its share of all costs, with half a cent going up. So the same costs give the same commission, whatever bills and accounts came before. An account has a commission just if that percentage is above 0.
+- A party's commission, its charge and what's held from it follow from its own terms, estimate, share of all costs and consents, whatever the other parties' commissions are.
+- A party is charged its cost and its commission up to its estimate, tolerance and consents, and the rest is held. A consent releases what's held from its giver, up to its amount. It moves no cost, and changes no other party's charge.
 - A payment's or a refund's reference is accepted once in a call until it's reversed, and a consent's once for each party. Otherwise they're refused only for an unknown party, a total that's too large, or a refund beyond the limit in "Refunds and reversals".
 - A reversal is accepted just if that party has that payment or refund standing, and no total would be too large. It adds a receipt for the opposite amount and frees the reference. It changes no cost, no charge and no other party's balance.
 - However often a reference is reversed and entered again, it counts for one party at most, and for the amount of one of that party's payments or refunds.
@@ -115,9 +135,10 @@ The proofs stop at the `Account` that the library returns.
 - Which spellings count as the same name. The proofs show only that the library uses one rule throughout.
 - Which party or part gets an odd cent.
 - That the order of the parts changes nothing else on an account.
+- That one party's commission changes nothing else on another's account.
 - The order of an account's lines, a line's outcome and list of bills, the title of a cost that a cause bears, and the number of a supplement.
 - Reading the journal, choosing a party's accounts, and printing.
 
-tests/model.tests compares every field of each account with a plain model, after each step of a generated call. The calls have occasions, headings, stepped tariffs, fractional quantities, valid and faulty parts, two vendors, bills with several charges, credit and debit notes, services that are billed again, reversals, entries that come again, and names in capitals, with spaces around them or with invisible marks. Without the model, it also checks that a bill which changes a share is named on that line, that "not used" is true, that a party can be refunded exactly its spare money, that a reference counts once, and the three rules for parts in NOTES.md. tests/tugs.tests has worked cases of refunds, notes and reversals, and tests/parts.tests of parts. test/large.sh runs 20,000 services, bills and reversals through the built command, and then 60,000 parts and their corrections.
+tests/model.tests compares every field of each account with a plain model, after each step of a generated call. The calls have occasions, headings, stepped tariffs, fractional quantities, valid and faulty parts, commissions, two vendors, bills with several charges, credit and debit notes, services that are billed again, reversals, entries that come again, and names in capitals, with spaces around them or with invisible marks. Without the model, it also checks that a bill which changes a share is named on that line, that "not used" is true, that a party can be refunded exactly its spare money, that a reference counts once, and the rules for parts and for commission in NOTES.md. tests/tugs.tests has worked cases of refunds, notes and reversals, tests/parts.tests of parts, and tests/commission.tests of commission. test/large.sh runs 20,000 services, bills and reversals through the built command, with and without commissions, and then 60,000 parts and their corrections.
 
 Indexes and sums are checked at run time, and aren't proved free of panics. An entry is refused if it would make a total too large for 64 bits of cents.
