@@ -300,6 +300,7 @@ pub fn Costs.add_bill(edit self, bill: Bill, limit: Amount = largest_amount) fai
   claim if succeeds { @bills.values() == (old @bills).values() + [bill] }
   claim if (old @bills).has(bill.identity()) { fails }
   claim succeeds == (old self).can_take(bill, limit)
+  claim if succeeds { @turnover <= limit }
 
   // Each charge goes to the service that it names, and to no other.
   claim @records.size == (old @records).size
