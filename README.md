@@ -30,7 +30,7 @@ An entry that's refused fails with a `Problem`. `is_same_name` compares two name
 - A party is charged its costs and any commission, up to its share of the estimate, plus its tolerance, plus its consents. Anything more is shown as unapproved, and is left out of its balance.
 
 ## `cause` or `parts`
-Use `cause` when one cause should bear whatever the estimate doesn't cover, be it a higher quantity or a higher price. It bears nothing if the service stays within the estimate. With the 48 hours that demo/colombo.json plans, late cargo bears 1,500.00 of this 6,300.00, and all of any increase on the bill:
+Use `cause` when one cause should bear whatever the estimate doesn't cover, be it a higher quantity or a higher price. It bears nothing if the service stays within what's left of the planned quantity and costs no more per unit than was estimated. So a short service that's charged a tariff's minimum can put something on its cause. With the 48 hours that demo/colombo.json plans, late cargo bears 1,500.00 of this 6,300.00, and all of any increase on the bill:
 
     {"type": "actual", "id": "berth", "service": "berth", "quantity": 58, "cause": "late cargo"}
 
@@ -88,46 +88,64 @@ A reversal takes back that party's whole payment or refund with that reference, 
     tmp/portcall demo/colombo.json --all --party "Kandy Tea"
     tmp/portcall demo/colombo.json --json
 
-It reads a journal, which has the terms and then the entries in order, and prints the latest accounts. demo/colombo.json shows the form. The accounts are marked as drafts unless the last entry is an `issue`. Once you've sent accounts, only add to the end of the journal, since earlier accounts are worked out again from it on every run.
+It reads a journal, which has the terms and then the entries in order, and prints the latest accounts. demo/colombo.json shows the form. The accounts are marked as drafts unless the last entry is an `issue`. Once you've sent accounts, only add to the end of the journal, since earlier accounts are worked out again from it on every run. That goes for the terms too: a commission that's added later counts as if the earlier accounts had charged it.
 
 It exits with 1 for a mistake in the journal, with 2 for a wrong option or a file that can't be read, and with 3 if output was lost.
 
 ## What's proved
-These hold for every entry that's accepted and every account that's returned. NOTES.md says when two names, ids or references are the same.
+These hold for every call in the library. The proofs stop at the `Account` that it returns, so they don't cover the command. NOTES.md says when two names, ids or references are the same.
+
+Where a rule says that an entry is accepted, it may still be refused if it would make a total too large for 64 bits of cents. The running total behind that is only tested. Indexes and sums are checked at run time, and aren't proved free of panics.
 
 The terms:
-- Each item's price is its quoted one, or else what its tariff's steps and minimum give. Its weights are those of its own `heading`, or if it has none, of the heading with its service's name. Each cause has its agreed weights.
+- Each item's price is its quoted one, or else what its tariff's steps and minimum give.
+- An item has the weights of its own `heading`, or if it has none, of the heading with its service's name. Each cause has its agreed weights.
 - A party's estimate is the sum of its shares of the items, and its tolerance is the agreed one for that estimate. No entry changes them.
 
-Services and bills:
-- A service is paired with the item that has its service and occasion, and has the cause or the parts that it names and its quoted or tariff price. A correction replaces only that service, and keeps its bills.
-- A service is accepted just if its id is new, it names an agreed cause and no parts or else names none and is in the estimate or wholly in parts, any parts have agreed causes of their own and fit in its quantity, it has a quoted price, a tariff or a quantity of 0, and it isn't too large. So is a correction, for an id that's known.
-- Each charge goes to the service that it names, and to no other. Only an adjustment changes what has been billed for a service, unless that comes to 0.
-- What's been billed for a service is just what its own vendor's bills and notes come to. Any earlier vendor's come to 0.
-- No two bills or notes have the same vendor and number. A new one is accepted just if its services are known, it takes none below zero, it isn't too large, and it's either a note from their vendor or an ordinary bill for services whose bills so far come to 0.
+Services:
+- A service is paired with the item that has its service and occasion. It has the cause or the parts that it names, and its quoted or tariff price.
+- A service is accepted if all of these hold, and is refused otherwise:
+  - Its id is new, or for a correction, known.
+  - It has a quoted price, a tariff or a quantity of 0.
+  - It's in the estimate, has a `cause` or is wholly in parts.
+  - Any `cause` is an agreed one, and has no parts beside it.
+  - Any parts each have a different agreed cause, and together fit in its quantity.
+- A correction replaces only that service, and keeps its bills.
+
+Bills and notes:
+- No two have the same vendor and number.
+- A new one is accepted if all of these hold, and is refused otherwise:
+  - Its services are known, and it takes none of them below zero.
+  - If it's a note, it's from the vendor of each of them.
+  - If it's an ordinary bill, each of them is unbilled or has bills that come to 0.
+- Each charge goes to the service that it names, and to no other.
+- What's been billed for a service is what its present vendor's bills and notes come to. Any earlier vendor's come to 0.
 
 Dividing:
-- What the parties are charged, plus what's held from them, less their commissions, is exactly the total of the bills and of the prices of services not yet billed.
-- A cost is split between its heading and its cause as "Who pays" says, for fractional quantities too. Services with a cause put no more on a heading than the estimate for what the others left unused.
+- Every cent is allocated once. What the parties are charged, plus what's held from them, less their commissions, equals the bills plus the prices of services not yet billed.
+- A cost is split between its heading and its cause as "Who pays" says, for fractional quantities too. Services with a cause put no more on a heading than the estimate for the quantity that the others left unused.
 - A service's rest and parts add up to its cost, to the cent. The rest takes what "`cause` or `parts`" says, and each part is less than a cent from its exact proportion of what's left. A removed part costs 0.
 - While a service with no `price` of its own costs its tariff, its rest costs the tariff's price for the rest alone.
 - In whatever order a service's parts are listed, it's accepted or refused alike, and its cost is divided alike.
 - Each share is less than a cent from its exact proportion by the agreed weights. A party has no share of a cost unless the agreement gives it a weight in that cost's heading or cause.
-- A cost is marked as awaiting a bill just if one of its services has a price above 0 and no bill. An item's services are those with no cause that aren't wholly in parts, and those that use some of its planned quantity.
+- A cost is marked as awaiting a bill when one of its services has a price above 0 and has never been billed, and only then. NOTES.md says which services are an estimated item's.
+
+Charges:
+- A party's commission is the agreed percentage of its share of all costs, with half a cent going up. So the same share gives the same commission, whatever bills and accounts came before. An account has a commission if that percentage is above 0, and not otherwise.
+- A party is charged its share of all costs and its commission, up to the sum of its estimate, tolerance and consents. The rest is held. With the same share, estimate and consents, it's charged the same whatever the other parties' commissions are.
+- A consent releases what's held from its giver, up to its amount. It moves no cost, and changes no other party's charge.
+
+Payments, refunds and references:
+- A party's balance is its charge less its own payments. A payment changes no charge, and no other party's balance.
+- After a refund, the party's own money covers both its last account and what a draft would charge it. That leaves out anything that's held.
+- A payment's or a refund's reference is accepted once in a call, until it's reversed. A consent's is accepted once for each party. Otherwise they're refused only for an unknown party, or a refund beyond the limit in "Refunds and reversals".
+- A reversal is accepted if that party has that payment or refund and it isn't reversed yet, and is refused otherwise. It adds a receipt for the opposite amount and frees the reference. It changes no cost, no charge and no other party's balance.
+- However often a reference is reversed and entered again, it counts at most once, for one party.
 
 Accounts:
-- A party's balance is its charge less its own payments. A payment changes no charge, and no other party's balance. After a refund, the party's own money covers both its last account and what a draft would charge it.
-- A party's commission is the agreed percentage of its share of all costs, with half a cent going up. So the same costs give the same commission, whatever bills and accounts came before. An account has a commission just if that percentage is above 0.
-- A party's commission, its charge and what's held from it follow from its own terms, estimate, share of all costs and consents, whatever the other parties' commissions are.
-- A party is charged its cost and its commission up to its estimate, tolerance and consents, and the rest is held. A consent releases what's held from its giver, up to its amount. It moves no cost, and changes no other party's charge.
-- A payment's or a refund's reference is accepted once in a call until it's reversed, and a consent's once for each party. Otherwise they're refused only for an unknown party, a total that's too large, or a refund beyond the limit in "Refunds and reversals".
-- A reversal is accepted just if that party has that payment or refund standing, and no total would be too large. It adds a receipt for the opposite amount and frees the reference. It changes no cost, no charge and no other party's balance.
-- However often a reference is reversed and entered again, it counts for one party at most, and for the amount of one of that party's payments or refunds.
-- An account lists the new or changed costs that the party shares or used to share, and no others, each with the party's own share.
-- A supplementary account newly charges just the difference from the last one, and its lines add up to the change in the party's cost.
+- An account lists the new or changed costs that the party shares or shared on its last account, and no others, each with the party's own share.
+- A supplementary account newly charges only the difference from the last one. The changes on its lines add up to the change in the party's share of all costs.
 - An entry that's refused changes nothing.
-
-The proofs stop at the `Account` that the library returns.
 
 ## What's only tested
 - That valid terms are accepted and faulty ones refused, and which `Problem` a refusal gives, with the vendor or the most that can be refunded.
@@ -135,10 +153,8 @@ The proofs stop at the `Account` that the library returns.
 - Which spellings count as the same name. The proofs show only that the library uses one rule throughout.
 - Which party or part gets an odd cent.
 - That the order of the parts changes nothing else on an account.
-- That one party's commission changes nothing else on another's account.
+- That one party's commission changes nothing else on another's account, such as its estimate or its shares.
 - The order of an account's lines, a line's outcome and list of bills, the title of a cost that a cause bears, and the number of a supplement.
 - Reading the journal, choosing a party's accounts, and printing.
 
 tests/model.tests compares every field of each account with a plain model, after each step of a generated call. The calls have occasions, headings, stepped tariffs, fractional quantities, valid and faulty parts, commissions, two vendors, bills with several charges, credit and debit notes, services that are billed again, reversals, entries that come again, and names in capitals, with spaces around them or with invisible marks. Without the model, it also checks that a bill which changes a share is named on that line, that "not used" is true, that a party can be refunded exactly its spare money, that a reference counts once, and the rules for parts and for commission in NOTES.md. tests/tugs.tests has worked cases of refunds, notes and reversals, tests/parts.tests of parts, and tests/commission.tests of commission. test/large.sh runs 20,000 services, bills and reversals through the built command, with and without commissions, and then 60,000 parts and their corrections.
-
-Indexes and sums are checked at run time, and aren't proved free of panics. An entry is refused if it would make a total too large for 64 bits of cents.
