@@ -1,17 +1,11 @@
 // Worked cases of commission, on the terms of demo/colombo.json. Baltic Charter pays 2.5%, Kandy
 // Tea pays 2%, and Serendib Shipping pays none.
 
-import json { Json }
 import portcall {
   Account, Actual, Amount, Bill, Charge, CommissionPercent, Consent, Money, Name, Part, Payment,
   PortCall, Positive, Terms,
 }
-
-const demo_bytes: [u8] = embed "../demo/colombo.json"
-
-data Demo is Json { terms: Terms }
-
-fn demo_terms() -> Terms { json.decode<Demo>(demo_bytes).terms }
+import ./colombo { baltic, demo_terms, kandy, serendib }
 
 fn terms(baltic_percent: CommissionPercent = 2.5) -> Terms {
   var agreed = demo_terms()
@@ -19,11 +13,6 @@ fn terms(baltic_percent: CommissionPercent = 2.5) -> Terms {
   agreed.agreement.hirers[1].commission = 2
   agreed
 }
-
-// The positions of the accounts.
-const serendib = 0
-const baltic = 1
-const kandy = 2
 
 fn pilot(price: Amount) -> Actual { Actual { id: "pilot", service: "pilotage", price } }
 

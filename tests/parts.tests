@@ -1,26 +1,11 @@
 // Worked cases of services with parts, on the terms of demo/colombo.json. The berth is 100 an hour,
 // and 150 after the 48 that are planned.
 
-import json { Json }
 import portcall {
   Account, Actual, Bill, Charge, Consent, Money, Name, Part, PartQuantity, Payment, PortCall,
-  Quantity, Terms,
+  Quantity,
 }
-
-const demo_bytes: [u8] = embed "../demo/colombo.json"
-
-data Demo is Json { terms: Terms }
-
-fn call_with(actuals: [Actual]) -> PortCall {
-  var call = PortCall.new(json.decode<Demo>(demo_bytes).terms)
-  for actual in actuals { call.add_actual(actual) }
-  call
-}
-
-// The positions of the accounts.
-const serendib = 0
-const baltic = 1
-const kandy = 2
+import ./colombo { baltic, call_with, costs, kandy, serendib }
 
 fn engine(quantity: PartQuantity) -> Part { Part { cause: "engine trouble", quantity } }
 fn cargo(quantity: PartQuantity) -> Part { Part { cause: "late cargo", quantity } }
@@ -48,8 +33,6 @@ fn shown(account: Account, title: Str = "berth") -> List<Text> {
     "{outcome}{cost.cause.map(cause => " {cause}") else ""} {cost.actual}"
   })
 }
-
-fn costs(accounts: [Account]) -> List<Money> { accounts.map(account => account.cost) }
 
 test "each part of a stay has its own line, for the parties that share it" {
   var call = call_with([stay()])
