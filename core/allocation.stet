@@ -2,8 +2,8 @@
 
 part allocation_proofs
 
-import ./costs { Record, Voucher }
-import ./division { Piece }
+import ./costs { Actual, Record, Voucher }
+import ./division { Division, Part, Piece }
 import ./money { Amount, Money, Weights, divide, share_of }
 import ./name { Name }
 import ./plan { Plan, PlannedItem, known_title, title }
@@ -462,6 +462,15 @@ pub spec fn covered_for(plan: Plan, records: [Record], at: Int) -> Int {
     record.rest_cost().units,
     estimate_beyond(planned, ahead) - estimate_beyond(planned, ahead + record.division.rest.units),
   )
+}
+
+// The thousandths of its item's planned quantity that are left for a service with a cause.
+spec fn left_for(plan: Plan, records: [Record], at: Int) -> Int {
+  record = records.get(at) else return 0
+  item = record.item else return 0
+  planned = plan.items.get(item) else return 0
+  ahead = used_of(item, records, false) + used_of(item, records[..at], true)
+  max(planned.item.quantity.units - ahead, 0)
 }
 
 // The thousandths of an item that are used by the services with a cause, or by those without one.

@@ -13,6 +13,22 @@ pub proof fn causes_stay_within_the_estimate(plan: Plan, records: [Record], item
   covered_so_far(plan, records, item, records.size)
 }
 
+// A cause bears at least what it would if the quantity beyond the plan were its part.
+pub proof fn a_cause_bears_at_least_its_part(
+  plan: Plan,
+  records: [Record],
+  at: Size,
+  portion: Portion,
+  beyond: Part,
+  as_part: Division,
+) {
+  require at < records.size, records[at].is_paired_in(plan), records[at].cause is not none
+  require portion.source == :service(at), portion.is_allocated_from(plan, records)
+  require beyond.quantity.units == records[at].actual.quantity.units - left_for(plan, records, at)
+  require as_part.is_for(plan, Actual { ..records[at].actual, cause: none, parts: [beyond] })
+  claim portion.cost.actual >= records[at].cost() - as_part.rest_cost(records[at].cost())
+}
+
 spec fn uncaused_cost(item: Int, records: [Record]) -> Int {
   records.sum(record => if record.item == item and record.cause is none {
     record.rest_cost().units

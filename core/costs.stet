@@ -66,7 +66,10 @@ spec fn is_paired(plan: Plan, actual: Actual, item: Size?, cause: Size?, price: 
       planned.is_for(actual.service, actual.occasion) == (item == at)
     })
     and (if actual.cause is some(name) {
-      cause is some(at) and at < plan.causes.size and is_same(plan.causes[at].name, name)
+      cause is some(at)
+        and at < plan.causes.size
+        and is_same(plan.causes[at].name, name)
+        and actual.parts.is_empty()
     } else {
       cause is none
     })

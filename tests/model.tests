@@ -3,8 +3,8 @@
 
 import portcall {
   Account, Actual, Agreement, Bill, Charge, Consent, Departure, Hundredths, Item, Line, Millionths,
-  Money, Part, Party, Payment, PortCall, Reversal, Shares, Step, Tariff, Terms, Thousandths,
-  Tolerance,
+  Money, Part, PartQuantity, Party, Payment, PortCall, Reversal, Shares, Step, Tariff, Terms,
+  Thousandths, Tolerance,
 }
 import random
 
@@ -868,6 +868,38 @@ test "at its tariff, the rest costs me just what it would have without the parts
   })
 
   expect borne[0] == borne[1]
+}
+
+test "a cause bears at least what it would if the quantity beyond the plan were its part" (
+  world: World,
+  job: Job,
+  why: Why,
+  billed: Cents?,
+  other_quantity: Measure,
+) {
+  work = each(Work.tugs_in, :berth)
+  caused = Job { ..job, id: :a, work, why, parting: :undivided }.actual(:plain)
+  other = Actual {
+    ..caused,
+    id: "b",
+    quantity: Thousandths.units(other_quantity.thousandths()),
+    cause: none,
+  }
+
+  planned = Thousandths.units(world.estimate[Int(work)].quantity.thousandths())
+  beyond =
+    PartQuantity.of(min(caused.quantity, caused.quantity + other.quantity - planned)) else return
+  as_part = Actual { ..caused, cause: none, parts: [Part { cause: why.name, quantity: beyond }] }
+
+  borne = [caused, as_part].map(version => {
+    var call = PortCall.new(world.terms())
+    call.add_actual(version)
+    call.add_actual(other)
+    if billed is some(cents) { call.add_bill(bills_reaching(:a, [:of(cents)])[0]) }
+    costs_by_cause(call.draft()).get(why.name) else 0
+  })
+
+  expect borne[0] >= borne[1]
 }
 
 test "the order in which I list the parts changes nothing" (
