@@ -18,6 +18,7 @@
 12. The order in which I list a service's parts changes nothing.
 13. The same costs give me the same commission, however many bills and accounts it took to reach them.
 14. Another party's commission changes nothing on my account.
+15. A `cause` bears at least what it would if the quantity beyond the plan were its part.
 
 ## Other rules
 - There's one currency. The agent converts a bill in any other before entering it.

@@ -24,13 +24,13 @@ An entry that's refused fails with a `Problem`. `is_same_name` compares two name
 
 ## Who pays
 - An actual service is paired with the estimated item that has the same `service` and `occasion`. Its cost is divided as the agreement's heading for that item says, whether it's more or less than the estimate.
-- If it names a `cause`, the heading bears at most the estimate for the planned quantity that it used, and the cause bears the rest.
+- If it names a `cause`, the heading bears the lesser of two amounts, and the cause bears what's left. One is the estimate for the planned quantity that the service used. The other is what that quantity would take as the service's rest, if the remainder were a part.
 - If it has `parts`, each part's cause bears that part, and the rest counts as a service with no cause.
 - A service that isn't in the estimate needs a cause, which bears all of it, or has to be wholly in parts.
 - A party is charged its costs and any commission, up to its share of the estimate, plus its tolerance, plus its consents. Anything more is shown as unapproved, and is left out of its balance.
 
 ## `cause` or `parts`
-Use `cause` when one cause should bear whatever the estimate doesn't cover, be it a higher quantity or a higher price. It bears nothing if the service stays within what's left of the planned quantity and costs no more per unit than was estimated. So a short service that's charged a tariff's minimum can put something on its cause. With the 48 hours that demo/colombo.json plans, late cargo bears 1,500.00 of this 6,300.00, and all of any increase on the bill:
+Use `cause` when one cause should bear whatever the estimate doesn't cover, be it a higher quantity or a higher price. It bears nothing if the service stays within what's left of the planned quantity and costs no more per unit than was estimated. So a short service that's charged a tariff's minimum can put something on its cause. With the 48 hours that demo/colombo.json plans, late cargo bears 1,500.00 of this 6,300.00, and all of any increase on the bill. A discount is shared, so of a bill for 4,725.00 it bears 1,125.00:
 
     {"type": "actual", "id": "berth", "service": "berth", "quantity": 58, "cause": "late cargo"}
 
@@ -124,6 +124,7 @@ Bills and notes:
 Dividing:
 - Every cent is allocated once. What the parties are charged, plus what's held from them, less their commissions, equals the bills plus the prices of services not yet billed.
 - A cost is split between its heading and its cause as "Who pays" says, for fractional quantities too. Services with a cause put no more on a heading than the estimate for the quantity that the others left unused.
+- A `cause` bears at least what it would if the quantity beyond the plan were its part.
 - A service's rest and parts add up to its cost, to the cent. The rest takes what "`cause` or `parts`" says, and each part is less than a cent from its exact proportion of what's left. A removed part costs 0.
 - While a service with no `price` of its own costs its tariff, its rest costs the tariff's price for the rest alone.
 - In whatever order a service's parts are listed, it's accepted or refused alike, and its cost is divided alike.

@@ -3,11 +3,11 @@
 part allocation_proofs
 
 import ./costs { Actual, Record, Voucher }
-import ./division { Division, Part, Piece }
+import ./division { Division, Part, Piece, cost_as_rest, rest_cents }
 import ./money { Amount, Money, Weights, divide, share_of }
 import ./name { Name }
 import ./plan { Plan, PlannedItem, known_title, title }
-import ./tariff { Quantity }
+import ./tariff { Quantity, Thousandths }
 import ./terms { Terms, has_weight, weight_is_agreed }
 
 // How a cost departs from the plan. The first four are for an estimated item.
@@ -116,8 +116,7 @@ pub fn allocate(plan: Plan, records: [Record]) -> List<Portion> {
 data Cover { is_planned: Bool, amount: Amount }
 
 // How much of each record's cost falls on those who bear its estimated item. That's all but its
-// parts if it has no cause. If it has one, it's at most the estimate for the planned quantity that
-// it used.
+// parts if it has no cause. If it has one, it's for just the planned quantity that it used.
 fn covered_by_plan(plan: Plan, records: [Record]) -> List<Cover> {
   claim result.size == records.size
   claim every at, record in records {
@@ -163,23 +162,21 @@ fn covered_by_plan(plan: Plan, records: [Record]) -> List<Cover> {
         is_planned: not record.division.is_wholly_in_parts(),
         amount: record.rest_cost(),
       }
-      (some(item), some(_)) => use_up(plan.items[item], edit left[item], record)
+      (some(item), some(_)) => use_up(plan, plan.items[item], edit left[item], record)
     })
   }
 
   covered
 }
 
-// Takes a service's quantity from what's left of an item, and covers its cost up to what the
-// estimate allowed for that.
-fn use_up(planned: PlannedItem, edit left: Quantity, record: Record) -> Cover {
+// Takes a service's quantity from what's left of an item. That's covered as the rest of a service
+// with parts would be, so that a discount is shared, but only up to what the estimate allowed.
+fn use_up(plan: Plan, planned: PlannedItem, edit left: Quantity, record: Record) -> Cover {
   used = min(left, record.division.rest)
   before = estimate_for(planned, left)
   left -= used
-  Cover {
-    is_planned: used > 0,
-    amount: min(record.rest_cost(), before - estimate_for(planned, left)),
-  }
+  as_rest = cost_as_rest(plan, record.actual, used, record.rest_cost())
+  Cover { is_planned: used > 0, amount: min(as_rest, before - estimate_for(planned, left)) }
 }
 
 fn estimate_for(planned: PlannedItem, quantity: Quantity) -> Amount {
@@ -449,8 +446,8 @@ pub spec fn covered_under(item: Int, plan: Plan, records: [Record], count: Int) 
   })
 }
 
-// The cents of one service that fall on its item's heading. With a cause, that's at most the
-// estimate for the planned quantity that's left for it.
+// The cents of one service that fall on its item's heading. With a cause, that's the lesser of the
+// estimate for the planned quantity that it used, and what that quantity would take as its rest.
 pub spec fn covered_for(plan: Plan, records: [Record], at: Int) -> Int {
   opaque
   record = records.get(at) else return 0
@@ -458,9 +455,10 @@ pub spec fn covered_for(plan: Plan, records: [Record], at: Int) -> Int {
   if record.cause is none { return record.rest_cost().units }
   planned = plan.items.get(item) else return 0
   ahead = used_of(item, records, false) + used_of(item, records[..at], true)
+  used = min(left_for(plan, records, at), record.division.rest.units)
   min(
-    record.rest_cost().units,
     estimate_beyond(planned, ahead) - estimate_beyond(planned, ahead + record.division.rest.units),
+    rest_cents(plan, record.actual, Thousandths.units(used), record.rest_cost()),
   )
 }
 

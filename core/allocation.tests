@@ -40,7 +40,7 @@ test "a fraction of the planned hours is covered by its part of the estimate" {
     == ["berth, under estimate: [0.00, 4750.00]", "berth, extra: [250.00, 0.00]"]
 }
 
-test "a cause bears a higher price, and gets nothing from a lower one" {
+test "within the plan, a cause bears a higher price, and gets nothing from a lower one" {
   expect allocated([tugs("1", 1, "cargo", 900)]) == [
     "towage (arrival), under estimate: [300.00, 300.00]",
     "towage (arrival), extra: [0.00, 300.00]",

@@ -27,6 +27,18 @@ pub proof fn a_cause_bears_at_least_its_part(
   require beyond.quantity.units == records[at].actual.quantity.units - left_for(plan, records, at)
   require as_part.is_for(plan, Actual { ..records[at].actual, cause: none, parts: [beyond] })
   claim portion.cost.actual >= records[at].cost() - as_part.rest_cost(records[at].cost())
+
+  record = records[at]
+  prove record.division.rest == record.actual.quantity
+  prove record.rest_cost() == record.cost()
+  prove as_part.rest.units == left_for(plan, records, at)
+  as_part.gives_rest_cents(
+    plan,
+    Actual { ..record.actual, cause: none, parts: [beyond] },
+    record.cost(),
+  )
+  prove covered_for(plan, records, at)
+    <= rest_cents(plan, record.actual, as_part.rest, record.cost())
 }
 
 spec fn uncaused_cost(item: Int, records: [Record]) -> Int {

@@ -131,7 +131,22 @@ pub fn Division.rest_cost(self, cost: Amount) -> Amount {
   claim result.units == cost.units * @rest_takes.numerator / @rest_takes.denominator
   claim result <= cost and if @rest_takes.is_everything() { result == cost }
 
-  cost.mul_div(@rest_takes.numerator, @rest_takes.denominator, :down) else never
+  @rest_takes.share_of(cost)
+}
+
+// What this much of a recorded service would take of its cost as its rest, if the remainder were a
+// part.
+pub fn cost_as_rest(plan: Plan, actual: Actual, rest: Quantity, cost: Amount) -> Amount {
+  require rest <= actual.quantity
+  claim result.units == rest_cents(plan, actual, rest, cost) and result <= cost
+
+  fraction = fraction_for(plan, actual, rest) catch _ { panic("a recorded service has a price") }
+  proof fraction.gives_rest_cents(plan, actual, rest, cost)
+  fraction.share_of(cost)
+}
+
+fn Fraction.share_of(self, cost: Amount) -> Amount {
+  cost.mul_div(@numerator, @denominator, :down) else never
 }
 
 // What each piece costs. Odd cents go to the largest remainders, and then to the earlier cause.
@@ -224,6 +239,18 @@ spec fn Fraction.is_for(self, plan: Plan, actual: Actual, rest: Quantity) -> Boo
 
   gives_price(tariffs, actual.service, rest, none, Money.units(@numerator))
     and gives_price(tariffs, actual.service, actual.quantity, none, Money.units(@denominator))
+}
+
+// The cents of a cost that a rest of this quantity takes, rounded down.
+pub spec fn rest_cents(plan: Plan, actual: Actual, rest: Quantity, cost: Amount) -> Int {
+  opaque
+  if rest >= actual.quantity { return cost.units }
+  whole = plan.tariff_cents(actual.service, actual.quantity)
+  if actual.price is not none or whole == 0 {
+    return cost.units * rest.units / actual.quantity.units
+  }
+
+  cost.units * plan.tariff_cents(actual.service, rest) / whole
 }
 
 // The amount is less than a cent from the piece's share, by quantity, of what the rest leaves.

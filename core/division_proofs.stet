@@ -65,3 +65,18 @@ pub proof fn Division.is_still_for(self, plan: Plan, actual: Actual, other: Divi
   require other.is_for(plan, actual), @only_adds_zeros_to(other)
   claim @is_for(plan, actual)
 }
+
+proof fn Fraction.gives_rest_cents(self, plan: Plan, actual: Actual, rest: Quantity, cost: Amount) {
+  require rest <= actual.quantity, @is_for(plan, actual, rest)
+  claim cost.units * @numerator / @denominator == rest_cents(plan, actual, rest, cost)
+
+  plan.prices_at_tariff_cents(actual.service, rest)
+  plan.prices_at_tariff_cents(actual.service, actual.quantity)
+}
+
+pub proof fn Division.gives_rest_cents(self, plan: Plan, actual: Actual, cost: Amount) {
+  require @is_for(plan, actual)
+  claim @rest_cost(cost).units == rest_cents(plan, actual, @rest, cost)
+
+  @rest_takes.gives_rest_cents(plan, actual, @rest, cost)
+}

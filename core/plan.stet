@@ -387,6 +387,22 @@ pub fn Plan.price(self, service: Str, quantity: Quantity) -> Amount fails Proble
   tariff_price(@tariffs, service, quantity)
 }
 
+// What the service's tariff asks for a quantity, or 0 if it has none.
+pub spec fn Plan.tariff_cents(self, service: Str, quantity: Quantity) -> Int {
+  opaque
+  found = known_key(service) else return 0
+  tariff = @tariffs.get(found) else return 0
+  tariff.cents_for(quantity)
+}
+
+pub proof fn Plan.prices_at_tariff_cents(self, service: Str, quantity: Quantity) {
+  claim every price: Money {
+    if gives_price(@terms.tariffs, service, quantity, none, price) {
+      price.units == @tariff_cents(service, quantity)
+    }
+  }
+}
+
 pub proof fn Plan.has_one_price(self, service: Str, quantity: Quantity) {
   claim every one: Money {
     every other: Money {

@@ -258,11 +258,14 @@ fn Model.cost_of(self, job: Job) -> Int {
   @billed(job.id) else job.price else @world.tariff_price(job.work, job.whole())
 }
 
-fn Model.rest_cost(self, job: Job) -> Int {
-  if job.delays().is_empty() { return @cost_of(job) }
+fn Model.rest_cost(self, job: Job) -> Int { @cost_as_rest(job, job.rest()) }
+
+// What this many thousandths of a job would take, if the others were in parts.
+fn Model.cost_as_rest(self, job: Job, rest: Int) -> Int {
+  if rest == job.whole() { return @cost_of(job) }
   tariff = @world.tariff_price(job.work, job.whole())
-  if job.price is not none or tariff == 0 { return @cost_of(job) * job.rest() / job.whole() }
-  @cost_of(job) * @world.tariff_price(job.work, job.rest()) / tariff
+  if job.price is not none or tariff == 0 { return @cost_of(job) * rest / job.whole() }
+  @cost_of(job) * @world.tariff_price(job.work, rest) / tariff
 }
 
 // The thousandths of its item's planned quantity that the jobs ahead of this one have left.
@@ -282,7 +285,7 @@ fn Model.covered(self, job: Job) -> Int {
   before = @left_for(job)
   after = max(before - job.quantity.thousandths(), 0)
   estimate = @world.estimate_of(job.work)
-  min(@cost_of(job), estimate * before / planned - estimate * after / planned)
+  min(@cost_as_rest(job, before - after), estimate * before / planned - estimate * after / planned)
 }
 
 fn Model.bills_for(self, job: Job) -> List<Text> {

@@ -161,8 +161,13 @@ test "a billed service can go from a cause to parts and back, and later lines ar
   expect shown(divided) == ["extra 0.00", "6/58 late cargo 900.00", "4/58 weather 600.00"]
   call.correct_actual(Actual { ..caused, quantity: 60 })
   joined = call.issue()[kandy]
-  expect joined.lines.size == 3
-  expect shown(joined) == ["extra late cargo 1500.00", "0/60 late cargo 0.00", "0/60 weather 0.00"]
+  expect joined.lines.size == 4
+  expect shown(joined) == [
+    "under estimate 4581.81",
+    "extra late cargo 1718.19",
+    "0/60 late cargo 0.00",
+    "0/60 weather 0.00",
+  ]
 }
 
 test "a part that comes and goes between two accounts is never listed" {
