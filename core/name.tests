@@ -23,7 +23,7 @@ table Letter | plain: Str | other: Str {
   accented   | "é"        | "E\u{301}"
   sinhala    | "ශ"        | "ශ"
   digit      | "1"        | "1"
-  hyphen     | "-"        | "-"
+  hyphen     | "-"        | "\u{2011}"
 }
 
 data Stroke { letter: Letter, is_plain: Bool, mark: Mark }
@@ -64,3 +64,14 @@ test "a name has to have something to see" (words: Words, end: Gap) {
 }
 
 test "where a space falls tells two numbers apart" { expect key("1 23") != key("12 3") }
+
+test "the hyphens, dashes and minus sign match the plain hyphen, and no other character does" {
+  hyphenated = key("1-2")
+  var matching = ""
+  for code in 0..=0x10ffff {
+    c = Char.of(u32(code)) else continue
+    if key("1{c}2") == hyphenated { matching.push_char(c) }
+  }
+
+  expect matching == "-\u{2010}\u{2011}\u{2012}\u{2013}\u{2014}\u{2015}\u{2212}"
+}

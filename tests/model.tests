@@ -34,7 +34,7 @@ fn Spelling.typed(self, name: Str) -> Text {
     :plain => name
     :capitals => name.upper_ascii()
     :padded => " {name}  "
-    :pasted => "\u{200e}{name.replace(" ", "\u{a0}")}"
+    :pasted => "\u{200e}{name.replace(" ", "\u{a0}").replace("-", "\u{2013}")}"
   }
 }
 
@@ -290,7 +290,7 @@ fn Model.covered(self, job: Job) -> Int {
 
 fn Model.bills_for(self, job: Job) -> List<Text> {
   @invoices.filter_map(((invoice, number)) => {
-    "{invoice.vendor.name}, no. {number}, {try invoice.total_for(job.id)}"
+    "{invoice.vendor.name}, no. t-{number}, {try invoice.total_for(job.id)}"
   })
 }
 
@@ -564,7 +564,7 @@ fn Slip.payment(self, reference: Str, spelling: Spelling) -> Payment {
 }
 
 fn perform(edit call: PortCall, sent: Sent, spelling: Spelling) {
-  reference = spelling.typed("no. {sent.reference}")
+  reference = spelling.typed("no. t-{sent.reference}")
   match sent.action {
     :enter(job) => call.add_actual(job.actual(spelling))
     :correct(job) => call.correct_actual(job.actual(spelling))
@@ -626,7 +626,7 @@ fn Model.next(self, move: Move, history: [Sent]) -> Sent? {
 }
 
 fn untyped(name: Str) -> Text {
-  name.trim_prefix("\u{200e}").replace("\u{a0}", " ").trim().lower_ascii()
+  name.trim_prefix("\u{200e}").replace("\u{a0}", " ").replace("\u{2013}", "-").trim().lower_ascii()
 }
 
 fn shown(line: Line) -> ShownLine {
@@ -674,7 +674,7 @@ fn Model.check(self, party: Int, account: Account) {
   expect account.newly_charged.units == charged - @last_charged[party]
   expect account.receipts.map(
     each => (untyped(each.reference), each.amount.units, each.is_reversal)
-  ) == @transfers_of(party).map(each => ("no. {each.reference}", each.cents, each.is_reversal))
+  ) == @transfers_of(party).map(each => ("no. t-{each.reference}", each.cents, each.is_reversal))
   expect account.paid.units == @paid(party)
   expect account.balance.units == charged - @paid(party)
   expect account.lines.sum(line => line.share - line.share_before).units
