@@ -66,7 +66,7 @@ The commission is that percentage of the party's share of all costs, billed or n
 - In JSON the account has `commission`, which is the amount, and `commission_percent`. A party with no commission, or one of 0, has neither the row nor those fields, and in the library both are `none`.
 
 ## Vendors
-A service's vendor is the one on its latest ordinary bill. A note from any other vendor is refused, whole. Capitals and extra spaces don't matter, but other spellings are other vendors: "Harbour Tugs Ltd" isn't "Harbour Tugs".
+A service's vendor is the one on its latest ordinary bill. A note from any other vendor is refused, whole. Capitals, extra spaces and the kind of hyphen don't matter, but other spellings are other vendors: "Harbour Tugs Ltd" isn't "Harbour Tugs".
 
 When what's been billed for a service comes to 0, it may have a new ordinary bill, from any vendor. Until then it costs 0. Its earlier bills and notes stay listed, and can't be entered again.
 
@@ -158,4 +158,4 @@ Accounts:
 - The order of an account's lines, a line's outcome and list of bills, the title of a cost that a cause bears, and the number of a supplement.
 - Reading the journal, choosing a party's accounts, and printing.
 
-tests/model.tests compares every field of each account with a plain model, after each step of a generated call. The calls have occasions, headings, stepped tariffs, fractional quantities, valid and faulty parts, commissions, two vendors, bills with several charges, credit and debit notes, services that are billed again, reversals, entries that come again, and names in capitals, with spaces around them or with invisible marks. Without the model, it also checks that a bill which changes a share is named on that line, that "not used" is true, that a party can be refunded exactly its spare money, that a reference counts once, and the rules for parts and for commission in NOTES.md. tests/tugs.tests has worked cases of refunds, notes and reversals, tests/parts.tests of parts, and tests/commission.tests of commission. test/large.sh runs 20,000 services, bills and reversals through the built command, with and without commissions, and then 60,000 parts and their corrections.
+tests/model.tests compares every field of each account with a plain model, after each step of a generated call. The calls have occasions, headings, stepped tariffs, fractional quantities, valid and faulty parts, commissions, two vendors, bills with several charges, credit and debit notes, services that are billed again, reversals, entries that come again, and names in capitals, with spaces around them or with invisible marks and dashes. Without the model, it also checks that a bill which changes a share is named on that line, that "not used" is true, that a party can be refunded exactly its spare money, that a reference counts once, and the rules for parts and for commission in NOTES.md. tests/tugs.tests has worked cases of refunds, notes and reversals, tests/parts.tests of parts, and tests/commission.tests of commission. test/large.sh runs 20,000 services, bills and reversals through the built command, with and without commissions, and then 60,000 parts and their corrections.

@@ -14,16 +14,21 @@ pub fn key(name: Str) -> Key {
   unicode.name_key(as_read(name))
 }
 
-// The name's words, with one plain space between them. Text that's copied from a PDF or an e-mail
-// brings no-break spaces and invisible marks, which would let one bill pass for two.
+// The name's words, with one plain space between them and plain hyphens. Text that's copied from a
+// PDF or an e-mail brings no-break spaces, dashes and invisible marks, which would let one bill
+// pass for two.
 fn as_read(name: Str) -> Text {
   var visible = ""
   for c in name.chars {
-    if not unicode.is_default_ignorable(c) { visible.push_char(c) }
+    if not unicode.is_default_ignorable(c) {
+      visible.push_char(if is_dash(c) { '-' } else { c })
+    }
   }
 
   unicode.words(visible).join(" ")
 }
+
+fn is_dash(c: Char) -> Bool { c is '\u{2010}'..='\u{2015}' | '\u{2212}' }
 
 // Claims compare names by this, so they would notice a mistake in `key`. They share `as_read`
 // with it, so that is only tested.
