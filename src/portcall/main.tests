@@ -285,3 +285,50 @@ test "a commission has to be from 0 to 100, with at most two places" with scenar
     expect refusal(demo_at("2.555")) == "{place}: must have at most 2 digits after the point"
   })
 }
+
+// The demo's terms, with these entries.
+fn journal_of(entries: [Str]) -> Text {
+  demo().cut_text(`"entries"`).0 + `"entries":[` + entries.join(",") + "]}"
+}
+
+const issue = `{"type":"issue"}`
+const late_berth = `{"type":"actual","id":"1","service":"berth","quantity":58,"cause":"late cargo"}`
+
+fn entry(kind: Str, party: Str, reference: Str, amount: Int? = none) -> Text {
+  start = json.object().put("type", kind).put("party", party).put("reference", reference)
+  if amount is some(sum) { start.put("amount", sum).finish() } else { start.finish() }
+}
+
+test "a withdrawn consent is credited on the next account, and its reference is free"
+    with scenarios {
+  journal = journal_of([
+    late_berth,
+    entry("consent", "Kandy Tea", "M-1", 1140),
+    issue,
+    entry("withdrawal", "Kandy Tea", "M-1"),
+    issue,
+    entry("consent", "Kandy Tea", "M-1", 140),
+    issue,
+  ])
+  with_tool(() => {
+    outcome = run_command("--all --json --party 'Kandy Tea'", input: journal)
+    expect outcome.stderr == ""
+    accounts = json.decode<List<Round>>(outcome.stdout).flat_map(round => round.accounts)
+    expect accounts.map(each => (each.consented, each.unapproved, each.newly_charged))
+      == [(1140, 0, 5100), (0, 1140, -1140), (140, 1000, 140)]
+    expect run_command("--all --party 'Kandy Tea'", input: journal).stdout.contains("""
+      No costs have changed.
+
+      Your estimate                        3,600.00
+      Tolerance                              360.00
+      Overrun consented to                     0.00
+
+      Your share of all costs              5,100.00
+      Unapproved, held until you consent  -1,140.00
+      Charged before                       5,100.00
+      Charged on this account             -1,140.00
+      Total charged                        3,960.00
+      Due from you                         3,960.00
+      """)
+  })
+}
