@@ -287,7 +287,7 @@ test "a commission has to be from 0 to 100, with at most two places" with scenar
 }
 
 // The demo's terms, with these entries.
-fn journal_of(entries: [Str]) -> Text {
+fn journal_of(entries: [Text]) -> Text {
   demo().cut_text(`"entries"`).0 + `"entries":[` + entries.join(",") + "]}"
 }
 
@@ -331,4 +331,41 @@ test "a withdrawn consent is credited on the next account, and its reference is 
       Due from you                         3,960.00
       """)
   })
+}
+
+table Payer | full_name: Str {
+  serendib  | "Serendib Shipping"
+  kandy     | "Kandy Tea"
+}
+
+// Gives this consent, or withdraws the party's consent with this reference if it has one.
+data Turn { payer: Payer, reference: Reference, amount: Overrun, is_issued: Bool }
+type Reference = first | second
+type Overrun = Int where 1 <= it <= 1500
+
+fn Turn.consent(self) -> Text { entry("consent", @payer.full_name, @reference.name, @amount) }
+
+test "a withdrawn consent counts for nothing on any later account" (turns: List<Turn>) {
+  repair = `{"type":"actual","id":"2","service":"repair","price":4000,"cause":"engine trouble"}`
+  var entries: List<Text> = [late_berth, repair], standing = List<Turn>()
+  for turn in turns {
+    at = standing.find_where(each => each.payer == turn.payer and each.reference == turn.reference)
+    if at is some(found) {
+      entries.push(entry("withdrawal", turn.payer.full_name, turn.reference.name))
+      standing.remove(found)
+    } else {
+      entries.push(turn.consent())
+      standing.push(turn)
+    }
+
+    if turn.is_issued { entries.push(issue) }
+  }
+
+  never_given = [Text(late_berth), repair] + standing.map(turn => turn.consent())
+  figures = [entries, never_given].map(version => {
+    latest = journal.replay(journal_of(version)).last() else never
+    latest.accounts.map(each => (each.consented, each.unapproved, each.charged, each.balance))
+  })
+
+  expect figures[0] == figures[1]
 }
