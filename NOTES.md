@@ -19,6 +19,7 @@
 13. The same costs give me the same commission, however many bills and accounts it took to reach them.
 14. Another party's commission changes nothing on my account.
 15. A `cause` bears at least what it would if the quantity beyond the plan were its part.
+16. A withdrawn consent counts for nothing on any later account.
 
 ## Other rules
 - There's one currency. The agent converts a bill in any other before entering it.
@@ -28,7 +29,7 @@
 - A service is called off by a quantity of 0, which costs nothing, with or without a tariff. A `price` beside it still counts, as a fee for calling it off.
 - An unbilled service costs its tariff or quoted price.
 - A tolerance is on a party's total, and not on each item, so its savings offset its own overruns. It's the greater of `percent` of the party's estimate, rounded down, and `at_least`. It's for the whole call, and isn't given again for a supplementary account.
-- A consent is for an amount beyond the tolerance, and not for a particular service. It may come before the cost does, and can't be withdrawn. A late bill that goes past it is held again.
+- A consent is for an amount beyond the tolerance, and not for a particular service. It may come before the cost does. A late bill that goes past it is held again.
 - A commission is on all of a party's costs, even those that are held. It uses up tolerance and consents as a cost does, and a refund leaves enough for as much of it as would be charged.
 - Services with no cause use up an item's planned quantity first. So does the rest of a service with parts, and its parts use none. Services with a cause get what's left, in the order they were entered, so the cause entered first gets the last planned tug. The estimate for what's left is in proportion to its quantity, fractions included, and is rounded down to a cent.
 - A cause bears a higher price as well as a higher quantity. If only some of a service is due to the cause, enter that as a part.
@@ -37,7 +38,7 @@
 - An estimated item's services are those with no cause, and those that use some of its planned quantity, even at no charge. A service that's wholly in parts isn't one of them. The item's line lists their bills, and says "not used" only if none has a quantity or a cost.
 - A cost is marked as awaiting its bill until each of its services that has a price above 0 is billed.
 - A bill may have several charges for one service. Anything later is an adjustment, unless what's been billed has come to 0. An adjustment can't take it below zero, and the service's vendor can still send one at 0.
-- A payment's or a refund's reference is used once in a call, until it's reversed. A consent's is used once for each party.
+- A payment's or a refund's reference is used once in a call, until it's reversed. A consent's is used once for each party, until it's withdrawn.
 - A reversal is listed under the reference as its payment or refund spelled it. It can't itself be reversed, so enter the transfer again.
 - For each party, every price and charge so far, without its sign, plus that party's commission on all of that, plus what its payments are below 0, has to fit in 64 bits of cents. An entry that would pass that is refused, so that every balance fits.
 - Every party gets an account at each issue. It lists only the costs that the party shares or used to share, and a supplementary one only those whose amount or bills have changed, or whose name, cause or outcome a correction or a new service has changed.

@@ -17,6 +17,7 @@ Add it with `stet add DIR scope/portcall`, and write `import scope/portcall`. de
 | `receive`, `refund` | `payment`, `refund` | Records money from or to one party. |
 | `reverse` | `reversal` | Takes back one party's payment or refund, as when it was entered for the wrong party. |
 | `add_consent` | `consent` | Records that a party accepts an amount of overrun beyond its tolerance. |
+| `withdraw` | `withdrawal` | Takes back one party's consent, as when it was never given. |
 | `issue` | `issue` | Returns each party's final account, and after that, supplementary ones. |
 | `draft` | | Returns what `issue` would, and changes nothing. |
 
@@ -82,6 +83,11 @@ Enter a refund before you send it, since it may be refused. It's at most what th
 
 A reversal takes back that party's whole payment or refund with that reference, even if an account or a refund has used the money. What the party has paid may then be below 0, and it owes that too. The reference is free to be entered again, for any party. Later accounts list the original and, in the order of entry, "Reversed, TT-1" with the opposite amount. In JSON that's a receipt with `"is_reversal": true`, and other receipts leave the field out. No cost, charge or earlier account changes.
 
+## Withdrawing a consent
+    {"type": "withdrawal", "party": "Kandy Tea", "reference": "M-1"}
+
+In the library that's `call.withdraw(Withdrawal { party, reference })`. It takes back that party's whole consent with that reference, even if an account has used it, and is refused if the party has no such consent standing. The reference is then free for a new consent. Later accounts leave it out of the consented amount, hold whatever is now past the limit, and credit the difference. That credit can be refunded once an account has shown it. No cost, payment, earlier account or other party's account changes.
+
 ## The command
     stet build src/portcall/main.stet -o tmp/portcall
     tmp/portcall demo/colombo.json
@@ -135,11 +141,12 @@ Charges:
 - A party's commission is the agreed percentage of its share of all costs, with half a cent going up. So the same share gives the same commission, whatever bills and accounts came before. An account has a commission if that percentage is above 0, and not otherwise.
 - A party is charged its share of all costs and its commission, up to the sum of its estimate, tolerance and consents. The rest is held. With the same share, estimate and consents, it's charged the same whatever the other parties' commissions are.
 - A consent releases what's held from its giver, up to its amount. It moves no cost, and changes no other party's charge.
+- A withdrawal is accepted if that party has that consent standing, and is refused otherwise. It takes away that whole consent and no other, so no later account counts it. It changes no cost or payment, and no other party's charge or balance.
 
 Payments, refunds and references:
 - A party's balance is its charge less its own payments. A payment changes no charge, and no other party's balance.
 - After a refund, the party's own money covers both its last account and what a draft would charge it. That leaves out anything that's held.
-- A payment's or a refund's reference is accepted once in a call, until it's reversed. A consent's is accepted once for each party. Otherwise they're refused only for an unknown party, or a refund beyond the limit in "Refunds and reversals".
+- A payment's or a refund's reference is accepted once in a call, until it's reversed. A consent's is accepted once for each party, until it's withdrawn. Otherwise they're refused only for an unknown party, or a refund beyond the limit in "Refunds and reversals".
 - A reversal is accepted if that party has that payment or refund and it isn't reversed yet, and is refused otherwise. It adds a receipt for the opposite amount and frees the reference. It changes no cost, no charge and no other party's balance.
 - However often a reference is reversed and entered again, it counts at most once, for one party.
 
@@ -158,4 +165,4 @@ Accounts:
 - The order of an account's lines, a line's outcome and list of bills, the title of a cost that a cause bears, and the number of a supplement.
 - Reading the journal, choosing a party's accounts, and printing.
 
-tests/model.tests compares every field of each account with a plain model, after each step of a generated call. The calls have occasions, headings, stepped tariffs, fractional quantities, valid and faulty parts, commissions, two vendors, bills with several charges, credit and debit notes, services that are billed again, reversals, entries that come again, and names in capitals, with spaces around them or with invisible marks and dashes. Without the model, it also checks that a bill which changes a share is named on that line, that "not used" is true, that a party can be refunded exactly its spare money, that a reference counts once, and the rules for parts and for commission in NOTES.md. tests/tugs.tests has worked cases of refunds, notes and reversals, tests/parts.tests of parts, and tests/commission.tests of commission. test/large.sh runs 20,000 services, bills and reversals through the built command, with and without commissions, and then 60,000 parts and their corrections.
+tests/model.tests compares every field of each account with a plain model, after each step of a generated call. The calls have occasions, headings, stepped tariffs, fractional quantities, valid and faulty parts, commissions, two vendors, bills with several charges, credit and debit notes, services that are billed again, reversals, withdrawals, entries that come again, and names in capitals, with spaces around them or with invisible marks and dashes. Without the model, it also checks that a bill which changes a share is named on that line, that "not used" is true, that a party can be refunded exactly its spare money, that a reference counts once, and the rules for parts and for commission in NOTES.md. tests/tugs.tests has worked cases of refunds, notes and reversals, tests/parts.tests of parts, and tests/commission.tests of commission. test/large.sh runs 20,000 services, bills and reversals through the built command, with and without commissions, and then 60,000 parts and their corrections.

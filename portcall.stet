@@ -53,6 +53,7 @@ pub type Charge = costs.Charge
 pub type Payment = ledger.Payment
 pub type Reversal = ledger.Reversal
 pub type Consent = ledger.Consent
+pub type Withdrawal = ledger.Withdrawal
 
 // What each party is sent.
 pub type Account = account.Account

@@ -2,7 +2,7 @@
 
 import ./core/ledger { counted_under }
 import ./core/name { Key, is_same, known_key }
-import ./portcall { Bill, Consent, Payment, PortCall, Reversal }
+import ./portcall { Bill, Consent, Payment, PortCall, Reversal, Withdrawal }
 
 // A payment changes what no party is charged, and only one party's balance.
 pub fn an_advance_covers_only_its_payer(take call: PortCall, payment: Payment) -> ProofOnly<Bool> {
@@ -60,6 +60,43 @@ pub fn a_consent_binds_only_its_giver(take call: PortCall, consent: Consent) -> 
   )
 }
 
+// A consent can be withdrawn even after an account has used it. Every party is then charged as if
+// it had never been given, and is credited the difference.
+pub fn a_withdrawn_consent_counts_for_nothing(
+  take call: PortCall,
+  consent: Consent,
+) -> ProofOnly<Bool> {
+  claim result
+
+  before = call.draft()
+  call.add_consent(consent) catch _ { return proof_only(true) }
+  used = call.issue()
+  withdrawal = Withdrawal { party: consent.party, reference: consent.reference }
+  call.withdraw(withdrawal) catch _ { return proof_only(false) }
+  after = call.draft()
+  prove after.size == before.size and used.size == before.size
+  prove every party, account in after { account.cost == before[party].cost }
+  prove every party, account in after {
+    account.consented
+      == used[party].consented
+        - if call.is_party(party, consent.party) { consent.amount } else { 0 }
+  }
+
+  prove every party, account in after { account.consented == before[party].consented }
+  prove every party, account in after { account.paid == before[party].paid }
+  prove every party, account in after { account.charged == before[party].charged }
+  proof_only(
+    after.size == before.size and every party,
+    account in after {
+      account.consented == before[party].consented
+        and account.charged == before[party].charged
+        and account.unapproved == before[party].unapproved
+        and account.balance == before[party].balance
+        and account.newly_charged == account.charged - used[party].charged
+    },
+  )
+}
+
 // What one account has charged, the next doesn't charge again.
 pub fn nothing_is_charged_twice(take call: PortCall) -> ProofOnly<Bool> {
   claim result
@@ -79,7 +116,7 @@ pub fn a_bill_counts_once(take call: PortCall, bill: Bill, again: Bill) -> Proof
   proof_only(not (is_same(bill.vendor, again.vendor) and is_same(bill.number, again.number)))
 }
 
-// A consent that's sent again is refused, however it's typed.
+// A consent that's sent again while it stands is refused, however it's typed.
 pub fn a_consent_counts_once(
   take call: PortCall,
   consent: Consent,

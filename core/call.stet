@@ -6,9 +6,9 @@ import ./account {
 import ./allocation { Portion, allocate, are_in_order }
 import ./commission { cents_with_commission, largest_cost_within, with_commission }
 import ./costs { Actual, Bill, Costs }
-import ./ledger { Consent, Ledger, Payment, Reversal }
+import ./ledger { Consent, Ledger, Payment, Reversal, Withdrawal }
 import ./money { Amount, Money, largest_amount }
-import ./name { Key, Name, key, known_key }
+import ./name { Key, Name, is_same, key, known_key }
 import ./plan { Member, Plan }
 import ./problem { Problem }
 import ./terms { Terms }
@@ -38,15 +38,15 @@ pub type PortCall {
   claim every pub method { identical(@plan, old @plan) }
   claim every pub method except [add_bill] { identical(@costs.bills, old @costs.bills) }
 
-  // No payment, refund, reversal or consent is forgotten.
+  // No payment, refund or reversal is forgotten, and a consent stands until it's withdrawn.
   claim every pub method {
     every party, ledger in old @ledgers { ledger.receipts.is_prefix_of(@ledgers[party].receipts) }
   }
-  claim every pub method except [add_consent] {
+  claim every pub method except [add_consent, withdraw] {
     every party, ledger in old @ledgers { identical(@ledgers[party].consents, ledger.consents) }
   }
 
-  claim every pub method except [receive, refund, reverse, add_consent, issue] {
+  claim every pub method except [receive, refund, reverse, add_consent, withdraw, issue] {
     identical(@ledgers, old @ledgers) and identical(@issued, old @issued)
   }
 
@@ -275,11 +275,37 @@ pub fn PortCall.add_consent(edit self, consent: Consent) fails Problem {
     every party, ledger in @ledgers {
       if @plan.is_called(party, consent.party) {
         ledger.consents.values() == (old @ledgers)[party].consents.values() + [consent]
+          and ledger.consent(consent.reference) == consent
       }
     }
   }
 
   @ledgers[@plan.find_party(consent.party)].add_consent(consent)
+}
+
+// Takes back a consent, even if an account has used it. Later accounts hold whatever is then past
+// the party's limit, and the reference is free for a new consent.
+pub fn PortCall.withdraw(edit self, withdrawal: Withdrawal) fails Problem {
+  claim succeeds == any party, ledger in old @ledgers {
+    @plan.is_called(party, withdrawal.party) and ledger.has_consent(withdrawal.reference)
+  }
+
+  claim if succeeds {
+    every party, ledger in old @ledgers {
+      if @plan.is_called(party, withdrawal.party) {
+        ledger.consent(withdrawal.reference) is some(original)
+          and @has_moved(old self, withdrawal.party, 0, -original.amount)
+          and @ledgers[party].receipts == ledger.receipts
+          and not @ledgers[party].has_consent(withdrawal.reference)
+          and every other: Name {
+            is_same(other, withdrawal.reference)
+              or @ledgers[party].consent(other) == ledger.consent(other)
+          }
+      }
+    }
+  }
+
+  @ledgers[@plan.find_party(withdrawal.party)].withdraw(withdrawal)
 }
 
 spec fn PortCall.has_transfer(self, reference: Name) -> Bool {

@@ -16,6 +16,9 @@ pub data Consent { party: Name, reference: Name, amount: Positive }
 // Takes back the whole of this party's payment or refund that has this reference.
 pub data Reversal { party: Name, reference: Name }
 
+// Takes back the whole of this party's consent that has this reference.
+pub data Withdrawal { party: Name, reference: Name }
+
 // A payment as an account lists it. A refund is negative, and a reversal has the opposite amount to
 // what it takes back.
 pub data Receipt { reference: Name, amount: Money, is_reversal: Bool = false }
@@ -29,7 +32,7 @@ pub type Ledger {
   pub readonly paid: Money = 0,                      // can be below 0 after a reversal
   pub readonly consented: Amount = 0,
   pub readonly charged: Amount = 0,                  // on its last account
-  pub readonly consents: Map<Key, Consent> = Map(),  // by reference
+  pub readonly consents: Map<Key, Consent> = Map(),  // those not withdrawn, by reference
 }
   claim @paid == @receipts.sum(receipt => receipt.amount)
 
@@ -63,6 +66,11 @@ pub spec fn counted_under(reference: Key, receipts: [Receipt]) -> Money {
 
 pub spec fn Ledger.has_consent(self, reference: Name) -> Bool {
   any _, consent in @consents { is_same(consent.reference, reference) }
+}
+
+// The consent with this reference, unless it has been withdrawn.
+pub spec fn Ledger.consent(self, reference: Name) -> Consent? {
+  @consents.get(try known_key(reference))
 }
 
 // The payment or refund with this reference, unless it has been reversed.
@@ -124,4 +132,10 @@ pub fn Ledger.add_consent(edit self, consent: Consent) fails Problem {
   if @consents.has(reference) { fail Problem.repeated(:consent, consent.reference) }
   @consented = @consented.checked_add(consent.amount) else fail Problem.too_large
   @consents[reference] = consent
+}
+
+pub fn Ledger.withdraw(edit self, withdrawal: Withdrawal) fails Problem {
+  consent = @consents.swap_remove(key(withdrawal.reference))
+    else fail Problem.nothing_to_withdraw(withdrawal.party, withdrawal.reference)
+  @consented -= consent.amount
 }

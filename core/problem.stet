@@ -30,6 +30,7 @@ pub type Problem =
   | credit_too_large(id: Text)
   | refund_too_large(party: Text, credit: Amount)
   | nothing_to_reverse(party: Text, reference: Text)
+  | nothing_to_withdraw(party: Text, reference: Text)
   | too_large
 
 pub Problem is Shown {
@@ -53,6 +54,7 @@ pub Problem is Shown {
       :refund_too_large(party, credit) => "'{party}' has only {credit} to be refunded"
       :nothing_to_reverse(party, reference) =>
         "'{party}' has no payment or refund '{reference}' to reverse"
+      :nothing_to_withdraw(party, reference) => "'{party}' has no consent '{reference}' to withdraw"
       :too_large => "an amount or a total is too large to count in cents"
     }
   }

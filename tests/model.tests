@@ -4,7 +4,7 @@
 import portcall {
   Account, Actual, Agreement, Bill, Charge, Consent, Departure, Hundredths, Item, Line, Millionths,
   Money, Part, PartQuantity, Party, Payment, PortCall, Reversal, Shares, Step, Tariff, Terms,
-  Thousandths, Tolerance,
+  Thousandths, Tolerance, Withdrawal,
 }
 import random
 
@@ -139,11 +139,13 @@ type Action =
   | refund(Slip)
   | reverse(Who, reference: Few)
   | consent(Slip)
+  | withdraw(Who, reference: Few)
   | issue
 
 // Besides any action, a step can bill every service that may have a bill, adjust one that has had
-// one, credit it in full, reverse an earlier transfer, enter its reference for some party, or send
-// an earlier action again. Few generated actions would do those by chance.
+// one, credit it in full, reverse an earlier transfer, enter its reference for some party,
+// withdraw an earlier consent, or send an earlier action again. Few generated actions would do
+// those by chance.
 type Move =
   | act(Action)
   | bill_the_rest(Vendor, Cents)
@@ -151,6 +153,7 @@ type Move =
   | cancel
   | take_back(back: Few)
   | reassign(back: Few, Who)
+  | retract(back: Few)
   | again(back: Few)
 
 type Moves = List<(Move, Spelling)> where it.size <= 40
@@ -163,14 +166,15 @@ type Model {
   jobs: List<Job> = [],
   invoices: List<(Invoice, Int)> = [],
   transfers: List<Transfer> = [],
-  consents: List<(Who, Int)> = [],
-  consented: [Int; 3] = [0; 3],
+  consents: List<Given> = [],
   last_charged: [Int; 3] = [0; 3],
   last_rows: List<Row> = [],
   issues: Int = 0,
 }
 
 data Transfer { who: Who, reference: Int, cents: Int, is_reversal: Bool = false }
+
+data Given { who: Who, reference: Int, cents: Int }
 
 // A cost as the accounts should show it, with each party's part.
 data Row { whole: WholeCost, estimates: List<Int>, shares: List<Int> }
@@ -404,8 +408,16 @@ fn Model.commission(self, party: Int) -> Int {
   exact / 10_000 + if exact % 10_000 >= 5000 { 1 } else { 0 }
 }
 
+fn Model.consented(self, party: Int) -> Int {
+  @consents.filter(given => Int(given.who) == party).sum(given => given.cents)
+}
+
+fn Model.find_consent(self, who: Who, reference: Int) -> Size? {
+  @consents.find_where(given => given.who == who and given.reference == reference)
+}
+
 fn Model.charged(self, party: Int) -> Int {
-  accepted = @world.estimated(party) + @world.tolerance(party) + @consented[party]
+  accepted = @world.estimated(party) + @world.tolerance(party) + @consented(party)
   min(@cost(party) + @commission(party), accepted)
 }
 
@@ -463,9 +475,12 @@ fn Model.apply(edit self, sent: Sent) -> Bool {
       @transfers.push(Transfer { ..original, cents: -original.cents, is_reversal: true })
     }
     :consent(slip) => {
-      if @consents.has((slip.who, sent.reference)) { return false }
-      @consents.push((slip.who, sent.reference))
-      @consented[Int(slip.who)] += slip.amount()
+      if @find_consent(slip.who, sent.reference) is not none { return false }
+      @consents.push(Given { who: slip.who, reference: sent.reference, cents: slip.amount() })
+    }
+    :withdraw(who, _) => {
+      at = @find_consent(who, sent.reference) else return false
+      @consents.remove(at)
     }
     :issue => {
       for party in 0..3 { @last_charged[party] = @charged(party) }
@@ -576,6 +591,7 @@ fn perform(edit call: PortCall, sent: Sent, spelling: Spelling) {
       Payment { party, amount, .. } = slip.payment(reference, spelling)
       call.add_consent(Consent { party, reference, amount })
     }
+    :withdraw(who, _) => call.withdraw(Withdrawal { party: spelling.typed(who.name), reference })
     :issue => expect call.draft() == call.issue()
   }
 }
@@ -596,6 +612,10 @@ fn Model.next(self, move: Move, history: [Sent]) -> Sent? {
       earlier = try @recent_transfer(back)
       slip = Slip { who, cents: try Cents.of(earlier.cents.abs() - 1), reference: none }
       return Sent { action: :pay(slip), reference: earlier.reference }
+    }
+    :retract(back) => {
+      earlier = try @consents.last_items(back + 1).first()
+      return Sent { action: :withdraw(earlier.who, 0), reference: earlier.reference }
     }
     :bill_the_rest(vendor, cents) => {
       unbilled = @jobs.filter(job => (@billed(job.id) else 0) == 0).first_items(3)
@@ -618,7 +638,7 @@ fn Model.next(self, move: Move, history: [Sent]) -> Sent? {
   chosen: Few? = match action {
     :bill(invoice) => invoice.number
     :pay(slip) | :refund(slip) | :consent(slip) => slip.reference
-    :reverse(_, reference) => reference
+    :reverse(_, reference) | :withdraw(_, reference) => reference
     :enter(_) | :correct(_) | :issue => none
   }
 
@@ -660,7 +680,7 @@ fn Model.check(self, party: Int, account: Account) {
   expect account.lines.map(shown) == @lines(party)
   expect account.estimated.units == @world.estimated(party)
   expect account.tolerance.units == @world.tolerance(party)
-  expect account.consented.units == @consented[party]
+  expect account.consented.units == @consented(party)
   expect account.cost.units == cost
   if @world.rate(party) == 0 {
     expect account.commission is none and account.commission_percent is none

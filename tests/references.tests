@@ -1,7 +1,9 @@
-// Worked cases of numbers and references that are typed in more than one way, on the terms of
+// Worked cases of when a number or a reference names an earlier entry, on the terms of
 // demo/colombo.json.
 
-import portcall { Actual, Bill, Charge, Money, Name, Payment, Receipt, Reversal }
+import portcall {
+  Actual, Bill, Charge, Consent, Money, Name, Payment, Receipt, Reversal, Withdrawal,
+}
 import ./colombo { baltic, call_with, kandy }
 
 fn bill(number: Name, amount: Money, is_adjustment: Bool = false) -> Bill {
@@ -30,4 +32,25 @@ test "a payment counts once, whatever its hyphen, and is listed as it was entere
     Receipt { reference, amount: 3600 },
     Receipt { reference, amount: -3600, is_reversal: true },
   ]
+}
+
+test "a withdrawal takes back a party's own consent once, and not a payment with its reference" {
+  var call = call_with([Actual { id: "1", service: "berth", quantity: 58, cause: "late cargo" }])
+  call.receive(Payment { party: "Kandy Tea", reference: "M-1", amount: 5100 })
+  call.add_consent(Consent { party: "Kandy Tea", reference: "M-1", amount: 1140 })
+  expect call.issue()[kandy].charged == 5100
+
+  mine = Withdrawal { party: "Kandy Tea", reference: "M-1" }
+  expect call.withdraw(Withdrawal { ..mine, party: "Baltic Charter" }) fails problem
+    and "{problem}" == "'Baltic Charter' has no consent 'M-1' to withdraw"
+  expect call.withdraw(Withdrawal { ..mine, party: "Port" }) fails :unknown(:party, "Port")
+  call.withdraw(Withdrawal { ..mine, reference: each("M-1", "m\u{2011}1") })
+  expect call.withdraw(mine) fails :nothing_to_withdraw("Kandy Tea", "M-1")
+  expect call.draft()[kandy].paid == 5100
+
+  // What it frees can be refunded only once an account has credited it.
+  refund = Payment { party: "Kandy Tea", reference: "R-1", amount: 1140 }
+  expect call.refund(refund) fails :refund_too_large("Kandy Tea", 0)
+  _ = call.issue()
+  expect call.refund(refund) succeeds
 }

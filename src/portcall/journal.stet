@@ -2,7 +2,7 @@
 
 import json { Json }
 import portcall {
-  Account, Actual, Bill, Consent, Name, Payment, PortCall, Problem, Reversal, Terms,
+  Account, Actual, Bill, Consent, Name, Payment, PortCall, Problem, Reversal, Terms, Withdrawal,
 }
 
 data Journal { call: Name, currency: Name, terms: Terms, entries: List<Entry> = [] }
@@ -17,6 +17,7 @@ type Entry =
   | refund(Payment)
   | reversal(Reversal)
   | consent(Consent)
+  | withdrawal(Withdrawal)
   | issue
 
 Entry is Json { tag = :member("type") }
@@ -44,6 +45,7 @@ pub fn replay(source: [u8]) -> List<Round> {
       :refund(payment) => call.refund(payment)
       :reversal(reversal) => call.reverse(reversal)
       :consent(consent) => call.add_consent(consent)
+      :withdrawal(withdrawal) => call.withdraw(withdrawal)
       :issue => rounds.push(journal.round(call.issue(), is_draft: false))
     } catch problem {
       fail Refused { place: "entries[{at}]", problem }
