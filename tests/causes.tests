@@ -1,8 +1,8 @@
 // Worked cases of services with a cause, on the terms of demo/colombo.json. Two tugs at 600 are
 // planned for the departure. The berth is 100 an hour, and 150 after the 48 that are planned.
 
-import portcall { Actual, Bill, Charge, Money, Name, PortCall, Quantity }
-import ./colombo { call_with, costs }
+import portcall { Account, Actual, Bill, Charge, Money, Name, Part, PortCall, Quantity }
+import ./colombo { call_with, costs, kandy, serendib }
 
 fn tugs() -> Actual {
   Actual { id: "1", service: "towage", occasion: "departure", quantity: 3, cause: "engine trouble" }
@@ -43,4 +43,80 @@ test "a discount is shared by the tariff's prices, or by quantity if the service
 test "a cause bears all of a higher price, and nothing of a cheap service within the plan" {
   expect costs(billed_call(tugs(), 1900).draft()) == [700, 1200, 0]
   expect costs(billed_call(berth(40, "engine trouble"), 3000).draft()) == [0, 750, 2250]
+}
+
+// The accounts after one service has been issued, and then corrected and billed.
+fn corrected(edit call: PortCall, actual: Actual, amount: Money) -> List<Account> {
+  _ = call.issue()
+  call.correct_actual(actual)
+  call.add_bill(bill(amount))
+  call.issue()
+}
+
+// Each line that has a cause, with its whole cost, the party's share before and now, and its bills.
+fn caused_lines(account: Account) -> List<Text> {
+  account.lines.filter_map(line => {
+    cost = line.cost
+    bills = cost.vouchers.map(voucher => ", {voucher.number}").join("")
+    awaited = if cost.awaits_bill { ", awaiting bill" } else { "" }
+    "{cost.title}, {cost.departure.words}: {try cost.cause}, {cost.actual}, "
+      + "{line.share_before} to {line.share}{bills}{awaited}"
+  })
+}
+
+test "a cause that's corrected or dropped is credited under its own name, with no bills" {
+  var call = call_with([berth(58, "late cargo")])
+  cause: Name? = each("engine trouble", none)
+  accounts = corrected(edit call, berth(58, cause), 7000)
+  expect caused_lines(accounts[kandy]) == ["berth, extra: late cargo, 0.00, 1500.00 to 0.00"]
+  if cause is not none {
+    expect caused_lines(accounts[serendib])
+      == ["berth, extra: engine trouble, 2200.00, 0.00 to 2200.00, 19"]
+  }
+}
+
+test "a party that shares both causes sees both, in the agreement's order" {
+  var call = call_with([berth(58, "weather")])
+  _ = call.issue()
+  call.correct_actual(berth(58, "late cargo"))
+  expect caused_lines(call.issue()[kandy]) == [
+    "berth, extra: late cargo, 1500.00, 0.00 to 1500.00, awaiting bill",
+    "berth, extra: weather, 0.00, 500.00 to 0.00",
+  ]
+  call.correct_actual(berth(58, "weather"))
+  expect caused_lines(call.issue()[kandy]) == [
+    "berth, extra: late cargo, 0.00, 1500.00 to 0.00",
+    "berth, extra: weather, 1500.00, 0.00 to 500.00, awaiting bill",
+  ]
+}
+
+fn water(quantity: Quantity, cause: Name?) -> Actual {
+  Actual { id: "1", service: "fresh water", quantity, cause }
+}
+
+test "a credit comes once, and shows nothing of the service that took its place" {
+  var call =
+    call_with([Actual { ..tugs(), occasion: "shifting", quantity: 1, cause: "late cargo" }])
+  account = corrected(edit call, water(100, "engine trouble"), 950)[kandy]
+  expect account.lines.size == 1
+  expect caused_lines(account) == ["towage (shifting), added: late cargo, 0.00, 600.00 to 0.00"]
+  expect call.issue()[kandy].lines.is_empty()
+}
+
+test "a removed part is credited under its old service, as 0 of the quantity now" {
+  parts = [Part { cause: "late cargo", quantity: 10 }]
+  var call = call_with([Actual { ..berth(58, none), parts }])
+  account = corrected(edit call, water(50, none), 400)[kandy]
+  expect caused_lines(account) == ["berth, part: late cargo, 0.00, 1500.00 to 0.00"]
+  expect account.lines.last() is some(line)
+    and line.cost.quantity == 0
+    and line.cost.whole_quantity == 50
+}
+
+test "a cause that goes and comes back between two accounts is never listed" {
+  var call = call_with([berth(58, "late cargo")])
+  _ = call.issue()
+  call.correct_actual(water(100, "weather"))
+  call.correct_actual(berth(58, "late cargo"))
+  expect call.issue().all(account => account.lines.is_empty())
 }

@@ -369,3 +369,25 @@ test "a withdrawn consent counts for nothing on any later account" (turns: List<
 
   expect figures[0] == figures[1]
 }
+
+test "a credit names the cause that was charged, and not another party's" with scenarios {
+  journal = journal_of([
+    late_berth,
+    issue,
+    late_berth.replace("actual", "correction").replace("late cargo", "engine trouble"),
+    `{"type":"bill","vendor":"Port","number":"7","charges":[{"id":"1","amount":7000}]}`,
+    issue,
+  ])
+  with_tool(() => {
+    text = run_command("--party 'Kandy Tea'", input: journal).stdout
+    expect text.contains(
+      "\nberth    extra: late cargo        0.00  1,500.00        0.00  -1,500.00\n"
+    )
+    as_json = run_command("--json --party 'Kandy Tea'", input: journal).stdout
+    account = json.parse(as_json).root().item(0).at("accounts").item(0).json()
+    expect account.contains(
+      `"cause":"late cargo","estimated":0.00,"actual":0.00,"vouchers":[],"awaits_bill":false}`
+    )
+    expect not (text + as_json).contains("engine trouble")
+  })
+}
