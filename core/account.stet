@@ -153,6 +153,16 @@ spec fn Line.shows(self, party: Int, portion: Portion, before: Portion?) -> Bool
     and (before?.shares.get(party) else 0) == @share_before
 }
 
+// What a line takes back was charged under that line's own cause.
+pub spec fn credit_as_charged(party: Int, earlier: [Portion], lines: [Line]) -> Bool {
+  opaque
+  every line in lines {
+    line.share_before == 0 or any shown in earlier {
+      shown.cost.cause == line.cost.cause and shown.shares.get(party) == line.share_before
+    }
+  }
+}
+
 // The party is charged its cost and its commission up to what it has accepted, the rest is held,
 // and only its own payments count toward the balance.
 pub spec fn is_right_for(account: Account, member: Member, ledger: Ledger) -> Bool {

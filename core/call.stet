@@ -1,7 +1,7 @@
 // A port call, from its estimate to its last account.
 
 import ./account {
-  Account, Issued, account_of, are_lines_for, borne_by, charge_for, grew_from, is_right_for,
+  Account, Issued, account_of, are_lines_for, borne_by, charge_for, credit_as_charged, grew_from, is_right_for,
 }
 import ./allocation { Portion, allocate, are_in_order }
 import ./commission { cents_with_commission, largest_cost_within, with_commission }
@@ -416,13 +416,15 @@ pub fn PortCall.draft(self) -> List<Account> {
   @accounts_from(allocate(@plan, @costs.records))
 }
 
-// The accounts share out exactly what the vendors charge, and each is right for its own party.
+// The accounts share out exactly what the vendors charge, and each is right for its own party. A
+// party is credited under the cause that it was charged under.
 spec fn PortCall.is_accounted_for_by(self, accounts: [Account]) -> Bool {
   accounts.size == @plan.members.size
     and accounts.size == @ledgers.size
     and accounts.sum(account => account.cost) == @costs.total()
     and every party, account in accounts {
       is_right_for(account, @plan.members[party], @ledgers[party])
+        and credit_as_charged(party, @issued.portions, account.lines)
         and account.lines.sum(line => line.share - line.share_before)
           == account.cost - borne_by(party, @issued.portions)
     }

@@ -870,6 +870,37 @@ test "a service's rest and parts add up to its bills and notes, however it's cor
   }
 }
 
+// What these accounts have charged a party under each cause, less what they have credited.
+fn charged_by_cause(accounts: [Account], who: Who) -> Map<Text?, Money> {
+  var totals = Map<Text?, Money>()
+  for line in accounts.filter(each => each.party == who.name).flat_map(each => each.lines) {
+    totals.get_or_insert(line.cost.cause, 0) += line.share - line.share_before
+  }
+
+  totals.retain((_, total) => total != 0)
+  totals
+}
+
+test "I'm credited under the cause that I was charged under" (
+  world: World,
+  jobs: [Job; 4],
+  corrections: List<(Job, Bool)>,
+) {
+  var call = call_with(world, jobs), latest = jobs
+  var issued = call.issue()
+  for (job, is_issued) in corrections {
+    call.correct_actual(job.made_valid().actual(:plain))
+    latest[Int(job.id)] = job
+    if is_issued { issued.append(call.issue()) }
+  }
+
+  issued.append(call.issue())
+  uncorrected = call_with(world, latest).draft()
+  for who in Who.all {
+    expect charged_by_cause(issued, who) == charged_by_cause(uncorrected, who)
+  }
+}
+
 test "at its tariff, the rest costs me just what it would have without the parts" (
   world: World,
   job: Job,
