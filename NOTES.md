@@ -20,6 +20,7 @@
 14. Another party's commission changes nothing on my account.
 15. A `cause` bears at least what it would if the quantity beyond the plan were its part.
 16. A withdrawn consent counts for nothing on any later account.
+17. I'm credited under the cause that I was charged under.
 
 ## Other rules
 - There's one currency. The agent converts a bill in any other before entering it.
@@ -41,5 +42,5 @@
 - A payment's or a refund's reference is used once in a call, until it's reversed. A consent's is used once for each party, until it's withdrawn.
 - A reversal is listed under the reference as its payment or refund spelled it. It can't itself be reversed, so enter the transfer again.
 - For each party, every price and charge so far, without its sign, plus that party's commission on all of that, plus what its payments are below 0, has to fit in 64 bits of cents. An entry that would pass that is refused, so that every balance fits.
-- Every party gets an account at each issue. It lists only the costs that the party shares or used to share, and a supplementary one only those whose amount or bills have changed, or whose name, cause or outcome a correction or a new service has changed.
-- A part is the same line on every account while its service's id and its cause are the same. Its outcome has both quantities, so a change to either is listed. A removed part is credited once, as "0 of" the service's quantity now, with the title and bills that the service has now.
+- Every party gets an account at each issue. It lists only the costs that the party shares or used to share, and a supplementary one only those whose amount or bills have changed, or whose name or outcome a correction or a new service has changed.
+- What a `cause` or a part bears is the same line on every account while its service's id and its cause are the same, and has the service's present title and bills. A part's outcome has both quantities, so a change to either is listed. A cause that becomes a part, or a part that becomes the cause, is credited and has a new line.

@@ -46,7 +46,12 @@ In the library that's `parts: [Part { cause: "late cargo", quantity: 6 }, …]`.
 - The parts share what's left by quantity. Odd cents go to the largest remainders, and then to the cause that the agreement lists first.
 - Each part needs an agreed cause of its own and a quantity above 0. Parts can't exceed the service's quantity, or stand beside a `cause`. An empty list is the same as none.
 - Each part has its own line, such as "6 of 58: late cargo", in the agreement's order of causes. In JSON its cost has `"departure": "part"`, `cause`, `quantity` and `whole_quantity`. Other costs leave the last two out.
-- A correction replaces all of the parts. One that it removes is credited once, as "0 of 58: late cargo".
+- A correction replaces all of the parts.
+
+## Correcting a cause
+When a service no longer has the `cause` that it had at the last issue, that cause's line is credited once. The credit has the service, occasion, outcome and cause that the line had then, and a whole cost of 0.00. It lists no bills, and awaits none. Any new cause has its own line, with 0.00 before. A party that shares both sees both, in the agreement's order of causes, before any parts.
+
+A removed part is credited in the same way, but its outcome is "0 of" the service's quantity now, as in "0 of 58: late cargo".
 
 ## Commission
 The agreement may give the owner or any hirer a `commission`, which is a percentage from 0 to 100 with at most two decimal places:
@@ -131,7 +136,7 @@ Dividing:
 - Every cent is allocated once. What the parties are charged, plus what's held from them, less their commissions, equals the bills plus the prices of services not yet billed.
 - A cost is split between its heading and its cause as "Who pays" says, for fractional quantities too. Services with a cause put no more on a heading than the estimate for the quantity that the others left unused.
 - A `cause` bears at least what it would if the quantity beyond the plan were its part.
-- A service's rest and parts add up to its cost, to the cent. The rest takes what "`cause` or `parts`" says, and each part is less than a cent from its exact proportion of what's left. A removed part costs 0.
+- A service's rest and parts add up to its cost, to the cent. The rest takes what "`cause` or `parts`" says, and each part is less than a cent from its exact proportion of what's left.
 - While a service with no `price` of its own costs its tariff, its rest costs the tariff's price for the rest alone.
 - In whatever order a service's parts are listed, it's accepted or refused alike, and its cost is divided alike.
 - Each share is less than a cent from its exact proportion by the agreed weights. A party has no share of a cost unless the agreement gives it a weight in that cost's heading or cause.
@@ -151,7 +156,8 @@ Payments, refunds and references:
 - However often a reference is reversed and entered again, it counts at most once, for one party.
 
 Accounts:
-- An account lists the new or changed costs that the party shares or shared on its last account, and no others, each with the party's own share.
+- An account lists the new or changed costs that the party shares or shared on its last account, each with the party's own share. It also credits the party's whole share of each cause or part that has gone since then, as "Correcting a cause" says. It has no other lines.
+- What a line shows as the party's share before was charged under that line's own cause.
 - A supplementary account newly charges only the difference from the last one. The changes on its lines add up to the change in the party's share of all costs.
 - An entry that's refused changes nothing.
 

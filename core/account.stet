@@ -2,6 +2,7 @@
 
 import ./allocation { Cost, Portion, are_in_order, has_source }
 import ./commission { commission_cents, commission_on, with_commission }
+import ./costs { Record }
 import ./ledger { Ledger, Receipt }
 import ./money { Amount, Money, excess }
 import ./name { Name }
@@ -40,39 +41,16 @@ pub fn account_of(
   ledger: Ledger,
   portions: [Portion],
   issued: Issued,
+  records: [Record],
 ) -> Account {
-  proved require grew_from(issued.portions, portions)
+  proved require are_in_order(issued.portions) and are_in_order(portions)
   claim result.cost == borne_by(party, portions)
   claim result.lines.sum(line => line.share - line.share_before)
     == result.cost - borne_by(party, issued.portions)
   claim is_right_for(result, member, ledger)
-  claim are_lines_for(party, portions, issued.portions, result.lines)
+  claim are_lines_for(party, portions, issued.portions, records, result.lines)
 
-  var lines = List<Line>(), cost: Amount = 0, matched = 0
-  for at, portion in portions {
-    invariant every each, shown in issued.portions {
-      (each < matched) == has_source(portions[..at], shown.source)
-    }
-
-    invariant lines.sum(line => line.share - line.share_before)
-      == cost - borne_by(party, issued.portions[..matched])
-
-    share = portion.shares[party]
-    cost += share
-
-    // Both lists are in the same order, so a cost is new unless it's the next that was issued.
-    next: read Portion? = issued.portions.get(matched)
-    before: read Portion? = if next?.source == portion.source { next } else { none }
-    if before is not none { matched += 1 }
-    if before == portion { continue }
-
-    estimated = portion.estimates[party]
-    share_before = if before is some(shown) { shown.shares[party] } else { 0 }
-    if estimated > 0 or share > 0 or share_before > 0 {
-      lines.push(Line { cost: portion.cost, estimated, share, share_before })
-    }
-  }
-
+  cost: Amount = portions.sum(portion => portion.shares[party])
   commission = commission_on(cost, member.commission_percent)
   has_commission = member.commission_percent > 0
   charged = charge_for(cost, member, ledger)
@@ -80,7 +58,7 @@ pub fn account_of(
     party: member.name,
     role: member.role,
     supplement: issued.count,
-    lines,
+    lines: lines_for(party, portions, issued.portions, records),
     estimated: member.estimated,
     cost,
     commission: if has_commission { commission } else { none },
@@ -96,6 +74,61 @@ pub fn account_of(
   }
 }
 
+// Sets the party's shares against those that were last issued.
+fn lines_for(
+  party: Size,
+  portions: [Portion],
+  earlier: [Portion],
+  records: [Record],
+) -> List<Line> {
+  proved require are_in_order(earlier) and are_in_order(portions)
+  claim result.sum(line => line.share - line.share_before)
+    == borne_by(party, portions) - borne_by(party, earlier)
+  claim are_lines_for(party, portions, earlier, records, result)
+
+  // Both lists are in the same order, so whichever of their next costs comes first isn't in the
+  // other list.
+  var lines = List<Line>(), at = 0, passed = 0
+  while at < portions.size or passed < earlier.size {
+    next: read Portion? = earlier.get(passed)
+    if next is some(shown)
+        and (at == portions.size or shown.source.is_before(portions[at].source)) {
+      if shown.shares[party] > 0 { lines.push(credit_for(party, shown, records)) }
+      passed += 1
+      continue
+    }
+
+    portion = portions[at]
+    at += 1
+    before: read Portion? = if next?.source == portion.source { next } else { none }
+    if before is not none { passed += 1 }
+    if before == portion { continue }
+
+    estimated = portion.estimates[party]
+    share = portion.shares[party]
+    share_before = if before is some(shown) { shown.shares[party] } else { 0 }
+    if estimated > 0 or share > 0 or share_before > 0 {
+      lines.push(Line { cost: portion.cost, estimated, share, share_before })
+    }
+  }
+
+  lines
+}
+
+// Takes back the party's share of a cause or a part that its service no longer has. The service may
+// now be another party's business, so the line keeps the names that were issued, and has no bills.
+fn credit_for(party: Size, shown: Portion, records: [Record]) -> Line {
+  claim result.credits(party, shown, records)
+
+  var cost = Cost { ..shown.cost, actual: 0, vouchers: [], awaits_bill: false }
+  if shown.source is :part(service, _) {
+    cost.quantity = 0
+    cost.whole_quantity = records[service].actual.quantity
+  }
+
+  Line { cost, estimated: 0, share: 0, share_before: shown.shares[party] }
+}
+
 // How much of its cost and its commission a party is charged. The rest is held until it consents.
 pub fn charge_for(cost: Amount, member: Member, ledger: Ledger) -> Amount {
   total = with_commission(cost, member.commission_percent)
@@ -108,33 +141,58 @@ pub spec fn borne_by(party: Int, portions: [Portion]) -> Money {
   portions.sum(portion => portion.shares.get(party) else 0)
 }
 
-// Each earlier cost is still there, and in the same order.
-pub spec fn grew_from(earlier: [Portion], portions: [Portion]) -> Bool {
-  are_in_order(earlier)
-    and are_in_order(portions)
-    and every shown in earlier { has_source(portions, shown.source) }
-}
-
 spec fn as_before(portion: Portion, earlier: [Portion]) -> Portion? {
   earlier.get(try earlier.find_where(shown => shown.source == portion.source))
 }
 
-// There's a line for each cost that has to be listed, and for no other.
+// There's a line for each cost that has to be listed or credited, and for no other.
 pub spec fn are_lines_for(
   party: Int,
   portions: [Portion],
   earlier: [Portion],
+  records: [Record],
   lines: [Line],
 ) -> Bool {
   opaque
   (every line in lines {
-    any portion in portions { line.shows(party, portion, as_before(portion, earlier)) }
+    (any portion in portions { line.shows(party, portion, as_before(portion, earlier)) })
+      or any shown in earlier {
+        is_credited(party, shown, portions) and line.credits(party, shown, records)
+      }
   })
-    and every portion in portions {
+    and (every portion in portions {
       if is_listed(party, portion, as_before(portion, earlier)) {
         any line in lines { line.shows(party, portion, as_before(portion, earlier)) }
       }
+    })
+    and every shown in earlier {
+      if is_credited(party, shown, portions) {
+        any line in lines { line.credits(party, shown, records) }
+      }
     }
+}
+
+// The party had a share of the cost, and it's gone.
+spec fn is_credited(party: Int, shown: Portion, portions: [Portion]) -> Bool {
+  (shown.shares.get(party) else 0) > 0 and not has_source(portions, shown.source)
+}
+
+// The line takes back the party's whole share, under the names that the cost had then. A part is
+// 0 of the service's quantity now.
+spec fn Line.credits(self, party: Int, shown: Portion, records: [Record]) -> Bool {
+  opaque
+  @cost.title == shown.cost.title
+    and @cost.departure == shown.cost.departure
+    and @cost.cause == shown.cost.cause
+    and (if shown.source is :part(service, _) {
+      @cost.quantity == 0 and @cost.whole_quantity == records.get(service)?.actual.quantity
+    })
+    and @cost.actual == 0
+    and @cost.vouchers.is_empty()
+    and not @cost.awaits_bill
+    and @estimated == 0
+    and @share == 0
+    and shown.shares.get(party) == @share_before
 }
 
 // The cost is new or has changed, and the party shares it or used to.

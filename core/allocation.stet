@@ -36,7 +36,20 @@ pub data Cost {
 
 // What a cost is for, by position in the plan or among the records. Records are never removed, so a
 // source means the same in every later allocation.
-pub type Source = item(Size) | service(Size) | part(service: Size, cause: Size)
+pub type Source = item(Size) | cause(service: Size, cause: Size) | part(service: Size, cause: Size)
+
+// The order of an account's lines.
+pub fn Source.is_before(self, other: Source) -> Bool {
+  match (self, other) {
+    (:item(a), :item(b)) => a < b
+    (:item(_), _) => true
+    (_, :item(_)) => false
+    (:cause(a, _), :part(b, _)) => a <= b
+    (:part(a, _), :cause(b, _)) => a < b
+    (:cause(a, first), :cause(b, second)) | (:part(a, first), :part(b, second)) =>
+      a < b or (a == b and first < second)
+  }
+}
 
 // A cost, with each party's share of what was estimated and of what it came to.
 pub type Portion {
@@ -50,8 +63,8 @@ pub type Portion {
 
 pub Portion is Equal
 
-// Returns a portion for each estimated item, and then for each record, one that holds what its
-// cause bears and one for each of its parts.
+// Returns a portion for each estimated item, and then for each record, one for its cause if it
+// has one, or one for each of its parts.
 pub fn allocate(plan: Plan, records: [Record]) -> List<Portion> {
   claim lists_sources(plan, records, result)
   claim every portion in result { portion.shares.size == plan.members.size }
@@ -60,6 +73,7 @@ pub fn allocate(plan: Plan, records: [Record]) -> List<Portion> {
   // Each cost has the amount and the shares that the terms and the services give it.
   claim every portion in result { portion.is_allocated_from(plan, records) }
   claim every portion in result { portion.falls_as_agreed(plan) }
+  claim every portion in result { portion.names_its_cause(plan) }
 
   covered = covered_by_plan(plan, records)
   var totals = List<Amount>.filled(plan.items.size, 0)
@@ -98,12 +112,15 @@ pub fn allocate(plan: Plan, records: [Record]) -> List<Portion> {
     invariant lists_sources(plan, records[..at], portions)
     invariant every portion in portions { portion.is_allocated_from(plan, records) }
 
-    caused = cause_portion(plan, at, record, record.rest_cost() - covered[at].amount)
+    spec earlier = portions
+    if record.cause is some(cause) {
+      portions.push(cause_portion(plan, at, record, cause, record.rest_cost() - covered[at].amount))
+    }
+
     parts = part_portions(plan, at, record)
-    prove caused.is_allocated_from(plan, records)
+    prove every portion in portions { portion.is_allocated_from(plan, records) }
     prove every portion in parts { portion.is_allocated_from(plan, records) }
-    proof service_comes_next(plan, records, at, portions, caused, parts)
-    portions.push(caused)
+    proof service_comes_next(plan, records, at, earlier, portions, parts)
     portions.append(parts)
   }
 
@@ -219,35 +236,24 @@ fn item_portion(plan: Plan, at: Size, actual: Amount, paired: [Record]) -> Porti
   divided(:item(at), cost, planned.weights)
 }
 
-fn cause_portion(plan: Plan, at: Size, record: Record, actual: Amount) -> Portion {
-  claim result.source == :service(at)
+fn cause_portion(plan: Plan, at: Size, record: Record, cause: Size, actual: Amount) -> Portion {
+  claim result.source == :cause(at, cause)
   claim result.cost.actual == actual and result.shares.size == plan.members.size
-  claim if record.cause is not none or actual == 0 { is_borne_by_cause(result, plan, record) }
-  claim result.is_for_cause(plan, record)
-  claim result.cost.awaits_bill == is_unbilled(record)
-  claim if record.cause is not none or actual == 0 { result.falls_as_agreed(plan) } by {
-    cause_falls_as_agreed(plan, record, result)
-  }
+  claim result.is_for_cause(plan, record, cause)
+  claim result.falls_as_agreed(plan) by { clause_falls_as_agreed(plan, cause, result) }
 
-  // With no cause there's nothing to divide, and the portion is only there to credit an earlier
-  // one.
-  weights = match (record.cause, record.item) {
-    (some(cause), _) => plan.causes[cause].weights
-    (none, some(item)) => plan.items[item].weights
-    (none, none) => plan.causes[record.division.pieces[0].cause].weights
-  }
-
+  clause = plan.causes[cause]
   cost = Cost {
     title: title(record.actual.service, record.actual.occasion),
     departure: if record.item is none { :added } else { :extra },
-    cause: record.cause.map(cause => plan.causes[cause].name),
+    cause: clause.name,
     estimated: 0,
     actual,
     vouchers: record.vouchers,
     awaits_bill: record.awaits_bill(),
   }
 
-  divided(:service(at), cost, weights)
+  divided(:cause(at, cause), cost, clause.weights)
 }
 
 fn part_portions(plan: Plan, at: Size, record: Record) -> List<Portion> {
@@ -312,19 +318,8 @@ fn divided(source: Source, take cost: Cost, weights: Weights) -> Portion {
 pub spec fn Source.is_in(self, plan: Plan, records: [Record]) -> Bool {
   match self {
     :item(at) => at < plan.items.size
-    :service(at) => at < records.size
+    :cause(at, cause) => records.get(at) is some(record) and record.cause == cause
     :part(at, cause) => records.get(at) is some(record) and record.division.has_cause(cause)
-  }
-}
-
-pub spec fn Source.is_before(self, other: Source) -> Bool {
-  match (self, other) {
-    (:item(a), :item(b)) | (:service(a), :service(b)) => a < b
-    (:item(_), _) => true
-    (_, :item(_)) => false
-    (:service(a), :part(b, _)) => a <= b
-    (:part(a, _), :service(b)) => a < b
-    (:part(a, first), :part(b, second)) => a < b or (a == b and first < second)
   }
 }
 
@@ -340,7 +335,7 @@ pub spec fn has_source(portions: [Portion], source: Source) -> Bool {
   portions.any(portion => portion.source == source)
 }
 
-// There's one portion for each item, service and part, and no other.
+// There's one portion for each item, each service's cause and each part, and no other.
 pub spec fn lists_sources(plan: Plan, records: [Record], portions: [Portion]) -> Bool {
   opaque
   are_in_order(portions)
@@ -362,11 +357,10 @@ pub spec fn Portion.is_allocated_from(self, plan: Plan, records: [Record]) -> Bo
       and @cost.actual.units == covered_under(item, plan, records, records.size)
       and @cost.awaits_bill
         == any at in 0..records.size { is_awaited_under(item, plan, records, at) }
-    :service(at) => records.get(at) is some(record)
-      and @is_for_cause(plan, record)
-      and is_borne_by_cause(self, plan, record)
+    :cause(at, cause) => records.get(at) is some(record)
+      and record.cause == cause
+      and @is_for_cause(plan, record, cause)
       and @cost.actual.units == record.rest_cost().units - covered_for(plan, records, at)
-      and @cost.awaits_bill == is_unbilled(record)
     :part(at, cause) => records.get(at) is some(record) and any piece in record.division.pieces {
       piece.cause == cause and @is_for_part(plan, record, piece)
     }
@@ -399,28 +393,31 @@ pub spec fn Portion.is_for_item(self, planned: PlannedItem) -> Bool {
     and @is_divided_by(planned.weights)
 }
 
-pub spec fn Portion.is_for_cause(self, plan: Plan, record: Record) -> Bool {
+// The portion is in this cause's name, and is divided by its weights.
+pub spec fn Portion.is_for_cause(self, plan: Plan, record: Record, cause: Int) -> Bool {
   @cost.estimated == 0
-    and if record.cause is some(at) {
-      plan.causes.get(at) is some(clause)
-        and @cost.cause == clause.name
-        and @is_divided_by(clause.weights)
-    } else {
-      @cost.cause is none
-    }
+    and @cost.awaits_bill == is_unbilled(record)
+    and plan.causes.get(cause) is some(clause)
+    and @cost.cause == clause.name
+    and @is_divided_by(clause.weights)
+    and is_borne_by(self, clause.weights)
 }
 
 pub spec fn Portion.is_for_part(self, plan: Plan, record: Record, piece: Piece) -> Bool {
   opaque
-  @cost.estimated == 0
+  @is_for_cause(plan, record, piece.cause)
     and record.division.gives(piece, record.cost(), @cost.actual)
-    and @cost.awaits_bill == is_unbilled(record)
     and @cost.quantity == piece.quantity
     and @cost.whole_quantity == record.actual.quantity
-    and plan.causes.get(piece.cause) is some(clause)
-    and @cost.cause == clause.name
-    and @is_divided_by(clause.weights)
-    and is_borne_by(self, clause.weights)
+}
+
+// The cost names its source's cause, so one source has the same cause on every account.
+pub spec fn Portion.names_its_cause(self, plan: Plan) -> Bool {
+  opaque
+  match @source {
+    :item(_) => @cost.cause is none
+    :cause(_, cause) | :part(_, cause) => @cost.cause == plan.causes.get(cause)?.name
+  }
 }
 
 // The estimate and the cost are divided alike, and each share is less than a cent from its exact
@@ -491,11 +488,6 @@ spec fn estimate_beyond(planned: PlannedItem, used: Int) -> Int {
 spec fn is_borne_by(portion: Portion, weights: [Int]) -> Bool {
   portion.shares.size == weights.size
     and every party, share in portion.shares { share == 0 or weights[party] > 0 }
-}
-
-spec fn is_borne_by_cause(portion: Portion, plan: Plan, record: Record) -> Bool {
-  cause = record.cause else return portion.cost.actual == 0
-  cause < plan.causes.size and is_borne_by(portion, plan.causes[cause].weights)
 }
 
 // The agreement gives the party a weight in the cost's cause, or else in the heading of the

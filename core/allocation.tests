@@ -81,7 +81,7 @@ test "an item doesn't await the bill for a service that its cause bears in full"
   costs.add_actual(plan, tugs("2", 1, "engine"))
   costs.add_bill(bill("A", [("1", 1200)]))
   portions = allocate(plan, costs.records)
-  expect not portions[0].cost.awaits_bill and portions[5].cost.awaits_bill
+  expect not portions[0].cost.awaits_bill and portions[4].cost.awaits_bill
 }
 
 test "an item awaits a bill until the last of its services is billed" {

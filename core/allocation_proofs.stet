@@ -22,8 +22,9 @@ pub proof fn a_cause_bears_at_least_its_part(
   beyond: Part,
   as_part: Division,
 ) {
-  require at < records.size, records[at].is_paired_in(plan), records[at].cause is not none
-  require portion.source == :service(at), portion.is_allocated_from(plan, records)
+  require at < records.size, records[at].is_paired_in(plan)
+  require portion.source is :cause(service, _) and service == at
+  require portion.is_allocated_from(plan, records)
   require beyond.quantity.units == records[at].actual.quantity.units - left_for(plan, records, at)
   require as_part.is_for(plan, Actual { ..records[at].actual, cause: none, parts: [beyond] })
   claim portion.cost.actual >= records[at].cost() - as_part.rest_cost(records[at].cost())
@@ -78,16 +79,22 @@ proof fn service_comes_next(
   records: [Record],
   at: Size,
   earlier: [Portion],
-  caused: Portion,
+  caused: [Portion],
   parts: [Portion],
 ) {
   require at < records.size, lists_sources(plan, records[..at], earlier)
-  require caused.source == :service(at), parts.size == records[at].division.pieces.size
+  require if records[at].cause is some(cause) {
+    caused.last() is some(last) and last.source == :cause(at, cause) and caused == earlier + [last]
+  } else {
+    caused == earlier
+  }
+
+  require parts.size == records[at].division.pieces.size
   require every index, piece in records[at].division.pieces {
     parts[index].source == :part(at, piece.cause)
   }
 
-  claim lists_sources(plan, records[..at + 1], earlier + [caused] + parts)
+  claim lists_sources(plan, records[..at + 1], caused + parts)
 }
 
 proof fn item_falls_as_agreed(plan: Plan, item: Int, portion: Portion) {
@@ -103,13 +110,6 @@ proof fn item_falls_as_agreed(plan: Plan, item: Int, portion: Portion) {
   } by {
     weight_is_agreed(agreement.headings, heading, agreement.party_names(), planned.weights, party)
   }
-}
-
-proof fn cause_falls_as_agreed(plan: Plan, record: Record, portion: Portion) {
-  require portion.is_for_cause(plan, record), is_borne_by_cause(portion, plan, record)
-  claim portion.falls_as_agreed(plan)
-
-  if record.cause is some(at) { clause_falls_as_agreed(plan, at, portion) }
 }
 
 proof fn clause_falls_as_agreed(plan: Plan, at: Int, portion: Portion) {

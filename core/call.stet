@@ -1,7 +1,7 @@
 // A port call, from its estimate to its last account.
 
 import ./account {
-  Account, Issued, account_of, are_lines_for, borne_by, charge_for, credit_as_charged, grew_from, is_right_for,
+  Account, Issued, account_of, are_lines_for, borne_by, charge_for, credit_as_charged, is_right_for,
 }
 import ./allocation { Portion, allocate, are_in_order }
 import ./commission { cents_with_commission, largest_cost_within, with_commission }
@@ -24,7 +24,7 @@ pub type PortCall {
   claim @ledgers.size == @plan.members.size
   claim @costs.are_paired_in(@plan)
   claim are_in_order(@issued.portions)
-  claim every portion in @issued.portions { portion.source.is_in(@plan, @costs.records) }
+  claim every portion in @issued.portions { portion.names_its_cause(@plan) }
   claim are_references_of(@ledgers, @payment_references)
 
   // A party's account would fit even if it bore every cost.
@@ -377,7 +377,13 @@ spec fn PortCall.has_listed(
 pub fn PortCall.issue(edit self) -> List<Account> {
   claim (old self).is_accounted_for_by(result)
   claim every party, account in result {
-    are_lines_for(party, allocate(@plan, @costs.records), old @issued.portions, account.lines)
+    are_lines_for(
+      party,
+      allocate(@plan, @costs.records),
+      old @issued.portions,
+      @costs.records,
+      account.lines,
+    )
   }
 
   claim every party, account in result {
@@ -406,7 +412,13 @@ pub fn PortCall.issue(edit self) -> List<Account> {
 pub fn PortCall.draft(self) -> List<Account> {
   claim @is_accounted_for_by(result)
   claim every party, account in result {
-    are_lines_for(party, allocate(@plan, @costs.records), @issued.portions, account.lines)
+    are_lines_for(
+      party,
+      allocate(@plan, @costs.records),
+      @issued.portions,
+      @costs.records,
+      account.lines,
+    )
   }
 
   claim every party, account in result {
@@ -432,19 +444,22 @@ spec fn PortCall.is_accounted_for_by(self, accounts: [Account]) -> Bool {
 
 fn PortCall.accounts_from(self, portions: [Portion]) -> List<Account> {
   proved require every portion in portions { portion.shares.size == @ledgers.size }
-  proved require grew_from(@issued.portions, portions)
+  proved require are_in_order(portions)
+  proved require every portion in portions { portion.names_its_cause(@plan) }
   proved require portions.sum(portion => portion.cost.actual) == @costs.total()
   claim @is_accounted_for_by(result)
   claim every party, account in result { account.cost == borne_by(party, portions) }
   claim every party, account in result {
-    are_lines_for(party, portions, @issued.portions, account.lines)
+    are_lines_for(party, portions, @issued.portions, @costs.records, account.lines)
   }
 
   var accounts = List<Account>()
   for party, ledger in @ledgers {
     invariant accounts.sum(account => account.cost) == shared_among(portions, party)
 
-    accounts.push(account_of(party, @plan.members[party], ledger, portions, @issued))
+    accounts.push(
+      account_of(party, @plan.members[party], ledger, portions, @issued, @costs.records)
+    )
   }
 
   proof all_parties(portions, @ledgers.size)

@@ -242,7 +242,6 @@ pub spec fn Costs.has_corrected(self, before: Costs, actual: Actual) -> Bool {
       if is_same(record.actual.id, actual.id) {
         @records[at].actual == actual
           and @records[at].billed == record.billed
-          and @records[at].division.has_causes_of(record.division)
           and @records[at].vendor == record.vendor
           and @records[at].vouchers == record.vouchers
       } else {
@@ -287,11 +286,8 @@ pub fn Costs.correct_actual(edit self, plan: Plan, actual: Actual, limit: Amount
   proof plan.has_one_price(actual.service, actual.quantity)
   @turnover = grown(@turnover, corrected.price, limit)
   edit record = @records[at]
-  division = corrected.division.after(record.division)
-  proof division.is_still_for(plan, actual, corrected.division)
   record = Record {
     ..corrected,
-    division,
     billed: record.billed,
     vendor: record.vendor,
     vouchers: replace(edit record.vouchers, []),

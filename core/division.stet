@@ -15,8 +15,8 @@ pub data Part { cause: Name, quantity: PartQuantity }
 
 pub type PartQuantity = Thousandths where it > 0, "has to be more than 0"
 
-// A part, with its cause's position in the plan. Its quantity is 0 once it has been removed.
-pub data Piece { cause: Size, quantity: Quantity }
+// A part, with its cause's position in the plan.
+pub data Piece { cause: Size, quantity: PartQuantity }
 
 pub data Fraction { numerator: Int, denominator: Int }
   where 0 <= numerator <= denominator and denominator > 0
@@ -27,16 +27,13 @@ pub type Division {
   pub readonly rest_takes: Fraction,  // of whatever the service costs
 }
   claim are_by_cause(@pieces)
-  claim @rest_takes.is_everything() or @pieces.any(piece => piece.quantity > 0)
+  claim @rest_takes.is_everything() or not @pieces.is_empty()
 
 pub Division is Equal
 
 pub fn Division.new(plan: Plan, actual: Actual) -> Division fails Problem {
   claim if has_price(plan, actual) { succeeds == can_divide(plan, actual) }
   claim if succeeds { result.is_for(plan, actual) }
-  claim if succeeds {
-    every piece in result.pieces { piece.quantity > 0 }
-  }
 
   pieces = pieces_of(plan, actual.parts)
   rest = rest_of(actual.quantity, actual.parts)
@@ -69,9 +66,7 @@ fn fraction_for(plan: Plan, actual: Actual, rest: Quantity) -> Fraction fails Pr
 fn pieces_of(plan: Plan, parts: [Part]) -> List<Piece> fails Problem {
   claim succeeds == have_their_own_causes(plan, parts)
   claim if succeeds { are_by_cause(result) and are_pieces_of(plan, parts, result) }
-  claim if succeeds {
-    result.size == parts.size and every piece in result { piece.quantity > 0 }
-  }
+  claim if succeeds { result.size == parts.size }
 
   var pieces = List<Piece>(), causes = Set<Size>()
   for at, part in parts {
@@ -104,26 +99,6 @@ fn rest_of(whole: Quantity, parts: [Part]) -> Quantity? {
   rest
 }
 
-// Keeps each earlier part that a correction has left out, at 0, so that an account can credit it.
-pub fn Division.after(self, earlier: Division) -> Division {
-  claim result.only_adds_zeros_to(self) and result.has_causes_of(earlier)
-
-  causes = Set.of(@pieces.map(piece => piece.cause))
-  var pieces = copy @pieces
-  for at, piece in earlier.pieces {
-    invariant pieces.all_distinct(each => each.cause)
-    invariant @pieces.is_prefix_of(pieces)
-    invariant every each in pieces {
-      @pieces.has(each)
-        or (each.quantity == 0 and earlier.pieces[..at].any(done => done.cause == each.cause))
-    }
-
-    if not causes.has(piece.cause) { pieces.push(Piece { ..piece, quantity: 0 }) }
-  }
-
-  Division { ..self, pieces: pieces.sorted_by(piece => piece.cause) }
-}
-
 // A service that was called off has no rest either, but there the rest takes any fee.
 pub fn Division.is_wholly_in_parts(self) -> Bool { @rest == 0 and @rest_takes.numerator == 0 }
 
@@ -154,20 +129,15 @@ pub fn Division.piece_costs(self, cost: Amount) -> List<Money> {
   claim result.size == @pieces.size and @rest_cost(cost) + result.sum() == cost
   claim every at, piece in @pieces { @gives(piece, cost, result[at]) }
 
-  weights = Weights.of(@pieces.map(piece => piece.quantity.units))
-    else return List.filled(@pieces.size, Money(0))
+  weights = Weights.of(@pieces.map(piece => piece.quantity.units)) else return []
   divide(cost - @rest_cost(cost), weights)
 }
 
 // What follows says what a division has to be, for the claims above.
 
-// The service has a part for this cause, or once had.
+// The service has a part for this cause.
 pub spec fn Division.has_cause(self, cause: Int) -> Bool {
   @pieces.any(piece => piece.cause == cause)
-}
-
-pub spec fn Division.has_causes_of(self, earlier: Division) -> Bool {
-  every piece in earlier.pieces { @has_cause(piece.cause) }
 }
 
 spec fn are_by_cause(pieces: [Piece]) -> Bool {
@@ -211,12 +181,10 @@ pub spec fn Division.is_for(self, plan: Plan, actual: Actual) -> Bool {
     and @is_wholly_in_parts() == is_all_in_parts(actual)
 }
 
-// There's a piece for each part, and any other has been removed.
+// There's a piece for each part, and no other.
 spec fn are_pieces_of(plan: Plan, parts: [Part], pieces: [Piece]) -> Bool {
   (every part in parts { pieces.any(piece => piece.is_for(plan, part)) })
-    and every piece in pieces {
-      piece.quantity == 0 or parts.any(part => piece.is_for(plan, part))
-    }
+    and every piece in pieces { parts.any(part => piece.is_for(plan, part)) }
 }
 
 spec fn Piece.is_for(self, plan: Plan, part: Part) -> Bool {
@@ -256,15 +224,6 @@ pub spec fn rest_cents(plan: Plan, actual: Actual, rest: Quantity, cost: Amount)
 // The amount is less than a cent from the piece's share, by quantity, of what the rest leaves.
 pub spec fn Division.gives(self, piece: Piece, cost: Amount, amount: Money) -> Bool {
   opaque
-  if piece.quantity == 0 { return amount == 0 }
   total = @pieces.sum(each => each.quantity.units)
   (amount.units * total - (cost - @rest_cost(cost)).units * piece.quantity.units).abs() < total
-}
-
-pub spec fn Division.only_adds_zeros_to(self, other: Division) -> Bool {
-  opaque
-  @rest == other.rest
-    and @rest_takes == other.rest_takes
-    and (every piece in other.pieces { @pieces.has(piece) })
-    and every piece in @pieces { piece.quantity == 0 or other.pieces.has(piece) }
 }

@@ -56,13 +56,6 @@ test "each part needs an agreed cause of its own, and they have to fit in the se
   expect berth(58, [("cargo", 54), ("weather", 4)]).rest == 0
 }
 
-test "a removed part keeps its place, and takes no odd cent" {
-  earlier = berth(58, [("engine", 6), ("weather", 4)])
-  corrected = berth(2, [("weather", 1), ("cargo", 1)], price: 1).after(earlier)
-  expect corrected.costs(100.01) == "0.00 [0.00, 50.01, 50.00]"
-  expect berth(58, []).after(corrected).costs(6300) == "6300.00 [0.00, 0.00, 0.00]"
-}
-
 test "the largest quantities and costs are refused or divided exactly" {
   most = Thousandths.units(Int.max_value())
   expect berth(most, [("cargo", most), ("weather", most)], price: 1) fails :parts_too_large(_)

@@ -50,7 +50,7 @@ proof fn same_parts_same_pieces(
   pieces: [Piece],
   others: [Piece],
 ) {
-  require is_permutation(parts, reordered), every piece in pieces { piece.quantity > 0 }
+  require is_permutation(parts, reordered)
   require are_pieces_of(plan, parts, pieces), are_pieces_of(plan, reordered, others)
   claim every piece in pieces { others.has(piece) }
 
@@ -59,11 +59,6 @@ proof fn same_parts_same_pieces(
       if is_same(cause.name, each.name) { at == other }
     }
   }
-}
-
-pub proof fn Division.is_still_for(self, plan: Plan, actual: Actual, other: Division) {
-  require other.is_for(plan, actual), @only_adds_zeros_to(other)
-  claim @is_for(plan, actual)
 }
 
 proof fn Fraction.gives_rest_cents(self, plan: Plan, actual: Actual, rest: Quantity, cost: Amount) {

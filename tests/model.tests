@@ -176,8 +176,9 @@ data Transfer { who: Who, reference: Int, cents: Int, is_reversal: Bool = false 
 
 data Given { who: Who, reference: Int, cents: Int }
 
-// A cost as the accounts should show it, with each party's part.
-data Row { whole: WholeCost, estimates: List<Int>, shares: List<Int> }
+// A cost as the accounts should show it, with each party's part. It's absent if it's for a cause or
+// a part that its job doesn't have.
+data Row { whole: WholeCost, estimates: List<Int>, shares: List<Int>, is_absent: Bool }
 
 data WholeCost {
   title: Text,
@@ -305,8 +306,9 @@ fn Work.title(self, spelling: Spelling) -> Text {
   if @occasion is some(name) { "{service} ({spelling.typed(name)})" } else { service }
 }
 
-fn WholeCost.row(self, split: Split) -> Row {
-  Row { whole: self, estimates: shares_of(@estimated, split), shares: shares_of(@actual, split) }
+fn WholeCost.row(self, split: Split, is_absent: Bool = false) -> Row {
+  estimates = shares_of(@estimated, split)
+  Row { whole: self, estimates, shares: shares_of(@actual, split), is_absent }
 }
 
 fn Model.planned_row(self, work: Work) -> Row {
@@ -335,16 +337,19 @@ table outcome(overrun: Int) -> Departure {
   else => :cheaper
 }
 
-fn Model.caused_row(self, job: Job) -> Row {
-  WholeCost {
-    title: job.work.title(job.spelling),
-    departure: if planned_work.has(job.work) { :extra } else { :added },
-    cause: job.why.map(why => @world.spellings[1].typed(why.name)),
-    estimated: 0,
-    actual: @rest_cost(job) - @covered(job),
-    bills: @bills_for(job),
-    awaits_bill: @awaits_bill(job),
-  }.row(@world.causes[Int(job.why else :engine)])  // With no cause, there's nothing to divide.
+// A row for every cause. One that isn't the job's costs nothing.
+fn Model.caused_rows(self, job: Job) -> List<Row> {
+  Why.all.map(
+    why => WholeCost {
+      title: job.work.title(job.spelling),
+      departure: if planned_work.has(job.work) { :extra } else { :added },
+      cause: @world.spellings[1].typed(why.name),
+      estimated: 0,
+      actual: if job.why == why { @rest_cost(job) - @covered(job) } else { 0 },
+      bills: @bills_for(job),
+      awaits_bill: @awaits_bill(job),
+    }.row(@world.causes[Int(why)], is_absent: job.why != why)
+  )
 }
 
 // A row for every cause. One that the job has no part for costs nothing.
@@ -364,23 +369,37 @@ fn Model.part_rows(self, job: Job) -> List<Row> {
       actual: if left == 0 { 0 } else { shares_of(left, quantities)[Int(why)] },
       bills: @bills_for(job),
       awaits_bill: @awaits_bill(job),
-    }.row(@world.causes[Int(why)])
+    }.row(@world.causes[Int(why)], is_absent: quantities[Int(why)] == 0)
   )
 }
 
 fn Model.rows(self) -> List<Row> {
   planned_work.map(work => @planned_row(work))
-    + @jobs.flat_map(job => [@caused_row(job)] + @part_rows(job))
+    + @jobs.flat_map(job => @caused_rows(job) + @part_rows(job))
 }
 
 fn Model.cost(self, party: Int) -> Int { @rows().sum(row => row.shares[party]) }
+
+fn Row.as_credit(self, last: Row) -> WholeCost {
+  WholeCost {
+    ..@whole,
+    title: last.whole.title,
+    departure: last.whole.departure,
+    bills: [],
+    awaits_bill: false,
+  }
+}
 
 fn Model.lines(self, party: Int) -> List<ShownLine> {
   var lines = List<ShownLine>()
   for at, row in @rows() {
     last = @last_rows.get(at)
     line = ShownLine {
-      whole: row.whole,
+      whole: if row.is_absent and last is some(earlier) {
+        row.as_credit(earlier)
+      } else {
+        row.whole
+      },
       estimated: row.estimates[party],
       share: row.shares[party],
       share_before: last.map(earlier => earlier.shares[party]) else 0,

@@ -158,7 +158,8 @@ test "a billed service can go from a cause to parts and back, and later lines ar
   call.correct_actual(stay())
   divided = call.issue()[kandy]
   expect divided.lines.size == 3
-  expect shown(divided) == ["extra 0.00", "6/58 late cargo 900.00", "4/58 weather 600.00"]
+  expect shown(divided)
+    == ["extra late cargo 0.00", "6/58 late cargo 900.00", "4/58 weather 600.00"]
   call.correct_actual(Actual { ..caused, quantity: 60 })
   joined = call.issue()[kandy]
   expect joined.lines.size == 4

@@ -186,9 +186,7 @@ test "a part's outcome has both quantities, with no trailing zeros" with scenari
     expect text.contains(
       "berth    0.5 of 12.25: weather      257.15    0.00       85.72   85.72  Ports Authority 7741\n"
     )
-    expect text.contains(
-      "berth    0 of 100: weather        0.00   85.72        0.00  -85.72  Ports Authority 7741\n"
-    )
+    expect text.contains("berth    0 of 100: weather        0.00   85.72        0.00  -85.72\n")
   })
 }
 
