@@ -90,9 +90,19 @@ fn lines_for(
   // other list.
   var lines = List<Line>(), at = 0, passed = 0
   while at < portions.size or passed < earlier.size {
+    invariant at <= portions.size and passed <= earlier.size
+    invariant all_come_before(earlier[..passed], portions[at..])
+    invariant all_come_before(portions[..at], earlier[passed..])
+    invariant lines.sum(line => line.share - line.share_before)
+      == borne_by(party, portions[..at]) - borne_by(party, earlier[..passed])
+    invariant are_called_for(party, portions, earlier, records, lines)
+    invariant list_each(party, portions[..at], earlier, lines)
+    invariant credit_each(party, earlier[..passed], portions, records, lines)
+
     next: read Portion? = earlier.get(passed)
     if next is some(shown)
         and (at == portions.size or shown.source.is_before(portions[at].source)) {
+      prove not has_source(portions, shown.source)
       if shown.shares[party] > 0 { lines.push(credit_for(party, shown, records)) }
       passed += 1
       continue
@@ -101,6 +111,7 @@ fn lines_for(
     portion = portions[at]
     at += 1
     before: read Portion? = if next?.source == portion.source { next } else { none }
+    prove before == as_before(portion, earlier)
     if before is not none { passed += 1 }
     if before == portion { continue }
 
@@ -141,6 +152,12 @@ pub spec fn borne_by(party: Int, portions: [Portion]) -> Money {
   portions.sum(portion => portion.shares.get(party) else 0)
 }
 
+spec fn all_come_before(first: [Portion], second: [Portion]) -> Bool {
+  every one in first {
+    every other in second { one.source.is_before(other.source) }
+  }
+}
+
 spec fn as_before(portion: Portion, earlier: [Portion]) -> Portion? {
   earlier.get(try earlier.find_where(shown => shown.source == portion.source))
 }
@@ -154,22 +171,46 @@ pub spec fn are_lines_for(
   lines: [Line],
 ) -> Bool {
   opaque
-  (every line in lines {
+  are_called_for(party, portions, earlier, records, lines)
+    and list_each(party, portions, earlier, lines)
+    and credit_each(party, earlier, portions, records, lines)
+}
+
+spec fn are_called_for(
+  party: Int,
+  portions: [Portion],
+  earlier: [Portion],
+  records: [Record],
+  lines: [Line],
+) -> Bool {
+  every line in lines {
     (any portion in portions { line.shows(party, portion, as_before(portion, earlier)) })
       or any shown in earlier {
         is_credited(party, shown, portions) and line.credits(party, shown, records)
       }
-  })
-    and (every portion in portions {
-      if is_listed(party, portion, as_before(portion, earlier)) {
-        any line in lines { line.shows(party, portion, as_before(portion, earlier)) }
-      }
-    })
-    and every shown in earlier {
-      if is_credited(party, shown, portions) {
-        any line in lines { line.credits(party, shown, records) }
-      }
+  }
+}
+
+spec fn list_each(party: Int, portions: [Portion], earlier: [Portion], lines: [Line]) -> Bool {
+  every portion in portions {
+    if is_listed(party, portion, as_before(portion, earlier)) {
+      any line in lines { line.shows(party, portion, as_before(portion, earlier)) }
     }
+  }
+}
+
+spec fn credit_each(
+  party: Int,
+  earlier: [Portion],
+  portions: [Portion],
+  records: [Record],
+  lines: [Line],
+) -> Bool {
+  every shown in earlier {
+    if is_credited(party, shown, portions) {
+      any line in lines { line.credits(party, shown, records) }
+    }
+  }
 }
 
 // The party had a share of the cost, and it's gone.

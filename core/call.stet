@@ -27,6 +27,12 @@ pub type PortCall {
   claim every portion in @issued.portions { portion.names_its_cause(@plan) }
   claim are_references_of(@ledgers, @payment_references)
 
+  // Any cost that was issued can be credited.
+  claim every portion in @issued.portions {
+    portion.shares.size == @plan.members.size
+      and if portion.source is :part(service, _) { service < @costs.records.size }
+  }
+
   // A party's account would fit even if it bore every cost.
   claim every party, ledger in @ledgers {
     can_owe(@costs.turnover, @plan.members[party], ledger.paid)
