@@ -389,3 +389,24 @@ test "a credit names the cause that was charged, and not another party's" with s
     expect not (text + as_json).contains("engine trouble")
   })
 }
+
+test "a number that's pasted between invisible marks prints without them, but JSON keeps them"
+    with scenarios {
+  plain = journal_of([
+    `{"type":"actual","id":"1","service":"berth","quantity":48}`,
+    `{"type":"bill","vendor":"Harbour Tugs","number":"T-19","charges":[{"id":"1","amount":4800}]}`,
+    entry("payment", "Kandy Tea", "TT-103", 3600),
+  ])
+  number = "\u{202a}T-19\u{202c}"
+  reference = "\u{2066}TT-103\u{2069}"
+  pasted = plain.replace("T-19", number).replace("TT-103", reference)
+  with_tool(() => {
+    text = run_command("--party 'Kandy Tea'", input: pasted).stdout
+    expect text.contains("  Harbour Tugs T-19\n") and text.contains("\nReceived, TT-103  ")
+    expect text == run_command("--party 'Kandy Tea'", input: plain).stdout
+    as_json = run_command("--json --party 'Kandy Tea'", input: pasted).stdout
+    account = json.decode<List<Round>>(as_json)[0].accounts[0]
+    expect account.lines[0].cost.vouchers[0].number == number
+    expect account.receipts[0].reference == reference
+  })
+}
