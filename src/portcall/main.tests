@@ -410,3 +410,30 @@ test "a number that's pasted between invisible marks prints without them, but JS
     expect account.receipts[0].reference == reference
   })
 }
+
+// The characters that only set the direction of text.
+const direction_marks =
+  "\u{61c}\u{200e}\u{200f}\u{202a}\u{202b}\u{202c}\u{202d}\u{202e}\u{2066}\u{2067}\u{2068}\u{2069}"
+
+// Each kind of name that the demo's statements print.
+const printed_names: List<Text> = [
+  "MV Serendib Star, Colombo, voyage 12",
+  "USD",
+  "Kandy Tea",
+  "towage",
+  "arrival",
+  "shifting",
+  "weather",
+  "Harbour Tugs",
+  "T-19",
+  "TT-140",
+]
+
+test "a direction mark changes nothing on a statement, wherever it's pasted" {
+  name = printed_names[each(0..printed_names.size)]
+  for mark in direction_marks.chars {
+    pasted = demo().replace("\"{name}\"", "\"{mark}{name[..1]}{mark}{name[1..]}{mark}\"")
+    expect pasted != demo()
+    expect text_of(journal.replay(pasted)) == demo_statements.utf8_lossy()
+  }
+}
