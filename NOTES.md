@@ -25,6 +25,7 @@
 ## Other rules
 - There's one currency. The agent converts a bill in any other before entering it.
 - Names, ids and references match whatever their case, their invisible characters and the spaces at either end. Between words, any run of spaces of any kind counts as one. The hyphens and dashes U+2010 to U+2015, and the minus sign U+2212, match the plain hyphen. Other punctuation counts, so "T-19" and "T19" differ. Hyphens print as they were entered.
+- A text account leaves out the invisible direction marks U+061C, U+200E, U+200F, U+202A to U+202E and U+2066 to U+2069. It prints a line break or another control character as U+FFFD. JSON keeps what was entered.
 - Shares are whole-number weights. Odd cents go to the largest remainders, and on a tie to the owner and then the hirers in order. An estimated item's services are added up before they're divided.
 - A tariff's price is rounded once, with half a cent going up. Its steps start again for each actual service, and its minimum applies to each.
 - A service is called off by a quantity of 0, which costs nothing, with or without a tariff. A `price` beside it still counts, as a fee for calling it off.

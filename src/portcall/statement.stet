@@ -18,7 +18,7 @@ pub fn statement(round: Round, account: Account) -> Text {
     "{round.call}. Amounts are in {round.currency}.",
   ]
 
-  title = heading.map(line => printf.replace_control_chars(line) + "\n").join("")
+  title = heading.map(line => printf.replace_control_chars(unmarked(line)) + "\n").join("")
   [title, costs(account), totals(account)].join("\n")
 }
 
@@ -45,7 +45,7 @@ fn costs(account: Account) -> Text {
     rows.push(row(line, if is_final { line.estimated } else { line.share_before }))
   }
 
-  unicode.format_table(rows, [:left, :left, :right, :right, :right, :right])
+  laid_out(rows, [:left, :left, :right, :right, :right, :right])
 }
 
 fn row(line: Line, earlier: Money) -> List<Text> {
@@ -111,7 +111,31 @@ fn totals(account: Account) -> Text {
   )
   var cells: List<List<Text>> = rows.map(((label, amount)) => [label, shown(amount)])
   cells.insert(3, [])  // A blank line parts the limits from the sum.
-  unicode.format_table(cells, [:left, :right])
+  laid_out(cells, [:left, :right])
+}
+
+fn laid_out(take rows: List<List<Text>>, alignments: [unicode.Align]) -> Text {
+  for edit cells in rows {
+    for edit cell in cells { cell = unmarked(replace(edit cell, "")) }
+  }
+
+  unicode.format_table(rows, alignments)
+}
+
+// Leaves out the invisible marks that set the direction of text. They come with pasted names, and
+// aren't safe to print, so they would otherwise show as U+FFFD.
+fn unmarked(take text: Text) -> Text {
+  if text.is_ascii() { return text }
+  var kept = ""
+  for c in text.chars {
+    if not is_direction_mark(c) { kept.push_char(c) }
+  }
+
+  kept
+}
+
+fn is_direction_mark(c: Char) -> Bool {
+  c is '\u{61c}' | '\u{200e}' | '\u{200f}' | '\u{202a}'..='\u{202e}' | '\u{2066}'..='\u{2069}'
 }
 
 fn shown(amount: Money) -> Text { amount.text().with_commas() }
