@@ -86,4 +86,23 @@ assert sum(line["share"] - line["share_before"] for line in lines) == 0
 # Two parties see each part. A service's kept part now gets the odd cent, so it's listed too, except
 # for the last two services, whose causes wrap around.
 assert len(lines) == 2 * (count + 3 * count - 2)
+
+# Each service has a cause, a discount and a consent. After an account, every cause is corrected and
+# every consent is withdrawn.
+def caused(kind, n, cause):
+    return {"type": kind, "id": f"{n}", "service": f"s{n}", "quantity": 2, "price": 150, "cause": f"c{cause % count}"}
+
+entries = [caused("actual", n, n) for n in range(count)]
+entries += [{"type": "consent", "party": names[n % 7], "reference": f"M-{n}", "amount": 150} for n in range(count)]
+entries += [{"type": "issue"}] + [caused("correction", n, n + 1) for n in range(count)]
+entries += [{"type": "withdrawal", "party": names[n % 7], "reference": f"M\u2011{n}"} for n in range(count)]
+journal = json.dumps({"call": "Causes", "currency": "USD", "terms": terms, "entries": entries})
+
+accounts = json.loads(run("--json"), parse_float=Decimal)[0]["accounts"]
+assert all(account["consented"] == 0 for account in accounts)
+assert all(account["charged"] == account["estimated"] + account["tolerance"] for account in accounts)
+lines = [line for account in accounts for line in account["lines"]]
+assert sum(line["share_before"] for line in lines if line["cost"]["actual"] == 0) == 75 * count
+assert sum(line["share"] for line in lines if line["share_before"] == 0) == 75 * count
+assert len(lines) == 4 * count and run().count("extra: c") == 4 * count
 END
