@@ -190,10 +190,11 @@ fn covered_by_plan(plan: Plan, records: [Record]) -> List<Cover> {
 // with parts would be, so that a discount is shared, but only up to what the estimate allowed.
 fn use_up(plan: Plan, planned: PlannedItem, edit left: Quantity, record: Record) -> Cover {
   used = min(left, record.division.rest)
+  if used == 0 { return Cover { is_planned: false, amount: 0 } }
   before = estimate_for(planned, left)
   left -= used
   as_rest = cost_as_rest(plan, record.actual, used, record.rest_cost())
-  Cover { is_planned: used > 0, amount: min(as_rest, before - estimate_for(planned, left)) }
+  Cover { is_planned: true, amount: min(as_rest, before - estimate_for(planned, left)) }
 }
 
 fn estimate_for(planned: PlannedItem, quantity: Quantity) -> Amount {

@@ -212,6 +212,9 @@ spec fn Fraction.is_for(self, plan: Plan, actual: Actual, rest: Quantity) -> Boo
 // The cents of a cost that a rest of this quantity takes, rounded down.
 pub spec fn rest_cents(plan: Plan, actual: Actual, rest: Quantity, cost: Amount) -> Int {
   opaque
+
+  claim result >= 0
+
   if rest >= actual.quantity { return cost.units }
   whole = plan.tariff_cents(actual.service, actual.quantity)
   if actual.price is not none or whole == 0 {

@@ -390,6 +390,9 @@ pub fn Plan.price(self, service: Str, quantity: Quantity) -> Amount fails Proble
 // What the service's tariff asks for a quantity, or 0 if it has none.
 pub spec fn Plan.tariff_cents(self, service: Str, quantity: Quantity) -> Int {
   opaque
+
+  claim result >= 0
+
   found = known_key(service) else return 0
   tariff = @tariffs.get(found) else return 0
   tariff.cents_for(quantity)
