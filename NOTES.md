@@ -1,7 +1,7 @@
 # Notes
 
 ## Open questions about the spec
-- Should a commission be charged even beyond a party's tolerance? Its ticket counts it toward the total charged, and leaves the estimate and the tolerance as they are, but doesn't lift rule 4. So rule 4 stands: whatever a party's costs and commission together come to beyond its limit is held until it consents. A party whose tolerance is less than its commission therefore has some held even when the call goes as estimated.
+None.
 
 ## Rules that must always hold
 1. Every vendor charge is allocated in full, to the cent.

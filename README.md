@@ -101,6 +101,12 @@ In the library that's `call.withdraw(Withdrawal { party, reference })`. It takes
 
 It reads a journal, which has the terms and then the entries in order, and prints the latest accounts. demo/colombo.json shows the form. The accounts are marked as drafts unless the last entry is an `issue`. Once you've sent accounts, only add to the end of the journal, since earlier accounts are worked out again from it on every run. That goes for the terms too: a commission that's added later counts as if the earlier accounts had charged it.
 
+**Existing journals follow today's rules too.** If a journal was begun before the rules here on discounts, hyphens, corrected causes and invisible marks, compare `--all` with the accounts that you sent before you send another.
+- Where a service with a `cause` was discounted, its earlier accounts may now have other amounts. The next one takes those as charged before, so it won't show the difference as new, though its total and balance are right.
+- An earlier credit for a corrected cause or a removed part now has the old name, and no bills.
+- The journal is refused if a bill, a note, a payment, a consent or a service is there twice under different hyphens, or two names in its terms differ only so. It's also refused if a refund is more than the new amounts allow. No account prints until that's mended.
+- An occasion or a service that differed from the estimate's only by a hyphen is now paired with it.
+
 It exits with 1 for a mistake in the journal, with 2 for a wrong option or a file that can't be read, and with 3 if output was lost.
 
 ## What's proved
@@ -140,7 +146,7 @@ Dividing:
 - While a service with no `price` of its own costs its tariff, its rest costs the tariff's price for the rest alone.
 - In whatever order a service's parts are listed, it's accepted or refused alike, and its cost is divided alike.
 - Each share is less than a cent from its exact proportion by the agreed weights. A party has no share of a cost unless the agreement gives it a weight in that cost's heading or cause.
-- A cost is marked as awaiting a bill when one of its services has a price above 0 and has never been billed, and only then. NOTES.md says which services are an estimated item's.
+- A cost is marked as awaiting a bill when one of its services has a price above 0 and has never been billed, and only then. The credit for a cause or a part that has gone awaits none. NOTES.md says which services are an estimated item's.
 
 Charges:
 - A party's commission is the agreed percentage of its share of all costs, with half a cent going up. So the same share gives the same commission, whatever bills and accounts came before. An account has a commission if that percentage is above 0, and not otherwise.
@@ -171,4 +177,4 @@ Accounts:
 - The order of an account's lines, a line's outcome and list of bills, the title of a cost that a cause bears, and the number of a supplement.
 - Reading the journal, choosing a party's accounts, and printing.
 
-tests/model.tests compares every field of each account with a plain model, after each step of a generated call. The calls have occasions, headings, stepped tariffs, fractional quantities, valid and faulty parts, commissions, two vendors, bills with several charges, credit and debit notes, services that are billed again, reversals, withdrawals, entries that come again, and names in capitals, with spaces around them or with invisible marks and dashes. Without the model, it also checks that a bill which changes a share is named on that line, that "not used" is true, that a party can be refunded exactly its spare money, that a reference counts once, and the rules for parts and for commission in NOTES.md. tests/tugs.tests has worked cases of refunds, notes and reversals, tests/parts.tests of parts, and tests/commission.tests of commission. test/large.sh runs 20,000 services, bills and reversals through the built command, with and without commissions, and then 60,000 parts and their corrections.
+tests/model.tests compares every field of each account with a plain model, after each step of a generated call. The calls have occasions, headings, stepped tariffs, fractional quantities, valid and faulty parts, commissions, two vendors, bills with several charges, credit and debit notes, services that are billed again, reversals, withdrawals, entries that come again, and names in capitals, with spaces around them or with invisible marks and dashes. Without the model, it also checks that a bill which changes a share is named on that line, that "not used" is true, that a party can be refunded exactly its spare money, that a reference counts once, and the rules for causes, parts and commission in NOTES.md. tests/tugs.tests has worked cases of refunds, notes and reversals, tests/causes.tests of discounts and corrected causes, tests/parts.tests of parts, tests/references.tests of hyphens and withdrawals, and tests/commission.tests of commission. test/large.sh runs 20,000 services, bills and reversals through the built command, with and without commissions, then 60,000 parts and their corrections, and then 20,000 corrected causes and withdrawals.

@@ -42,3 +42,6 @@ These follow README.md and NOTES.md, but could hurt. I saw each with the terms o
 13. **One bill can't charge a new service and add to an earlier one.** T-1 bills the arrival towage. T-2 bills the departure towage, and 100 of overtime on the arrival. It's refused as an ordinary bill, as a note, and as one of each under its number. So it needs a made-up number, as in 7. Should each charge say whether it's an adjustment?
 
 Two smaller things move no money. A bad or repeated weight is reported at "terms.agreement.headings.\*.\*", with no name or line, and a bad tariff likewise. And a bill's number that's pasted with the invisible marks U+202A and U+202C is printed with U+FFFD in place of each.
+
+## The owner's answers, 2027-01-07
+A commission isn't charged beyond a party's limit (1). The program has changed for 5, 6, 8 and 11, and for the invisible marks. On the other questions it stays as it is.
