@@ -90,7 +90,6 @@ fn lines_for(
   // other list.
   var lines = List<Line>(), at = 0, passed = 0
   while at < portions.size or passed < earlier.size {
-    invariant at <= portions.size and passed <= earlier.size
     invariant all_come_before(earlier[..passed], portions[at..])
     invariant all_come_before(portions[..at], earlier[passed..])
     invariant lines.sum(line => line.share - line.share_before)
@@ -102,7 +101,6 @@ fn lines_for(
     next: read Portion? = earlier.get(passed)
     if next is some(shown)
         and (at == portions.size or shown.source.is_before(portions[at].source)) {
-      prove not has_source(portions, shown.source)
       if shown.shares[party] > 0 { lines.push(credit_for(party, shown, records)) }
       passed += 1
       continue

@@ -32,7 +32,6 @@ pub proof fn a_cause_bears_at_least_its_part(
   record = records[at]
   prove record.division.rest == record.actual.quantity
   prove record.rest_cost() == record.cost()
-  prove as_part.rest.units == left_for(plan, records, at)
   as_part.gives_rest_cents(
     plan,
     Actual { ..record.actual, cause: none, parts: [beyond] },
