@@ -4,23 +4,20 @@
 None.
 
 ## Rules that must always hold
-1. Every vendor charge is allocated in full, to the cent.
-2. No charge is allocated twice, even if its bill is late or is sent again.
-3. My advance never covers another party's debt.
-4. I'm never charged more than my estimate, my tolerance and what I've consented to. The rest is held apart, and isn't passed to anyone else.
-5. I pay nothing toward a cost that the agreement gives me no share of.
-6. A supplementary account charges me only what has changed since my last account.
-7. A refund never leaves my own money short of what I've been charged, or would be charged now.
-8. Only the vendor that billed a service can change what that bill charges.
-9. A transfer counts at most once, for one party, however often it's reversed and entered again.
-10. A service's rest and parts add up to its cost, to the cent, whatever is billed, credited or corrected.
-11. While a service with no `price` of its own costs its tariff, its rest costs just what it would have without the parts.
-12. The order in which I list a service's parts changes nothing.
-13. The same costs give me the same commission, however many bills and accounts it took to reach them.
-14. Another party's commission changes nothing on my account.
-15. A `cause` bears at least what it would if the quantity beyond the plan were its part.
-16. A withdrawn consent counts for nothing on any later account.
-17. I'm credited under the cause that I was charged under.
+1. Every vendor charge is allocated in full and only once, to the cent. That holds even if its bill is late or is sent again, and however its service is divided into parts, credited or corrected.
+2. My advance never covers another party's debt.
+3. I'm never charged more than my estimate, my tolerance and what I've consented to, and a withdrawn consent counts for nothing on any later account. The rest is held apart, and isn't passed to anyone else.
+4. I pay nothing toward a cost that the agreement gives me no share of.
+5. A supplementary account charges me only what has changed since my last account.
+6. A refund never leaves my own money short of what I've been charged, or would be charged now.
+7. Only the vendor that billed a service can change what that bill charges.
+8. A transfer counts at most once, for one party, however often it's reversed and entered again.
+9. While a service with no `price` of its own costs its tariff, its rest costs just what it would have without the parts.
+10. The order in which I list a service's parts changes nothing.
+11. The same costs give me the same commission, however many bills and accounts it took to reach them.
+12. Another party's commission changes nothing on my account.
+13. A `cause` bears at least what it would if the quantity beyond the plan were its part.
+14. I'm credited under the cause that I was charged under.
 
 ## Other rules
 - There's one currency. The agent converts a bill in any other before entering it.
