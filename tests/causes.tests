@@ -120,3 +120,33 @@ test "a cause that goes and comes back between two accounts is never listed" {
   call.correct_actual(berth(58, "late cargo"))
   expect call.issue().all(account => account.lines.is_empty())
 }
+
+test "the cause that's entered first gets the last of the plan" {
+  var call = call_with([
+    Actual { ..berth(40, none), id: "stay" },
+    Actual { ..berth(6, "late cargo"), id: "wait" },
+    berth(6, "weather"),
+  ])
+  call.add_bill(bill(450))
+  accounts = call.draft()
+  item = accounts[kandy].lines[0].cost
+  expect item.departure == :cheaper and item.actual == 4750 and item.awaits_bill
+  expect item.vouchers.map(voucher => voucher.amount) == [450]
+  for account in accounts {
+    expect caused_lines(account) == ["berth, extra: weather, 300.00, 0.00 to 100.00, 19"]
+  }
+
+  expect costs(accounts) == [100, 1287.50, 3662.50]
+}
+
+test "a corrected occasion renames its cause's line, and charges nothing" {
+  shift = Actual { id: "1", service: "towage", occasion: "shifting", cause: "late cargo" }
+  var call = call_with([shift])
+  _ = call.issue()
+  call.correct_actual(Actual { ..shift, occasion: "turning" })
+  accounts = call.issue()
+  expect caused_lines(accounts[kandy])
+    == ["towage (turning), added: late cargo, 600.00, 600.00 to 600.00, awaiting bill"]
+  expect accounts.map(account => account.lines.size) == [0, 0, 1]
+  expect accounts.all(account => account.newly_charged == 0)
+}

@@ -3,7 +3,7 @@
 
 import portcall {
   Account, Actual, Amount, Bill, Charge, CommissionPercent, Consent, Money, Name, Part, Payment,
-  PortCall, Positive, Terms,
+  PortCall, Positive, Terms, Withdrawal,
 }
 import ./colombo { baltic, demo_terms, kandy, serendib }
 
@@ -146,4 +146,17 @@ test "a refund leaves enough for the commission, whether or not an account has c
   expect call.refund(refund(541.47)) fails :refund_too_large("Baltic Charter", 541.46)
   call.refund(refund(541.46))
   expect call.draft()[baltic].balance == 0
+}
+
+test "a withdrawal leaves the party's other consent and its commission" {
+  var call = PortCall.new(terms())
+  call.add_actual(Actual { id: "berth", service: "berth", quantity: 58, cause: "late cargo" })
+  call.add_consent(Consent { party: "Kandy Tea", reference: "M-1", amount: 1000 })
+  call.add_consent(Consent { party: "Kandy Tea", reference: "M-2", amount: 242 })
+  before = call.issue()[kandy]
+  expect before.charged == 5202 and before.unapproved == 0
+  call.withdraw(Withdrawal { party: "Kandy Tea", reference: "M-1" })
+  after = call.issue()[kandy]
+  expect after.consented == 242 and after.commission == 102
+  expect after.unapproved == 1000 and after.newly_charged == -1000
 }

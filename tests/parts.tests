@@ -216,3 +216,18 @@ test "an empty list of parts is the same as none" {
   caused = Actual { ..service("berth", 58, []), cause: "late cargo" }
   expect costs(call_with([caused]).draft()) == [0, 1200, 5100]
 }
+
+test "a part that was credited is charged again when it's put back" {
+  late = service("berth", 58, [cargo(10)])
+  var call = call_with([late])
+  _ = call.issue()
+  call.correct_actual(service("berth", 48, []))
+  credited = call.issue()[kandy]
+  expect shown(credited) == ["0/48 late cargo 0.00"] and credited.newly_charged == -360
+  expect credited.lines.map(line => (line.share_before, line.share)) == [(1500, 0)]
+  call.correct_actual(late)
+  charged = call.issue()[kandy]
+  expect shown(charged) == ["10/58 late cargo 1500.00"] and charged.newly_charged == 360
+  expect charged.lines.map(line => (line.share_before, line.share)) == [(0, 1500)]
+  expect charged.lines[0].cost.awaits_bill
+}

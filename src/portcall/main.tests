@@ -437,3 +437,50 @@ test "a direction mark changes nothing on a statement, wherever it's pasted" {
     expect text_of(journal.replay(pasted)) == demo_statements.utf8_lossy()
   }
 }
+
+test "a bill for two of an item's services is named once in text, and has two vouchers in JSON"
+    with scenarios {
+  journal = journal_of([
+    `{"type":"actual","id":"1","service":"berth","quantity":30}`,
+    `{"type":"actual","id":"2","service":"berth","quantity":30}`,
+    issue,
+    `{"type":"bill","vendor":"Ports Authority","number":"7741",`
+      + `"charges":[{"id":"1","amount":3000},{"id":"2","amount":3000}]}`,
+    issue,
+  ])
+  with_tool(() => {
+    rounds = json.decode<List<Round>>(run_command("--all --json", input: journal).stdout)
+    (first, second) = (rounds[0].accounts, rounds[1].accounts)
+
+    // The tariff's steps start again for each service.
+    expect first[2].lines[0].cost.actual == 6000
+    expect first.map(each => (each.cost, each.unapproved)) == [(0, 0), (1500, 0), (4500, 540)]
+    expect second.all(account => account.newly_charged == 0)
+    expect second[2].lines[0].cost.vouchers.map(voucher => voucher.amount) == [3000, 3000]
+    text = run_command("--party 'Kandy Tea'", input: journal).stdout
+    expect text.count("Ports Authority 7741") == 1
+  })
+}
+
+test "the terms may leave out tariffs, hirers and causes" with scenarios {
+  journal = [
+    `{"call":"Stores only","currency":"USD","terms":{`,
+    `"estimate":[{"service":"provisions","price":1800,"heading":"crew"}],"agreement":{`,
+    `"owner":{"name":"Serendib Shipping","tolerance":{"percent":5,"at_least":250}},`,
+    `"headings":{"crew":{"Serendib Shipping":1}}}},`,
+    `"entries":[{"type":"actual","id":"stores","service":"provisions","price":2100}]}`,
+  ].join("")
+  with_tool(() => {
+    round = json.decode<List<Round>>(run_command("--json", input: journal).stdout)[0]
+    expect round.is_draft
+    expect round.accounts.map(each => "{each.party} {each.charged} {each.unapproved}")
+      == ["Serendib Shipping 2050.00 50.00"]
+  })
+}
+
+test "an unknown option is named, and exits with 2" with scenarios {
+  with_tool(() => {
+    outcome = run_command("call.json --every")
+    expect outcome.exit_code == 2 and outcome.stdout == "" and outcome.stderr.contains("--every")
+  })
+}
