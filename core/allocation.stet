@@ -3,11 +3,12 @@
 part allocation_proofs
 
 import ./costs { Actual, Record, Voucher }
-import ./division { Division, Part, Piece, cost_as_rest, rest_cents }
+import ./cover { covered_by_plan, covered_for, covered_under, is_planned, left_for }
+import ./division { Division, Part, Piece, rest_cents }
 import ./money { Amount, Money, Weights, divide, share_of }
 import ./name { Name }
 import ./plan { Plan, PlannedItem, known_title, title }
-import ./tariff { Quantity, Thousandths }
+import ./tariff { Quantity }
 import ./terms { Terms, has_weight, weight_is_agreed }
 
 // How a cost departs from the plan. The first four are for an estimated item.
@@ -125,83 +126,6 @@ pub fn allocate(plan: Plan, records: [Record]) -> List<Portion> {
   }
 
   portions
-}
-
-// What a service puts on its estimated item. A planned one has a rest with no cause, or uses some
-// of the planned quantity. It's shown on the item's line even if its amount is 0, as when its bill
-// was canceled.
-data Cover { is_planned: Bool, amount: Amount }
-
-// How much of each record's cost falls on those who bear its estimated item. That's all but its
-// parts if it has no cause. If it has one, it's for just the planned quantity that it used.
-fn covered_by_plan(plan: Plan, records: [Record]) -> List<Cover> {
-  claim result.size == records.size
-  claim every at, record in records {
-    result[at].amount <= record.rest_cost()
-      and (record.cause is not none or result[at].amount == record.rest_cost())
-      and (record.item is not none or result[at].amount == 0)
-  }
-
-  claim every at, cover in result { cover.amount.units == covered_for(plan, records, at) }
-  claim every at, cover in result { cover.is_planned == is_planned(plan, records, at) }
-
-  // Services with no cause use the plan up first, or an emergency tug that was entered early would
-  // pass for a planned one.
-  var left = plan.items.map(planned => Quantity(planned.item.quantity))
-  for at, record in records {
-    invariant every item, planned in plan.items {
-      left[item].units == max(planned.item.quantity.units - used_of(item, records[..at], false), 0)
-    }
-
-    if record.cause is none and record.item is some(item) {
-      left[item] -= min(left[item], record.division.rest)
-    }
-  }
-
-  var covered = List<Cover>()
-  for at, record in records {
-    invariant every item, planned in plan.items {
-      left[item].units == max(
-        planned.item.quantity.units
-          - used_of(item, records, false)
-          - used_of(item, records[..at], true),
-        0,
-      )
-    }
-
-    invariant every each, cover in covered {
-      cover.amount.units == covered_for(plan, records, each)
-    }
-
-    covered.push(match (record.item, record.cause) {
-      (none, _) => Cover { is_planned: false, amount: 0 }
-      (some(_), none) => Cover {
-        is_planned: not record.division.is_wholly_in_parts(),
-        amount: record.rest_cost(),
-      }
-      (some(item), some(_)) => use_up(plan, plan.items[item], edit left[item], record)
-    })
-  }
-
-  covered
-}
-
-// Takes a service's quantity from what's left of an item. That's covered as the rest of a service
-// with parts would be, so that a discount is shared, but only up to what the estimate allowed.
-fn use_up(plan: Plan, planned: PlannedItem, edit left: Quantity, record: Record) -> Cover {
-  used = min(left, record.division.rest)
-  if used == 0 { return Cover { is_planned: false, amount: 0 } }
-  before = estimate_for(planned, left)
-  left -= used
-  as_rest = cost_as_rest(plan, record.actual, used, record.rest_cost())
-  Cover { is_planned: true, amount: min(as_rest, before - estimate_for(planned, left)) }
-}
-
-fn estimate_for(planned: PlannedItem, quantity: Quantity) -> Amount {
-  claim result.units == planned.price.units * quantity.units / planned.item.quantity.units
-
-  planned.price.mul_div(quantity.units, planned.item.quantity.units, :down)
-    else panic("no more is left than was planned")
 }
 
 // An item's services are divided as one sum. Rounding each could make a party a cent over an
@@ -373,18 +297,6 @@ spec fn is_awaited_under(item: Int, plan: Plan, records: [Record], at: Int) -> B
   record.item == item and is_unbilled(record) and is_planned(plan, records, at)
 }
 
-// The service is one of its item's: it has a rest with no cause, or some planned quantity was left
-// for it.
-spec fn is_planned(plan: Plan, records: [Record], at: Int) -> Bool {
-  opaque
-  record = records.get(at) else return false
-  item = record.item else return false
-  if record.cause is none { return not record.division.is_wholly_in_parts() }
-  planned = plan.items.get(item) else return false
-  ahead = used_of(item, records, false) + used_of(item, records[..at], true)
-  record.division.rest > 0 and ahead < planned.item.quantity.units
-}
-
 spec fn is_unbilled(record: Record) -> Bool { record.billed is none and record.price > 0 }
 
 pub spec fn Portion.is_for_item(self, planned: PlannedItem) -> Bool {
@@ -433,57 +345,6 @@ pub spec fn Portion.is_divided_by(self, weights: Weights) -> Bool {
         and (@shares[party].units * weights.sum() - @cost.actual.units * weight).abs()
           < weights.sum()
     }
-}
-
-// The cents that fall on an item's heading, from the first `count` services.
-pub spec fn covered_under(item: Int, plan: Plan, records: [Record], count: Int) -> Int {
-  range_list(0, count).sum(at => if records.get(at) is some(record) and record.item == item {
-    covered_for(plan, records, at)
-  } else {
-    0
-  })
-}
-
-// The cents of one service that fall on its item's heading. With a cause, that's the lesser of the
-// estimate for the planned quantity that it used, and what that quantity would take as its rest.
-pub spec fn covered_for(plan: Plan, records: [Record], at: Int) -> Int {
-  opaque
-  record = records.get(at) else return 0
-  item = record.item else return 0
-  if record.cause is none { return record.rest_cost().units }
-  planned = plan.items.get(item) else return 0
-  ahead = used_of(item, records, false) + used_of(item, records[..at], true)
-  used = min(left_for(plan, records, at), record.division.rest.units)
-  min(
-    estimate_beyond(planned, ahead) - estimate_beyond(planned, ahead + record.division.rest.units),
-    rest_cents(plan, record.actual, Thousandths.units(used), record.rest_cost()),
-  )
-}
-
-// The thousandths of its item's planned quantity that are left for a service with a cause.
-spec fn left_for(plan: Plan, records: [Record], at: Int) -> Int {
-  record = records.get(at) else return 0
-  item = record.item else return 0
-  planned = plan.items.get(item) else return 0
-  ahead = used_of(item, records, false) + used_of(item, records[..at], true)
-  max(planned.item.quantity.units - ahead, 0)
-}
-
-// The thousandths of an item that are used by the services with a cause, or by those without one.
-spec fn used_of(item: Int, records: [Record], has_cause: Bool) -> Int {
-  claim result >= 0
-
-  records.sum(record => if record.item == item and (record.cause is not none) == has_cause {
-    record.division.rest.units
-  } else {
-    0
-  })
-}
-
-// The cents of an item's estimate that are left once this much of its quantity has been used.
-spec fn estimate_beyond(planned: PlannedItem, used: Int) -> Int {
-  whole = planned.item.quantity.units
-  planned.price.units * max(whole - used, 0) / whole
 }
 
 spec fn is_borne_by(portion: Portion, weights: [Int]) -> Bool {

@@ -2,17 +2,6 @@
 
 part of allocation
 
-// However many services have a cause, and whatever they cost, they put no more on a heading than
-// the estimate for what the other services left unused.
-pub proof fn causes_stay_within_the_estimate(plan: Plan, records: [Record], item: Int) {
-  require 0 <= item < plan.items.size
-  claim covered_under(item, plan, records, records.size)
-    <= uncaused_cost(item, records)
-      + estimate_beyond(plan.items[item], used_of(item, records, false))
-
-  covered_so_far(plan, records, item, records.size)
-}
-
 // A cause bears at least what it would if the quantity beyond the plan were its part.
 pub proof fn a_cause_bears_at_least_its_part(
   plan: Plan,
@@ -39,26 +28,6 @@ pub proof fn a_cause_bears_at_least_its_part(
   )
   prove covered_for(plan, records, at)
     <= rest_cents(plan, record.actual, as_part.rest, record.cost())
-}
-
-spec fn uncaused_cost(item: Int, records: [Record]) -> Int {
-  records.sum(record => if record.item == item and record.cause is none {
-    record.rest_cost().units
-  } else {
-    0
-  })
-}
-
-proof fn covered_so_far(plan: Plan, records: [Record], item: Int, count: Int) {
-  require 0 <= item < plan.items.size, 0 <= count <= records.size
-
-  spec uncaused = used_of(item, records, false)
-  claim covered_under(item, plan, records, count)
-    <= uncaused_cost(item, records[..count])
-      + estimate_beyond(plan.items[item], uncaused)
-      - estimate_beyond(plan.items[item], uncaused + used_of(item, records[..count], true))
-
-  if count > 0 { covered_so_far(plan, records, item, count - 1) }
 }
 
 proof fn items_come_first(plan: Plan, records: [Record], portions: [Portion]) {
