@@ -32,7 +32,7 @@ pub fn covered_by_plan(plan: Plan, records: [Record]) -> List<Cover> {
   var left = plan.items.map(planned => Quantity(planned.item.quantity))
   for at, record in records {
     invariant every item, planned in plan.items {
-      left[item].units == max(planned.item.quantity.units - used_of(item, records[..at], false), 0)
+      left[item].units == left_after(planned, used_without_cause(item, records[..at]))
     }
 
     if record.cause is none and record.item is some(item) {
@@ -43,12 +43,7 @@ pub fn covered_by_plan(plan: Plan, records: [Record]) -> List<Cover> {
   var covered = List<Cover>()
   for at, record in records {
     invariant every item, planned in plan.items {
-      left[item].units == max(
-        planned.item.quantity.units
-          - used_of(item, records, false)
-          - used_of(item, records[..at], true),
-        0,
-      )
+      left[item].units == left_after(planned, used_ahead(item, records, records[..at]))
     }
 
     invariant every each, cover in covered {
@@ -80,7 +75,7 @@ fn use_up(plan: Plan, planned: PlannedItem, edit left: Quantity, record: Record)
 }
 
 fn estimate_for(planned: PlannedItem, quantity: Quantity) -> Amount {
-  claim result.units == planned.price.units * quantity.units / planned.item.quantity.units
+  claim result.units == estimate_cents(planned, quantity.units)
 
   planned.price.mul_div(quantity.units, planned.item.quantity.units, :down)
     else panic("no more is left than was planned")

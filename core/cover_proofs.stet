@@ -6,9 +6,11 @@ part of cover
 // the estimate for what the other services left unused.
 pub proof fn causes_stay_within_the_estimate(plan: Plan, records: [Record], item: Int) {
   require 0 <= item < plan.items.size
+
+  spec planned = plan.items[item]
   claim covered_under(item, plan, records, records.size)
     <= uncaused_cost(item, records)
-      + estimate_beyond(plan.items[item], used_of(item, records, false))
+      + estimate_cents(planned, left_after(planned, used_without_cause(item, records)))
 
   covered_so_far(plan, records, item, records.size)
 }
@@ -24,11 +26,11 @@ spec fn uncaused_cost(item: Int, records: [Record]) -> Int {
 proof fn covered_so_far(plan: Plan, records: [Record], item: Int, count: Int) {
   require 0 <= item < plan.items.size, 0 <= count <= records.size
 
-  spec uncaused = used_of(item, records, false)
+  spec planned = plan.items[item]
   claim covered_under(item, plan, records, count)
     <= uncaused_cost(item, records[..count])
-      + estimate_beyond(plan.items[item], uncaused)
-      - estimate_beyond(plan.items[item], uncaused + used_of(item, records[..count], true))
+      + estimate_cents(planned, left_after(planned, used_without_cause(item, records)))
+      - estimate_cents(planned, left_after(planned, used_ahead(item, records, records[..count])))
 
   if count > 0 { covered_so_far(plan, records, item, count - 1) }
 }

@@ -19,10 +19,10 @@ pub spec fn covered_for(plan: Plan, records: [Record], at: Int) -> Int {
   item = record.item else return 0
   if record.cause is none { return record.rest_cost().units }
   planned = plan.items.get(item) else return 0
-  ahead = used_of(item, records, false) + used_of(item, records[..at], true)
-  used = min(left_for(plan, records, at), record.division.rest.units)
+  left = left_for(plan, records, at)
+  used = min(left, record.division.rest.units)
   min(
-    estimate_beyond(planned, ahead) - estimate_beyond(planned, ahead + record.division.rest.units),
+    estimate_cents(planned, left) - estimate_cents(planned, left - used),
     rest_cents(plan, record.actual, Thousandths.units(used), record.rest_cost()),
   )
 }
@@ -32,11 +32,9 @@ pub spec fn covered_for(plan: Plan, records: [Record], at: Int) -> Int {
 pub spec fn is_planned(plan: Plan, records: [Record], at: Int) -> Bool {
   opaque
   record = records.get(at) else return false
-  item = record.item else return false
+  if record.item is none { return false }
   if record.cause is none { return not record.division.is_wholly_in_parts() }
-  planned = plan.items.get(item) else return false
-  ahead = used_of(item, records, false) + used_of(item, records[..at], true)
-  record.division.rest > 0 and ahead < planned.item.quantity.units
+  record.division.rest > 0 and left_for(plan, records, at) > 0
 }
 
 // The thousandths of its item's planned quantity that are left for a service with a cause.
@@ -44,23 +42,37 @@ pub spec fn left_for(plan: Plan, records: [Record], at: Int) -> Int {
   record = records.get(at) else return 0
   item = record.item else return 0
   planned = plan.items.get(item) else return 0
-  ahead = used_of(item, records, false) + used_of(item, records[..at], true)
-  max(planned.item.quantity.units - ahead, 0)
+  left_after(planned, used_ahead(item, records, records[..at]))
 }
 
-// The thousandths of an item that are used by the services with a cause, or by those without one.
-spec fn used_of(item: Int, records: [Record], has_cause: Bool) -> Int {
+// The thousandths of an item that are used before a service with a cause has its turn. Every
+// service without a cause goes ahead of it, and so do the earlier ones with a cause.
+spec fn used_ahead(item: Int, records: [Record], earlier: [Record]) -> Int {
+  used_without_cause(item, records) + used_with_cause(item, earlier)
+}
+
+spec fn used_without_cause(item: Int, records: [Record]) -> Int {
   claim result >= 0
 
-  records.sum(record => if record.item == item and (record.cause is not none) == has_cause {
-    record.division.rest.units
-  } else {
-    0
-  })
+  records.sum(record => if record.cause is none { used_by(record, item) } else { 0 })
 }
 
-// The cents of an item's estimate that are left once this much of its quantity has been used.
-spec fn estimate_beyond(planned: PlannedItem, used: Int) -> Int {
-  whole = planned.item.quantity.units
-  planned.price.units * max(whole - used, 0) / whole
+spec fn used_with_cause(item: Int, records: [Record]) -> Int {
+  claim result >= 0
+
+  records.sum(record => if record.cause is not none { used_by(record, item) } else { 0 })
+}
+
+// Only a service's rest uses up the plan.
+spec fn used_by(record: Record, item: Int) -> Int {
+  if record.item == item { record.division.rest.units } else { 0 }
+}
+
+spec fn left_after(planned: PlannedItem, used: Int) -> Int {
+  max(planned.item.quantity.units - used, 0)
+}
+
+// The estimate for this many thousandths of an item, rounded down.
+spec fn estimate_cents(planned: PlannedItem, quantity: Int) -> Int {
+  planned.price.units * quantity / planned.item.quantity.units
 }
