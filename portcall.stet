@@ -3,7 +3,7 @@
 pub module
 
 import ./core/account
-import ./core/allocation
+import ./core/account_cost
 import ./core/call
 import ./core/costs
 import ./core/division
@@ -59,8 +59,8 @@ pub type Withdrawal = ledger.Withdrawal
 pub type Account = account.Account
 pub type Role = plan.Role
 pub type Line = account.Line
-pub type Cost = allocation.Cost
-pub type Departure = allocation.Departure
+pub type Cost = account_cost.Cost
+pub type Departure = account_cost.Departure
 pub type Voucher = costs.Voucher
 pub type Receipt = ledger.Receipt
 

@@ -1,12 +1,14 @@
 // One party's account: its shares of the costs and its commission, set against its own payments.
 
-import ./allocation { Cost, Portion, are_in_order, has_source }
+import ./account_cost { Cost }
+import ./allocation { are_in_order, has_source }
 import ./commission { commission_cents, commission_on, with_commission }
 import ./costs { Record }
 import ./ledger { Ledger, Receipt }
 import ./money { Amount, Money, excess }
 import ./name { Name }
 import ./plan { Member, Role }
+import ./portion { Portion }
 import ./terms { CommissionPercent }
 
 pub data Account {

@@ -1,5 +1,7 @@
 import ./costs { Actual, Costs }
+import ./name { Name }
 import ./samples { bill, sample_terms }
+import ./tariff { Quantity }
 
 // The owner's and the hirer's shares of each cost that isn't zero.
 fn allocated(actuals: [Actual]) -> List<Text> {

@@ -3,13 +3,14 @@
 import ./account {
   Account, Issued, account_of, are_lines_for, borne_by, charge_for, credit_as_charged, is_right_for,
 }
-import ./allocation { Portion, allocate, are_in_order }
+import ./allocation { allocate, are_in_order }
 import ./commission { cents_with_commission, largest_cost_within, with_commission }
 import ./costs { Actual, Bill, Costs }
 import ./ledger { Consent, Ledger, Payment, Reversal, Withdrawal }
 import ./money { Amount, Money, largest_amount }
 import ./name { Key, Name, is_same, key, known_key }
 import ./plan { Member, Plan }
+import ./portion { Portion }
 import ./problem { Problem }
 import ./terms { Terms }
 
