@@ -8,7 +8,7 @@ import ./costs { Record }
 import ./cover { covered_for, covered_under, is_planned }
 import ./division { Piece }
 import ./money { Amount, Money, Weights, divide, share_of }
-import ./plan { Plan, PlannedItem, known_title, title }
+import ./plan { Clause, Plan, PlannedItem, known_title, title }
 import ./terms { has_weight, weight_is_agreed }
 
 // What a cost is for, by position in the plan or among the records. Records are never removed, so a
@@ -79,18 +79,9 @@ pub fn cause_portion(plan: Plan, at: Size, record: Record, cause: Size, actual: 
   claim result.is_for_cause(plan, record, cause)
   claim result.falls_as_agreed(plan) by { clause_falls_as_agreed(plan, cause, result) }
 
+  departure: Departure = if record.item is none { :added } else { :extra }
   clause = plan.causes[cause]
-  cost = Cost {
-    title: title(record.actual.service, record.actual.occasion),
-    departure: if record.item is none { :added } else { :extra },
-    cause: clause.name,
-    estimated: 0,
-    actual,
-    vouchers: record.vouchers,
-    awaits_bill: record.awaits_bill(),
-  }
-
-  divided(:cause(at, cause), cost, clause.weights)
+  divided(:cause(at, cause), caused_cost(record, clause, departure, actual), clause.weights)
 }
 
 pub fn part_portions(plan: Plan, at: Size, record: Record) -> List<Portion> {
@@ -124,19 +115,23 @@ fn part_portion(plan: Plan, at: Size, record: Record, piece: Piece, actual: Amou
   claim result.falls_as_agreed(plan) by { clause_falls_as_agreed(plan, piece.cause, result) }
 
   clause = plan.causes[piece.cause]
-  cost = Cost {
+  var cost = caused_cost(record, clause, :part, actual)
+  cost.quantity = piece.quantity
+  cost.whole_quantity = record.actual.quantity
+  divided(:part(at, piece.cause), cost, clause.weights)
+}
+
+// So much of one service, in a cause's name. None of it was estimated.
+fn caused_cost(record: Record, cause: Clause, departure: Departure, actual: Amount) -> Cost {
+  Cost {
     title: title(record.actual.service, record.actual.occasion),
-    departure: :part,
-    cause: clause.name,
-    quantity: piece.quantity,
-    whole_quantity: record.actual.quantity,
+    departure,
+    cause: cause.name,
     estimated: 0,
     actual,
     vouchers: record.vouchers,
     awaits_bill: record.awaits_bill(),
   }
-
-  divided(:part(at, piece.cause), cost, clause.weights)
 }
 
 fn divided(source: Source, take cost: Cost, weights: Weights) -> Portion {
