@@ -1,4 +1,16 @@
 // Sets the actual services against the estimate, and divides every cost among the parties.
+//
+// Follow a berth of 58 hours at 6,300.00, where 48 were planned and 10 were due to late cargo:
+// - The agent enters an `Actual` with one `Part`, which names late cargo and its 10 hours.
+// - `Costs` is the call's store of services and bills. It keeps the berth as a `Record`.
+// - The record's `Division` has a `Piece` for each part. That's the part once it has been checked,
+//   with its cause's position in the plan in place of a name. The other 48 hours are the "rest".
+// - The record's `Cover` is the 4,800.00 that falls on the estimated item.
+// - `allocate` makes two `Portion`s: 4,800.00 for the item, and 1,500.00 for the piece. Each holds
+//   a `Cost`, which has the whole amount and its bills, and every party's share of that.
+// - A `Line` of an account is a portion's `Cost`, with just one party's share.
+//
+// So `Costs` isn't a list of `Cost`. It's what was entered, and each `Cost` is worked out from it.
 
 part allocation_spec, allocation_proofs
 

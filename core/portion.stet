@@ -45,7 +45,7 @@ pub Portion is Equal
 pub fn item_portion(plan: Plan, at: Size, actual: Amount, paired: [Record]) -> Portion {
   require at < plan.items.size
   claim result.source == :item(at) and result.cost.actual == actual
-  claim result.is_for_item(plan.items[at]) and is_borne_by(result, plan.items[at].weights)
+  claim result.is_for_item(plan.items[at]) and result.spares_the_unweighted(plan.items[at].weights)
   claim result.cost.awaits_bill == paired.any(record => is_unbilled(record))
   claim result.falls_as_agreed(plan) by { item_falls_as_agreed(plan, at, result) }
 

@@ -4,7 +4,8 @@ part of portion
 
 proof fn item_falls_as_agreed(plan: Plan, item: Int, portion: Portion) {
   require 0 <= item < plan.items.size
-  require portion.is_for_item(plan.items[item]), is_borne_by(portion, plan.items[item].weights)
+  require portion.is_for_item(plan.items[item]),
+    portion.spares_the_unweighted(plan.items[item].weights)
   claim portion.falls_as_agreed(plan)
 
   planned = plan.items[item]
@@ -19,7 +20,8 @@ proof fn item_falls_as_agreed(plan: Plan, item: Int, portion: Portion) {
 
 proof fn clause_falls_as_agreed(plan: Plan, at: Int, portion: Portion) {
   require 0 <= at < plan.causes.size
-  require portion.cost.cause == plan.causes[at].name, is_borne_by(portion, plan.causes[at].weights)
+  require portion.cost.cause == plan.causes[at].name,
+    portion.spares_the_unweighted(plan.causes[at].weights)
   claim portion.falls_as_agreed(plan)
 
   cause = plan.causes[at]

@@ -18,7 +18,7 @@ pub spec fn Portion.is_allocated_from(self, plan: Plan, records: [Record]) -> Bo
   match @source {
     :item(item) => plan.items.get(item) is some(planned)
       and @is_for_item(planned)
-      and is_borne_by(self, planned.weights)
+      and @spares_the_unweighted(planned.weights)
       and @cost.actual.units == covered_under(item, plan, records, records.size)
       and @cost.awaits_bill
         == any at in 0..records.size { is_awaited_under(item, plan, records, at) }
@@ -51,7 +51,7 @@ pub spec fn Portion.is_for_cause(self, plan: Plan, record: Record, cause: Int) -
     and plan.causes.get(cause) is some(clause)
     and @cost.cause == clause.name
     and @is_divided_by(clause.weights)
-    and is_borne_by(self, clause.weights)
+    and @spares_the_unweighted(clause.weights)
 }
 
 pub spec fn Portion.is_for_part(self, plan: Plan, record: Record, piece: Piece) -> Bool {
@@ -87,9 +87,10 @@ pub spec fn Portion.is_divided_by(self, weights: Weights) -> Bool {
     }
 }
 
-spec fn is_borne_by(portion: Portion, weights: [Int]) -> Bool {
-  portion.shares.size == weights.size
-    and every party, share in portion.shares { share == 0 or weights[party] > 0 }
+// A party with no weight has no share.
+spec fn Portion.spares_the_unweighted(self, weights: [Int]) -> Bool {
+  @shares.size == weights.size
+    and every party, share in @shares { share == 0 or weights[party] > 0 }
 }
 
 pub spec fn Portion.falls_as_agreed(self, plan: Plan) -> Bool {
