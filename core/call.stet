@@ -1,4 +1,6 @@
-// A port call, from its estimate to its last account.
+// A port call, from its estimate to its last account. These are the library's methods.
+
+part call_spec, call_proofs
 
 import ./account {
   Account, Issued, account_of, are_lines_for, borne_by, charge_for, credit_as_charged, is_right_for,
@@ -57,43 +59,6 @@ pub type PortCall {
     identical(@ledgers, old @ledgers) and identical(@issued, old @issued)
   }
 
-// These are the references of the payments and refunds that stand, and each is one party's.
-spec fn are_references_of(ledgers: [Ledger], references: Set<Key>) -> Bool {
-  opaque
-  (every party, ledger in ledgers {
-    every found, _ in ledger.standing {
-      references.has(found)
-        and every other, each in ledgers { other == party or not each.standing.has(found) }
-    }
-  })
-    and every found in references {
-      any ledger in ledgers { ledger.standing.has(found) }
-    }
-}
-
-// The references are still right if one party's transfer and its reference come or go together.
-proof fn references_follow(
-  before: PortCall,
-  ledgers: [Ledger],
-  references: Set<Key>,
-  party: Int,
-  changed: Key,
-) {
-  require ledgers.size == before.ledgers.size, 0 <= party < ledgers.size
-  require every other, ledger in ledgers {
-    other == party or identical(ledger, before.ledgers[other])
-  }
-
-  require ledgers[party].differs_only_in(before.ledgers[party], changed)
-  require every found: Key {
-    found == changed or references.has(found) == before.payment_references.has(found)
-  }
-
-  require references.has(changed) == ledgers[party].standing.has(changed)
-  require before.payment_references.has(changed) == before.ledgers[party].standing.has(changed)
-  claim are_references_of(ledgers, references)
-}
-
 pub fn PortCall.new(terms: Terms) -> PortCall fails Problem {
   claim if succeeds { identical(result.plan.terms, terms) }
 
@@ -146,23 +111,6 @@ pub fn PortCall.add_bill(edit self, bill: Bill) fails Problem {
   @costs.add_bill(bill, @turnover_limit())
 }
 
-// The largest turnover at which each party's account would fit even if it bore every cost. It would
-// owe its commission too, and whatever a reversal has left its payments below 0.
-fn PortCall.turnover_limit(self) -> Amount {
-  claim every turnover: Amount {
-    (turnover <= result)
-      == every party, ledger in @ledgers { can_owe(turnover, @plan.members[party], ledger.paid) }
-  }
-
-  var limit = largest_amount
-  for party, ledger in @ledgers {
-    room = largest_amount + min(ledger.paid, 0)
-    limit = min(limit, largest_cost_within(room, @plan.members[party].commission_percent))
-  }
-
-  limit
-}
-
 // Records money from a party, whether it's an advance or settles an account.
 pub fn PortCall.receive(edit self, payment: Payment) fails Problem {
   claim if succeeds { @has_moved(old self, payment.party, payment.amount, 0) }
@@ -213,22 +161,6 @@ pub fn PortCall.refund(edit self, payment: Payment) fails Problem {
   proof references_follow(old self, @ledgers, @payment_references, party, reference)
 }
 
-// What a draft would charge the party, without the work of drawing up every account.
-fn PortCall.draft_charge(self, party: Size) -> Amount {
-  require party < @ledgers.size
-  spec member = @plan.members[party]
-  claim result.units == min(
-    cents_with_commission(
-      borne_by(party, allocate(@plan, @costs.records)),
-      member.commission_percent,
-    ),
-    (member.estimated + member.tolerance + @ledgers[party].consented).units,
-  )
-
-  cost = allocate(@plan, @costs.records).sum(portion => portion.shares[party])
-  charge_for(cost, @plan.members[party], @ledgers[party])
-}
-
 // Takes back a payment or a refund, even if an account or a refund has used the money. Its
 // reference can then be entered again, for any party.
 pub fn PortCall.reverse(edit self, reversal: Reversal) fails Problem {
@@ -257,17 +189,6 @@ pub fn PortCall.reverse(edit self, reversal: Reversal) fails Problem {
   @ledgers[party].reverse(reversal, largest_charge)
   @payment_references.swap_remove(reference)
   proof references_follow(old self, @ledgers, @payment_references, party, reference)
-}
-
-fn PortCall.unused_reference(self, payment: Payment) -> Key fails Problem {
-  claim fails == @has_transfer(payment.reference)
-  claim if succeeds {
-    known_key(payment.reference) == result and not @payment_references.has(result)
-  }
-
-  reference = key(payment.reference)
-  if @payment_references.has(reference) { fail Problem.repeated(:payment, payment.reference) }
-  reference
 }
 
 pub fn PortCall.add_consent(edit self, consent: Consent) fails Problem {
@@ -313,70 +234,6 @@ pub fn PortCall.withdraw(edit self, withdrawal: Withdrawal) fails Problem {
   }
 
   @ledgers[@plan.find_party(withdrawal.party)].withdraw(withdrawal)
-}
-
-spec fn PortCall.has_transfer(self, reference: Name) -> Bool {
-  any ledger in @ledgers { ledger.transfer(reference) is not none }
-}
-
-spec fn fits(total: Money, more: Money) -> Bool { total.units + more.units <= Int.max_value() }
-
-// This cost and the party's commission on it fit in Money, before and after what it has paid.
-spec fn can_owe(cost: Money, member: Member, paid: Money) -> Bool {
-  total = cents_with_commission(cost, member.commission_percent)
-  total <= Int.max_value() and total - paid.units <= Int.max_value()
-}
-
-// The terms that the call was made with.
-pub spec fn PortCall.terms(self) -> Terms { @plan.terms }
-
-pub spec fn PortCall.is_party(self, position: Int, name: Str) -> Bool {
-  @plan.is_called(position, name)
-}
-
-// The named party has paid and consented to this much more than before. No cost has changed, and
-// nor has any other party's ledger.
-spec fn PortCall.has_moved(
-  self,
-  before: PortCall,
-  name: Str,
-  paid: Money,
-  consented: Money,
-) -> Bool {
-  identical(@plan, before.plan)
-    and identical(@costs, before.costs)
-    and identical(@issued, before.issued)
-    and @ledgers.size == before.ledgers.size
-    and every party, ledger in @ledgers {
-      if before.plan.is_called(party, name) {
-        ledger.paid == before.ledgers[party].paid + paid
-          and ledger.consented == before.ledgers[party].consented + consented
-          and ledger.charged == before.ledgers[party].charged
-      } else {
-        identical(ledger, before.ledgers[party])
-      }
-    }
-}
-
-// The named party has one more receipt than before, which is this one.
-spec fn PortCall.has_listed(
-  self,
-  before: PortCall,
-  name: Str,
-  reference: Name,
-  amount: Money,
-  is_reversal: Bool,
-) -> Bool {
-  every party, ledger in before.ledgers {
-    if before.plan.is_called(party, name) {
-      @ledgers.get(party) is some(after)
-        and after.receipts.size == ledger.receipts.size + 1
-        and after.receipts.last() is some(receipt)
-        and receipt.reference == reference
-        and receipt.amount == amount
-        and receipt.is_reversal == is_reversal
-    }
-  }
 }
 
 // Returns each party's account, with the owner's first. They're the final accounts the first time,
@@ -435,20 +292,6 @@ pub fn PortCall.draft(self) -> List<Account> {
   @accounts_from(allocate(@plan, @costs.records))
 }
 
-// The accounts share out exactly what the vendors charge, and each is right for its own party. A
-// party is credited under the cause that it was charged under.
-spec fn PortCall.is_accounted_for_by(self, accounts: [Account]) -> Bool {
-  accounts.size == @plan.members.size
-    and accounts.size == @ledgers.size
-    and accounts.sum(account => account.cost) == @costs.total()
-    and every party, account in accounts {
-      is_right_for(account, @plan.members[party], @ledgers[party])
-        and credit_as_charged(party, @issued.portions, account.lines)
-        and account.lines.sum(line => line.share - line.share_before)
-          == account.cost - borne_by(party, @issued.portions)
-    }
-}
-
 fn PortCall.accounts_from(self, portions: [Portion]) -> List<Account> {
   proved require every portion in portions { portion.shares.size == @ledgers.size }
   proved require are_in_order(portions)
@@ -473,18 +316,46 @@ fn PortCall.accounts_from(self, portions: [Portion]) -> List<Account> {
   accounts
 }
 
-// What the first few parties bear between them.
-spec fn shared_among(portions: [Portion], parties: Int) -> Money {
-  portions.sum(portion => if 0 <= parties <= portion.shares.size {
-    portion.shares[..parties].sum()
-  } else {
-    0
-  })
+// What a draft would charge the party, without the work of drawing up every account.
+fn PortCall.draft_charge(self, party: Size) -> Amount {
+  require party < @ledgers.size
+  spec member = @plan.members[party]
+  claim result.units == min(
+    cents_with_commission(
+      borne_by(party, allocate(@plan, @costs.records)),
+      member.commission_percent,
+    ),
+    (member.estimated + member.tolerance + @ledgers[party].consented).units,
+  )
+
+  cost = allocate(@plan, @costs.records).sum(portion => portion.shares[party])
+  charge_for(cost, @plan.members[party], @ledgers[party])
 }
 
-proof fn all_parties(portions: [Portion], parties: Int) {
-  require every portion in portions { portion.shares.size == parties }
-  claim shared_among(portions, parties) == portions.sum(portion => portion.cost.actual)
+fn PortCall.unused_reference(self, payment: Payment) -> Key fails Problem {
+  claim fails == @has_transfer(payment.reference)
+  claim if succeeds {
+    known_key(payment.reference) == result and not @payment_references.has(result)
+  }
 
-  if portions.size > 0 { all_parties(portions[..portions.size - 1], parties) }
+  reference = key(payment.reference)
+  if @payment_references.has(reference) { fail Problem.repeated(:payment, payment.reference) }
+  reference
+}
+
+// The largest turnover at which each party's account would fit even if it bore every cost. It would
+// owe its commission too, and whatever a reversal has left its payments below 0.
+fn PortCall.turnover_limit(self) -> Amount {
+  claim every turnover: Amount {
+    (turnover <= result)
+      == every party, ledger in @ledgers { can_owe(turnover, @plan.members[party], ledger.paid) }
+  }
+
+  var limit = largest_amount
+  for party, ledger in @ledgers {
+    room = largest_amount + min(ledger.paid, 0)
+    limit = min(limit, largest_cost_within(room, @plan.members[party].commission_percent))
+  }
+
+  limit
 }

@@ -1,0 +1,95 @@
+// The words that the claims in call.stet and proved.stet use.
+
+part of call
+
+// The terms that the call was made with.
+pub spec fn PortCall.terms(self) -> Terms { @plan.terms }
+
+pub spec fn PortCall.is_party(self, position: Int, name: Str) -> Bool {
+  @plan.is_called(position, name)
+}
+
+// The accounts share out exactly what the vendors charge, and each is right for its own party. A
+// party is credited under the cause that it was charged under.
+spec fn PortCall.is_accounted_for_by(self, accounts: [Account]) -> Bool {
+  accounts.size == @plan.members.size
+    and accounts.size == @ledgers.size
+    and accounts.sum(account => account.cost) == @costs.total()
+    and every party, account in accounts {
+      is_right_for(account, @plan.members[party], @ledgers[party])
+        and credit_as_charged(party, @issued.portions, account.lines)
+        and account.lines.sum(line => line.share - line.share_before)
+          == account.cost - borne_by(party, @issued.portions)
+    }
+}
+
+// These are the references of the payments and refunds that stand, and each is one party's.
+spec fn are_references_of(ledgers: [Ledger], references: Set<Key>) -> Bool {
+  opaque
+  (every party, ledger in ledgers {
+    every found, _ in ledger.standing {
+      references.has(found)
+        and every other, each in ledgers { other == party or not each.standing.has(found) }
+    }
+  })
+    and every found in references {
+      any ledger in ledgers { ledger.standing.has(found) }
+    }
+}
+
+spec fn PortCall.has_transfer(self, reference: Name) -> Bool {
+  any ledger in @ledgers { ledger.transfer(reference) is not none }
+}
+
+// The named party has paid and consented to this much more than before. No cost has changed, and
+// nor has any other party's ledger.
+spec fn PortCall.has_moved(
+  self,
+  before: PortCall,
+  name: Str,
+  paid: Money,
+  consented: Money,
+) -> Bool {
+  identical(@plan, before.plan)
+    and identical(@costs, before.costs)
+    and identical(@issued, before.issued)
+    and @ledgers.size == before.ledgers.size
+    and every party, ledger in @ledgers {
+      if before.plan.is_called(party, name) {
+        ledger.paid == before.ledgers[party].paid + paid
+          and ledger.consented == before.ledgers[party].consented + consented
+          and ledger.charged == before.ledgers[party].charged
+      } else {
+        identical(ledger, before.ledgers[party])
+      }
+    }
+}
+
+// The named party has one more receipt than before, which is this one.
+spec fn PortCall.has_listed(
+  self,
+  before: PortCall,
+  name: Str,
+  reference: Name,
+  amount: Money,
+  is_reversal: Bool,
+) -> Bool {
+  every party, ledger in before.ledgers {
+    if before.plan.is_called(party, name) {
+      @ledgers.get(party) is some(after)
+        and after.receipts.size == ledger.receipts.size + 1
+        and after.receipts.last() is some(receipt)
+        and receipt.reference == reference
+        and receipt.amount == amount
+        and receipt.is_reversal == is_reversal
+    }
+  }
+}
+
+spec fn fits(total: Money, more: Money) -> Bool { total.units + more.units <= Int.max_value() }
+
+// This cost and the party's commission on it fit in Money, before and after what it has paid.
+spec fn can_owe(cost: Money, member: Member, paid: Money) -> Bool {
+  total = cents_with_commission(cost, member.commission_percent)
+  total <= Int.max_value() and total - paid.units <= Int.max_value()
+}
