@@ -239,22 +239,8 @@ pub fn PortCall.withdraw(edit self, withdrawal: Withdrawal) fails Problem {
 // Returns each party's account, with the owner's first. They're the final accounts the first time,
 // and supplementary ones after that.
 pub fn PortCall.issue(edit self) -> List<Account> {
-  claim (old self).is_accounted_for_by(result)
-  claim every party, account in result {
-    are_lines_for(
-      party,
-      allocate(@plan, @costs.records),
-      old @issued.portions,
-      @costs.records,
-      account.lines,
-    )
-  }
-
-  claim every party, account in result {
-    account.cost == borne_by(party, allocate(@plan, @costs.records))
-  }
-
-  claim identical(@plan, old @plan) and identical(@costs, old @costs)
+  claim (old self).is_accounted_for_by(result, allocate(@plan, @costs.records))
+  claim identical(@costs, old @costs)
 
   // The next account starts from this one.
   claim @issued.portions == allocate(@plan, @costs.records)
@@ -274,20 +260,7 @@ pub fn PortCall.issue(edit self) -> List<Account> {
 
 // The accounts that `issue` would return now.
 pub fn PortCall.draft(self) -> List<Account> {
-  claim @is_accounted_for_by(result)
-  claim every party, account in result {
-    are_lines_for(
-      party,
-      allocate(@plan, @costs.records),
-      @issued.portions,
-      @costs.records,
-      account.lines,
-    )
-  }
-
-  claim every party, account in result {
-    account.cost == borne_by(party, allocate(@plan, @costs.records))
-  }
+  claim @is_accounted_for_by(result, allocate(@plan, @costs.records))
 
   @accounts_from(allocate(@plan, @costs.records))
 }
@@ -297,11 +270,7 @@ fn PortCall.accounts_from(self, portions: [Portion]) -> List<Account> {
   proved require are_in_order(portions)
   proved require every portion in portions { portion.names_its_cause(@plan) }
   proved require portions.sum(portion => portion.cost.actual) == @costs.total()
-  claim @is_accounted_for_by(result)
-  claim every party, account in result { account.cost == borne_by(party, portions) }
-  claim every party, account in result {
-    are_lines_for(party, portions, @issued.portions, @costs.records, account.lines)
-  }
+  claim @is_accounted_for_by(result, portions)
 
   var accounts = List<Account>()
   for party, ledger in @ledgers {

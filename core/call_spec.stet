@@ -9,14 +9,17 @@ pub spec fn PortCall.is_party(self, position: Int, name: Str) -> Bool {
   @plan.is_called(position, name)
 }
 
-// The accounts share out exactly what the vendors charge, and each is right for its own party. A
-// party is credited under the cause that it was charged under.
-spec fn PortCall.is_accounted_for_by(self, accounts: [Account]) -> Bool {
+// The accounts share out exactly what the vendors charge. Each is right for its own party, and
+// shows its shares of these portions. A party is credited under the cause that it was charged
+// under.
+spec fn PortCall.is_accounted_for_by(self, accounts: [Account], portions: [Portion]) -> Bool {
   accounts.size == @plan.members.size
     and accounts.size == @ledgers.size
     and accounts.sum(account => account.cost) == @costs.total()
     and every party, account in accounts {
       is_right_for(account, @plan.members[party], @ledgers[party])
+        and account.cost == borne_by(party, portions)
+        and are_lines_for(party, portions, @issued.portions, @costs.records, account.lines)
         and credit_as_charged(party, @issued.portions, account.lines)
         and account.lines.sum(line => line.share - line.share_before)
           == account.cost - borne_by(party, @issued.portions)
