@@ -8,7 +8,7 @@ import ./account {
 import ./allocation { allocate, are_in_order }
 import ./commission { cents_with_commission, largest_cost_within, with_commission }
 import ./costs { Actual, Bill, Costs }
-import ./ledger { Consent, Ledger, Payment, Reversal, Withdrawal }
+import ./ledger { Consent, Ledger, Payment, Receipt, Reversal, Withdrawal }
 import ./money { Amount, Money, largest_amount }
 import ./name { Key, Name, is_same, key, known_key }
 import ./plan { Member, Plan }
@@ -113,11 +113,8 @@ pub fn PortCall.add_bill(edit self, bill: Bill) fails Problem {
 
 // Records money from a party, whether it's an advance or settles an account.
 pub fn PortCall.receive(edit self, payment: Payment) fails Problem {
-  claim if succeeds { @has_moved(old self, payment.party, payment.amount, 0) }
-  claim if succeeds {
-    @has_listed(old self, payment.party, payment.reference, payment.amount, false)
-  }
-
+  spec receipt = Receipt { reference: payment.reference, amount: payment.amount }
+  claim if succeeds { @has_added_receipt(old self, payment.party, receipt) }
   claim succeeds
     == (not (old self).has_transfer(payment.reference) and any party, ledger in old @ledgers {
       @plan.is_called(party, payment.party) and fits(ledger.paid, payment.amount)
@@ -134,11 +131,8 @@ pub fn PortCall.receive(edit self, payment: Payment) fails Problem {
 
 // Records money that is to be returned to a party. Send it only once this has accepted it.
 pub fn PortCall.refund(edit self, payment: Payment) fails Problem {
-  claim if succeeds { @has_moved(old self, payment.party, -payment.amount, 0) }
-  claim if succeeds {
-    @has_listed(old self, payment.party, payment.reference, -payment.amount, false)
-  }
-
+  spec receipt = Receipt { reference: payment.reference, amount: -payment.amount }
+  claim if succeeds { @has_added_receipt(old self, payment.party, receipt) }
   claim succeeds
     == (not (old self).has_transfer(payment.reference) and any party, ledger in old @ledgers {
       @plan.is_called(party, payment.party)
@@ -175,8 +169,11 @@ pub fn PortCall.reverse(edit self, reversal: Reversal) fails Problem {
     every party, ledger in old @ledgers {
       if @plan.is_called(party, reversal.party) {
         ledger.transfer(reversal.reference) is some(original)
-          and @has_moved(old self, reversal.party, -original.amount, 0)
-          and @has_listed(old self, reversal.party, original.reference, -original.amount, true)
+          and @has_added_receipt(old self, reversal.party, Receipt {
+            reference: original.reference,
+            amount: -original.amount,
+            is_reversal: true,
+          })
       }
     }
   }
@@ -191,11 +188,15 @@ pub fn PortCall.reverse(edit self, reversal: Reversal) fails Problem {
   proof references_follow(old self, @ledgers, @payment_references, party, reference)
 }
 
+// Records that a party accepts this much overrun beyond its tolerance.
 pub fn PortCall.add_consent(edit self, consent: Consent) fails Problem {
-  claim if succeeds { @has_moved(old self, consent.party, 0, consent.amount) }
+  claim if succeeds {
+    @has_changed_consented(old self, consent.party, consent.amount)
+  }
+
   claim succeeds == any party, ledger in old @ledgers {
     @plan.is_called(party, consent.party)
-      and not ledger.has_consent(consent.reference)
+      and ledger.consent(consent.reference) is none
       and fits(ledger.consented, consent.amount)
   }
 
@@ -215,16 +216,16 @@ pub fn PortCall.add_consent(edit self, consent: Consent) fails Problem {
 // the party's limit, and the reference is free for a new consent.
 pub fn PortCall.withdraw(edit self, withdrawal: Withdrawal) fails Problem {
   claim succeeds == any party, ledger in old @ledgers {
-    @plan.is_called(party, withdrawal.party) and ledger.has_consent(withdrawal.reference)
+    @plan.is_called(party, withdrawal.party) and ledger.consent(withdrawal.reference) is not none
   }
 
   claim if succeeds {
     every party, ledger in old @ledgers {
       if @plan.is_called(party, withdrawal.party) {
         ledger.consent(withdrawal.reference) is some(original)
-          and @has_moved(old self, withdrawal.party, 0, -original.amount)
+          and @has_changed_consented(old self, withdrawal.party, -original.amount)
           and @ledgers[party].receipts == ledger.receipts
-          and not @ledgers[party].has_consent(withdrawal.reference)
+          and @ledgers[party].consent(withdrawal.reference) is none
           and every other: Name {
             is_same(other, withdrawal.reference)
               or @ledgers[party].consent(other) == ledger.consent(other)

@@ -44,49 +44,41 @@ spec fn PortCall.has_transfer(self, reference: Name) -> Bool {
   any ledger in @ledgers { ledger.transfer(reference) is not none }
 }
 
-// The named party has paid and consented to this much more than before. No cost has changed, and
-// nor has any other party's ledger.
-spec fn PortCall.has_moved(
-  self,
-  before: PortCall,
-  name: Str,
-  paid: Money,
-  consented: Money,
-) -> Bool {
-  identical(@plan, before.plan)
-    and identical(@costs, before.costs)
+// The named party has one more receipt, which is this one, and has paid that much more.
+spec fn PortCall.has_added_receipt(self, before: PortCall, name: Str, receipt: Receipt) -> Bool {
+  @differs_only_for(before, name) and every party, ledger in @ledgers {
+    earlier = before.ledgers[party]
+    if before.plan.is_called(party, name) {
+      ledger.receipts.size == earlier.receipts.size + 1
+        and ledger.receipts.last() == receipt
+        and ledger.paid == earlier.paid + receipt.amount
+        and ledger.consented == earlier.consented
+    }
+  }
+}
+
+// What the named party has consented to has changed by this much, and what it has paid hasn't.
+spec fn PortCall.has_changed_consented(self, before: PortCall, name: Str, change: Money) -> Bool {
+  @differs_only_for(before, name) and every party, ledger in @ledgers {
+    earlier = before.ledgers[party]
+    if before.plan.is_called(party, name) {
+      ledger.consented == earlier.consented + change and ledger.paid == earlier.paid
+    }
+  }
+}
+
+// No cost and nothing that was issued has changed, and nor has any other party's ledger.
+spec fn PortCall.differs_only_for(self, before: PortCall, name: Str) -> Bool {
+  identical(@costs, before.costs)
     and identical(@issued, before.issued)
     and @ledgers.size == before.ledgers.size
     and every party, ledger in @ledgers {
       if before.plan.is_called(party, name) {
-        ledger.paid == before.ledgers[party].paid + paid
-          and ledger.consented == before.ledgers[party].consented + consented
-          and ledger.charged == before.ledgers[party].charged
+        ledger.charged == before.ledgers[party].charged
       } else {
         identical(ledger, before.ledgers[party])
       }
     }
-}
-
-// The named party has one more receipt than before, which is this one.
-spec fn PortCall.has_listed(
-  self,
-  before: PortCall,
-  name: Str,
-  reference: Name,
-  amount: Money,
-  is_reversal: Bool,
-) -> Bool {
-  every party, ledger in before.ledgers {
-    if before.plan.is_called(party, name) {
-      @ledgers.get(party) is some(after)
-        and after.receipts.size == ledger.receipts.size + 1
-        and after.receipts.last() is some(receipt)
-        and receipt.reference == reference
-        and receipt.amount == amount
-        and receipt.is_reversal == is_reversal
-    }
-  }
 }
 
 spec fn fits(total: Money, more: Money) -> Bool { total.units + more.units <= Int.max_value() }

@@ -3,7 +3,7 @@
 
 import json { Json }
 import ./money { Amount, Money }
-import ./name { Key, Name, is_same, key, known_key }
+import ./name { Key, Name, key, known_key }
 import ./problem { Problem }
 
 pub type Positive = Amount where it > 0, "has to be more than 0"
@@ -62,10 +62,6 @@ pub spec fn counted_under(reference: Key, receipts: [Receipt]) -> Money {
   } else {
     0
   })
-}
-
-pub spec fn Ledger.has_consent(self, reference: Name) -> Bool {
-  any _, consent in @consents { is_same(consent.reference, reference) }
 }
 
 // The consent with this reference, unless it has been withdrawn.
