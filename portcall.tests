@@ -1,8 +1,5 @@
-import ./core/samples { bill, sample_terms }
-
-fn payment(party: Name, reference: Name, amount: Positive) -> Payment {
-  Payment { party, reference, amount }
-}
+import ./core/samples { sample_terms }
+import ./tests/helpers/entries { bill, note, payment }
 
 // Both parties have paid their estimates, and the call has gone as planned.
 fn planned_call() -> PortCall {
@@ -152,7 +149,7 @@ test "a credit note that cancels a bill is shown to each party that it credits" 
   port_call.add_actual(Actual { id: "B1", service: "berth", quantity: 60, cause: "engine" })
   port_call.add_bill(bill("1", [("B1", 6600)]))
   _ = port_call.issue()
-  port_call.add_bill(Bill { ..bill("C1", [("B1", -6600)]), is_adjustment: true })
+  port_call.add_bill(note("C1", [("B1", -6600)]))
   hirer = port_call.issue()[1]
   expect changes(hirer) == "berth -4800.00"
   expect hirer.lines[0].cost.vouchers.map(voucher => voucher.amount) == [6600, -6600]

@@ -1,7 +1,8 @@
 import ./costs { Actual, Costs }
 import ./name { Name }
-import ./samples { bill, sample_terms }
+import ./samples { sample_terms }
 import ./tariff { Quantity }
+import /tests/helpers/entries { bill }
 
 // The owner's and the hirer's shares of each cost that isn't zero.
 fn allocated(actuals: [Actual]) -> List<Text> {

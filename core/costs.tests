@@ -1,4 +1,5 @@
-import ./samples { bill, sample_terms }
+import ./samples { sample_terms }
+import /tests/helpers/entries { bill, note }
 
 fn sample_plan() -> Plan { Plan.new(sample_terms()) }
 
@@ -23,7 +24,7 @@ test "a bill replaces the tariff's price, and an adjustment adds to the bill" {
   expect costs.each_cost() == [1200, 5100]
   costs.add_bill(bill("1", [("T1", 1000), ("t1", 250)]))
   expect costs.each_cost() == [1250, 5100]
-  costs.add_bill(Bill { ..bill("2", [("T1", -50)]), is_adjustment: true })
+  costs.add_bill(note("2", [("T1", -50)]))
   expect costs.each_cost() == [1200, 5100]
   expect costs.records[0].vouchers.map(voucher => voucher.amount) == [1250, -50]
 }
@@ -38,11 +39,11 @@ test "a bill that comes again is refused, under its own number or a new one" {
 
 test "a debit note that comes again is refused, however its vendor and number are typed" {
   var costs = sample_costs()
-  costs.add_bill(Bill { ..bill("1", [("T1", 1200)]), vendor: "Harbour Tugs" })
-  note = Bill { ..bill("D1", [("T1", 50)]), vendor: "Harbour Tugs", is_adjustment: true }
-  costs.add_bill(note)
+  costs.add_bill(bill("1", [("T1", 1200)], vendor: "Harbour Tugs"))
+  debit = note("D1", [("T1", 50)], vendor: "Harbour Tugs")
+  costs.add_bill(debit)
   again = Bill {
-    ..note,
+    ..debit,
     vendor: each("Harbour Tugs", "HARBOUR TUGS", " harbour tugs "),
     number: each("D1", "d1 "),
   }
@@ -53,32 +54,32 @@ test "a debit note that comes again is refused, however its vendor and number ar
 
 test "a vendor's name matches in capitals or with pasted spaces beyond ASCII too" {
   var costs = sample_costs()
-  costs.add_bill(Bill { ..bill("1", [("T1", 1200)]), vendor: "Société" })
+  costs.add_bill(bill("1", [("T1", 1200)], vendor: "Société"))
   again = Bill { ..bill("1", [("B1", 5)]), vendor: each("SOCIÉTÉ", "Société\u{a0}") }
   expect costs.add_bill(again) fails :repeated(:bill, _)
 }
 
 test "a debit note that comes again is refused, whatever was pasted along with its vendor" {
   var costs = sample_costs()
-  costs.add_bill(Bill { ..bill("1", [("T1", 1200)]), vendor: "Harbour Tugs" })
-  note = Bill { ..bill("D1", [("T1", 50)]), vendor: "Harbour Tugs", is_adjustment: true }
-  costs.add_bill(note)
+  costs.add_bill(bill("1", [("T1", 1200)], vendor: "Harbour Tugs"))
+  debit = note("D1", [("T1", 50)], vendor: "Harbour Tugs")
+  costs.add_bill(debit)
   vendor =
     each("Harbour\u{a0}Tugs", "Harbour  Tugs", "Harbour Tugs\u{200b}", "\u{200e}Harbour Tugs")
-  expect costs.add_bill(Bill { ..note, vendor }) fails :repeated(:bill, _)
+  expect costs.add_bill(Bill { ..debit, vendor }) fails :repeated(:bill, _)
   expect costs.each_cost() == [1250, 5100]
 }
 
 test "two vendors may use one number" {
   var costs = sample_costs()
   costs.add_bill(bill("1", [("T1", 1)]))
-  costs.add_bill(Bill { ..bill("1", [("B1", 2)]), vendor: "Port" })
+  costs.add_bill(bill("1", [("B1", 2)], vendor: "Port"))
   expect costs.each_cost() == [1, 2]
 }
 
 test "a credit can't come before its bill, or be more than it" {
   var costs = sample_costs()
-  credit = Bill { ..bill("C1", [("T1", -100.01)]), is_adjustment: true }
+  credit = note("C1", [("T1", -100.01)])
   expect costs.add_bill(credit) fails :not_billed("T1")
   expect costs.add_bill(bill("1", [("T1", -1)])) fails :credit_too_large("T1")
   costs.add_bill(bill("1", [("T1", 100)]))

@@ -1,8 +1,6 @@
 // The terms that most tests start from. The owner's estimate is 2,000.00, and the hirer's is
 // 6,000.00.
 
-import ./costs { Bill, Charge }
-import ./money { Money }
 import ./tariff { Step, Tariff }
 import ./terms { Agreement, Item, Party, Shares, Terms, Tolerance }
 
@@ -37,8 +35,4 @@ pub fn sample_terms() -> Terms {
       ]),
     },
   }
-}
-
-pub fn bill(number: Str, charges: [(Str, Money)]) -> Bill {
-  Bill { vendor: "Tugs", number, charges: charges.map(((id, amount)) => Charge { id, amount }) }
 }

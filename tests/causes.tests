@@ -1,8 +1,9 @@
 // Worked cases of services with a cause, on the terms of demo/colombo.json. Two tugs at 600 are
 // planned for the departure. The berth is 100 an hour, and 150 after the 48 that are planned.
 
-import portcall { Account, Actual, Bill, Charge, Money, Name, Part, PortCall, Quantity }
-import ./colombo { call_with, costs, kandy, serendib }
+import portcall { Account, Actual, Money, Name, Part, PortCall, Quantity }
+import ./helpers/colombo { call_with, costs, kandy, serendib }
+import ./helpers/entries { bill, note }
 
 fn tugs() -> Actual {
   Actual { id: "1", service: "towage", occasion: "departure", quantity: 3, cause: "engine trouble" }
@@ -12,13 +13,9 @@ fn berth(quantity: Quantity, cause: Name?) -> Actual {
   Actual { id: "1", service: "berth", quantity, cause }
 }
 
-fn bill(amount: Money) -> Bill {
-  Bill { vendor: "Port", number: "19", charges: [Charge { id: "1", amount }] }
-}
-
 fn billed_call(actual: Actual, amount: Money) -> PortCall {
   var call = call_with([actual])
-  call.add_bill(bill(amount))
+  call.add_bill(bill("19", [("1", amount)]))
   call
 }
 
@@ -30,7 +27,7 @@ test "a hirer doesn't pay for the owner's tug when the tugs are cheaper than pla
 test "a heading and a cause share a credit note" {
   var call = billed_call(tugs(), 1800)
   expect costs(call.issue()) == [600, 1200, 0]
-  call.add_bill(Bill { ..bill(-600), number: "C-1", is_adjustment: true })
+  call.add_bill(note("C-1", [("1", -600)]))
   expect call.issue().map(account => account.newly_charged) == [-200, -400, 0]
 }
 
@@ -49,7 +46,7 @@ test "a cause bears all of a higher price, and nothing of a cheap service within
 fn corrected(edit call: PortCall, actual: Actual, amount: Money) -> List<Account> {
   _ = call.issue()
   call.correct_actual(actual)
-  call.add_bill(bill(amount))
+  call.add_bill(bill("19", [("1", amount)]))
   call.issue()
 }
 
@@ -127,7 +124,7 @@ test "the cause that's entered first gets the last of the plan" {
     Actual { ..berth(6, "late cargo"), id: "wait" },
     berth(6, "weather"),
   ])
-  call.add_bill(bill(450))
+  call.add_bill(bill("19", [("1", 450)]))
   accounts = call.draft()
   item = accounts[kandy].lines[0].cost
   expect item.departure == :cheaper and item.actual == 4750 and item.awaits_bill

@@ -2,10 +2,11 @@
 // Tea pays 2%, and Serendib Shipping pays none.
 
 import portcall {
-  Account, Actual, Amount, Bill, Charge, CommissionPercent, Consent, Money, Name, Part, Payment,
-  PortCall, Positive, Terms, Withdrawal,
+  Account, Actual, Amount, CommissionPercent, Consent, Money, Name, Part, Payment, PortCall,
+  Positive, Terms, Withdrawal,
 }
-import ./colombo { baltic, demo_terms, kandy, serendib }
+import ./helpers/colombo { baltic, demo_terms, kandy, serendib }
+import ./helpers/entries { bill, note, payment }
 
 fn terms(baltic_percent: CommissionPercent = 2.5) -> Terms {
   var agreed = demo_terms()
@@ -18,10 +19,6 @@ fn pilot(price: Amount) -> Actual { Actual { id: "pilot", service: "pilotage", p
 
 fn tugs(occasion: Name) -> Actual {
   Actual { id: occasion, service: "towage", occasion, quantity: 2 }
-}
-
-fn bill(number: Name, id: Name, amount: Money, is_adjustment: Bool = false) -> Bill {
-  Bill { vendor: "Port", number, charges: [Charge { id, amount }], is_adjustment }
 }
 
 // The hirers have paid their advances, and have had just what was estimated for them.
@@ -65,9 +62,9 @@ fn figures(accounts: [Account]) -> List<(Amount?, Money)> {
 test "a commission rises with a late bill and falls with a credit note" {
   var call = planned_call(terms())
   _ = call.issue()
-  call.add_bill(bill("1", "arrival", 1300))
+  call.add_bill(bill("1", [("arrival", 1300)]))
   expect figures(call.issue()) == [(none, 0), (160.03, 102.50), (72, 0)]
-  call.add_bill(bill("C-1", "arrival", -300, is_adjustment: true))
+  call.add_bill(note("C-1", [("arrival", -300)]))
   expect figures(call.issue()) == [(none, 0), (152.53, -307.50), (72, 0)]
 }
 
@@ -128,23 +125,22 @@ fn kandy_totals(call: PortCall) -> (Amount?, Money, Money) {
 // Kandy Tea's estimate and tolerance come to 3,960, and it bears three quarters of the berth.
 test "a commission beyond the tolerance is held until the party consents" {
   var call = planned_call(terms())
-  call.add_bill(bill("1", "berth", 5200))
+  call.add_bill(bill("1", [("berth", 5200)]))
   expect kandy_totals(call) == (78, 3960, 18)
-  call.add_bill(bill("D-1", "berth", 800, is_adjustment: true))
+  call.add_bill(note("D-1", [("berth", 800)]))
   expect kandy_totals(call) == (90, 3960, 630)
   call.add_consent(Consent { party: "Kandy Tea", reference: "e-mail", amount: 630 })
   expect kandy_totals(call) == (90, 4590, 0)
 }
 
-fn refund(amount: Positive) -> Payment {
-  Payment { party: "Baltic Charter", reference: "R-1", amount }
-}
-
 test "a refund leaves enough for the commission, whether or not an account has charged it" {
   var call = planned_call(terms())
   if each(true, false) { _ = call.issue() }
-  expect call.refund(refund(541.47)) fails :refund_too_large("Baltic Charter", 541.46)
-  call.refund(refund(541.46))
+  expect call.refund(payment("Baltic Charter", "R-1", 541.47)) fails :refund_too_large(
+    "Baltic Charter",
+    541.46,
+  )
+  call.refund(payment("Baltic Charter", "R-1", 541.46))
   expect call.draft()[baltic].balance == 0
 }
 

@@ -1,7 +1,7 @@
 // What's held beyond a party's tolerance, and how consents and their withdrawals change that.
 
 import portcall { Actual, Amount }
-import ./colombo { call_with, serendib }
+import ./helpers/colombo { call_with, serendib }
 
 test "a party's saving offsets its own overrun, to the cent" {
   excess: Amount = each(0, 0.01)

@@ -2,10 +2,10 @@
 // and 150 after the 48 that are planned.
 
 import portcall {
-  Account, Actual, Bill, Charge, Consent, Money, Name, Part, PartQuantity, Payment, PortCall,
-  Quantity,
+  Account, Actual, Consent, Money, Name, Part, PartQuantity, Payment, PortCall, Quantity,
 }
-import ./colombo { baltic, call_with, costs, kandy, serendib }
+import ./helpers/colombo { baltic, call_with, costs, kandy, serendib }
+import ./helpers/entries { bill, note }
 
 fn engine(quantity: PartQuantity) -> Part { Part { cause: "engine trouble", quantity } }
 fn cargo(quantity: PartQuantity) -> Part { Part { cause: "late cargo", quantity } }
@@ -16,10 +16,6 @@ fn service(name: Name, quantity: Quantity, parts: [Part]) -> Actual {
 }
 
 fn stay() -> Actual { service("berth", 58, [cargo(6), weather(4)]) }
-
-fn bill(number: Name, amount: Money, is_adjustment: Bool = false) -> Bill {
-  Bill { vendor: "Port", number, charges: [Charge { id: "berth", amount }], is_adjustment }
-}
 
 // The outcome and the whole cost of each line with this title.
 fn shown(account: Account, title: Str = "berth") -> List<Text> {
@@ -37,7 +33,7 @@ fn shown(account: Account, title: Str = "berth") -> List<Text> {
 test "each part of a stay has its own line, for the parties that share it" {
   var call = call_with([stay()])
   is_billed = each(false, true)
-  if is_billed { call.add_bill(bill("1", 6300)) }
+  if is_billed { call.add_bill(bill("1", [("berth", 6300)])) }
   accounts = call.draft()
   expect shown(accounts[serendib]) == ["4/58 weather 600.00"]
   expect shown(accounts[baltic]) == ["as estimated 4800.00", "4/58 weather 600.00"]
@@ -53,13 +49,13 @@ test "each part of a stay has its own line, for the parties that share it" {
 test "a bill and a note are divided as the price was" {
   var call = call_with([stay()])
   _ = call.issue()
-  call.add_bill(bill("1", 6930))
+  call.add_bill(bill("1", [("berth", 6930)]))
   accounts = call.issue()
   expect shown(accounts[kandy])
     == ["over estimate 5280.00", "6/58 late cargo 990.00", "4/58 weather 660.00"]
   expect accounts.map(account => account.newly_charged) == [20, 140, 0]
   expect accounts[kandy].unapproved == 1210
-  call.add_bill(bill("C1", -0.01, is_adjustment: true))
+  call.add_bill(note("C1", [("berth", -0.01)]))
   expect shown(call.draft()[kandy])
     == ["over estimate 5279.99", "6/58 late cargo 990.00", "4/58 weather 660.00"]
 }
@@ -105,7 +101,7 @@ test "a service that's wholly in parts isn't one of its item's services" {
   expect all_shown(pilot) == ["3/3 engine trouble 930.00", "not used 0.00"]
   var call = call_with([pilot])
   expect call.issue()[baltic].lines.all(line => not line.cost.awaits_bill)
-  call.add_bill(Bill { ..bill("1", 0), charges: [Charge { id: "pilotage", amount: 1000 }] })
+  call.add_bill(bill("1", [("pilotage", 1000)]))
   expect call.draft()[baltic].lines.is_empty()
 }
 
@@ -144,7 +140,7 @@ test "a supplement lists only the parts that have changed, and credits a removed
   expect accounts.map(account => account.newly_charged) == [900, 0, -160]
   expect accounts[kandy].unapproved == 0
 
-  call.add_bill(bill("1", 6300))
+  call.add_bill(bill("1", [("berth", 6300)]))
   for account in call.issue() {
     expect account.newly_charged == 0 and account.lines.all(line => line.cost.cause != "late cargo")
   }
@@ -153,7 +149,7 @@ test "a supplement lists only the parts that have changed, and credits a removed
 test "a billed service can go from a cause to parts and back, and later lines aren't listed again" {
   caused = Actual { ..service("berth", 58, []), cause: "late cargo" }
   var call = call_with([caused, Actual { id: "tug", service: "towage", cause: "late cargo" }])
-  call.add_bill(bill("1", 6300))
+  call.add_bill(bill("1", [("berth", 6300)]))
   _ = call.issue()
   call.correct_actual(stay())
   divided = call.issue()[kandy]

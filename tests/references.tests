@@ -1,22 +1,17 @@
 // Worked cases of when a number or a reference names an earlier entry, on the terms of
 // demo/colombo.json.
 
-import portcall {
-  Actual, Bill, Charge, Consent, Money, Name, Payment, Receipt, Reversal, Withdrawal,
-}
-import ./colombo { baltic, call_with, kandy }
-
-fn bill(number: Name, amount: Money, is_adjustment: Bool = false) -> Bill {
-  Bill { vendor: "Harbour Tugs", number, charges: [Charge { id: "tugs", amount }], is_adjustment }
-}
+import portcall { Actual, Consent, Money, Name, Payment, Receipt, Reversal, Withdrawal }
+import ./helpers/colombo { baltic, call_with, kandy }
+import ./helpers/entries { bill, note }
 
 test "a note counts once, whatever its hyphen, but a number with no hyphen is another" {
   var call = call_with([Actual { id: "tugs", service: "towage", occasion: "arrival", quantity: 2 }])
-  call.add_bill(bill("T-19", 1200))
-  call.add_bill(bill("DN-1", 100, is_adjustment: true))
-  expect call.add_bill(bill("DN\u{2011}1", 100, is_adjustment: true)) fails :repeated(:bill, _)
+  call.add_bill(bill("T-19", [("tugs", 1200)]))
+  call.add_bill(note("DN-1", [("tugs", 100)]))
+  expect call.add_bill(note("DN\u{2011}1", [("tugs", 100)])) fails :repeated(:bill, _)
   expect call.draft()[baltic].cost == 1300
-  call.add_bill(bill("DN1", 100, is_adjustment: true))
+  call.add_bill(note("DN1", [("tugs", 100)]))
   expect call.draft()[baltic].cost == 1400
 }
 

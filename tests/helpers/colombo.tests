@@ -3,7 +3,7 @@
 import json { Json }
 import portcall { Account, Actual, Money, PortCall, Terms }
 
-const demo_bytes: [u8] = embed "../demo/colombo.json"
+const demo_bytes: [u8] = embed "../../demo/colombo.json"
 
 data Demo is Json { terms: Terms }
 
