@@ -1,4 +1,5 @@
 import ./core/samples { sample_terms }
+import ./tests/helpers/accounts { line_text }
 import ./tests/helpers/entries { bill, note, payment }
 
 // Both parties have paid their estimates, and the call has gone as planned.
@@ -101,11 +102,6 @@ test "the largest amounts are refused or counted exactly" {
   expect figures(port_call.draft())[0] == (most - 6000, 0, most - 8000)
 }
 
-// Each line of an account, with the change in the party's share.
-fn changes(account: Account) -> Text {
-  account.lines.map(line => "{line.cost.title} {line.share - line.share_before}").join(", ")
-}
-
 test "a late bill is charged only for how it differs from the tariff" {
   var port_call = planned_call()
   expect port_call.issue().map(each => (each.supplement, each.newly_charged))
@@ -113,7 +109,9 @@ test "a late bill is charged only for how it differs from the tariff" {
   port_call.add_bill(bill("1", [("B1", 5000)]))
   accounts = port_call.issue()
   expect accounts.map(each => (each.supplement, each.newly_charged)) == [(1, 0), (1, 200)]
-  expect accounts.map(changes) == ["", "berth 200.00"]
+  expect accounts[0].lines.is_empty()
+  expect accounts[1].lines.map(line_text)
+    == ["berth, over estimate, 5000.00, 4800.00 to 5000.00, 1"]
   expect port_call.issue().all(each => each.newly_charged == 0 and each.lines.is_empty())
 }
 
@@ -122,7 +120,7 @@ test "a late bill at the tariff's price is shown, and charges nothing" {
   _ = port_call.issue()
   port_call.add_bill(bill("1", [("P1", 800)]))
   owner = port_call.draft()[0]
-  expect changes(owner) == "provisions 0.00" and not owner.lines[0].cost.awaits_bill
+  expect owner.lines.map(line_text) == ["provisions, as estimated, 800.00, 800.00 to 800.00, 1"]
 }
 
 test "a late bill gets no second tolerance, and a late consent releases it" {
@@ -141,7 +139,10 @@ test "a corrected cause credits one party and charges the other" {
   port_call.add_actual(repair(100))
   _ = port_call.issue()
   port_call.correct_actual(Actual { ..repair(100), cause: "cargo" })
-  expect port_call.issue().map(changes) == ["repair -100.00", "repair 100.00"]
+  expect port_call.issue().map(each => each.lines.map(line_text).join("; ")) == [
+    "repair, added: engine, 0.00, 100.00 to 0.00",
+    "repair, added: cargo, 100.00, 0.00 to 100.00, awaiting bill",
+  ]
 }
 
 test "a credit note that cancels a bill is shown to each party that it credits" {
@@ -151,7 +152,7 @@ test "a credit note that cancels a bill is shown to each party that it credits" 
   _ = port_call.issue()
   port_call.add_bill(note("C1", [("B1", -6600)]))
   hirer = port_call.issue()[1]
-  expect changes(hirer) == "berth -4800.00"
+  expect hirer.lines.map(line_text) == ["berth, under estimate, 0.00, 4800.00 to 0.00, 1, C1"]
   expect hirer.lines[0].cost.vouchers.map(voucher => voucher.amount) == [6600, -6600]
   expect hirer.lines[0].cost.departure == :cheaper
 }

@@ -2,7 +2,8 @@
 // planned for the departure. The berth is 100 an hour, and 150 after the 48 that are planned.
 
 import portcall { Account, Actual, Money, Name, Part, PortCall, Quantity }
-import ./helpers/colombo { call_with, costs, kandy, serendib }
+import ./helpers/accounts { caused_lines, costs }
+import ./helpers/colombo { call_with, kandy, serendib }
 import ./helpers/entries { bill, note }
 
 fn tugs() -> Actual {
@@ -50,17 +51,6 @@ fn corrected(edit call: PortCall, actual: Actual, amount: Money) -> List<Account
   call.issue()
 }
 
-// Each line that has a cause, with its whole cost, the party's share before and now, and its bills.
-fn caused_lines(account: Account) -> List<Text> {
-  account.lines.filter_map(line => {
-    cost = line.cost
-    bills = cost.vouchers.map(voucher => ", {voucher.number}").join("")
-    awaited = if cost.awaits_bill { ", awaiting bill" } else { "" }
-    "{cost.title}, {cost.departure.words}: {try cost.cause}, {cost.actual}, "
-      + "{line.share_before} to {line.share}{bills}{awaited}"
-  })
-}
-
 test "a cause that's corrected or dropped is credited under its own name, with no bills" {
   var call = call_with([berth(58, "late cargo")])
   cause: Name? = each("engine trouble", none)
@@ -104,8 +94,9 @@ test "a removed part is credited under its old service, as 0 of the quantity now
   parts = [Part { cause: "late cargo", quantity: 10 }]
   var call = call_with([Actual { ..berth(58, none), parts }])
   account = corrected(edit call, water(50, none), 400)[kandy]
-  expect caused_lines(account) == ["berth, part: late cargo, 0.00, 1500.00 to 0.00"]
+  expect caused_lines(account) == ["berth, 0 of 50: late cargo, 0.00, 1500.00 to 0.00"]
   expect account.lines.last() is some(line)
+    and line.cost.departure == :part
     and line.cost.quantity == 0
     and line.cost.whole_quantity == 50
 }

@@ -4,7 +4,8 @@
 import portcall {
   Account, Actual, Consent, Money, Name, Part, PartQuantity, Payment, PortCall, Quantity,
 }
-import ./helpers/colombo { baltic, call_with, costs, kandy, serendib }
+import ./helpers/accounts { costs, line_text, lines_titled }
+import ./helpers/colombo { baltic, call_with, kandy, serendib }
 import ./helpers/entries { bill, note }
 
 fn engine(quantity: PartQuantity) -> Part { Part { cause: "engine trouble", quantity } }
@@ -17,28 +18,23 @@ fn service(name: Name, quantity: Quantity, parts: [Part]) -> Actual {
 
 fn stay() -> Actual { service("berth", 58, [cargo(6), weather(4)]) }
 
-// The outcome and the whole cost of each line with this title.
-fn shown(account: Account, title: Str = "berth") -> List<Text> {
-  account.lines.map(line => line.cost).filter(cost => cost.title == title).map(cost => {
-    outcome: Text = if cost.quantity is some(quantity) and cost.whole_quantity is some(whole) {
-      "{quantity.text().without_trailing_zeros()}/{whole.text().without_trailing_zeros()}"
-    } else {
-      cost.departure.words
-    }
-
-    "{outcome}{cost.cause.map(cause => " {cause}") else ""} {cost.actual}"
-  })
-}
-
 test "each part of a stay has its own line, for the parties that share it" {
   var call = call_with([stay()])
   is_billed = each(false, true)
   if is_billed { call.add_bill(bill("1", [("berth", 6300)])) }
+  bills = if is_billed { "1" } else { "awaiting bill" }
   accounts = call.draft()
-  expect shown(accounts[serendib]) == ["4/58 weather 600.00"]
-  expect shown(accounts[baltic]) == ["as estimated 4800.00", "4/58 weather 600.00"]
-  expect shown(accounts[kandy])
-    == ["as estimated 4800.00", "6/58 late cargo 900.00", "4/58 weather 600.00"]
+  expect lines_titled(accounts[serendib], "berth")
+    == ["berth, 4 of 58: weather, 600.00, 0.00 to 200.00, {bills}"]
+  expect lines_titled(accounts[baltic], "berth") == [
+    "berth, as estimated, 4800.00, 0.00 to 1200.00, {bills}",
+    "berth, 4 of 58: weather, 600.00, 0.00 to 200.00, {bills}",
+  ]
+  expect lines_titled(accounts[kandy], "berth") == [
+    "berth, as estimated, 4800.00, 0.00 to 3600.00, {bills}",
+    "berth, 6 of 58: late cargo, 900.00, 0.00 to 900.00, {bills}",
+    "berth, 4 of 58: weather, 600.00, 0.00 to 200.00, {bills}",
+  ]
   expect costs(accounts) == [200, 1400, 4700] and accounts[kandy].unapproved == 740
   for line in accounts[kandy].lines {
     expect line.cost.awaits_bill != is_billed
@@ -51,13 +47,19 @@ test "a bill and a note are divided as the price was" {
   _ = call.issue()
   call.add_bill(bill("1", [("berth", 6930)]))
   accounts = call.issue()
-  expect shown(accounts[kandy])
-    == ["over estimate 5280.00", "6/58 late cargo 990.00", "4/58 weather 660.00"]
+  expect lines_titled(accounts[kandy], "berth") == [
+    "berth, over estimate, 5280.00, 3600.00 to 3960.00, 1",
+    "berth, 6 of 58: late cargo, 990.00, 900.00 to 990.00, 1",
+    "berth, 4 of 58: weather, 660.00, 200.00 to 220.00, 1",
+  ]
   expect accounts.map(account => account.newly_charged) == [20, 140, 0]
   expect accounts[kandy].unapproved == 1210
   call.add_bill(note("C1", [("berth", -0.01)]))
-  expect shown(call.draft()[kandy])
-    == ["over estimate 5279.99", "6/58 late cargo 990.00", "4/58 weather 660.00"]
+  expect lines_titled(call.draft()[kandy], "berth") == [
+    "berth, over estimate, 5279.99, 3960.00 to 3959.99, 1, C1",
+    "berth, 6 of 58: late cargo, 990.00, 990.00 to 990.00, 1, C1",
+    "berth, 4 of 58: weather, 660.00, 220.00 to 220.00, 1, C1",
+  ]
 }
 
 test "a consent releases what's held for a part" {
@@ -69,7 +71,10 @@ test "a consent releases what's held for a part" {
 test "a cause bears its part of a stay within the plan, and a refund leaves enough for it" {
   var call = call_with([service("berth", 40, [cargo(10)])])
   call.receive(Payment { party: "Kandy Tea", reference: "TT-1", amount: 3600 })
-  expect shown(call.draft()[kandy]) == ["under estimate 3000.00", "10/40 late cargo 1000.00"]
+  expect lines_titled(call.draft()[kandy], "berth") == [
+    "berth, under estimate, 3000.00, 0.00 to 2250.00, awaiting bill",
+    "berth, 10 of 40: late cargo, 1000.00, 0.00 to 1000.00, awaiting bill",
+  ]
   expect costs(call.draft()) == [0, 750, 3250]
   refund = Payment { party: "Kandy Tea", reference: "R-1", amount: 350 }
   expect call.refund(Payment { ..refund, amount: 350.01 }) fails :refund_too_large(_, 350)
@@ -77,28 +82,41 @@ test "a cause bears its part of a stay within the plan, and a refund leaves enou
 }
 
 test "the rest costs its own tariff, on either side of a step" {
-  expect shown(call_with([service("berth", 58, [cargo(20)])]).draft()[kandy])
-    == ["under estimate 3800.00", "20/58 late cargo 2500.00"]
-  expect shown(call_with([service("berth", 58, [weather(4)])]).draft()[kandy])
-    == ["over estimate 5700.00", "4/58 weather 600.00"]
+  expect lines_titled(call_with([service("berth", 58, [cargo(20)])]).draft()[kandy], "berth") == [
+    "berth, under estimate, 3800.00, 0.00 to 2850.00, awaiting bill",
+    "berth, 20 of 58: late cargo, 2500.00, 0.00 to 2500.00, awaiting bill",
+  ]
+  expect lines_titled(call_with([service("berth", 58, [weather(4)])]).draft()[kandy], "berth") == [
+    "berth, over estimate, 5700.00, 0.00 to 4275.00, awaiting bill",
+    "berth, 4 of 58: weather, 600.00, 0.00 to 200.00, awaiting bill",
+  ]
 }
 
 // What the three parties are shown between them.
 fn all_shown(actual: Actual) -> List<Text> {
-  call_with([actual]).draft().flat_map(account => shown(account, actual.service))
+  call_with([actual]).draft().flat_map(account => lines_titled(account, actual.service))
 }
 
 test "the rest bears a tariff's minimum, unless the service has its own price" {
   pilot = service("pilotage", 3, [engine(2)])
-  expect all_shown(pilot) == ["2/3 engine trouble 310.00", "under estimate 620.00"]
-  expect all_shown(Actual { ..pilot, price: 1000 })
-    == ["2/3 engine trouble 666.67", "under estimate 333.33"]
-  expect all_shown(service("pilotage", 2, [engine(1)])) == ["under estimate 620.00"]
+  expect all_shown(pilot) == [
+    "pilotage, 2 of 3: engine trouble, 310.00, 0.00 to 310.00, awaiting bill",
+    "pilotage, under estimate, 620.00, 0.00 to 620.00, awaiting bill",
+  ]
+  expect all_shown(Actual { ..pilot, price: 1000 }) == [
+    "pilotage, 2 of 3: engine trouble, 666.67, 0.00 to 666.67, awaiting bill",
+    "pilotage, under estimate, 333.33, 0.00 to 333.33, awaiting bill",
+  ]
+  expect all_shown(service("pilotage", 2, [engine(1)]))
+    == ["pilotage, under estimate, 620.00, 0.00 to 620.00, awaiting bill"]
 }
 
 test "a service that's wholly in parts isn't one of its item's services" {
   pilot = service("pilotage", 3, [engine(3)])
-  expect all_shown(pilot) == ["3/3 engine trouble 930.00", "not used 0.00"]
+  expect all_shown(pilot) == [
+    "pilotage, 3 of 3: engine trouble, 930.00, 0.00 to 930.00, awaiting bill",
+    "pilotage, not used, 0.00, 0.00 to 0.00",
+  ]
   var call = call_with([pilot])
   expect call.issue()[baltic].lines.all(line => not line.cost.awaits_bill)
   call.add_bill(bill("1", [("pilotage", 1000)]))
@@ -108,7 +126,10 @@ test "a service that's wholly in parts isn't one of its item's services" {
 test "a service outside the estimate can be wholly in parts, but can't have a rest" {
   launch = Actual { ..service("launch", 2, [weather(1), engine(1)]), price: 100.01 }
   accounts = call_with([launch]).draft()
-  expect shown(accounts[serendib], "launch") == ["1/2 engine trouble 50.01", "1/2 weather 50.00"]
+  expect lines_titled(accounts[serendib], "launch") == [
+    "launch, 1 of 2: engine trouble, 50.01, 0.00 to 50.01, awaiting bill",
+    "launch, 1 of 2: weather, 50.00, 0.00 to 16.67, awaiting bill",
+  ]
   expect costs(accounts) == [66.68, 16.67, 16.66]
   expect call_with([Actual { ..launch, quantity: 3 }]) fails :parts_too_small("launch")
   expect call_with([Actual { ..launch, quantity: 0, parts: [] }]) fails :no_cause("launch")
@@ -118,10 +139,14 @@ test "a part leaves its planned tug for a service with a cause" {
   first = Actual { ..service("towage", 2, [weather(1)]), occasion: "arrival" }
   second = Actual { ..first, id: "second", cause: "engine trouble", parts: [] }
   accounts = call_with([first, second]).draft()
-  expect shown(accounts[baltic], "towage (arrival)")
-    == ["as estimated 1200.00", "1/2 weather 600.00"]
-  expect shown(accounts[serendib], "towage (arrival)")
-    == ["1/2 weather 600.00", "extra engine trouble 600.00"]
+  expect lines_titled(accounts[baltic], "towage (arrival)") == [
+    "towage (arrival), as estimated, 1200.00, 0.00 to 1200.00, awaiting bill",
+    "towage (arrival), 1 of 2: weather, 600.00, 0.00 to 200.00, awaiting bill",
+  ]
+  expect lines_titled(accounts[serendib], "towage (arrival)") == [
+    "towage (arrival), 1 of 2: weather, 600.00, 0.00 to 200.00, awaiting bill",
+    "towage (arrival), extra: engine trouble, 600.00, 0.00 to 600.00, awaiting bill",
+  ]
   expect costs(accounts) == [800, 1400, 200]
 }
 
@@ -133,8 +158,11 @@ test "a supplement lists only the parts that have changed, and credits a removed
 
   call.correct_actual(service("berth", 58, [engine(6), weather(4)]))
   accounts = call.issue()
-  expect accounts.map(account => shown(account).join(", "))
-    == ["6/58 engine trouble 900.00", "", "0/58 late cargo 0.00"]
+  expect accounts.map(account => lines_titled(account, "berth").join(", ")) == [
+    "berth, 6 of 58: engine trouble, 900.00, 0.00 to 900.00, awaiting bill",
+    "",
+    "berth, 0 of 58: late cargo, 0.00, 900.00 to 0.00",
+  ]
   expect accounts.flat_map(account => account.lines.map(line => (line.share_before, line.share)))
     == [(0, 900), (900, 0)]
   expect accounts.map(account => account.newly_charged) == [900, 0, -160]
@@ -154,16 +182,19 @@ test "a billed service can go from a cause to parts and back, and later lines ar
   call.correct_actual(stay())
   divided = call.issue()[kandy]
   expect divided.lines.size == 3
-  expect shown(divided)
-    == ["extra late cargo 0.00", "6/58 late cargo 900.00", "4/58 weather 600.00"]
+  expect lines_titled(divided, "berth") == [
+    "berth, extra: late cargo, 0.00, 1500.00 to 0.00",
+    "berth, 6 of 58: late cargo, 900.00, 0.00 to 900.00, 1",
+    "berth, 4 of 58: weather, 600.00, 0.00 to 200.00, 1",
+  ]
   call.correct_actual(Actual { ..caused, quantity: 60 })
   joined = call.issue()[kandy]
   expect joined.lines.size == 4
-  expect shown(joined) == [
-    "under estimate 4581.81",
-    "extra late cargo 1718.19",
-    "0/60 late cargo 0.00",
-    "0/60 weather 0.00",
+  expect lines_titled(joined, "berth") == [
+    "berth, under estimate, 4581.81, 3600.00 to 3436.36, 1",
+    "berth, extra: late cargo, 1718.19, 0.00 to 1718.19, 1",
+    "berth, 0 of 60: late cargo, 0.00, 900.00 to 0.00",
+    "berth, 0 of 60: weather, 0.00, 200.00 to 0.00",
   ]
 }
 
@@ -219,11 +250,11 @@ test "a part that was credited is charged again when it's put back" {
   _ = call.issue()
   call.correct_actual(service("berth", 48, []))
   credited = call.issue()[kandy]
-  expect shown(credited) == ["0/48 late cargo 0.00"] and credited.newly_charged == -360
-  expect credited.lines.map(line => (line.share_before, line.share)) == [(1500, 0)]
+  expect credited.lines.map(line_text) == ["berth, 0 of 48: late cargo, 0.00, 1500.00 to 0.00"]
+  expect credited.newly_charged == -360
   call.correct_actual(late)
   charged = call.issue()[kandy]
-  expect shown(charged) == ["10/58 late cargo 1500.00"] and charged.newly_charged == 360
-  expect charged.lines.map(line => (line.share_before, line.share)) == [(0, 1500)]
-  expect charged.lines[0].cost.awaits_bill
+  expect charged.lines.map(line_text)
+    == ["berth, 10 of 58: late cargo, 1500.00, 0.00 to 1500.00, awaiting bill"]
+  expect charged.newly_charged == 360
 }

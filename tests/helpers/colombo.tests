@@ -1,7 +1,7 @@
 // What the worked cases on the terms of demo/colombo.json have in common.
 
 import json { Json }
-import portcall { Account, Actual, Money, PortCall, Terms }
+import portcall { Actual, PortCall, Terms }
 
 const demo_bytes: [u8] = embed "../../demo/colombo.json"
 
@@ -19,5 +19,3 @@ pub fn call_with(actuals: [Actual]) -> PortCall {
 pub const serendib = 0
 pub const baltic = 1
 pub const kandy = 2
-
-pub fn costs(accounts: [Account]) -> List<Money> { accounts.map(account => account.cost) }
