@@ -12,6 +12,20 @@ fn with_tool(scene: fn()) {
 // The demo, with one more entry at its end.
 fn demo_and(entry: Str) -> Text { demo().replace("\n  ]\n}", ",{entry}]}") }
 
+// The journal's terms, with these entries in place of its own.
+fn with_entries(source: Str, entries: [Text]) -> Text {
+  source.cut_text(`"entries"`).0 + `"entries":[` + entries.join(",") + "]}"
+}
+
+// A payment, a refund or a consent, or with no amount, a reversal or a withdrawal.
+fn entry(kind: Str, party: Str, reference: Str, amount: Int? = none) -> Text {
+  start = json.object().put("type", kind).put("party", party).put("reference", reference)
+  if amount is some(sum) { start.put("amount", sum).finish() } else { start.finish() }
+}
+
+const issue = `{"type":"issue"}`
+const late_berth = `{"type":"actual","id":"1","service":"berth","quantity":58,"cause":"late cargo"}`
+
 // Each account's party, what's held from it, and its balance.
 fn balances(arguments: Str, input: Str = "") -> List<Text> {
   output = run_command("--json {arguments}", input: input).stdout
@@ -137,16 +151,12 @@ test "a cost that's partly billed lists each of its bills, and still awaits one"
   })
 }
 
-fn reversal(party: Str, reference: Str) -> Text {
-  json.object().put("type", "reversal").put("party", party).put("reference", reference).finish()
-}
-
 test "a reversal is listed after its original, and leaves the earlier accounts as they were"
     with scenarios {
   entries = [
-    reversal("Baltic Charter", "TT-102"),
+    entry("reversal", "Baltic Charter", "TT-102"),
     `{"type":"payment","party":"Baltic Charter","reference":"TT-102","amount":700}`,
-    reversal("Baltic Charter", "TT-140"),
+    entry("reversal", "Baltic Charter", "TT-140"),
   ]
   with_tool(() => {
     text = run_command("--all", input: demo_and(entries.join(","))).stdout
@@ -164,11 +174,11 @@ test "a reversal is listed after its original, and leaves the earlier accounts a
 
 test "a reversal is marked in JSON, and is refused for another party's payment" with scenarios {
   with_tool(() => {
-    journal = demo_and(reversal("Kandy Tea", "TT-103"))
+    journal = demo_and(entry("reversal", "Kandy Tea", "TT-103"))
     output = run_command("--json --party 'Kandy Tea'", input: journal).stdout
     expect json.parse(output).root().item(0).at("accounts").item(0).at("receipts").json()
       == `[{"reference":"TT-103","amount":3600.00},{"reference":"TT-103","amount":-3600.00,"is_reversal":true}]`
-    expect refusal(demo_and(reversal("Kandy Tea", "TT-101")))
+    expect refusal(demo_and(entry("reversal", "Kandy Tea", "TT-101")))
       == "entries[17]: 'Kandy Tea' has no payment or refund 'TT-101' to reverse"
   })
 }
@@ -246,12 +256,10 @@ test "a commission is under the party's share of all costs, on every account" wi
   })
 }
 
-fn without_entries(journal: Str) -> Text { journal.cut_text(`"entries"`).0 + `"entries":[]}` }
-
 test "a draft with no costs has a commission, and its rate has no trailing zeros" with scenarios {
   with_tool(() => {
     for (percent, label) in [("2.50", "2.5"), ("2", "2"), ("0.01", "0.01"), ("100", "100")] {
-      text = run_command("", input: without_entries(demo_at(percent))).stdout
+      text = run_command("", input: with_entries(demo_at(percent), [])).stdout
       expect text.contains("\n{"Commission, {label}%".pad_end(38)}  0.00\n")
     }
   })
@@ -259,7 +267,7 @@ test "a draft with no costs has a commission, and its rate has no trailing zeros
 
 test "only a party with a commission has its two fields in JSON" with scenarios {
   with_tool(() => {
-    output = run_command("--json", input: without_entries(demo_at("2.5"))).stdout
+    output = run_command("--json", input: with_entries(demo_at("2.5"), [])).stdout
     account = json.parse(output).root().item(0).at("accounts").item(1).json()
     expect account.contains(`"cost":0.00,"commission":0.00,"commission_percent":2.50,`)
     expect output.count("commission") == 2
@@ -284,22 +292,9 @@ test "a commission has to be from 0 to 100, with at most two places" with scenar
   })
 }
 
-// The demo's terms, with these entries.
-fn journal_of(entries: [Text]) -> Text {
-  demo().cut_text(`"entries"`).0 + `"entries":[` + entries.join(",") + "]}"
-}
-
-const issue = `{"type":"issue"}`
-const late_berth = `{"type":"actual","id":"1","service":"berth","quantity":58,"cause":"late cargo"}`
-
-fn entry(kind: Str, party: Str, reference: Str, amount: Int? = none) -> Text {
-  start = json.object().put("type", kind).put("party", party).put("reference", reference)
-  if amount is some(sum) { start.put("amount", sum).finish() } else { start.finish() }
-}
-
 test "a withdrawn consent is credited on the next account, and its reference is free"
     with scenarios {
-  journal = journal_of([
+  journal = with_entries(demo(), [
     late_berth,
     entry("consent", "Kandy Tea", "M-1", 1140),
     issue,
@@ -361,7 +356,7 @@ test "a withdrawn consent counts for nothing on any later account" (turns: List<
 
   never_given = [Text(late_berth), repair] + standing.map(turn => turn.consent())
   figures = [entries, never_given].map(version => {
-    latest = journal.replay(journal_of(version)).last() else never
+    latest = journal.replay(with_entries(demo(), version)).last() else never
     latest.accounts.map(each => (each.consented, each.unapproved, each.charged, each.balance))
   })
 
@@ -369,7 +364,7 @@ test "a withdrawn consent counts for nothing on any later account" (turns: List<
 }
 
 test "a credit names the cause that was charged, and not another party's" with scenarios {
-  journal = journal_of([
+  journal = with_entries(demo(), [
     late_berth,
     issue,
     late_berth.replace("actual", "correction").replace("late cargo", "engine trouble"),
@@ -392,7 +387,7 @@ test "a credit names the cause that was charged, and not another party's" with s
 
 test "a number that's pasted between invisible marks prints without them, but JSON keeps them"
     with scenarios {
-  plain = journal_of([
+  plain = with_entries(demo(), [
     `{"type":"actual","id":"1","service":"berth","quantity":48}`,
     `{"type":"bill","vendor":"Harbour Tugs","number":"T-19","charges":[{"id":"1","amount":4800}]}`,
     entry("payment", "Kandy Tea", "TT-103", 3600),
@@ -440,7 +435,7 @@ test "a direction mark changes nothing on a statement, wherever it's pasted" {
 
 test "a bill for two of an item's services is named once in text, and has two vouchers in JSON"
     with scenarios {
-  journal = journal_of([
+  journal = with_entries(demo(), [
     `{"type":"actual","id":"1","service":"berth","quantity":30}`,
     `{"type":"actual","id":"2","service":"berth","quantity":30}`,
     issue,
