@@ -1,0 +1,45 @@
+// Payments, their references, and the reversal of a payment or a refund.
+
+import portcall { Receipt }
+import ./helpers/entries { payment, reversal }
+import ./helpers/two_tugs { call_with_advance, hirer, new_call, owner, tugs }
+
+test "a payment that was entered for the wrong party is put right on the next accounts" {
+  var call = new_call()
+  call.receive(payment("Owner", "TT-1", 1200))
+  call.add_actual(tugs())
+  expect call.issue().map(account => account.balance) == [-1200, 1200]
+
+  expect call.reverse(reversal("Hirer", "TT-1")) fails :nothing_to_reverse("Hirer", "TT-1")
+  expect call.reverse(reversal("Port", "TT-1")) fails :unknown(:party, "Port")
+  call.reverse(reversal("Owner", "tt-1"))
+  call.receive(payment("Hirer", "TT-1", 1200))
+  expect call.reverse(reversal("Owner", "TT-1")) fails :nothing_to_reverse("Owner", "TT-1")
+
+  accounts = call.issue()
+  expect accounts.map(account => (account.balance, account.newly_charged)) == [(0, 0), (0, 0)]
+  expect accounts[owner].receipts == [
+    Receipt { reference: "TT-1", amount: 1200 },
+    Receipt { reference: "TT-1", amount: -1200, is_reversal: true },
+  ]
+}
+
+test "a party owes a refund whose payment was reversed, until that's reversed too" {
+  var call = call_with_advance(1500)
+  _ = call.issue()
+  call.refund(payment("Hirer", "R-1", 300))
+  call.reverse(reversal("Hirer", "TT-1"))
+  expect call.draft()[hirer].paid == -300 and call.draft()[hirer].balance == 1500
+  expect call.refund(payment("Hirer", "R-2", 0.01)) fails :refund_too_large("Hirer", 0)
+  call.reverse(reversal("Hirer", "R-1"))
+  expect call.draft()[hirer].paid == 0 and call.draft()[hirer].balance == 1200
+}
+
+test "a reference that's entered again is reversed for its latest amount" {
+  var call = call_with_advance(1500)
+  call.reverse(reversal("Hirer", "TT-1"))
+  call.receive(payment("Hirer", "TT-1", 150))
+  expect call.receive(payment(each("Owner", "Hirer"), "TT-1", 150)) fails :repeated(:payment, _)
+  call.reverse(reversal("Hirer", "TT-1"))
+  expect call.draft()[hirer].receipts.map(receipt => receipt.amount) == [1500, -1500, 150, -150]
+}

@@ -1,0 +1,46 @@
+// How much of its own money a party can have back.
+
+import portcall { Consent }
+import ./helpers/entries { bill, note, payment }
+import ./helpers/two_tugs { call_with_advance, hirer, new_call }
+
+test "a refund leaves enough for tugs that no account has charged, billed or not" {
+  var call = call_with_advance(1500)
+  if each(true, false) { call.add_bill(bill("19", [("tugs", 1200)])) }
+  expect call.refund(payment("Hirer", "R-1", each(1500, 300.01))) fails :refund_too_large(
+    "Hirer",
+    300,
+  )
+  call.refund(payment("Hirer", "R-1", 300))
+  expect call.draft()[hirer].balance == 0
+}
+
+test "a whole advance can be refunded before the ship has had anything" {
+  var call = new_call()
+  call.receive(payment("Hirer", "TT-1", 1500))
+  expect call.refund(payment("Hirer", "R-1", 1500)) succeeds
+}
+
+test "a refund leaves enough for an overrun only once it has consent" {
+  var call = call_with_advance(2000)
+  call.add_bill(bill("19", [("tugs", 1500)]))
+  account = call.issue()[hirer]
+  expect account.charged == 1320 and account.unapproved == 180
+  if each(true, false) {
+    call.add_consent(Consent { party: "Hirer", reference: "e-mail", amount: 180 })
+    expect call.refund(payment("Hirer", "R-1", 680)) fails :refund_too_large("Hirer", 500)
+    expect call.refund(payment("Hirer", "R-1", 500)) succeeds
+  } else {
+    expect call.refund(payment("Hirer", "R-1", 680)) succeeds
+  }
+}
+
+test "a credit note can be refunded only once an account has shown it" {
+  var call = call_with_advance(1500)
+  call.add_bill(bill("19", [("tugs", 1200)]))
+  _ = call.issue()
+  call.add_bill(note("C-1", [("tugs", -200)]))
+  expect call.refund(payment("Hirer", "R-1", 500)) fails :refund_too_large("Hirer", 300)
+  _ = call.issue()
+  expect call.refund(payment("Hirer", "R-1", 500)) succeeds
+}
