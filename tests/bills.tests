@@ -1,6 +1,7 @@
 // Which bills and notes are accepted, and from which vendor.
 
 import portcall { Actual, Money, PortCall }
+import ./helpers/colombo { baltic, call_with }
 import ./helpers/entries { bill, note }
 import ./helpers/two_tugs { hirer, new_call, tugs }
 
@@ -75,4 +76,14 @@ test "a vendor that bills a service again can't repeat its earlier note" {
   call.add_bill(bill("20", [("tugs", 1200)]))
   expect call.add_bill(note("C-1", [("tugs", -1200)])) fails :repeated(:bill, _)
   expect cost_of_tugs(call) == 1200
+}
+
+test "a note counts once, whatever its hyphen, but a number with no hyphen is another" {
+  var call = call_with([Actual { id: "tugs", service: "towage", occasion: "arrival", quantity: 2 }])
+  call.add_bill(bill("T-19", [("tugs", 1200)]))
+  call.add_bill(note("DN-1", [("tugs", 100)]))
+  expect call.add_bill(note("DN\u{2011}1", [("tugs", 100)])) fails :repeated(:bill, _)
+  expect call.draft()[baltic].cost == 1300
+  call.add_bill(note("DN1", [("tugs", 100)]))
+  expect call.draft()[baltic].cost == 1400
 }

@@ -55,7 +55,7 @@ test "a commission counts toward the charge and the balance, and changes nothing
 }
 
 // Each party's commission, and what it's newly charged.
-fn figures(accounts: [Account]) -> List<(Amount?, Money)> {
+fn commissions(accounts: [Account]) -> List<(Amount?, Money)> {
   accounts.map(account => (account.commission, account.newly_charged))
 }
 
@@ -63,9 +63,9 @@ test "a commission rises with a late bill and falls with a credit note" {
   var call = planned_call(terms())
   _ = call.issue()
   call.add_bill(bill("1", [("arrival", 1300)]))
-  expect figures(call.issue()) == [(none, 0), (160.03, 102.50), (72, 0)]
+  expect commissions(call.issue()) == [(none, 0), (160.03, 102.50), (72, 0)]
   call.add_bill(note("C-1", [("arrival", -300)]))
-  expect figures(call.issue()) == [(none, 0), (152.53, -307.50), (72, 0)]
+  expect commissions(call.issue()) == [(none, 0), (152.53, -307.50), (72, 0)]
 }
 
 test "a commission is rounded once, on the party's whole cost" {
@@ -73,7 +73,7 @@ test "a commission is rounded once, on the party's whole cost" {
   call.add_actual(pilot(100.20))
   expect call.issue()[baltic].commission == 2.51
   call.add_actual(Actual { ..tugs("arrival"), price: 100.20 })
-  expect figures(call.issue())[baltic] == (5.01, 102.70)
+  expect commissions(call.issue())[baltic] == (5.01, 102.70)
 }
 
 test "less than half a cent of commission is dropped" {
@@ -89,9 +89,9 @@ fn stay(cause: Name) -> Actual {
 test "a cost that's corrected to another party is credited with its commission" {
   var call = PortCall.new(terms())
   call.add_actual(stay("late cargo"))
-  expect figures(call.issue()) == [(none, 0), (18.75, 768.75), (65, 3315)]
+  expect commissions(call.issue()) == [(none, 0), (18.75, 768.75), (65, 3315)]
   call.correct_actual(stay("engine trouble"))
-  expect figures(call.issue()) == [(none, 1000), (18.75, 0), (45, -1020)]
+  expect commissions(call.issue()) == [(none, 1000), (18.75, 0), (45, -1020)]
 }
 
 test "an account has a commission before any cost, unless its rate is 0" {
@@ -113,7 +113,7 @@ test "the owner can have a commission too" {
   agreed.agreement.owner.commission = 1.25
   var call = PortCall.new(agreed)
   call.add_actual(Actual { id: "stores", service: "provisions", price: 1800 })
-  expect figures(call.issue()) == [(22.50, 1822.50), (0, 0), (0, 0)]
+  expect commissions(call.issue()) == [(22.50, 1822.50), (0, 0), (0, 0)]
 }
 
 // Kandy Tea's commission, its charge and what's held from it.

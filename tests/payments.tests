@@ -1,8 +1,39 @@
 // Payments, their references, and the reversal of a payment or a refund.
 
-import portcall { Receipt }
-import ./helpers/entries { payment, reversal }
+import portcall { Consent, Name, Receipt }
+import ./helpers/accounts { figures }
+import ./helpers/colombo { call_with, kandy }
+import ./helpers/entries { bill, payment, reversal }
+import ./helpers/sample_call { planned_call, repair }
 import ./helpers/two_tugs { call_with_advance, hirer, new_call, owner, tugs }
+
+test "the hirer's spare advance doesn't cover the owner's debt" {
+  var call = planned_call()
+  call.add_actual(repair(100))
+  call.add_bill(bill("1", [("B1", 4000)]))
+  expect figures(call.draft()) == [(2100, 0, 100), (5200, 0, -800)]
+}
+
+test "a payment or a consent counts once, and needs a known party" {
+  var call = planned_call()
+  consent = Consent { party: "Owner", reference: "mail", amount: 1 }
+  call.add_consent(consent)
+  expect call.add_consent(consent) fails :repeated(:consent, "mail")
+  expect call.receive(payment(each("Owner", "Hirer"), "tt1", 1)) fails :repeated(:payment, "tt1")
+  expect call.receive(payment("Port", "TT3", 1)) fails :unknown(:party, "Port")
+}
+
+test "a payment counts once, whatever its hyphen, and is listed as it was entered" {
+  var call = call_with([])
+  reference: Name = each("TT-103", "TT\u{2011}103")
+  call.receive(payment("Kandy Tea", reference, 3600))
+  expect call.receive(payment("Kandy Tea", "TT\u{2013}103", 3600)) fails :repeated(:payment, _)
+  call.reverse(reversal("Kandy Tea", "TT\u{2212}103"))
+  expect call.draft()[kandy].receipts == [
+    Receipt { reference, amount: 3600 },
+    Receipt { reference, amount: -3600, is_reversal: true },
+  ]
+}
 
 test "a payment that was entered for the wrong party is put right on the next accounts" {
   var call = new_call()

@@ -1,7 +1,9 @@
 // How much of its own money a party can have back.
 
 import portcall { Consent }
+import ./helpers/accounts { figures }
 import ./helpers/entries { bill, note, payment }
+import ./helpers/sample_call { planned_call }
 import ./helpers/two_tugs { call_with_advance, hirer, new_call }
 
 test "a refund leaves enough for tugs that no account has charged, billed or not" {
@@ -43,4 +45,19 @@ test "a credit note can be refunded only once an account has shown it" {
   expect call.refund(payment("Hirer", "R-1", 500)) fails :refund_too_large("Hirer", 300)
   _ = call.issue()
   expect call.refund(payment("Hirer", "R-1", 500)) succeeds
+}
+
+test "a refund comes only from the party's own credit, on its last account and on a draft" {
+  var call = planned_call()
+  call.add_bill(bill("1", [("B1", 4000)]))
+  _ = call.issue()
+  expect call.refund(payment("Owner", "R1", 0.01)) fails :refund_too_large("Owner", 0)
+  expect call.refund(payment("Hirer", "R1", 800.01)) fails :refund_too_large("Hirer", 800)
+
+  call.add_bill(bill("2", [("T1", 1300)]))
+  call.refund(payment("Hirer", "R1", 400))
+  expect call.refund(payment("Hirer", "R1", 400)) fails :repeated(:payment, "R1")
+  expect call.refund(payment("Hirer", "R2", 400)) fails :refund_too_large("Hirer", 350)
+  call.refund(payment("Hirer", "R2", 350))
+  expect figures(call.issue()) == [(2050, 0, 50), (5250, 0, 0)]
 }

@@ -1,10 +1,22 @@
 // The 64-bit limit: an entry is refused if a total or a balance might not fit.
 
 import portcall { Actual, CommissionPercent, Consent, Money, PortCall, Positive }
+import ./helpers/accounts { figures }
 import ./helpers/entries { bill, payment, reversal }
+import ./helpers/sample_call { planned_call, repair }
 import ./helpers/two_tugs { hirer, new_call, tugs }
 
 const most: Positive = Money.units(Int.max_value())
+
+test "the largest amounts are refused or counted exactly" {
+  var call = planned_call()
+  expect call.receive(payment("Owner", "TT3", most)) fails :too_large
+  call.add_consent(Consent { party: "Owner", reference: "1", amount: most })
+  expect call.add_consent(Consent { party: "Owner", reference: "2", amount: 1 }) fails :too_large
+
+  call.add_actual(repair(most - 8000))
+  expect figures(call.draft())[0] == (most - 6000, 0, most - 8000)
+}
 
 // The hirer has paid the largest amount as TT-1, and has had it back as R-1.
 fn call_with_largest_refund(commission: CommissionPercent = 0) -> PortCall {

@@ -5,6 +5,11 @@ import portcall { Account, Cost, Line, Money }
 // Each party's share of all costs.
 pub fn costs(accounts: [Account]) -> List<Money> { accounts.map(account => account.cost) }
 
+// Each party's charge, what's held from it, and its balance.
+pub fn figures(accounts: [Account]) -> List<(Money, Money, Money)> {
+  accounts.map(each => (each.charged, each.unapproved, each.balance))
+}
+
 pub fn lines_titled(account: Account, title: Str) -> List<Text> {
   account.lines.filter(line => line.cost.title == title).map(line_text)
 }
