@@ -122,23 +122,23 @@ fn Job.is_valid(self) -> Bool {
     and (planned_work.has(@work) or @why is not none or @is_wholly_in_parts())
 }
 
-// A bill, or a credit or debit note. It may charge for one service more than once. Its number is
-// new, unless it's given one of a few that others may have too.
-data Invoice { vendor: Vendor, number: Few?, entries: Entries, is_note: Bool }
+// A bill, or a credit or debit note. It may charge for one service more than once.
+data Invoice { vendor: Vendor, entries: Entries, is_note: Bool }
 data Entry { id: Id, cents: Cents, is_credit: Bool }
 type Entries = List<Entry> where 1 <= it.size <= 3
 
-// Money or a consent. Its reference is chosen as an invoice's number is.
-data Slip { who: Who, cents: Cents, reference: Few? }
+// Money or a consent.
+data Slip { who: Who, cents: Cents }
 
+// A number or a reference is new, unless it's given one of a few that others may have too.
 type Action =
   | enter(Job)
   | correct(Job)
-  | bill(Invoice)
-  | pay(Slip)
-  | refund(Slip)
+  | bill(Invoice, number: Few?)
+  | pay(Slip, reference: Few?)
+  | refund(Slip, reference: Few?)
   | reverse(Who, reference: Few)
-  | consent(Slip)
+  | consent(Slip, reference: Few?)
   | withdraw(Who, reference: Few)
   | issue
 
@@ -151,15 +151,38 @@ type Move =
   | bill_the_rest(Vendor, Cents)
   | adjust(Vendor, Cents, is_credit: Bool)
   | cancel
-  | take_back(back: Few)
+  | reverse_earlier(back: Few)
   | reassign(back: Few, Who)
-  | retract(back: Few)
+  | withdraw_earlier(back: Few)
   | again(back: Few)
 
 type Moves = List<(Move, Spelling)> where it.size <= 40
 
-// An action, with the number or reference that it was first sent under.
-data Sent { action: Action, reference: Int }
+// An action as the library and the model get it, once its number or reference is settled.
+type Sent =
+  | enter(Job)
+  | correct(Job)
+  | bill(Invoice, number: Int)
+  | pay(Slip, reference: Int)
+  | refund(Slip, reference: Int)
+  | reverse(Who, reference: Int)
+  | consent(Slip, reference: Int)
+  | withdraw(Who, reference: Int)
+  | issue
+
+fn Action.sent(self, unused: Int) -> Sent {
+  match self {
+    :enter(job) => :enter(job)
+    :correct(job) => :correct(job)
+    :bill(invoice, number) => :bill(invoice, number else unused)
+    :pay(slip, reference) => :pay(slip, reference else unused)
+    :refund(slip, reference) => :refund(slip, reference else unused)
+    :reverse(who, reference) => :reverse(who, reference)
+    :consent(slip, reference) => :consent(slip, reference else unused)
+    :withdraw(who, reference) => :withdraw(who, reference)
+    :issue => :issue
+  }
+}
 
 type Model {
   world: World,
@@ -454,17 +477,15 @@ fn Model.standing(self, reference: Int) -> Transfer? {
 
 // Returns whether the action is accepted.
 fn Model.apply(edit self, sent: Sent) -> Bool {
-  match sent.action {
+  match sent {
     :enter(job) | :correct(job) => {
       at = @jobs.find_where(each => each.id == job.id)
       if not job.is_valid() { return false }
-      if (at is none) != (sent.action is :enter(_)) { return false }
+      if (at is none) != (sent is :enter(_)) { return false }
       if at is some(found) { @jobs[found] = job } else { @jobs.push(job) }
     }
-    :bill(invoice) => {
-      if @invoices.any(
-        ((other, number)) => other.vendor == invoice.vendor and number == sent.reference
-      ) {
+    :bill(invoice, number) => {
+      if @invoices.any(((other, used)) => other.vendor == invoice.vendor and used == number) {
         return false
       }
 
@@ -476,29 +497,29 @@ fn Model.apply(edit self, sent: Sent) -> Bool {
         if (@billed(id) else 0) + total < 0 { return false }
       }
 
-      @invoices.push((invoice, sent.reference))
+      @invoices.push((invoice, number))
     }
-    :pay(slip) | :refund(slip) => {
-      cents = if sent.action is :pay(_) { slip.amount() } else { -slip.amount() }
-      if @standing(sent.reference) is not none { return false }
+    :pay(slip, reference) | :refund(slip, reference) => {
+      cents = if sent is :pay(_, _) { slip.amount() } else { -slip.amount() }
+      if @standing(reference) is not none { return false }
       party = Int(slip.who)
       if cents < 0 and @paid(party) + cents < max(@last_charged[party], @charged(party)) {
         return false
       }
 
-      @transfers.push(Transfer { who: slip.who, reference: sent.reference, cents })
+      @transfers.push(Transfer { who: slip.who, reference, cents })
     }
-    :reverse(who, _) => {
-      original = @standing(sent.reference) else return false
+    :reverse(who, reference) => {
+      original = @standing(reference) else return false
       if original.who != who { return false }
       @transfers.push(Transfer { ..original, cents: -original.cents, is_reversal: true })
     }
-    :consent(slip) => {
-      if @find_consent(slip.who, sent.reference) is not none { return false }
-      @consents.push(Given { who: slip.who, reference: sent.reference, cents: slip.amount() })
+    :consent(slip, reference) => {
+      if @find_consent(slip.who, reference) is not none { return false }
+      @consents.push(Given { who: slip.who, reference, cents: slip.amount() })
     }
-    :withdraw(who, _) => {
-      at = @find_consent(who, sent.reference) else return false
+    :withdraw(who, reference) => {
+      at = @find_consent(who, reference) else return false
       @consents.remove(at)
     }
     :issue => {
@@ -597,20 +618,27 @@ fn Slip.payment(self, reference: Str, spelling: Spelling) -> Payment {
   Payment { party: spelling.typed(@who.name), reference, amount: Money.units(@amount()) }
 }
 
+fn Spelling.reference(self, number: Int) -> Text { @typed("no. t-{number}") }
+
 fn perform(edit call: PortCall, sent: Sent, spelling: Spelling) {
-  reference = spelling.typed("no. t-{sent.reference}")
-  match sent.action {
+  match sent {
     :enter(job) => call.add_actual(job.actual(spelling))
     :correct(job) => call.correct_actual(job.actual(spelling))
-    :bill(invoice) => call.add_bill(invoice.bill(reference, spelling))
-    :pay(slip) => call.receive(slip.payment(reference, spelling))
-    :refund(slip) => call.refund(slip.payment(reference, spelling))
-    :reverse(who, _) => call.reverse(Reversal { party: spelling.typed(who.name), reference })
-    :consent(slip) => {
-      Payment { party, amount, .. } = slip.payment(reference, spelling)
+    :bill(invoice, number) => call.add_bill(invoice.bill(spelling.reference(number), spelling))
+    :pay(slip, number) => call.receive(slip.payment(spelling.reference(number), spelling))
+    :refund(slip, number) => call.refund(slip.payment(spelling.reference(number), spelling))
+    :reverse(who, number) => call.reverse(Reversal {
+      party: spelling.typed(who.name),
+      reference: spelling.reference(number),
+    })
+    :consent(slip, number) => {
+      Payment { party, reference, amount } = slip.payment(spelling.reference(number), spelling)
       call.add_consent(Consent { party, reference, amount })
     }
-    :withdraw(who, _) => call.withdraw(Withdrawal { party: spelling.typed(who.name), reference })
+    :withdraw(who, number) => call.withdraw(Withdrawal {
+      party: spelling.typed(who.name),
+      reference: spelling.reference(number),
+    })
     :issue => expect call.draft() == call.issue()
   }
 }
@@ -620,48 +648,39 @@ fn Model.recent_transfer(self, back: Few) -> Transfer? { @transfers.last_items(b
 
 // What a move sends, or none if there's nothing for it to do.
 fn Model.next(self, move: Move, history: [Sent]) -> Sent? {
-  action: Action = match move {
-    :act(action) => action
-    :again(back) => return try history.get(history.size - 1 - back)
-    :take_back(back) => {
+  unused = 100 + history.size
+  match move {
+    :act(action) => action.sent(unused)
+    :again(back) => try history.get(history.size - 1 - back)
+    :reverse_earlier(back) => {
       earlier = try @recent_transfer(back)
-      return Sent { action: :reverse(earlier.who, 0), reference: earlier.reference }
+      :reverse(earlier.who, earlier.reference)
     }
     :reassign(back, who) => {
       earlier = try @recent_transfer(back)
-      slip = Slip { who, cents: try Cents.of(earlier.cents.abs() - 1), reference: none }
-      return Sent { action: :pay(slip), reference: earlier.reference }
+      :pay(Slip { who, cents: try Cents.of(earlier.cents.abs() - 1) }, earlier.reference)
     }
-    :retract(back) => {
+    :withdraw_earlier(back) => {
       earlier = try @consents.last_items(back + 1).first()
-      return Sent { action: :withdraw(earlier.who, 0), reference: earlier.reference }
+      :withdraw(earlier.who, earlier.reference)
     }
     :bill_the_rest(vendor, cents) => {
       unbilled = @jobs.filter(job => (@billed(job.id) else 0) == 0).first_items(3)
       entries = try Entries.of(unbilled.map(job => Entry { id: job.id, cents, is_credit: false }))
-      :bill(Invoice { vendor, number: none, entries, is_note: false })
+      :bill(Invoice { vendor, entries, is_note: false }, unused)
     }
     :adjust(vendor, cents, is_credit) => {
       job = try @jobs.last_where(job => @billed(job.id) is not none)
       entries: Entries = [Entry { id: job.id, cents, is_credit }]
-      :bill(Invoice { vendor, number: none, entries, is_note: true })
+      :bill(Invoice { vendor, entries, is_note: true }, unused)
     }
     :cancel => {
       job = try @jobs.last_where(job => @billed(job.id) is not none)
       cents = try Cents.of(try @billed(job.id))
       entries: Entries = [Entry { id: job.id, cents, is_credit: true }]
-      :bill(Invoice { vendor: try @vendor_of(job.id), number: none, entries, is_note: true })
+      :bill(Invoice { vendor: try @vendor_of(job.id), entries, is_note: true }, unused)
     }
   }
-
-  chosen: Few? = match action {
-    :bill(invoice) => invoice.number
-    :pay(slip) | :refund(slip) | :consent(slip) => slip.reference
-    :reverse(_, reference) | :withdraw(_, reference) => reference
-    :enter(_) | :correct(_) | :issue => none
-  }
-
-  Sent { action, reference: if chosen is some(few) { few } else { 100 + history.size } }
 }
 
 fn untyped(name: Str) -> Text {
@@ -725,10 +744,8 @@ test "every account agrees with the model after every action" (
   first: [Job; 3],
   later: Moves,
 ) {
-  var call = PortCall.new(world.terms()), model = Model { world }, history = List<Sent>()
-  for (move, spelling) in first.map(job => (Move.act(:enter(job)), Spelling.plain)) + later {
-    sent = model.next(move, history) else continue
-    history.push(sent)
+  var call = PortCall.new(world.terms()), model = Model { world }
+  for (sent, spelling) in sent_for(world, first, later) {
     var is_accepted = true
     perform(edit call, sent, spelling) catch _ { is_accepted = false }
     expect is_accepted == model.apply(sent)
@@ -809,7 +826,7 @@ test "I'm never told that an item which the ship had was not used, unless it was
 }
 
 // What's sent for these jobs and moves, and how it's spelled. The model only chooses it.
-fn sent_for(world: World, jobs: [Job; 4], moves: Moves) -> List<(Sent, Spelling)> {
+fn sent_for(world: World, jobs: [Job], moves: Moves) -> List<(Sent, Spelling)> {
   var model = Model { world }, history = List<Sent>(), spelled = List<(Sent, Spelling)>()
   for (move, spelling) in jobs.map(job => (Move.act(:enter(job)), Spelling.plain)) + moves {
     sent = model.next(move, history) else continue
