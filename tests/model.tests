@@ -7,140 +7,11 @@ import portcall {
   Thousandths, Tolerance, Withdrawal,
 }
 import random
-
-type Who = owner | time_hirer | voyage_hirer
-type Why = engine | weather | cargo
-type Service = tugs | berth | repair
-type Heading = tugs | berth | port
-type Id = a | b | c | d
-type Vendor = port | chandler
-
-// The estimate has the first three.
-table Work | service: Service | occasion: Str? {
-  tugs_in  | :tugs            | "arrival"
-  tugs_out | :tugs            | "departure"
-  berth    | :berth           | none
-  shifting | :tugs            | "shifting"
-  repair   | :repair          | none
+import ./drawn/inputs {
+  Action, Cents, Delays, Entries, Entry, Few, Heading, Id, Invoice, Job, Measure, Planned, Scale,
+  Sent, Service, Slip, Spelling, Split, Total, Vendor, Who, Why, Work, World, Commission,
+  planned_work, step_length,
 }
-
-const planned_work = [Work.tugs_in, :tugs_out, :berth]
-
-// The model only uses a spelling to write a title, so none can change its figures.
-type Spelling = plain | capitals | padded | pasted
-
-fn Spelling.typed(self, name: Str) -> Text {
-  match self {
-    :plain => name
-    :capitals => name.upper_ascii()
-    :padded => " {name}  "
-    :pasted => "\u{200e}{name.replace(" ", "\u{a0}").replace("-", "\u{2013}")}"
-  }
-}
-
-type Cents = Int where 0 <= it <= 5000
-type Few = Int where 0 <= it <= 4
-type Split = [Few; 3] where it.any(weight => weight > 0)
-
-// A quantity, which is often whole so that it can meet the estimate or a tariff's step exactly.
-data Measure { whole: Few, fraction: Fraction }
-
-table Fraction | thousandths: Int {
-  nothing      | 0
-  least        | 1
-  third        | 333
-  half         | 500
-}
-
-fn Measure.thousandths(self) -> Int { @whole * 1000 + @fraction.thousandths }
-
-// A tariff. Each of its rates is in millionths, and the later ones start after 1.5 and 3 units.
-data Scale { rates: [Micros; 3], steps: StepCount, minimum: Cents }
-type Micros = Int where 0 <= it <= 20_000_000
-type StepCount = Int where 0 <= it <= 2
-const step_length = 1500
-
-data Planned { quantity: SomeMeasure, price: Cents?, heading: Heading? }
-type SomeMeasure = Measure where it.thousandths() > 0
-
-data Leeway { hundredths_of_a_percent: Cents, floor: Cents }
-
-// In hundredths of a percent.
-type Commission = Int where 0 <= it <= 10_000
-
-data World {
-  headings: [Split; 3],
-  causes: [Split; 3],
-  scales: [Scale; 3],
-  estimate: [Planned; 3],
-  leeways: [Leeway; 3],
-  commissions: [Commission?; 3],
-  spellings: [Spelling; 3],  // of the names in the estimate, of clauses and tariffs, and in shares
-}
-
-data Job {
-  id: Id,
-  work: Work,
-  quantity: Measure,
-  price: Cents?,
-  why: Why?,
-  parting: Parting,
-  spelling: Spelling,
-}
-
-// Parts that are `within` a job's quantity are entered as they were drawn, and most are refused.
-// The others are made valid, and are either `beyond` its quantity or take its place.
-type Parting = undivided | within(Delays) | beyond(Delays) | wholly(Delays)
-type Delays = List<Delay> where it.size <= 4
-data Delay { why: Why, quantity: SomeMeasure }
-
-fn Job.delays(self) -> List<Delay> {
-  match @parting {
-    :within(delays) => delays
-    :beyond(delays) | :wholly(delays) if @why is none =>
-      Map.of(delays, delay => (delay.why, delay)).values()
-    else => []
-  }
-}
-
-// These three are in thousandths.
-fn Job.delayed(self) -> Int { @delays().sum(delay => delay.quantity.thousandths()) }
-
-fn Job.whole(self) -> Int {
-  if @parting is :within(_) or @delays().is_empty() { return @quantity.thousandths() }
-  @delayed() + if @parting is :beyond(_) { @quantity.thousandths() } else { 0 }
-}
-
-fn Job.rest(self) -> Int { @whole() - @delayed() }
-
-fn Job.is_wholly_in_parts(self) -> Bool { not @delays().is_empty() and @rest() == 0 }
-
-fn Job.is_valid(self) -> Bool {
-  @rest() >= 0
-    and Why.all.all(why => @delays().count(delay => delay.why == why) <= 1)
-    and (@why is none or @delays().is_empty())
-    and (planned_work.has(@work) or @why is not none or @is_wholly_in_parts())
-}
-
-// A bill, or a credit or debit note. It may charge for one service more than once.
-data Invoice { vendor: Vendor, entries: Entries, is_note: Bool }
-data Entry { id: Id, cents: Cents, is_credit: Bool }
-type Entries = List<Entry> where 1 <= it.size <= 3
-
-// Money or a consent.
-data Slip { who: Who, cents: Cents }
-
-// A number or a reference is new, unless it's given one of a few that others may have too.
-type Action =
-  | enter(Job)
-  | correct(Job)
-  | bill(Invoice, number: Few?)
-  | pay(Slip, reference: Few?)
-  | refund(Slip, reference: Few?)
-  | reverse(Who, reference: Few)
-  | consent(Slip, reference: Few?)
-  | withdraw(Who, reference: Few)
-  | issue
 
 // Besides any action, a step can bill every service that may have a bill, adjust one that has had
 // one, credit it in full, reverse an earlier transfer, enter its reference for some party,
@@ -157,32 +28,6 @@ type Move =
   | again(back: Few)
 
 type Moves = List<(Move, Spelling)> where it.size <= 40
-
-// An action as the library and the model get it, once its number or reference is settled.
-type Sent =
-  | enter(Job)
-  | correct(Job)
-  | bill(Invoice, number: Int)
-  | pay(Slip, reference: Int)
-  | refund(Slip, reference: Int)
-  | reverse(Who, reference: Int)
-  | consent(Slip, reference: Int)
-  | withdraw(Who, reference: Int)
-  | issue
-
-fn Action.sent(self, unused: Int) -> Sent {
-  match self {
-    :enter(job) => :enter(job)
-    :correct(job) => :correct(job)
-    :bill(invoice, number) => :bill(invoice, number else unused)
-    :pay(slip, reference) => :pay(slip, reference else unused)
-    :refund(slip, reference) => :refund(slip, reference else unused)
-    :reverse(who, reference) => :reverse(who, reference)
-    :consent(slip, reference) => :consent(slip, reference else unused)
-    :withdraw(who, reference) => :withdraw(who, reference)
-    :issue => :issue
-  }
-}
 
 type Model {
   world: World,
@@ -233,18 +78,6 @@ fn shares_of(cents: Int, split: [Int]) -> List<Int> {
   }
 
   shares
-}
-
-// This is a cent more than the slip says, so that none is for nothing.
-fn Slip.amount(self) -> Int { @cents + 1 }
-
-fn Entry.amount(self) -> Int {
-  if @is_credit { -@cents } else { @cents }
-}
-
-fn Invoice.total_for(self, id: Id) -> Int? {
-  entries = @entries.filter(entry => entry.id == id)
-  if entries.is_empty() { none } else { entries.sum(entry => entry.amount()) }
 }
 
 fn Model.billed(self, id: Id) -> Int? {
@@ -758,13 +591,6 @@ test "every account agrees with the model after every action" (
 
 // The remaining tests say what a party must be able to trust, and don't ask the model.
 
-// The job without any faulty parts. If it's outside the estimate and needs a cause, it's given one.
-fn Job.made_valid(self) -> Job {
-  if @is_valid() { return self }
-  why: Why? = if planned_work.has(@work) { @why } else { @why else :engine }
-  Job { ..self, why, parting: :undivided }
-}
-
 // A call with a service for each id.
 fn call_with(world: World, jobs: [Job; 4]) -> PortCall {
   var call = PortCall.new(world.terms())
@@ -774,10 +600,6 @@ fn call_with(world: World, jobs: [Job; 4]) -> PortCall {
 
   call
 }
-
-// What a service has been billed in all, after its bill and then after each note. A vendor may
-// waive all of it.
-type Total = waived | of(Cents)
 
 fn bills_reaching(id: Id, totals: [Total]) -> List<Bill> {
   var bills = List<Bill>(), billed = 0
