@@ -2,8 +2,8 @@
 // Tea pays 2%, and Serendib Shipping pays none.
 
 import portcall {
-  Account, Actual, Amount, CommissionPercent, Consent, Money, Name, Part, Payment, PortCall,
-  Positive, Terms, Withdrawal,
+  Account, Actual, Amount, CommissionPercent, Consent, Money, Name, Part, Payment, PortCall, Terms,
+  Withdrawal,
 }
 import ./helpers/colombo { baltic, demo_terms, kandy, serendib }
 import ./helpers/entries { bill, note, payment }

@@ -1,9 +1,7 @@
 // Worked cases of services with parts, on the terms of demo/colombo.json. The berth is 100 an hour,
 // and 150 after the 48 that are planned.
 
-import portcall {
-  Account, Actual, Consent, Money, Name, Part, PartQuantity, Payment, PortCall, Quantity,
-}
+import portcall { Actual, Consent, Name, Part, PartQuantity, Payment, PortCall, Quantity }
 import ./helpers/accounts { costs, line_text, lines_titled }
 import ./helpers/colombo { baltic, call_with, kandy, serendib }
 import ./helpers/entries { bill, note }

@@ -30,6 +30,15 @@ pub fn Spelling.typed(self, name: Str) -> Text {
   }
 }
 
+pub fn untyped(name: Str) -> Text {
+  name.trim_prefix("\u{200e}").replace("\u{a0}", " ").replace("\u{2013}", "-").trim().lower_ascii()
+}
+
+pub fn Work.title(self, spelling: Spelling) -> Text {
+  service = spelling.typed(@service.name)
+  if @occasion is some(name) { "{service} ({spelling.typed(name)})" } else { service }
+}
+
 pub type Cents = Int where 0 <= it <= 5000
 pub type Few = Int where 0 <= it <= 4
 pub type Split = [Few; 3] where it.any(weight => weight > 0)
@@ -69,6 +78,8 @@ pub data World {
   commissions: [Commission?; 3],
   spellings: [Spelling; 3],  // of the names in the estimate, of clauses and tariffs, and in shares
 }
+
+pub fn World.rate(self, party: Int) -> Commission { @commissions[party] else 0 }
 
 pub data Job {
   id: Id,
