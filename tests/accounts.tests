@@ -1,6 +1,8 @@
 // What a final account lists and charges, and what a supplementary one does.
 
 import portcall { Actual, PortCall }
+import ./drawn/driver { bills_reaching, call_with_jobs }
+import ./drawn/inputs { Id, Job, Total, World }
 import ./helpers/accounts { figures, line_text }
 import ./helpers/entries { bill, note }
 import ./helpers/sample_call { planned_call, repair }
@@ -58,4 +60,38 @@ test "a credit note that cancels a bill is shown to each party that it credits" 
   expect hirer.lines.map(line_text) == ["berth, under estimate, 0.00, 4800.00 to 0.00, 1, C1"]
   expect hirer.lines[0].cost.vouchers.map(voucher => voucher.amount) == [6600, -6600]
   expect hirer.lines[0].cost.departure == :cheaper
+}
+
+test "a bill that changes my share is named on the line that it changes" (
+  world: World,
+  jobs: [Job; 4],
+  id: Id,
+  totals: [Total; 3],
+) {
+  var call = call_with_jobs(world, jobs)
+  _ = call.issue()
+  for bill in bills_reaching(id, totals) {
+    call.add_bill(bill)
+    for line in call.issue().flat_map(account => account.lines) {
+      if line.share != line.share_before {
+        expect line.cost.vouchers.any(voucher => voucher.number == bill.number)
+      }
+    }
+  }
+}
+
+test "I'm never told that an item which the ship had was not used, unless it was all in parts" (
+  world: World,
+  jobs: [Job; 4],
+  id: Id,
+  total: Total,
+) {
+  var call = call_with_jobs(world, jobs)
+  for bill in bills_reaching(id, [total]) { call.add_bill(bill) }
+  had = jobs
+    .filter(job => job.made_valid().rest() > 0)
+    .map(job => job.work.title(world.spellings[0]))
+  for line in call.draft().flat_map(account => account.lines) {
+    if had.has(line.cost.title) { expect line.cost.departure != :not_used }
+  }
 }

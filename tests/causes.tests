@@ -1,8 +1,12 @@
-// Worked cases of services with a cause, on the terms of demo/colombo.json. Two tugs at 600 are
-// planned for the departure. The berth is 100 an hour, and 150 after the 48 that are planned.
+// Services with a cause. The worked cases are on the terms of demo/colombo.json. Two tugs at 600
+// are planned for the departure. The berth is 100 an hour, and 150 after the 48 that are planned.
 
-import portcall { Account, Actual, Money, Name, Part, PortCall, Quantity }
-import ./helpers/accounts { caused_lines, costs }
+import portcall {
+  Account, Actual, Money, Name, Part, PartQuantity, PortCall, Quantity, Thousandths,
+}
+import ./drawn/driver { actual_of, bills_reaching, call_with_jobs, terms_of }
+import ./drawn/inputs { Cents, Job, Measure, Who, Why, Work, World }
+import ./helpers/accounts { caused_lines, costs, costs_by_cause }
 import ./helpers/colombo { call_with, kandy, serendib }
 import ./helpers/entries { bill, note }
 
@@ -137,4 +141,67 @@ test "a corrected occasion renames its cause's line, and charges nothing" {
     == ["towage (turning), added: late cargo, 600.00, 600.00 to 600.00, awaiting bill"]
   expect accounts.map(account => account.lines.size) == [0, 0, 1]
   expect accounts.all(account => account.newly_charged == 0)
+}
+
+test "a cause bears at least what it would if the quantity beyond the plan were its part" (
+  world: World,
+  job: Job,
+  why: Why,
+  billed: Cents?,
+  other_quantity: Measure,
+) {
+  work = each(Work.tugs_in, :berth)
+  caused = actual_of(Job { ..job, id: :a, work, why, parting: :undivided })
+  other = Actual {
+    ..caused,
+    id: "b",
+    quantity: Thousandths.units(other_quantity.thousandths()),
+    cause: none,
+  }
+
+  planned = Thousandths.units(world.estimate[Int(work)].quantity.thousandths())
+  beyond =
+    PartQuantity.of(min(caused.quantity, caused.quantity + other.quantity - planned)) else return
+  as_part = Actual { ..caused, cause: none, parts: [Part { cause: why.name, quantity: beyond }] }
+
+  borne = [caused, as_part].map(version => {
+    var call = PortCall.new(terms_of(world))
+    call.add_actual(version)
+    call.add_actual(other)
+    if billed is some(cents) { call.add_bill(bills_reaching(:a, [:of(cents)])[0]) }
+    costs_by_cause(call.draft()).get(why.name) else 0
+  })
+
+  expect borne[0] >= borne[1]
+}
+
+// What these accounts have charged a party under each cause, less what they have credited.
+fn charged_by_cause(accounts: [Account], who: Who) -> Map<Text?, Money> {
+  var totals = Map<Text?, Money>()
+  for line in accounts.filter(each => each.party == who.name).flat_map(each => each.lines) {
+    totals.get_or_insert(line.cost.cause, 0) += line.share - line.share_before
+  }
+
+  totals.retain((_, total) => total != 0)
+  totals
+}
+
+test "I'm credited under the cause that I was charged under" (
+  world: World,
+  jobs: [Job; 4],
+  corrections: List<(Job, Bool)>,
+) {
+  var call = call_with_jobs(world, jobs), latest = jobs
+  var issued = call.issue()
+  for (job, is_issued) in corrections {
+    call.correct_actual(actual_of(job.made_valid()))
+    latest[Int(job.id)] = job
+    if is_issued { issued.append(call.issue()) }
+  }
+
+  issued.append(call.issue())
+  uncorrected = call_with_jobs(world, latest).draft()
+  for who in Who.all {
+    expect charged_by_cause(issued, who) == charged_by_cause(uncorrected, who)
+  }
 }

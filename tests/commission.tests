@@ -1,10 +1,13 @@
-// Worked cases of commission, on the terms of demo/colombo.json. Baltic Charter pays 2.5%, Kandy
-// Tea pays 2%, and Serendib Shipping pays none.
+// Commission. The worked cases are on the terms of demo/colombo.json. Baltic Charter pays 2.5%,
+// Kandy Tea pays 2%, and Serendib Shipping pays none.
 
 import portcall {
-  Account, Actual, Amount, CommissionPercent, Consent, Money, Name, Part, Payment, PortCall, Terms,
-  Withdrawal,
+  Account, Actual, Amount, Bill, CommissionPercent, Consent, Money, Name, Part, Payment, PortCall,
+  Terms, Withdrawal,
 }
+import ./drawn/driver { bills_reaching, call_with_jobs, perform, terms_of }
+import ./drawn/inputs { Id, Job, Total, Who, World }
+import ./drawn/moves { Moves, sent_for }
 import ./helpers/colombo { baltic, demo_terms, kandy, serendib }
 import ./helpers/entries { bill, note, payment }
 
@@ -155,4 +158,45 @@ test "a withdrawal leaves the party's other consent and its commission" {
   after = call.issue()[kandy]
   expect after.consented == 242 and after.commission == 102
   expect after.unapproved == 1000 and after.newly_charged == -1000
+}
+
+test "the same costs give me the same commission, however many bills and accounts it took" (
+  world: World,
+  jobs: [Job; 4],
+  totals: [[Total; 3]; 4],
+) {
+  var gradual = call_with_jobs(world, jobs), direct = call_with_jobs(world, jobs)
+  var issued = gradual.issue()
+  for at, id in Id.all {
+    for bill in bills_reaching(id, totals[at]) {
+      gradual.add_bill(Bill { ..bill, vendor: id.name })
+      issued.append(gradual.issue())
+    }
+
+    direct.add_bill(Bill { ..bills_reaching(id, totals[at].last_items(1))[0], vendor: id.name })
+  }
+
+  for account in direct.issue() {
+    mine = issued.filter(each => each.party == account.party)
+    expect mine.last() is some(last) and last.commission == account.commission
+    expect mine.sum(each => each.newly_charged) == account.charged
+  }
+}
+
+test "another party's commission changes nothing on my account" (
+  world: World,
+  jobs: [Job; 4],
+  moves: Moves,
+  other: Who,
+) {
+  var without = world
+  without.commissions[Int(other)] = none
+  var call = PortCall.new(terms_of(world)), twin = PortCall.new(terms_of(without))
+  for (sent, spelling) in sent_for(world, jobs, moves) {
+    // Both calls get the same entries, so neither has a refund that the commission rules out.
+    perform(edit call, sent, spelling) catch _ { continue }
+    perform(edit twin, sent, spelling)
+    expect call.draft().filter(account => account.party != other.name)
+      == twin.draft().filter(account => account.party != other.name)
+  }
 }

@@ -1,8 +1,11 @@
-// Worked cases of services with parts, on the terms of demo/colombo.json. The berth is 100 an hour,
-// and 150 after the 48 that are planned.
+// Services with parts. The worked cases are on the terms of demo/colombo.json. The berth is 100 an
+// hour, and 150 after the 48 that are planned.
 
-import portcall { Actual, Consent, Name, Part, PartQuantity, Payment, PortCall, Quantity }
-import ./helpers/accounts { costs, line_text, lines_titled }
+import portcall { Actual, Consent, Money, Name, Part, PartQuantity, Payment, PortCall, Quantity }
+import random
+import ./drawn/driver { actual_of, bills_reaching, call_with_jobs, terms_of }
+import ./drawn/inputs { Delays, Id, Job, Total, Work, World }
+import ./helpers/accounts { costs, costs_by_cause, line_text, lines_titled }
 import ./helpers/colombo { baltic, call_with, kandy, serendib }
 import ./helpers/entries { bill, note }
 
@@ -255,4 +258,61 @@ test "a part that was credited is charged again when it's put back" {
   expect charged.lines.map(line_text)
     == ["berth, 10 of 58: late cargo, 1500.00, 0.00 to 1500.00, awaiting bill"]
   expect charged.newly_charged == 360
+}
+
+test "a service's rest and parts add up to its bills and notes, however it's corrected" (
+  world: World,
+  jobs: [Job; 4],
+  totals: [Total; 3],
+) {
+  versions = jobs.map(job => actual_of(Job { ..job.made_valid(), id: :a }))
+  var call = PortCall.new(terms_of(world)), billed: Money = 0
+  call.add_actual(versions[0])
+  var listed = call.issue().sum(account => account.cost)
+  for at, bill in bills_reaching(:a, totals) {
+    call.add_bill(bill)
+    call.correct_actual(versions[at + 1])
+    billed += bill.charges[0].amount
+    accounts = call.issue()
+    listed += accounts.sum(account => account.lines.sum(line => line.share - line.share_before))
+    expect costs_by_cause(accounts).values().sum() == billed and listed == billed
+  }
+}
+
+test "at its tariff, the rest costs me just what it would have without the parts" (
+  world: World,
+  job: Job,
+  delays: Delays,
+) {
+  alone = Job {
+    ..job,
+    work: each(Work.tugs_in, :berth),
+    price: none,
+    why: none,
+    parting: :undivided,
+  }
+
+  borne = [alone, Job { ..alone, parting: :beyond(delays) }].map(version => {
+    var call = PortCall.new(terms_of(world))
+    call.add_actual(actual_of(version))
+    call.draft()
+      .map(account => account.lines.filter(line => line.cost.cause is none).sum(line => line.share))
+  })
+
+  expect borne[0] == borne[1]
+}
+
+test "the order in which I list the parts changes nothing" (
+  world: World,
+  jobs: [Job; 4],
+  seed: u64,
+) {
+  var call = PortCall.new(terms_of(world)), rng = random.new(seed)
+  for at, job in jobs {
+    var actual = actual_of(Job { ..job.made_valid(), id: Id.all[at] })
+    rng.shuffle(edit actual.parts)
+    call.add_actual(actual)
+  }
+
+  expect call.draft() == call_with_jobs(world, jobs).draft()
 }

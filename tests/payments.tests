@@ -1,6 +1,9 @@
 // Payments, their references, and the reversal of a payment or a refund.
 
 import portcall { Consent, Name, Receipt }
+import ./drawn/driver { call_after }
+import ./drawn/inputs { Job, World, untyped }
+import ./drawn/moves { Moves }
 import ./helpers/accounts { figures }
 import ./helpers/colombo { call_with, kandy }
 import ./helpers/entries { bill, payment, reversal }
@@ -73,4 +76,20 @@ test "a reference that's entered again is reversed for its latest amount" {
   expect call.receive(payment(each("Owner", "Hirer"), "TT-1", 150)) fails :repeated(:payment, _)
   call.reverse(reversal("Hirer", "TT-1"))
   expect call.draft()[hirer].receipts.map(receipt => receipt.amount) == [1500, -1500, 150, -150]
+}
+
+test "the accounts count a reference for one party at most, and for one transfer's amount" (
+  world: World,
+  jobs: [Job; 4],
+  moves: Moves,
+) {
+  var counted = Set<Text>()
+  for account in call_after(world, jobs, moves).draft() {
+    for reference, receipts in account.receipts.group_by(receipt => untyped(receipt.reference)) {
+      total = receipts.sum(receipt => receipt.amount)
+      if total == 0 { continue }
+      expect counted.add(reference)
+      expect receipts.last() is some(last) and last.amount == total and not last.is_reversal
+    }
+  }
 }

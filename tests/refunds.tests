@@ -1,6 +1,9 @@
 // How much of its own money a party can have back.
 
-import portcall { Consent }
+import portcall { Consent, Payment }
+import ./drawn/driver { call_after, payment_of }
+import ./drawn/inputs { Job, Slip, World }
+import ./drawn/moves { Moves }
 import ./helpers/accounts { figures }
 import ./helpers/entries { bill, note, payment }
 import ./helpers/sample_call { planned_call }
@@ -60,4 +63,21 @@ test "a refund comes only from the party's own credit, on its last account and o
   expect call.refund(payment("Hirer", "R2", 400)) fails :refund_too_large("Hirer", 350)
   call.refund(payment("Hirer", "R2", 350))
   expect figures(call.issue()) == [(2050, 0, 50), (5250, 0, 0)]
+}
+
+test "I can be refunded all of my spare money, and not a cent more" (
+  world: World,
+  jobs: [Job; 4],
+  moves: Moves,
+  advance: Slip,
+) {
+  var call = call_after(world, jobs, moves)
+  call.receive(payment_of(advance, "advance", :plain))
+  account = call.draft()[Int(advance.who)]
+  spare = max(min(-account.balance, -account.balance + account.newly_charged), 0)
+  too_much = Payment { party: account.party, reference: "refund", amount: spare + 0.01 }
+  expect call.refund(too_much) fails :refund_too_large(_, most) and most == spare
+  if spare > 0 {
+    expect call.refund(Payment { ..too_much, amount: spare }) succeeds
+  }
 }

@@ -1,6 +1,7 @@
 // Short ways to read what accounts show.
 
 import portcall { Account, Cost, Line, Money }
+import ../drawn/inputs { untyped }
 
 // Each party's share of all costs.
 pub fn costs(accounts: [Account]) -> List<Money> { accounts.map(account => account.cost) }
@@ -8,6 +9,13 @@ pub fn costs(accounts: [Account]) -> List<Money> { accounts.map(account => accou
 // Each party's charge, what's held from it, and its balance.
 pub fn figures(accounts: [Account]) -> List<(Money, Money, Money)> {
   accounts.map(each => (each.charged, each.unapproved, each.balance))
+}
+
+// What each cost on these accounts comes to. With one service, its cause tells a part from the
+// rest.
+pub fn costs_by_cause(accounts: [Account]) -> Map<Text?, Money> {
+  lines = accounts.flat_map(account => account.lines).filter(line => line.cost.actual > 0)
+  Map.of(lines, line => (line.cost.cause.map(untyped), Money(line.cost.actual)))
 }
 
 pub fn lines_titled(account: Account, title: Str) -> List<Text> {
