@@ -1,6 +1,6 @@
 import ./costs { Actual, Costs }
 import ./name { Name }
-import ./samples { sample_terms }
+import ./samples { sample_limit, sample_terms }
 import ./tariff { Quantity }
 import /tests/helpers/entries { bill }
 
@@ -8,7 +8,7 @@ import /tests/helpers/entries { bill }
 fn allocated(actuals: [Actual]) -> List<Text> {
   plan = Plan.new(sample_terms())
   var costs = Costs.new()
-  for actual in actuals { costs.add_actual(plan, actual) }
+  for actual in actuals { costs.add_actual(plan, actual, sample_limit) }
   allocate(plan, costs.records).filter(portion => portion.cost.actual > 0).map(portion => {
     "{portion.cost.title}, {portion.cost.departure.words}: {portion.shares}"
   })
@@ -80,9 +80,9 @@ test "an item with no service is not used" {
 test "an item doesn't await the bill for a service that its cause bears in full" {
   plan = Plan.new(sample_terms())
   var costs = Costs.new()
-  costs.add_actual(plan, tugs("1", 2))
-  costs.add_actual(plan, tugs("2", 1, "engine"))
-  costs.add_bill(bill("A", [("1", 1200)]))
+  costs.add_actual(plan, tugs("1", 2), sample_limit)
+  costs.add_actual(plan, tugs("2", 1, "engine"), sample_limit)
+  costs.add_bill(bill("A", [("1", 1200)]), sample_limit)
   portions = allocate(plan, costs.records)
   expect not portions[0].cost.awaits_bill and portions[4].cost.awaits_bill
 }
@@ -90,11 +90,11 @@ test "an item doesn't await the bill for a service that its cause bears in full"
 test "an item awaits a bill until the last of its services is billed" {
   plan = Plan.new(sample_terms())
   var costs = Costs.new()
-  costs.add_actual(plan, tugs("1", 1))
-  costs.add_actual(plan, tugs("2", 1))
+  costs.add_actual(plan, tugs("1", 1), sample_limit)
+  costs.add_actual(plan, tugs("2", 1), sample_limit)
   (first, last) = each(("1", "2"), ("2", "1"))
-  costs.add_bill(bill("A", [(first, 600)]))
+  costs.add_bill(bill("A", [(first, 600)]), sample_limit)
   expect allocate(plan, costs.records)[0].cost.awaits_bill
-  costs.add_bill(bill("B", [(last, 600)]))
+  costs.add_bill(bill("B", [(last, 600)]), sample_limit)
   expect not allocate(plan, costs.records)[0].cost.awaits_bill
 }

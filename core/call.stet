@@ -6,14 +6,15 @@ import ./account {
   Account, Issued, account_of, are_lines_for, borne_by, charge_for, credit_as_charged, is_right_for,
 }
 import ./allocation { allocate, are_in_order }
-import ./commission { cents_with_commission, largest_cost_within, with_commission }
+import ./commission { cents_with_commission }
 import ./costs { Actual, Bill, Costs }
 import ./ledger { Consent, Ledger, Payment, Receipt, Reversal, Withdrawal }
-import ./money { Amount, Money, largest_amount }
+import ./money { Amount, Money }
 import ./name { Key, Name, is_same, key, known_key }
-import ./plan { Member, Plan }
+import ./plan { Plan }
 import ./portion { Portion }
 import ./problem { Problem }
+import ./size_limit { can_owe, check_turnover, limit_for, limit_for_all }
 import ./terms { Terms }
 
 // An entry that's refused changes nothing.
@@ -181,9 +182,10 @@ pub fn PortCall.reverse(edit self, reversal: Reversal) fails Problem {
   claim if succeeds { not @has_transfer(reversal.reference) }
 
   party = @plan.find_party(reversal.party)
+  paid = @ledgers[party].paid_after(reversal)
+  check_turnover(@costs.turnover, limit_for(@plan.members[party], paid))
   reference = key(reversal.reference)
-  largest_charge = with_commission(@costs.turnover, @plan.members[party].commission_percent)
-  @ledgers[party].reverse(reversal, largest_charge)
+  @ledgers[party].reverse(reference)
   @payment_references.swap_remove(reference)
   proof references_follow(old self, @ledgers, @payment_references, party, reference)
 }
@@ -313,19 +315,4 @@ fn PortCall.unused_reference(self, payment: Payment) -> Key fails Problem {
   reference
 }
 
-// The largest turnover at which each party's account would fit even if it bore every cost. It would
-// owe its commission too, and whatever a reversal has left its payments below 0.
-fn PortCall.turnover_limit(self) -> Amount {
-  claim every turnover: Amount {
-    (turnover <= result)
-      == every party, ledger in @ledgers { can_owe(turnover, @plan.members[party], ledger.paid) }
-  }
-
-  var limit = largest_amount
-  for party, ledger in @ledgers {
-    room = largest_amount + min(ledger.paid, 0)
-    limit = min(limit, largest_cost_within(room, @plan.members[party].commission_percent))
-  }
-
-  limit
-}
+fn PortCall.turnover_limit(self) -> Money { limit_for_all(@plan.members, @ledgers) }

@@ -82,9 +82,3 @@ spec fn PortCall.differs_only_for(self, before: PortCall, name: Str) -> Bool {
 }
 
 spec fn fits(total: Money, more: Money) -> Bool { total.units + more.units <= Int.max_value() }
-
-// This cost and the party's commission on it fit in Money, before and after what it has paid.
-spec fn can_owe(cost: Money, member: Member, paid: Money) -> Bool {
-  total = cents_with_commission(cost, member.commission_percent)
-  total <= Int.max_value() and total - paid.units <= Int.max_value()
-}

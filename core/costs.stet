@@ -1,10 +1,11 @@
 // The services that the ship really had, and the vendors' bills for them.
 
 import ./division { Division, Part, can_divide, has_price, is_all_in_parts }
-import ./money { Amount, Money, largest_amount }
+import ./money { Amount, Money }
 import ./name { Key, Name, is_index, is_same, key, known_key }
 import ./plan { Plan, title }
 import ./problem { Problem }
+import ./size_limit { turnover_within_limit }
 import ./tariff { Quantity }
 import ./terms { gives_price }
 
@@ -84,8 +85,8 @@ pub type Costs {
   pub readonly bills: Map<(Key, Key), Bill> = Map(),  // by vendor and number
   record_at: Map<Key, Size> = Map(),
 
-  // Every price and charge so far, without its sign. No total of costs can be more. A method
-  // refuses an entry that would take this past the `limit` that it's given.
+  // Every price and charge so far, without its sign. A method refuses an entry that would take
+  // this past the `limit` that it's given. size_limit.stet says why.
   pub readonly turnover: Amount = 0,
 }
   // Each cent on a bill has gone to exactly one service.
@@ -254,8 +255,7 @@ pub spec fn Costs.are_paired_in(self, plan: Plan) -> Bool {
   every record in @records { record.is_paired_in(plan) }
 }
 
-pub fn Costs.add_actual(edit self, plan: Plan, actual: Actual, limit: Amount = largest_amount)
-    fails Problem {
+pub fn Costs.add_actual(edit self, plan: Plan, actual: Actual, limit: Money) fails Problem {
   claim if fails { identical(self, old self) }
   claim every at, record in old @records { @records[at].billed == record.billed }
   claim succeeds
@@ -266,14 +266,13 @@ pub fn Costs.add_actual(edit self, plan: Plan, actual: Actual, limit: Amount = l
   if @record_at.has(key(actual.id)) { fail Problem.repeated(:service, actual.id) }
   record = paired(plan, actual)
   proof plan.has_one_price(actual.service, actual.quantity)
-  @turnover = grown(@turnover, record.price, limit)
+  @turnover = turnover_within_limit(@turnover, record.price, limit)
   @record_at[key(actual.id)] = @records.size
   @records.push(record)
 }
 
 // Replaces the service that has this id, and keeps its bills.
-pub fn Costs.correct_actual(edit self, plan: Plan, actual: Actual, limit: Amount = largest_amount)
-    fails Problem {
+pub fn Costs.correct_actual(edit self, plan: Plan, actual: Actual, limit: Money) fails Problem {
   claim if fails { identical(self, old self) }
   claim every at, record in old @records { @records[at].billed == record.billed }
   claim succeeds
@@ -284,7 +283,7 @@ pub fn Costs.correct_actual(edit self, plan: Plan, actual: Actual, limit: Amount
   at = @find(actual.id)
   corrected = paired(plan, actual)
   proof plan.has_one_price(actual.service, actual.quantity)
-  @turnover = grown(@turnover, corrected.price, limit)
+  @turnover = turnover_within_limit(@turnover, corrected.price, limit)
   edit record = @records[at]
   record = Record {
     ..corrected,
@@ -294,7 +293,7 @@ pub fn Costs.correct_actual(edit self, plan: Plan, actual: Actual, limit: Amount
   }
 }
 
-pub fn Costs.add_bill(edit self, bill: Bill, limit: Amount = largest_amount) fails Problem {
+pub fn Costs.add_bill(edit self, bill: Bill, limit: Money) fails Problem {
   claim if fails { identical(self, old self) }
   claim if succeeds { @bills.values() == (old @bills).values() + [bill] }
   claim if (old @bills).has(bill.identity()) { fails }
@@ -333,7 +332,7 @@ pub fn Costs.add_bill(edit self, bill: Bill, limit: Amount = largest_amount) fai
       amounts.has(at) == bill.charges[..done].any(each => is_same(each.id, record.actual.id))
     }
 
-    turnover = grown(turnover, charge.amount, limit)
+    turnover = turnover_within_limit(turnover, charge.amount, limit)
     amounts.get_or_insert(@find(charge.id), 0) += charge.amount
   }
 
@@ -439,11 +438,4 @@ fn paired(plan: Plan, actual: Actual) -> Record fails Problem {
   }
 
   Record { actual, item, cause, price, division }
-}
-
-fn grown(turnover: Amount, amount: Money, limit: Amount) -> Amount fails Problem {
-  sum = if amount < 0 { turnover.checked_sub(amount) } else { turnover.checked_add(amount) }
-  total = sum else fail Problem.too_large
-  if total > limit { fail Problem.too_large }
-  total
 }

@@ -108,17 +108,21 @@ fn Ledger.add_transfer(edit self, receipt: Receipt) fails Problem {
   @receipts.push(receipt)
 }
 
-// The party can't be charged more than `largest_charge`, so its balance fits if that less its
-// payments does.
-pub fn Ledger.reverse(edit self, reversal: Reversal, largest_charge: Amount) fails Problem {
-  reference = key(reversal.reference)
-  original = @standing.get(reference)
+// What the party would have paid if this reversal were made.
+pub fn Ledger.paid_after(self, reversal: Reversal) -> Money fails Problem {
+  original = @standing.get(key(reversal.reference))
     else fail Problem.nothing_to_reverse(reversal.party, reversal.reference)
-  paid = @paid.checked_sub(original.amount) else fail Problem.too_large
-  if largest_charge.checked_sub(paid) is none { fail Problem.too_large }
-  @paid = paid
+  @paid.checked_sub(original.amount) else fail Problem.too_large
+}
+
+// Takes back a transfer, once `paid_after` has accepted its reversal.
+pub fn Ledger.reverse(edit self, reference: Key) {
+  proved require @standing.has(reference)
+  claim not @standing.has(reference) and @differs_only_in(old self, reference)
+
+  original = @standing.swap_remove(reference) else panic("the transfer stands")
+  @paid -= original.amount
   @receipts.push(Receipt { ..original, amount: -original.amount, is_reversal: true })
-  _ = @standing.swap_remove(reference)
 }
 
 pub fn Ledger.set_charged(edit self, charged: Amount) { @charged = charged }

@@ -1,6 +1,7 @@
 // The terms that most tests start from. The owner's estimate is 2,000.00, and the hirer's is
 // 6,000.00.
 
+import ./money { largest_amount }
 import ./tariff { Step, Tariff }
 import ./terms { Agreement, Item, Party, Shares, Terms, Tolerance }
 
@@ -36,3 +37,6 @@ pub fn sample_terms() -> Terms {
     },
   }
 }
+
+// The limit on the turnover, where no party pays a commission or has paid less than 0.
+pub const sample_limit = largest_amount

@@ -37,6 +37,15 @@ test "a reversal is refused if what the party has paid or owes wouldn't fit" {
   expect call.draft()[hirer].balance == most
 }
 
+test "a reversal is refused if what's been paid would fit, but not the balance, even with no costs" {
+  var call = call_with_largest_refund(commission: each(0, 2.5))
+  call.receive(payment("Hirer", "TT-2", 0.01))
+  call.refund(payment("Hirer", "R-2", 0.01))
+  call.reverse(reversal("Hirer", "TT-1"))
+  expect call.reverse(reversal("Hirer", "TT-2")) fails :too_large
+  expect call.draft()[hirer].balance == most
+}
+
 test "after a reversal, a cost is refused if a balance wouldn't fit" {
   var call = call_with_largest_refund()
   call.add_actual(Actual { ..tugs(), quantity: 0 })
