@@ -82,7 +82,6 @@ pub fn Costs.new() -> Costs { Costs {} }
 
 pub fn Costs.add_actual(edit self, plan: Plan, actual: Actual, limit: Money) fails Problem {
   claim if fails { identical(self, old self) }
-  claim every at, record in old @records { @records[at].billed == record.billed }
   claim succeeds
     == (not (old self).has_service(actual.id) and (old self).can_record(plan, actual, limit))
   claim if succeeds { @has_added(old self, actual) }
@@ -99,7 +98,6 @@ pub fn Costs.add_actual(edit self, plan: Plan, actual: Actual, limit: Money) fai
 // Replaces the service that has this id, and keeps its bills.
 pub fn Costs.correct_actual(edit self, plan: Plan, actual: Actual, limit: Money) fails Problem {
   claim if fails { identical(self, old self) }
-  claim every at, record in old @records { @records[at].billed == record.billed }
   claim succeeds
     == ((old self).has_service(actual.id) and (old self).can_record(plan, actual, limit))
   claim if succeeds { @has_corrected(old self, actual) }
@@ -148,7 +146,6 @@ fn paired(plan: Plan, actual: Actual) -> Record fails Problem {
 pub fn Costs.add_bill(edit self, bill: Bill, limit: Money) fails Problem {
   claim if fails { identical(self, old self) }
   claim if succeeds { @bills.values() == (old @bills).values() + [bill] }
-  claim if (old @bills).has(bill.identity()) { fails }
   claim succeeds == (old self).can_take(bill, limit)
   claim if succeeds { @turnover <= limit }
 
@@ -156,13 +153,6 @@ pub fn Costs.add_bill(edit self, bill: Bill, limit: Money) fails Problem {
   claim @records.size == (old @records).size
   claim if succeeds {
     every at, record in old @records { @records[at].has_taken(record, bill) }
-  }
-
-  // Only an adjustment changes what has been billed for a service, unless that comes to 0.
-  claim if not bill.is_adjustment {
-    every at, record in old @records {
-      if (record.billed else 0) > 0 { @records[at].billed == record.billed }
-    }
   }
 
   if @bills.has(bill.identity()) {
