@@ -88,7 +88,7 @@ pub fn Costs.add_actual(edit self, plan: Plan, actual: Actual, limit: Money) fai
   claim if (old self).are_paired_in(plan) { @are_paired_in(plan) }
 
   if @record_at.has(key(actual.id)) { fail Problem.repeated(:service, actual.id) }
-  record = paired(plan, actual)
+  record = record_of(plan, actual)
   proof plan.has_one_price(actual.service, actual.quantity)
   @turnover = turnover_within_limit(@turnover, record.price, limit)
   @record_at[key(actual.id)] = @records.size
@@ -104,7 +104,7 @@ pub fn Costs.correct_actual(edit self, plan: Plan, actual: Actual, limit: Money)
   claim if (old self).are_paired_in(plan) { @are_paired_in(plan) }
 
   at = @find(actual.id)
-  corrected = paired(plan, actual)
+  corrected = record_of(plan, actual)
   proof plan.has_one_price(actual.service, actual.quantity)
   @turnover = turnover_within_limit(@turnover, corrected.price, limit)
   edit record = @records[at]
@@ -116,7 +116,8 @@ pub fn Costs.correct_actual(edit self, plan: Plan, actual: Actual, limit: Money)
   }
 }
 
-fn paired(plan: Plan, actual: Actual) -> Record fails Problem {
+// Pairs a service with its estimated item and its cause, prices it, and divides it into its parts.
+fn record_of(plan: Plan, actual: Actual) -> Record fails Problem {
   claim succeeds == can_pair(plan, actual)
   claim if succeeds { result.actual == actual and result.is_paired_in(plan) }
   claim if succeeds {
@@ -124,11 +125,11 @@ fn paired(plan: Plan, actual: Actual) -> Record fails Problem {
   }
 
   item = plan.find_item(actual.service, actual.occasion)
-  cause: Size? = if actual.cause is some(name) { plan.find_cause(name) } else { none }
-  if cause is not none and not actual.parts.is_empty() {
-    fail Problem.cause_beside_parts(title(actual.service, actual.occasion))
-  }
+  cause = cause_of(plan, actual)
 
+  // With no item and no cause, the parts have to bear it all. That's tested twice, so that the
+  // agent hears of the likeliest mistake. A service with no parts is asked for a cause before a
+  // price, and parts are called too small only once the division has found no other fault in them.
   nobody_bears_the_rest = item is none and cause is none
   if nobody_bears_the_rest and actual.parts.is_empty() {
     fail Problem.no_cause(title(actual.service, actual.occasion))
@@ -141,6 +142,16 @@ fn paired(plan: Plan, actual: Actual) -> Record fails Problem {
   }
 
   Record { actual, item, cause, price, division }
+}
+
+// The position in the plan of the service's own cause, if it names one.
+fn cause_of(plan: Plan, actual: Actual) -> Size? fails Problem {
+  cause = plan.find_cause(try actual.cause)
+  if not actual.parts.is_empty() {
+    fail Problem.cause_beside_parts(title(actual.service, actual.occasion))
+  }
+
+  cause
 }
 
 pub fn Costs.add_bill(edit self, bill: Bill, limit: Money) fails Problem {

@@ -126,6 +126,17 @@ test "a service needs an id of its own, and an added one needs an agreed cause" 
   expect costs.add_actual(plan, Actual { ..shift, cause: "Engine" }, sample_limit) succeeds
 }
 
+test "an added service is asked for a cause before a price, and its parts' sum is tested last" {
+  plan = sample_plan()
+  launch = Actual { id: "L1", service: "launch", quantity: 2 }
+  short = Actual { ..launch, parts: [Part { cause: "engine", quantity: 1 }] }
+  unagreed = Actual { ..launch, price: 10, parts: [Part { cause: "fog", quantity: 1 }] }
+  expect record_of(plan, launch) fails :no_cause("launch")
+  expect record_of(plan, short) fails :no_price("launch")
+  expect record_of(plan, unagreed) fails :unknown(:cause, "fog")
+  expect record_of(plan, Actual { ..short, price: 10 }) fails :parts_too_small("launch")
+}
+
 test "a correction prices a service again, and keeps its bills" {
   var costs = sample_costs()
   plan = sample_plan()
