@@ -1,180 +1,228 @@
 # portcall
-A library that turns a ship's prepaid port estimate into a final account for its owner and each hirer. It pairs actual services with the estimate, gives each added cost to its cause, holds overruns until they have consent, and issues supplementary accounts when bills come late.
+A ship's agent collects money in advance for pilots, tugs, berth time and supplies, and then the visit goes differently. portcall turns that prepaid estimate into a final account for each *party*: the ship's owner, and each company that hires it. It divides every cost as they agreed, holds back large overruns until the party consents, and issues supplementary accounts when bills come late. It's a Stet library, with a small command that drives it.
+
+## A first account
+Two tugs at 600 each are estimated for a ship's arrival, but engine trouble makes it take three. The example needs four words:
+
+- An *occasion*, such as arrival or departure, tells apart two uses of one service.
+- A *heading* is a clause of the agreement that says how the parties divide a kind of estimated cost. Here the owner bears a quarter of the heading "port".
+- A *cause* is a clause that says who bears the extra cost that some event brings. Here the owner bears engine trouble.
+- A *tolerance* is how much a party may be charged beyond its share of the estimate without its consent. The owner's is 250.
+
+The agent keeps a *journal* for the visit, which has the terms and then each entry in the order it came. This one is demo/tugs.json:
+
+    {
+      "call": "MV Lotus, Colombo",
+      "currency": "USD",
+      "terms": {
+        "tariffs": {"towage": {"rate": 600}},
+        "estimate": [{"service": "towage", "occasion": "arrival", "quantity": 2, "heading": "port"}],
+        "agreement": {
+          "owner": {"name": "Owner", "tolerance": {"at_least": 250}},
+          "hirers": [{"name": "Hirer", "tolerance": {"percent": 10}}],
+          "headings": {"port": {"Owner": 1, "Hirer": 3}},
+          "causes": {"engine trouble": {"Owner": 1}}
+        }
+      },
+      "entries": [
+        {"type": "payment", "party": "Owner", "reference": "TT-1", "amount": 300},
+        {"type": "payment", "party": "Hirer", "reference": "TT-2", "amount": 900},
+        {"type": "actual", "id": "tugs", "service": "towage", "occasion": "arrival", "quantity": 3,
+         "cause": "engine trouble"},
+        {"type": "bill", "vendor": "Harbour Tugs", "number": "19",
+         "charges": [{"id": "tugs", "amount": 1800}]},
+        {"type": "issue"}
+      ]
+    }
+
+From the project's folder, build the command and print the owner's account:
+
+    stet build src/portcall/main.stet -o tmp/portcall
+    tmp/portcall demo/tugs.json --party Owner
+
+It prints this:
+
+    Final account for Owner (owner)
+    MV Lotus, Colombo. Amounts are in USD.
+
+    Service           Outcome                Whole cost  Estimated  Your share  Change  Bills
+    towage (arrival)  as estimated             1,200.00     300.00      300.00    0.00  Harbour Tugs 19
+    towage (arrival)  extra: engine trouble      600.00       0.00      600.00  600.00  Harbour Tugs 19
+
+    Your estimate                        300.00
+    Tolerance                            250.00
+    Overrun consented to                   0.00
+
+    Your share of all costs              900.00
+    Unapproved, held until you consent  -350.00
+    Total charged                        550.00
+    Received, TT-1                      -300.00
+    Due from you                         250.00
+
+The owner bears its quarter of the two planned tugs, and all of the third. That's 600.00 over its estimate, so 250.00 is due now and 350.00 is held until it consents.
+
+The command prints every party's latest account, unless `--party` names one. `--all` adds the earlier accounts, and `--json` prints JSON in place of text. The accounts are marked as drafts unless the last entry is an `issue`. The command exits with 1 for a mistake in the journal, with 2 for a wrong option or a file that can't be read, and with 3 if output was lost.
+
+demo/colombo.json is a fuller journal, with three parties and a late bill. The amounts in the rules below come from its terms.
+
+## The terms
+| Field | What it holds |
+|-|-|
+| `tariffs` | Each service's `rate` per unit. A tariff may also have a `minimum` price, and `steps`. The step `{"after": 48, "rate": 150}` prices each unit beyond 48 at 150. |
+| `estimate` | The items that were planned. Each has a `service`, and may have an `occasion`. Its `quantity` is 1 unless you give one. A `price` is for the whole quantity, and takes the tariff's place. Its `heading` is the service's name unless you give one. |
+| `agreement.owner`, `agreement.hirers` | Each party's `name`, its `tolerance` and any `commission`. The tolerance is the greater of the amount `at_least` and a `percent` of the party's estimate, and each is 0 if it's left out. |
+| `agreement.headings`, `agreement.causes` | Each clause's whole-number weights, by party. Weights of 1 and 3 give a quarter and three quarters, and a party that's left out bears nothing. |
+
+You may leave out `tariffs`, `hirers` and `causes`.
+
+## The entries
+| `type` in a journal | Fields | Library method | What it does |
+|-|-|-|-|
+| `actual` | `id` and `service`, and any `occasion`, `quantity`, `price`, `cause` or `parts` | `add_actual` | Records a service under a new id. It costs its tariff, or its own `price`, until it's billed. |
+| `correction` | The same | `correct_actual` | Replaces the whole service with that id, parts included, and keeps its bills. |
+| `bill` | `vendor`, `number` and `charges`, each with a service's `id` and an `amount` | `add_bill` | Records a vendor's bill. A credit or debit note has `"is_adjustment": true`. |
+| `payment`, `refund` | `party`, `reference`, `amount` | `receive`, `refund` | Records money from or to one party. |
+| `reversal` | `party`, `reference` | `reverse` | Takes back a payment or a refund, as when it was entered for the wrong party. |
+| `consent` | `party`, `reference`, `amount` | `add_consent` | Records that a party accepts that much overrun beyond its tolerance. |
+| `withdrawal` | `party`, `reference` | `withdraw` | Takes back a consent, as when it was never given. |
+| `issue` | | `issue` | Draws up each party's final account, and after that, supplementary ones. |
+| | | `draft` | Returns what `issue` would, and changes nothing. |
 
 ## The library
-Add it with `stet add DIR scope/portcall`, and write `import scope/portcall`. demo/main.stet is a whole program, which does this:
+Add it to your project with `stet add DIR scope/portcall`, and write `import scope/portcall`. This whole program is demo/main.stet, which `stet run demo/main.stet` runs:
 
-    var call = PortCall.new(terms())  // the tariffs, the estimate and the agreement
-    call.receive(Payment { party: "Hirer", reference: "TT-1", amount: 1200 })
-    call.add_actual(Actual { id: "tugs", service: "towage", quantity: 3, cause: "engine trouble" })
-    show(call.issue())
+    // A short call: an extra tug after engine trouble, and a bill that comes after the final accounts.
 
-| Method | Entry in a journal | What it does |
-|-|-|-|
-| `add_actual` | `actual` | Records a service. It costs its tariff, or its own `price`, until it's billed. |
-| `correct_actual` | `correction` | Replaces the service with that id, as when its cause or its parts were wrong. |
-| `add_bill` | `bill` | Records a vendor's bill. A credit or debit note has `is_adjustment`. |
-| `receive`, `refund` | `payment`, `refund` | Records money from or to one party. |
-| `reverse` | `reversal` | Takes back one party's payment or refund, as when it was entered for the wrong party. |
-| `add_consent` | `consent` | Records that a party accepts an amount of overrun beyond its tolerance. |
-| `withdraw` | `withdrawal` | Takes back one party's consent, as when it was never given. |
-| `issue` | `issue` | Returns each party's final account, and after that, supplementary ones. |
-| `draft` | | Returns what `issue` would, and changes nothing. |
+    import portcall {
+      Account, Actual, Agreement, Bill, Charge, Consent, Item, Party, Payment, PortCall, Tariff, Terms,
+      Tolerance,
+    }
+
+    fn terms() -> Terms {
+      Terms {
+        tariffs: Map.of_pairs([("towage", Tariff { rate: 600 })]),
+        estimate: [Item { service: "towage", quantity: 2 }],
+        agreement: Agreement {
+          owner: Party { name: "Owner", tolerance: Tolerance { at_least: 250 } },
+          hirers: [Party { name: "Hirer", tolerance: Tolerance { percent: 10 } }],
+          headings: Map.of_pairs([("towage", Map.of_pairs([("Hirer", 1)]))]),
+          causes: Map.of_pairs([("engine trouble", Map.of_pairs([("Owner", 1)]))]),
+        },
+      }
+    }
+
+    fn show(accounts: [Account]) {
+      for account in accounts {
+        Console.print("{account.party}: {account.balance} due, {account.unapproved} unapproved")
+      }
+    }
+
+    fn main() {
+      var call = PortCall.new(terms())
+      call.receive(Payment { party: "Hirer", reference: "TT-1", amount: 1200 })
+      call.add_actual(Actual { id: "tugs", service: "towage", quantity: 3, cause: "engine trouble" })
+      show(call.issue())  // The owner owes 250.00 for the third tug, and 350.00 is held.
+
+      call.add_consent(Consent { party: "Owner", reference: "e-mail", amount: 350 })
+      call.add_bill(Bill {
+        vendor: "Harbour Tugs",
+        number: "19",
+        charges: [Charge { id: "tugs", amount: 1850 }],
+      })
+
+      show(call.issue())  // Now it owes 600.00, and the bill's extra 50.00 is held.
+    }
 
 An entry that's refused fails with a `Problem`. `is_same_name` compares two names as a call does. The library saves nothing, so keep the entries and replay them, as the command does.
 
-## Who pays
-- An actual service is paired with the estimated item that has the same `service` and `occasion`. Its cost is divided as the agreement's heading for that item says, whether it's more or less than the estimate.
+## Mistakes that move money
+These are accepted without a warning, so check a draft before you issue.
+
+- Beside a `cause`, a misspelled occasion or service counts as a service outside the estimate, so the cause bears all of it. A `quantity` that's left out counts as 1, so a cause would bear 47 of a berth's 48 planned hours if you gave only their `price`. A correction mends either.
+- A `price` that's quoted in the estimate isn't used for the actual service. Give the service that price too, or it costs its tariff until it's billed.
+- Giving a `price` to a service with parts divides it by quantity, which can move money between parties even if it's just the tariff's price.
+- An interim bill replaces a service's whole price, and a service that's credited in full costs 0. Neither is then marked as awaiting a bill, so a refund may pay out money that a later bill needs.
+- Once you've sent accounts, only add to the end of the journal, since they're worked out again on every run. That goes for the terms too. A commission that's added later counts as if the earlier accounts had charged it, and can make an earlier refund too large.
+
+## The rules
+NOTES.md has the finer points, such as rounding and when two names are the same.
+
+### Who pays
+- An actual service is paired with the estimated item that has the same `service` and `occasion`. Its cost is divided as that item's heading says, whether it's more or less than the estimate.
+- If it has `parts`, each part's cause bears that part. The quantity in no part is *the rest*, which counts as a service with no cause.
 - If it names a `cause`, the heading bears the lesser of two amounts, and the cause bears what's left. One is the estimate for the planned quantity that the service used. The other is what that quantity would take as the service's rest, if the remainder were a part.
-- If it has `parts`, each part's cause bears that part, and the rest counts as a service with no cause.
 - A service that isn't in the estimate needs a cause, which bears all of it, or has to be wholly in parts.
 - A party is charged its costs and any commission, up to its share of the estimate, plus its tolerance, plus its consents. Anything more is shown as unapproved, and is left out of its balance.
 
-## `cause` or `parts`
-Use `cause` when one cause should bear whatever the estimate doesn't cover, be it a higher quantity or a higher price. It bears nothing if the service stays within what's left of the planned quantity and costs no more per unit than was estimated. So a short service that's charged a tariff's minimum can put something on its cause. With the 48 hours that demo/colombo.json plans, late cargo bears 1,500.00 of this 6,300.00, and all of any increase on the bill. A discount is shared, so of a bill for 4,725.00 it bears 1,125.00:
+### `cause` or `parts`
+Use `cause` when one cause should bear whatever the estimate doesn't cover, be it a higher quantity or a higher price. It bears nothing if the service stays within what's left of the planned quantity and costs no more per unit than was estimated. So a short service that's charged a tariff's minimum can put something on its cause. With 48 hours planned, late cargo bears 1,500.00 of this 6,300.00, and all of any increase on the bill. A discount is shared, so of a bill for 4,725.00 it bears 1,125.00:
 
     {"type": "actual", "id": "berth", "service": "berth", "quantity": 58, "cause": "late cargo"}
 
-Use `parts` when you know what quantity each cause brought: there are several causes, or one should pay although the service stayed within the plan. Here the berth's heading bears 4,800.00, late cargo 900.00 and weather 600.00, and a higher bill raises all three:
+Use `parts` when you know what quantity each cause brought: there are several causes, or one should pay although the service stayed within the plan. It's still one service, priced once and billed under one id. Here the berth's heading bears 4,800.00, late cargo 900.00 and weather 600.00, and a higher bill raises all three:
 
     {"type": "actual", "id": "berth", "service": "berth", "quantity": 58,
      "parts": [{"cause": "late cargo", "quantity": 6}, {"cause": "weather", "quantity": 4}]}
 
-In the library that's `parts: [Part { cause: "late cargo", quantity: 6 }, …]`. It's still one service, priced once and billed under one id. The quantity in no part is "the rest", and only that uses up the plan.
-
-- The rest takes the cost, times the tariff's price for the rest alone, divided by its price for the whole, rounded down. So the rest bears a tariff's minimum, and the parts may cost nothing. If the service has its own `price`, or the tariff gives 0, the two quantities are used instead.
+- The rest takes the cost, times the tariff's price for the rest alone, divided by its price for the whole, rounded down. So the rest bears a tariff's minimum, and the parts may cost nothing. If the service has its own `price`, or the tariff gives 0, the two quantities are used instead. Only the rest uses up the plan.
 - The parts share what's left by quantity. Odd cents go to the largest remainders, and then to the cause that the agreement lists first.
 - Each part needs an agreed cause of its own and a quantity above 0. Parts can't exceed the service's quantity, or stand beside a `cause`. An empty list is the same as none.
 - Each part has its own line, such as "6 of 58: late cargo", in the agreement's order of causes. In JSON its cost has `"departure": "part"`, `cause`, `quantity` and `whole_quantity`. Other costs leave the last two out.
-- A correction replaces all of the parts.
 
-## Correcting a cause
-When a service no longer has the `cause` that it had at the last issue, that cause's line is credited once. The credit has the service, occasion, outcome and cause that the line had then, and a whole cost of 0.00. It lists no bills, and awaits none. Any new cause has its own line, with 0.00 before. A party that shares both sees both, in the agreement's order of causes, before any parts.
+### Correcting a cause
+When a service no longer has the `cause` or a part that it had at the last issue, the next account credits that line once, under the cause that was charged. Any new cause has its own line, with 0.00 before.
 
-A removed part is credited in the same way, but its outcome is "0 of" the service's quantity now, as in "0 of 58: late cargo".
-
-## Commission
-The agreement may give the owner or any hirer a `commission`, which is a percentage from 0 to 100 with at most two decimal places:
+### Commission
+A party's `commission` is what it pays the agent. It's a percentage from 0 to 100, with at most two decimal places:
 
     {"name": "Baltic Charter", "tolerance": {"percent": 10}, "commission": 2.5}
 
-In the library that's `Party { name, tolerance, commission: 2.5 }`. A journal with any other value is refused, and the field's type, `CommissionPercent`, can't hold one.
-
-The commission is that percentage of the party's share of all costs, billed or not. It's rounded once, on that total, with half a cent going up. Every account shows it for the whole call so far, and a supplementary one charges or credits the difference.
-
-    Your share of all costs              6,301.01
-    Commission, 2.5%                       157.53
-    Unapproved, held until you consent       0.00
-    Total charged                        6,458.54
+The party pays that percentage of its share of all costs, even those that are unbilled or held. It's rounded once, on that total, with half a cent going up. Every account shows it for the whole call so far, in a row such as "Commission, 2.5%", and a supplementary one charges or credits the difference.
 
 - It has no line among the costs, and doesn't change the party's estimate, tolerance or share of all costs.
-- It counts against the tolerance, as the costs do. If a party's estimate and tolerance come to 3,960.00, its costs are 3,900.00 and its commission is 78.00, then 18.00 is held until it consents.
+- It uses up the tolerance and consents, as the costs do. If a party's estimate and tolerance come to 3,960.00, its costs are 3,900.00 and its commission is 78.00, then 18.00 is held until it consents. So with no tolerance, a commission is held even on a call that went as estimated, and an advance that was meant for it shows as due back.
 - In JSON the account has `commission`, which is the amount, and `commission_percent`. A party with no commission, or one of 0, has neither the row nor those fields, and in the library both are `none`.
 
-## Vendors
-A service's vendor is the one on its latest ordinary bill. A note from any other vendor is refused, whole. Capitals, extra spaces and the kind of hyphen don't matter, but other spellings are other vendors: "Harbour Tugs Ltd" isn't "Harbour Tugs".
+### Bills and vendors
+Once a service is billed, only a note can change its cost, until what's been billed for it comes to 0. It may then have a new ordinary bill, from any vendor, and its earlier bills and notes stay listed. A service's vendor is the one on its latest ordinary bill. A note from any other vendor is refused, whole, and "Harbour Tugs Ltd" isn't "Harbour Tugs".
 
-When what's been billed for a service comes to 0, it may have a new ordinary bill, from any vendor. Until then it costs 0. Its earlier bills and notes stay listed, and can't be entered again.
+Each vendor's number is accepted once, for bills and notes alike. So you need a made-up number to enter a bill again for the right service, to enter a note that has a bill's number, or to split a bill that charges one service and adjusts another. The check for repeats can't catch a bill that you've renumbered.
 
-Enter a second vendor's charge as a service of its own. These entries add one to the arrival towage in demo/colombo.json. The quantity is 0 so that it doesn't use up a planned tug. If a cause should bear it, name the `cause` too.
+Enter a second vendor's charge as a service of its own. These entries add one to the arrival towage. The quantity is 0 so that it doesn't use up a planned tug. If a cause should bear it, name the `cause` too.
 
     {"type": "actual", "id": "tug-lines", "service": "towage", "occasion": "arrival", "quantity": 0, "price": 80},
     {"type": "bill", "vendor": "Lanka Mooring", "number": "5", "charges": [{"id": "tug-lines", "amount": 80}]}
 
-## Refunds and reversals
+### Refunds and reversals
 Enter a refund before you send it, since it may be refused. It's at most what the party has paid, less the greater of its total charge on its last account and the total that a draft would charge it now. So unbilled services, commission and new consents count, and nothing is kept back for an unapproved amount. The refusal gives the most that can be refunded, which is never less than 0.
 
-    {"type": "reversal", "party": "Owner", "reference": "TT-1"}
+A payment's or a refund's reference is used once in a call, until it's reversed. It can then be entered again, for any party. A reversal takes back that party's whole payment or refund, even if an account or a refund has used the money. What the party has paid may then be below 0, and it owes that too. Later accounts list the original and, in the order of entry, "Reversed, TT-1" with the opposite amount. In JSON that's a receipt with `"is_reversal": true`, and other receipts leave the field out.
 
-A reversal takes back that party's whole payment or refund with that reference, even if an account or a refund has used the money. What the party has paid may then be below 0, and it owes that too. The reference is free to be entered again, for any party. Later accounts list the original and, in the order of entry, "Reversed, TT-1" with the opposite amount. In JSON that's a receipt with `"is_reversal": true`, and other receipts leave the field out. No cost, charge or earlier account changes.
-
-## Withdrawing a consent
-    {"type": "withdrawal", "party": "Kandy Tea", "reference": "M-1"}
-
-In the library that's `call.withdraw(Withdrawal { party, reference })`. It takes back that party's whole consent with that reference, even if an account has used it, and is refused if the party has no such consent standing. The reference is then free for a new consent. Later accounts leave it out of the consented amount, hold whatever is now past the limit, and credit the difference. That credit can be refunded once an account has shown it. No cost, payment, earlier account or other party's account changes.
-
-## The command
-    stet build src/portcall/main.stet -o tmp/portcall
-    tmp/portcall demo/colombo.json
-    tmp/portcall demo/colombo.json --all --party "Kandy Tea"
-    tmp/portcall demo/colombo.json --json
-
-It reads a journal, which has the terms and then the entries in order, and prints the latest accounts. demo/colombo.json shows the form. The accounts are marked as drafts unless the last entry is an `issue`. Once you've sent accounts, only add to the end of the journal, since earlier accounts are worked out again from it on every run. That goes for the terms too: a commission that's added later counts as if the earlier accounts had charged it.
-
-**Existing journals follow today's rules too.** If a journal was begun before the rules here on discounts, hyphens, corrected causes and invisible marks, compare `--all` with the accounts that you sent before you send another.
-- Where a service with a `cause` was discounted, its earlier accounts may now have other amounts. The next one takes those as charged before, so it won't show the difference as new, though its total and balance are right.
-- An earlier credit for a corrected cause or a removed part now has the old name, and no bills.
-- The journal is refused if a bill, a note, a payment, a consent or a service is there twice under different hyphens, or two names in its terms differ only so. It's also refused if a refund is more than the new amounts allow. No account prints until that's mended.
-- An occasion or a service that differed from the estimate's only by a hyphen is now paired with it.
-
-It exits with 1 for a mistake in the journal, with 2 for a wrong option or a file that can't be read, and with 3 if output was lost.
+### Withdrawing a consent
+A consent's reference is used once for each party, until it's withdrawn. A withdrawal takes back that whole consent, even if an account has used it, and is refused if the party has no such consent standing. Later accounts leave it out of the consented amount, hold whatever is now past the limit, and credit the difference. That credit can be refunded once an account has shown it.
 
 ## What's proved
-These hold for every call in the library. The proofs stop at the `Account` that it returns, so they don't cover the command. NOTES.md says when two names, ids or references are the same.
+The proofs hold for every call in the library. They stop at the `Account` that it returns, so they don't cover the command. Indexes and sums are checked at run time, and aren't proved free of panics.
 
-Where a rule says that an entry is accepted, it may still be refused if it would make a total too large for 64 bits of cents. The running total behind that is only tested. Indexes and sums are checked at run time, and aren't proved free of panics.
-
-The terms:
-- Each item's price is its quoted one, or else what its tariff's steps and minimum give.
-- An item has the weights of its own `heading`, or if it has none, of the heading with its service's name. Each cause has its agreed weights.
-- A party's estimate is the sum of its shares of the items, and its tolerance is the agreed one for that estimate. No entry changes them.
-
-Services:
-- A service is paired with the item that has its service and occasion. It has the cause or the parts that it names, and its quoted or tariff price.
-- A service is accepted if all of these hold, and is refused otherwise:
-  - Its id is new, or for a correction, known.
-  - It has a quoted price, a tariff or a quantity of 0.
-  - It's in the estimate, has a `cause` or is wholly in parts.
-  - Any `cause` is an agreed one, and has no parts beside it.
-  - Any parts each have a different agreed cause, and together fit in its quantity.
-- A correction replaces only that service, and keeps its bills.
-
-Bills and notes:
-- No two have the same vendor and number.
-- A new one is accepted if all of these hold, and is refused otherwise:
-  - Its services are known, and it takes none of them below zero.
-  - If it's a note, it's from the vendor of each of them.
-  - If it's an ordinary bill, each of them is unbilled or has bills that come to 0.
-- Each charge goes to the service that it names, and to no other.
-- What's been billed for a service is what its present vendor's bills and notes come to. Any earlier vendor's come to 0.
-
-Dividing:
-- Every cent is allocated once. What the parties are charged, plus what's held from them, less their commissions, equals the bills plus the prices of services not yet billed.
-- A cost is split between its heading and its cause as "Who pays" says, for fractional quantities too. Services with a cause put no more on a heading than the estimate for the quantity that the others left unused.
-- A `cause` bears at least what it would if the quantity beyond the plan were its part.
-- A service's rest and parts add up to its cost, to the cent. The rest takes what "`cause` or `parts`" says, and each part is less than a cent from its exact proportion of what's left.
-- While a service with no `price` of its own costs its tariff, its rest costs the tariff's price for the rest alone.
-- In whatever order a service's parts are listed, it's accepted or refused alike, and its cost is divided alike.
-- Each share is less than a cent from its exact proportion by the agreed weights. A party has no share of a cost unless the agreement gives it a weight in that cost's heading or cause.
-- A cost is marked as awaiting a bill when one of its services has a price above 0 and has never been billed, and only then. The credit for a cause or a part that has gone awaits none. NOTES.md says which services are an estimated item's.
-
-Charges:
-- A party's commission is the agreed percentage of its share of all costs, with half a cent going up. So the same share gives the same commission, whatever bills and accounts came before. An account has a commission if that percentage is above 0, and not otherwise.
-- A party is charged its share of all costs and its commission, up to the sum of its estimate, tolerance and consents. The rest is held. With the same share, estimate and consents, it's charged the same whatever the other parties' commissions are.
-- A consent releases what's held from its giver, up to its amount. It moves no cost, and changes no other party's charge.
-- A withdrawal is accepted if that party has that consent standing, and is refused otherwise. It takes away that whole consent and no other, so no later account counts it. It changes no cost or payment, and no other party's charge or balance.
-
-Payments, refunds and references:
-- A party's balance is its charge less its own payments. A payment changes no charge, and no other party's balance.
-- After a refund, the party's own money covers both its last account and what a draft would charge it. That leaves out anything that's held.
-- A payment's or a refund's reference is accepted once in a call, until it's reversed. A consent's is accepted once for each party, until it's withdrawn. Otherwise they're refused only for an unknown party, or a refund beyond the limit in "Refunds and reversals".
-- A reversal is accepted if that party has that payment or refund and it isn't reversed yet, and is refused otherwise. It adds a receipt for the opposite amount and frees the reference. It changes no cost, no charge and no other party's balance.
-- However often a reference is reversed and entered again, it counts at most once, for one party.
-
-Accounts:
-- An account lists the new or changed costs that the party shares or shared on its last account, each with the party's own share. It also credits the party's whole share of each cause or part that has gone since then, as "Correcting a cause" says. It has no other lines.
-- What a line shows as the party's share before was charged under that line's own cause.
-- A supplementary account newly charges only the difference from the last one. The changes on its lines add up to the change in the party's share of all costs.
-- An entry that's refused changes nothing.
+- Prices, weights, estimates and tolerances are those that the terms give, and no entry changes the terms.
+- Every cent is allocated once. What the parties are charged, plus what's held from them, less their commissions, equals the bills plus the prices of services not yet billed. Each charge on a bill goes to the service that it names, and only that service's vendor can adjust it.
+- A cost is split between its heading, its cause and its parts as "Who pays" says, in whatever order the parts are listed. Each part and each party's share is less than a cent from its exact proportion, and a party with no weight has no share.
+- A party is charged its share of all costs and its agreed commission, up to the sum of its estimate, its tolerance and the consents that it hasn't withdrawn. The rest is held.
+- A party's balance is its charge less its own payments. A payment, a reversal, a consent or a withdrawal changes no cost, and no other party's charge or balance. After a refund, the party's own money covers both its last account and what a draft would charge it.
+- No bill, note, payment, refund or consent counts twice under one number or reference.
+- An account lists just the party's new or changed costs, and its credits for causes and parts that have gone, each under the cause that was charged. A cost awaits a bill just when one of its services has a price above 0 and has never been billed. A supplementary account newly charges only the difference from the last one.
+- A valid entry is accepted, unless it would make a total too large for 64 bits of cents. An invalid one is refused, and a refusal changes nothing.
 
 ## What's only tested
-- That valid terms are accepted and faulty ones refused, and which `Problem` a refusal gives, with the vendor or the most that can be refunded.
-- The running total that makes an entry too large, and that it keeps every balance within 64 bits.
-- Which spellings count as the same name. The proofs show only that the library uses one rule throughout.
-- Which party or part gets an odd cent.
-- That the order of the parts changes nothing else on an account.
-- That one party's commission changes nothing else on another's account, such as its estimate or its shares.
-- The order of an account's lines, a line's outcome and list of bills, the title of a cost that a cause bears, and the number of a supplement.
-- Reading the journal, choosing a party's accounts, and printing.
+The tests have worked cases, very large journals, and random calls whose accounts are compared with a plain model after each entry. These things rest on tests alone:
 
-tests/model.tests compares every field of each account with a plain model, after each step of a generated call. The calls have occasions, headings, stepped tariffs, fractional quantities, valid and faulty parts, commissions, two vendors, bills with several charges, credit and debit notes, services that are billed again, reversals, withdrawals, entries that come again, and names in capitals, with spaces around them or with invisible marks and dashes. Without the model, it also checks that a bill which changes a share is named on that line, that "not used" is true, that a party can be refunded exactly its spare money, that a reference counts once, and the rules for causes, parts and commission in NOTES.md. tests/tugs.tests has worked cases of refunds, notes and reversals, tests/causes.tests of discounts and corrected causes, tests/parts.tests of parts, tests/references.tests of hyphens and withdrawals, and tests/commission.tests of commission. test/large.sh runs 20,000 services, bills and reversals through the built command, with and without commissions, then 60,000 parts and their corrections, and then 20,000 corrected causes and withdrawals.
+- Valid terms are accepted and faulty ones are refused. Each refusal gives the right `Problem`, with the vendor or the most that can be refunded.
+- The running total that makes an entry too large is right, and keeps every balance within 64 bits.
+- The right spellings count as the same name. The proofs show only that the library uses one rule throughout.
+- The right party or part gets an odd cent.
+- The order of the parts changes nothing else on an account, and one party's commission changes nothing on another's.
+- An account's lines are in order, and have the right outcomes and lists of bills. A cost that a cause bears has the right title, and a supplement has the right number.
+- The command reads the journal, chooses a party's accounts and prints them correctly.
+
+## Journals from earlier versions
+An existing journal follows today's rules on discounts, hyphens and corrected causes, so compare `--all` with the accounts that you sent before you send another. Earlier credits may have other names. Earlier amounts may differ where a service with a `cause` was discounted, or where a name differed from the estimate's only by a hyphen. The next account won't show that difference as new, though its total and balance are right. The journal is refused, until you mend it, if it has an entry or a name twice under different hyphens, or a refund that's now too large.
