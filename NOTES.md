@@ -21,24 +21,20 @@ None.
 
 ## Other rules
 - There's one currency. The agent converts a bill in any other before entering it.
-- Names, ids and references match whatever their case, their invisible characters and the spaces at either end. Between words, any run of spaces of any kind counts as one. The hyphens and dashes U+2010 to U+2015, and the minus sign U+2212, match the plain hyphen. Other punctuation counts, so "T-19" and "T19" differ. Hyphens print as they were entered.
-- A text account leaves out the invisible direction marks U+061C, U+200E, U+200F, U+202A to U+202E and U+2066 to U+2069. It prints a line break or another control character as U+FFFD. JSON keeps what was entered.
-- Shares are whole-number weights. Odd cents go to the largest remainders, and on a tie to the owner and then the hirers in order. An estimated item's services are added up before they're divided.
+- Names, ids and references match whatever their case, their invisible characters and the spaces at either end. Between words, any run of spaces of any kind counts as one. The hyphens and dashes U+2010 to U+2015, and the minus sign U+2212, match the plain hyphen. Other punctuation counts, so "T-19" and "T19" differ.
+- Names are shown as they were entered, except that a text account leaves out the invisible direction marks U+061C, U+200E, U+200F, U+202A to U+202E and U+2066 to U+2069, and prints a line break or another control character as U+FFFD.
+- Among parties, odd cents go to the largest remainders, and on a tie to the owner and then the hirers in order. An estimated item's services are added up before they're divided.
 - A tariff's price is rounded once, with half a cent going up. Its steps start again for each actual service, and its minimum applies to each.
-- A service is called off by a quantity of 0, which costs nothing, with or without a tariff. A `price` beside it still counts, as a fee for calling it off.
-- An unbilled service costs its tariff or quoted price.
-- A tolerance is on a party's total, and not on each item, so its savings offset its own overruns. It's the greater of `percent` of the party's estimate, rounded down, and `at_least`. It's for the whole call, and isn't given again for a supplementary account.
-- A consent is for an amount beyond the tolerance, and not for a particular service. It may come before the cost does. A late bill that goes past it is held again.
-- A commission is on all of a party's costs, even those that are held. It uses up tolerance and consents as a cost does, and a refund leaves enough for as much of it as would be charged.
-- Services with no cause use up an item's planned quantity first. So does the rest of a service with parts, and its parts use none. Services with a cause get what's left, in the order they were entered, so the cause entered first gets the last planned tug. The estimate for what's left is in proportion to its quantity, fractions included, and is rounded down to a cent.
-- A cause bears a higher price as well as a higher quantity. If only some of a service is due to the cause, enter that as a part.
-- A service with parts is priced and billed as one. Its rest takes the cost in the ratio of the tariff's prices for the rest and the whole, rounded down, or of their quantities if it has its own `price` or the tariff gives 0. The parts share what's left by quantity, and a tie for an odd cent goes to the cause that the agreement lists first.
-- Each part needs an agreed cause of its own and a quantity above 0. Together they can't exceed the service's quantity, or stand beside a `cause`. A service outside the estimate needs a `cause`, or has to be wholly in parts. One with a quantity of 0 is never wholly in parts.
+- A service is called off by a quantity of 0, which costs nothing, with or without a tariff. A `price` beside it still counts, as a fee for calling it off. Any other service needs a tariff or a `price`.
+- A tolerance is on a party's total, and not on each item, so its savings offset its own overruns. Its `percent` is rounded down to a cent. It's for the whole call, and isn't given again for a supplementary account.
+- A consent isn't for a particular service, and may come before the cost does. A late bill that goes past it is held again.
+- Services with no cause use up an item's planned quantity first. Services with a cause get what's left, in the order they were entered, so the cause entered first gets the last planned tug. The estimate for what's left is in proportion to its quantity, fractions included, and is rounded down to a cent.
+- A service with a quantity of 0 is never wholly in parts, so outside the estimate it needs a `cause`.
 - An estimated item's services are those with no cause, and those that use some of its planned quantity, even at no charge. A service that's wholly in parts isn't one of them. The item's line lists their bills, and says "not used" only if none has a quantity or a cost.
-- A cost is marked as awaiting its bill until each of its services that has a price above 0 is billed.
-- A bill may have several charges for one service. Anything later is an adjustment, unless what's been billed has come to 0. An adjustment can't take it below zero, and the service's vendor can still send one at 0.
-- A payment's or a refund's reference is used once in a call, until it's reversed. A consent's is used once for each party, until it's withdrawn.
+- A bill may have several charges for one service. No bill or note can take a service below zero, and its vendor can still send a note at 0.
 - A reversal is listed under the reference as its payment or refund spelled it. It can't itself be reversed, so enter the transfer again.
 - For each party, every price and charge so far, without its sign, plus that party's commission on all of that, plus what its payments are below 0, has to fit in 64 bits of cents. An entry that would pass that is refused, so that every balance fits.
 - Every party gets an account at each issue. It lists only the costs that the party shares or used to share, and a supplementary one only those whose amount or bills have changed, or whose name or outcome a correction or a new service has changed.
 - What a `cause` or a part bears is the same line on every account while its service's id and its cause are the same, and has the service's present title and bills. A part's outcome has both quantities, so a change to either is listed. A cause that becomes a part, or a part that becomes the cause, is credited and has a new line.
+- The credit for a cause or a part that has gone has the title, outcome and cause that were last issued, and a whole cost of 0.00. It lists no bills, and awaits none. A removed part's outcome becomes "0 of" the service's quantity now, as in "0 of 58: late cargo".
+- A party that shares both a service's old `cause` and its new one sees both, in the agreement's order of causes, before any parts.
