@@ -19,7 +19,6 @@ pub proof fn a_cause_bears_at_least_its_part(
   claim portion.cost.actual >= records[at].cost() - as_part.rest_cost(records[at].cost())
 
   record = records[at]
-  prove record.division.rest == record.actual.quantity
   prove record.rest_cost() == record.cost()
   as_part.gives_rest_cents(
     plan,

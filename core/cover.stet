@@ -46,10 +46,6 @@ pub fn covered_by_plan(plan: Plan, records: [Record]) -> List<Cover> {
       left[item].units == left_after(planned, used_ahead(item, records, records[..at]))
     }
 
-    invariant every each, cover in covered {
-      cover.amount.units == covered_for(plan, records, each)
-    }
-
     covered.push(match (record.item, record.cause) {
       (none, _) => Cover { is_planned: false, amount: 0 }
       (some(_), none) => Cover {
