@@ -31,7 +31,7 @@ None.
 - Services with no cause use up an item's planned quantity first. Services with a cause get what's left, in the order they were entered, so the cause entered first gets the last planned tug. The estimate for what's left is in proportion to its quantity, fractions included, and is rounded down to a cent.
 - A service with a quantity of 0 is never wholly in parts, so outside the estimate it needs a `cause`.
 - An estimated item's services are those with no cause, and those that use some of its planned quantity, even at no charge. A service that's wholly in parts isn't one of them. The item's line lists their bills, and says "not used" only if none has a quantity or a cost.
-- A bill may have several charges for one service. No bill or note can take a service below zero, and its vendor can still send a note at 0.
+- A bill may have several charges for one service. No bill or note can take a service below zero, and its vendor can still send a note once what's been billed has come to 0.
 - A reversal is listed under the reference as its payment or refund spelled it. It can't itself be reversed, so enter the transfer again.
 - For each party, every price and charge so far, without its sign, plus that party's commission on all of that, plus what its payments are below 0, has to fit in 64 bits of cents. An entry that would pass that is refused, so that every balance fits.
 - Every party gets an account at each issue. It lists only the costs that the party shares or used to share, and a supplementary one only those whose amount or bills have changed, or whose name or outcome a correction or a new service has changed.

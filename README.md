@@ -196,7 +196,7 @@ Enter a second vendor's charge as a service of its own. These entries add one to
 ### Refunds and reversals
 Enter a refund before you send it, since it may be refused. It's at most what the party has paid, less the greater of its total charge on its last account and the total that a draft would charge it now. So unbilled services, commission and new consents count, and nothing is kept back for an unapproved amount. The refusal gives the most that can be refunded, which is never less than 0.
 
-A payment's or a refund's reference is used once in a call, until it's reversed. It can then be entered again, for any party. A reversal takes back that party's whole payment or refund, even if an account or a refund has used the money. What the party has paid may then be below 0, and it owes that too. Later accounts list the original and, in the order of entry, "Reversed, TT-1" with the opposite amount. In JSON that's a receipt with `"is_reversal": true`, and other receipts leave the field out.
+A payment's or a refund's reference is used once in a call, until it's reversed. It can then be entered again, for any party. A reversal takes back that party's whole payment or refund, even if an account or a refund has used the money. What the party has paid may then be below 0, and it owes that too. No charge or earlier account changes. Later accounts list the original and, in the order of entry, "Reversed, TT-1" with the opposite amount. In JSON that's a receipt with `"is_reversal": true`, and other receipts leave the field out.
 
 ### Withdrawing a consent
 A consent's reference is used once for each party, until it's withdrawn. A withdrawal takes back that whole consent, even if an account has used it, and is refused if the party has no such consent standing. Later accounts leave it out of the consented amount, hold whatever is now past the limit, and credit the difference. That credit can be refunded once an account has shown it.
@@ -210,8 +210,8 @@ The proofs hold for every call in the library. They stop at the `Account` that i
 - A party is charged its share of all costs and its agreed commission, up to the sum of its estimate, its tolerance and the consents that it hasn't withdrawn. The rest is held.
 - A party's balance is its charge less its own payments. A payment, a reversal, a consent or a withdrawal changes no cost, and no other party's charge or balance. After a refund, the party's own money covers both its last account and what a draft would charge it.
 - No bill, note, payment, refund or consent counts twice under one number or reference.
-- An account lists just the party's new or changed costs, and its credits for causes and parts that have gone, each under the cause that was charged. A cost awaits a bill just when one of its services has a price above 0 and has never been billed. A supplementary account newly charges only the difference from the last one.
-- A valid entry is accepted, unless it would make a total too large for 64 bits of cents. An invalid one is refused, and a refusal changes nothing.
+- An account lists just the party's new or changed costs, and its credits for causes and parts that have gone, each under the cause that was charged. Those credits aside, a cost awaits a bill just when one of its services has a price above 0 and has never been billed. A supplementary account newly charges only the difference from the last one.
+- An entry that follows the rules here and in NOTES.md is accepted, unless it would make a total too large for 64 bits of cents. Any other is refused, and a refusal changes nothing.
 
 ## What's only tested
 The tests have worked cases, very large journals, and random calls whose accounts are compared with a plain model after each entry. These things rest on tests alone:
